@@ -1,0 +1,213 @@
+// The invented machine's memory: 64 KiB of little-endian bytes.
+//
+// Beside each byte it keeps whether it has been given a value, and which object's address it's a
+// part of. It also keeps a journal, so that the picture can follow a step without searching for
+// what changed.
+import ./objects { Object, ObjectId, Objects, Value, can_reach, has_died, keeps_history }
+import ./spans { Spans }
+import ./types { TypeId }
+
+pub const globals_start = 0x0100  // Nothing lies below this, so null is never an address.
+pub const heap_start = 0x1000
+const stack_limit = 0xc000
+const memory_size = 0x10000
+
+const block_align = 8
+const call_overhead = 8  // A real machine would keep the return address here.
+
+pub type Fault =
+  | null_pointer
+  | wild_pointer
+  | dangling(ObjectId)
+  | out_of_bounds(ObjectId)
+  | unset(ObjectId)
+  | read_only(ObjectId)
+  | double_free(ObjectId)
+  | not_on_heap(ObjectId)
+  | not_at_start(ObjectId)
+  | stack_overflow
+
+pub type Event =
+  | born(ObjectId)
+  | died(ObjectId)
+  | wrote(ObjectId, address: Int, size: Int)
+  // The holder now has more, or fewer, bytes of pointers to the target.
+  | linked(holder: ObjectId, target: ObjectId, bytes: Int)
+
+pub type Memory {
+  pub readonly objects: Objects,
+  bytes: List<u8>,
+  is_set: List<Bool>,
+  origins: List<ObjectId?>,
+  heap: Spans,
+  block_count: Int = 0,
+  stack_top: Int = memory_size,
+  journal: List<Event> = [],
+}
+  claim every method { keeps_history(old @objects.all, @objects.all) }
+
+pub fn Memory.new() -> Memory {
+  Memory {
+    objects: Objects.new(),
+    bytes: List.filled(memory_size, u8(0)),
+    is_set: List.filled(memory_size, false),
+    origins: List<ObjectId?>.filled(memory_size, none),
+    heap: Spans.new(heap_start, stack_limit),
+  }
+}
+
+// Returns what has happened since the last call.
+pub fn Memory.take_journal(edit self) -> List<Event> { replace(edit @journal, []) }
+
+// Begins an object's life. Its bytes have no values yet.
+pub fn Memory.create(edit self, object: Object) -> ObjectId {
+  id = @objects.add(object)
+  @is_set[object.address..object.address + object.size].fill(false)
+  @journal.push(:born(id))
+  id
+}
+
+// Ends an object's life, along with the pointers that it holds.
+pub fn Memory.destroy(edit self, id: ObjectId) {
+  claim has_died(@objects.all, id)
+
+  Object { address, size, .. } = @objects.get(id)
+  @set_origins(id, address, size, none)
+  @objects.kill(id)
+  @journal.push(:died(id))
+}
+
+pub fn Memory.push_frame(edit self, function: Int, size: Int) -> ObjectId {
+  address = @stack_top - size - call_overhead
+  if address < stack_limit { fail Fault.stack_overflow }
+  @stack_top = address
+  @create(Object { role: :frame(function), address, size, type_id: types.void })
+}
+
+pub fn Memory.pop_frame(edit self, frame: ObjectId) {
+  @stack_top += @objects.get(frame).size + call_overhead
+  @destroy(frame)
+}
+
+// Even an empty block takes some room, so that no two blocks have one address.
+fn room_for(size: Int) -> Int { max(size, 1).round_up(block_align) }
+
+// Returns null if there's no room. The lowest free address is used, so a student soon sees reuse.
+pub fn Memory.allocate(edit self, item: TypeId, size: Int) -> Value {
+  if not 0 <= size <= memory_size { return Value { bits: 0 } }
+  address = @heap.acquire(room_for(size)) else return Value { bits: 0 }
+  @block_count += 1
+  id = @create(Object { role: :block(@block_count), address, size, type_id: item })
+  Value { bits: address, origin: id }
+}
+
+pub fn Memory.free(edit self, pointer: Value) {
+  claim if succeeds and pointer.origin is some(id) {
+    not has_died(old @objects.all, id) and has_died(@objects.all, id)
+  }
+
+  id = pointer.origin else {
+    if pointer.bits == 0 { return }
+    fail Fault.wild_pointer
+  }
+
+  block = @objects.get(id)
+  if block.role is not :block(_) { fail Fault.not_on_heap(id) }
+  if not block.is_alive { fail Fault.double_free(id) }
+  if pointer.bits != block.address { fail Fault.not_at_start(id) }
+  @heap.release(block.address, room_for(block.size))
+  @destroy(id)
+}
+
+// Returns the object that holds the bytes, if the pointer may be used to reach them.
+pub fn Memory.check(self, pointer: Value, size: Int) -> ObjectId {
+  claim succeeds == can_reach(@objects.all, pointer, size)
+
+  match @objects.aim(pointer, size) {
+    :inside(id) => id
+    :null => fail Fault.null_pointer
+    :wild => fail if pointer.bits < globals_start { Fault.null_pointer } else { Fault.wild_pointer }
+    :dangling(id) => fail Fault.dangling(id)
+    :outside(id) => fail Fault.out_of_bounds(id)
+  }
+}
+
+fn Memory.check_write(self, pointer: Value, size: Int) -> ObjectId {
+  id = @check(pointer, size)
+  if @objects.get(id).is_read_only { fail Fault.read_only(id) }
+  id
+}
+
+// Decodes a signed number from raw bytes, or returns none if any of them has no value. It has an
+// origin only if they all have the same one, so a pointer that's partly overwritten is wild.
+pub fn Memory.peek(self, address: Int, size: Int) -> Value? {
+  var bits = Int(i8.wrap(@bytes[address + size - 1])), origin = @origins[address]
+  for at in reverse address..address + size - 1 { bits = bits * 256 + Int(@bytes[at]) }
+  for at in address..address + size {
+    if not @is_set[at] { return none }
+    if @origins[at] != origin { origin = none }
+  }
+
+  Value { bits, origin }
+}
+
+pub fn Memory.load(self, pointer: Value, size: Int) -> Value {
+  claim if succeeds { can_reach(@objects.all, pointer, size) }
+
+  id = @check(pointer, size)
+  @peek(pointer.bits, size) else fail Fault.unset(id)
+}
+
+pub fn Memory.store(edit self, pointer: Value, size: Int, value: Value) {
+  claim if succeeds { can_reach(old @objects.all, pointer, size) }
+
+  id = @check_write(pointer, size)
+  for index in 0..size {
+    @bytes[pointer.bits + index] = u8.wrap(value.bits >> (8 * index))
+  }
+
+  @is_set[pointer.bits..pointer.bits + size].fill(true)
+  @set_origins(id, pointer.bits, size, value.origin)
+  @journal.push(:wrote(id, pointer.bits, size))
+}
+
+// Copies a struct. Parts of it may have no value yet, and then the copy's don't either.
+pub fn Memory.copy_bytes(edit self, to: Value, from: Value, size: Int) {
+  claim if succeeds {
+    can_reach(old @objects.all, to, size) and can_reach(old @objects.all, from, size)
+  }
+
+  _ = @check(from, size)
+  id = @check_write(to, size)
+  origins = copy @origins[from.bits..from.bits + size]
+  @bytes.copy_items(from.bits, to.bits, size)
+  @is_set.copy_items(from.bits, to.bits, size)
+  for index, origin in origins { @set_origins(id, to.bits + index, 1, origin) }
+  @journal.push(:wrote(id, to.bits, size))
+}
+
+// Gives a new object its first bytes, and sets the rest to zero.
+pub fn Memory.initialize(edit self, id: ObjectId, first: [u8]) {
+  Object { address, size, .. } = @objects.get(id)
+  @bytes[address..address + size].fill(0)
+  @bytes[address..address + first.size].copy_from(first)
+  @is_set[address..address + size].fill(true)
+  @journal.push(:wrote(id, address, size))
+}
+
+fn Memory.set_origins(edit self, holder: ObjectId, address: Int, size: Int, origin: ObjectId?) {
+  for at in address..address + size {
+    if replace(edit @origins[at], origin) is some(was) { note_link(edit @journal, holder, was, -1) }
+  }
+
+  if origin is some(target) { note_link(edit @journal, holder, target, size) }
+}
+
+// The bytes of one pointer make one event.
+fn note_link(edit journal: List<Event>, holder: ObjectId, target: ObjectId, bytes: Int) {
+  if journal.last() is some(:linked(from, to, earlier)) and from == holder and to == target {
+    journal[journal.size - 1] = :linked(holder, target, earlier + bytes)
+  } else {
+    journal.push(:linked(holder, target, bytes))
+  }
+}
