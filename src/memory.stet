@@ -3,6 +3,7 @@
 // Beside each byte it keeps whether it has been given a value, and which object's address it's a
 // part of. It also keeps a journal, so that the picture can follow a step without searching for
 // what changed.
+import ./faults { Fault }
 import ./objects { Object, ObjectId, Objects, Value, can_reach, has_died, keeps_history }
 import ./spans { Spans }
 import ./types { TypeId }
@@ -14,18 +15,6 @@ const memory_size = 0x10000
 
 const block_align = 8
 const call_overhead = 8  // A real machine would keep the return address here.
-
-pub type Fault =
-  | null_pointer
-  | wild_pointer
-  | dangling(ObjectId)
-  | out_of_bounds(ObjectId)
-  | unset(ObjectId)
-  | read_only(ObjectId)
-  | double_free(ObjectId)
-  | not_on_heap(ObjectId)
-  | not_at_start(ObjectId)
-  | stack_overflow
 
 pub type Event =
   | born(ObjectId)

@@ -1,0 +1,303 @@
+// The invented machine, which runs a program one step at a time.
+import ./faults { Fault }
+import ./memory { Event, Memory, globals_start }
+import ./objects { Object, ObjectId, Value }
+import ./program { Op, Operator, Piece, Program }
+import ./types
+
+// What a step did, apart from changing memory.
+pub type Remark =
+  | called(function: Int, from_site: Int)
+  | returned(function: Int, result: Value?)
+  | tested(Bool)
+  | printed(List<u8>)
+  | out_of_memory
+
+pub data Step {
+  number: Int,  // The first is 1.
+  site: Int,
+  events: List<Event>,
+  remarks: List<Remark>,
+  held: List<ObjectId>,  // What unfinished expressions point to, such as a result being returned.
+  fault: Fault?,
+}
+
+type Call { frame: ObjectId, function: Int, return_to: Int, variables: List<ObjectId?> }
+
+pub type Machine {
+  pub readonly memory: Memory,
+  pub readonly step_count: Int = 0,
+  calls: List<Call> = [],
+  operands: List<Value> = [],
+  remarks: List<Remark> = [],
+  next: Int = 0,
+  site: Int = 0,
+  has_faulted: Bool = false,
+}
+
+pub fn Machine.new(example: Program) -> Machine {
+  var memory = Memory.new(), variables = List<ObjectId?>()
+  globals = example.functions[program.globals]
+  frame = memory.create(Object {
+    role: :frame(program.globals),
+    address: globals_start,
+    size: globals.size,
+    type_id: types.void,
+  })
+
+  for index, variable in globals.variables {
+    id = memory.create(Object {
+      role: :variable(frame, index),
+      address: globals_start + variable.offset,
+      size: example.types.size(variable.type_id),
+      type_id: variable.type_id,
+      is_read_only: variable.literal is not none,
+    })
+
+    memory.initialize(id, variable.literal else [])
+    variables.push(id)
+  }
+
+  Machine { memory, calls: [Call { frame, function: program.globals, return_to: 0, variables }] }
+}
+
+pub fn Machine.is_finished(self, example: Program) -> Bool {
+  @has_faulted or example.code[@next].op is :halt
+}
+
+// Runs one statement, test, call or return. Every loop has a test, so this always ends.
+pub fn Machine.step(edit self, example: Program) -> Step {
+  require not @is_finished(example)
+
+  var fault: Fault? = none
+  @run_to_pause(example) catch e { fault = e }
+  @has_faulted = fault is not none
+  @step_count += 1
+  Step {
+    number: @step_count,
+    site: @site,
+    events: @memory.take_journal(),
+    remarks: replace(edit @remarks, []),
+    held: @operands.filter_map(value => value.origin),
+    fault,
+  }
+}
+
+fn Machine.run_to_pause(edit self, example: Program) {
+  loop {
+    instruction = example.code[@next]
+    @site = instruction.site
+    @next += 1
+    @execute(example, instruction.op)
+    if instruction.op is :pause(_) | :call(_) | :leave(_) { return }
+  }
+}
+
+fn Machine.pop(edit self) -> Value {
+  @operands.pop() else panic("the compiler balances the stack")
+}
+
+fn Machine.top(self) -> Value { @operands[@operands.size - 1] }
+
+fn Machine.push_number(edit self, bits: Int) { @operands.push(Value { bits }) }
+
+fn Machine.push_address(edit self, variable: ObjectId?) {
+  id = variable else panic("a variable is only named while it's in scope")
+  @operands.push(Value { bits: @memory.objects.get(id).address, origin: id })
+}
+
+// An operand stays on the stack until it's been used, so that a fault doesn't lose its block.
+fn Machine.execute(edit self, example: Program, op: Op) {
+  last = @operands.size - 1
+  match op {
+    :push(number) => @push_number(number)
+    :local(index) => @push_address(@calls[@calls.size - 1].variables[index])
+    :global(index) => @push_address(@calls[0].variables[index])
+    :load(size) => @operands[last] = @memory.load(@top(), size)
+    :store(size) => {
+      @memory.store(@operands[last - 1], size, @operands[last])
+      _ = @operands.remove(last - 1)
+    }
+    :copy_record(size) => {
+      @memory.copy_bytes(@operands[last - 1], @operands[last], size)
+      _ = @pop()
+    }
+    :advance(scale) => {
+      count = @pop().bits
+      @operands[last - 1].bits = fit(@top().bits + count * scale)
+    }
+    :distance(scale) => {
+      if @operands[last - 1].origin != @top().origin { fail Fault.unrelated_pointers }
+      from = @pop().bits
+      @operands[last - 1] = Value { bits: fit((@top().bits - from) / scale) }
+    }
+    :binary(operator) => {
+      right = @pop().bits
+      @operands[last - 1] = Value { bits: compute(operator, @top().bits, right) }
+    }
+    :narrow(size) => @operands[last] = Value { bits: narrow(@top().bits, size) }
+    :duplicate => @operands.push(@top())
+    :discard => _ = @pop()
+    :exchange => @operands.swap(last - 1, last)
+    :jump(to) => @next = to
+    :jump_if_zero(to) => if @pop().bits == 0 { @next = to }
+    :declare(index, is_zeroed) => {
+      id = @declare(example, index)
+      if is_zeroed { @memory.initialize(id, []) }
+    }
+    :retire(index) => @retire(index)
+    :call(function) => @call(example, function)
+    :leave(has_result) => @leave(example, has_result)
+    :allocate(item, is_zeroed) => @allocate(item, is_zeroed)
+    :free => {
+      @memory.free(@top())
+      _ = @pop()
+    }
+    :print(pieces) => @print(pieces)
+    :pause(:test) => @remarks.push(:tested(@top().bits != 0))
+    :pause(:statement) => {}
+    :halt => panic("main's return is the last step")
+  }
+}
+
+fn Machine.declare(edit self, example: Program, index: Int) -> ObjectId {
+  edit call = @calls[@calls.size - 1]
+  variable = example.functions[call.function].variables[index]
+  id = @memory.create(Object {
+    role: :variable(call.frame, index),
+    address: @memory.objects.get(call.frame).address + variable.offset,
+    size: example.types.size(variable.type_id),
+    type_id: variable.type_id,
+  })
+
+  call.variables[index] = id
+  id
+}
+
+fn Machine.retire(edit self, index: Int) {
+  if @calls[@calls.size - 1].variables[index].take() is some(id) { @memory.destroy(id) }
+}
+
+fn Machine.call(edit self, example: Program, function: Int) {
+  callee = example.functions[function]
+  first = @operands.size - callee.parameter_count
+
+  // A struct is passed by its address. Check those first, so that a fault leaves no frame half
+  // made.
+  for index, parameter in callee.variables[..callee.parameter_count] {
+    if example.types.is_record(parameter.type_id) {
+      _ = @memory.check(@operands[first + index], example.types.size(parameter.type_id))
+    }
+  }
+
+  frame = @memory.push_frame(function, callee.size)
+  variables = List<ObjectId?>.filled(callee.variables.size, none)
+  @calls.push(Call { frame, function, return_to: @next, variables })
+  for index, argument in @operands.split_off(first) {
+    id = @declare(example, index)
+    Object { address, size, type_id, .. } = @memory.objects.get(id)
+    place = Value { bits: address, origin: id }
+    if example.types.is_record(type_id) {
+      @memory.copy_bytes(place, argument, size)
+    } else {
+      @memory.store(place, size, argument)
+    }
+  }
+
+  @remarks.push(:called(function, @site))
+  @site = callee.site
+  @next = callee.entry else panic("every function that's called has a body")
+}
+
+fn Machine.leave(edit self, example: Program, has_result: Bool) {
+  Call { frame, function, return_to, .. } = @calls[@calls.size - 1]
+  if not has_result and example.functions[function].result != types.void { fail Fault.no_result }
+  for index in 0..example.functions[function].variables.size { @retire(index) }
+  @memory.pop_frame(frame)
+  _ = @calls.pop()
+  @remarks.push(:returned(function, if has_result { @top() } else { none }))
+  @next = return_to
+}
+
+fn Machine.allocate(edit self, item: types.TypeId, is_zeroed: Bool) {
+  size = @pop().bits
+  count = @pop().bits
+  block = if size < 0 or count < 0 {
+    Value { bits: 0 }
+  } else {
+    @memory.allocate(item, count * size)
+  }
+
+  match block.origin {
+    some(id) => if is_zeroed { @memory.initialize(id, []) }
+    none => @remarks.push(:out_of_memory)
+  }
+
+  @operands.push(block)
+}
+
+fn Machine.print(edit self, pieces: [Piece]) {
+  first = @operands.size - pieces.count(piece => piece is not :text(_))
+  var output = List<u8>(), at = first
+  for piece in pieces {
+    match piece {
+      :text(bytes) => output.extend(bytes)
+      :decimal => output.extend("{@operands[at].bits}")
+      :hex => output.extend(Int(u32.wrap(@operands[at].bits)).hex(1))
+      :address => output.extend(address_text(@operands[at].bits))
+      :letter => output.push(u8.wrap(@operands[at].bits))
+      :string => output.append(@read_string(@operands[at]))
+    }
+
+    if piece is not :text(_) { at += 1 }
+  }
+
+  @operands.truncate(first)
+  @remarks.push(:printed(output))
+}
+
+fn Machine.read_string(self, start: Value) -> List<u8> {
+  var bytes = List<u8>()
+  loop {
+    byte = u8.wrap(@memory.load(Value { ..start, bits: start.bits + bytes.size }, 1).bits)
+    if byte == 0 { return bytes }
+    bytes.push(byte)
+  }
+}
+
+pub fn address_text(bits: Int) -> Text { "0x{Int(u32.wrap(bits)).hex(4)}" }
+
+fn fit(number: Int) -> Int { Int(i32.of(number) else fail Fault.overflow) }
+
+// Converting to a smaller type keeps the low bytes, as it does on common machines.
+fn narrow(bits: Int, size: Int) -> Int {
+  match size {
+    1 => Int(i8.wrap(bits))
+    2 => Int(i16.wrap(bits))
+    else => bits
+  }
+}
+
+// Both numbers fit in an int. Where C leaves the result undefined, this fails.
+fn compute(operator: Operator, left: Int, right: Int) -> Int {
+  if operator is :divide | :remainder and right == 0 { fail Fault.division_by_zero }
+  if operator is :shift_left | :shift_right and not 0 <= right < 32 { fail Fault.bad_shift }
+  fit(match operator {
+    :add => left + right
+    :subtract => left - right
+    :multiply => left * right
+    :divide => left / right
+    :remainder => left % right
+    :shift_left => left * (1 << right)
+    :shift_right => left >> right
+    :bit_and => left & right
+    :bit_or => left | right
+    :bit_xor => left ^ right
+    :less => Int(left < right)
+    :at_most => Int(left <= right)
+    :greater => Int(left > right)
+    :at_least => Int(left >= right)
+    :equal => Int(left == right)
+    :not_equal => Int(left != right)
+  })
+}

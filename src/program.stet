@@ -1,0 +1,85 @@
+// A compiled example: the machine's instructions, and the descriptions that explain its bytes.
+import ./types { TypeId, Types }
+
+pub type Operator =
+  | add
+  | subtract
+  | multiply
+  | divide
+  | remainder
+  | shift_left
+  | shift_right
+  | bit_and
+  | bit_or
+  | bit_xor
+  | less
+  | at_most
+  | greater
+  | at_least
+  | equal
+  | not_equal
+
+// A part of printf's format. Each but `text` prints one argument.
+pub type Piece = text(List<u8>) | decimal | hex | letter | string | address
+
+// A step that has just ended. Those that call or return end by themselves.
+pub type Pause = statement | test
+
+// The machine works on a stack of values. Each comment gives the top of it, before and after.
+pub type Op =
+  | push(Int)               // -> number
+  | local(index: Int)       // -> address
+  | global(index: Int)      // -> address
+  | load(size: Int)         // address -> value
+  | store(size: Int)        // address value -> value
+  | copy_record(size: Int)  // to from -> to
+  | advance(scale: Int)     // pointer count -> pointer
+  | distance(scale: Int)    // pointer pointer -> count
+  | binary(Operator)        // left right -> number
+  | narrow(size: Int)       // value -> number
+  | duplicate
+  | discard
+  | exchange
+  | jump(to: Int)
+  | jump_if_zero(to: Int)                    // value ->
+  | declare(index: Int, is_zeroed: Bool)     // Begins a local variable's life.
+  | retire(index: Int)                       // Ends it.
+  | call(function: Int)                      // arguments ->
+  | leave(has_result: Bool)                  // The result stays on the stack.
+  | allocate(item: TypeId, is_zeroed: Bool)  // count size -> pointer
+  | free                                     // pointer ->
+  | print(List<Piece>)                       // arguments ->
+  | pause(Pause)
+  | halt
+
+// The statement, test or heading that a step is reported under.
+pub data Site { line: Int, text: Text }
+
+pub data Instruction { op: Op, site: Int }
+
+pub data Variable {
+  name: Text,
+  type_id: TypeId,
+  offset: Int,
+  literal: List<u8>? = none,  // A string literal is a global that can't be changed.
+}
+
+pub data Function {
+  name: Text,
+  result: TypeId,
+  parameter_count: Int = 0,  // The parameters are the first variables.
+  variables: List<Variable> = [],
+  size: Int = 0,
+  entry: Int? = none,  // This is none until the body has been seen.
+  site: Int = 0,
+}
+
+// The globals are the variables of this function, whose code starts the program.
+pub const globals = 0
+
+pub data Program {
+  types: Types,
+  functions: List<Function>,
+  code: List<Instruction> = [],
+  sites: List<Site> = [],
+}
