@@ -1,0 +1,100 @@
+// Compiles an example, written in a small part of C, in one pass.
+part type_syntax
+
+import scan
+import ../program { Function, Program }
+import ../tokens { Token }
+import ../types { TypeId, Types }
+
+const keywords = "break char const continue do else for if int return short sizeof static struct typedef void while NULL"
+const unsupported = "auto bool case default double enum extern float goto long register signed size_t switch union unsigned volatile"
+
+type Meaning = alias(TypeId)
+
+type Scope { names: Map<Text, Meaning> = Map() }
+
+type Compiler {
+  source: Str,
+  tokens: List<Token>,
+  output: Program,
+  at: Int = 0,  // The index of the next token.
+  tags: Map<Text, TypeId> = Map(),
+  scopes: List<Scope> = [Scope {}],
+}
+
+pub fn compile(source: Str) -> Program fails scan.ParseError {
+  globals = Function { name: "globals", result: types.void }
+  output = Program { types: Types.new(), functions: [globals] }
+  var compiler = Compiler { source, tokens: tokens.split(source), output }
+  compiler.whole_file() catch TooDeep {} { fail compiler.error("this is nested too deeply") }
+  take compiler.output
+}
+
+fn Compiler.whole_file(edit self) {
+  while @peek().kind is not :end {
+    if @eat("typedef") {
+      @typedef()
+    } else {
+      _ = @base_type()
+      @expect_symbol(";")
+    }
+  }
+}
+
+fn Compiler.peek(self) -> read Token { @tokens[@at] }
+
+fn Compiler.sees(self, text: Str) -> Bool { @peek().text == text }
+
+fn Compiler.eat(edit self, text: Str) -> Bool {
+  is_next = @sees(text)
+  if is_next { @at += 1 }
+  is_next
+}
+
+fn Compiler.expect_symbol(edit self, text: Str) {
+  if not @eat(text) { fail @unexpected("`{text}`") }
+}
+
+fn Compiler.sees_name(self) -> Bool {
+  word = @peek().text
+  @peek().kind is :word and not keywords.words().has(word) and not unsupported.words().has(word)
+}
+
+fn Compiler.name(edit self) -> Text {
+  if not @sees_name() { fail @unexpected("a name") }
+  @at += 1
+  @tokens[@at - 1].text
+}
+
+fn Compiler.error_at(self, token: Int, message: Str) -> scan.ParseError {
+  scan.new(@source).error_at(@tokens[token].start, message)
+}
+
+// Blames the token that was just read, since that's where a mistake is noticed.
+fn Compiler.error(self, message: Str) -> scan.ParseError { @error_at(max(@at - 1, 0), message) }
+
+fn Compiler.unexpected(self, wanted: Str) -> scan.ParseError {
+  found = @peek().text
+  message = if @peek().kind is :end {
+    "expected {wanted}, but the file ends"
+  } else if unsupported.words().has(found) {
+    "`{found}` isn't part of this machine's C"
+  } else {
+    "expected {wanted}, but found `{found}`"
+  }
+
+  @error_at(@at, message)
+}
+
+fn Compiler.look_up(self, name: Str) -> Meaning? {
+  for scope in reverse @scopes {
+    if scope.names.get(name) is some(meaning) { return meaning }
+  }
+
+  none
+}
+
+fn Compiler.define(edit self, name: Str, meaning: Meaning) {
+  if @scopes[@scopes.size - 1].names.has(name) { fail @error("`{name}` is already declared") }
+  @scopes[@scopes.size - 1].names[name] = meaning
+}
