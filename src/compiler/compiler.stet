@@ -1,44 +1,45 @@
 // Compiles an example, written in a small part of C, in one pass.
-part type_syntax
+part type_syntax, declarations, expressions, operators, statements
 
 import scan
-import ../program { Function, Program }
+import ../memory
+import ../program { Function, Instruction, Op, Operator, Program, Site, Variable }
 import ../tokens { Token }
 import ../types { TypeId, Types }
 
 const keywords = "break char const continue do else for if int return short sizeof static struct typedef void while NULL"
 const unsupported = "auto bool case default double enum extern float goto long register signed size_t switch union unsigned volatile"
 
-type Meaning = alias(TypeId)
+type Meaning = alias(TypeId) | function(Int) | local(Int) | global(Int)
 
 type Scope { names: Map<Text, Meaning> = Map() }
 
 type Compiler {
   source: Str,
+  lines: scan.LineIndex,
   tokens: List<Token>,
   output: Program,
   at: Int = 0,  // The index of the next token.
   tags: Map<Text, TypeId> = Map(),
   scopes: List<Scope> = [Scope {}],
+  parameter_types: Map<Int, List<TypeId>> = Map(),  // By function.
+  first_calls: Map<Int, Int> = Map(),  // The token at which each function is first called.
+  function: Int = program.globals,  // The one that's being compiled.
+  site: Int = 0,
 }
 
 pub fn compile(source: Str) -> Program fails scan.ParseError {
   globals = Function { name: "globals", result: types.void }
   output = Program { types: Types.new(), functions: [globals] }
-  var compiler = Compiler { source, tokens: tokens.split(source), output }
+  var compiler = Compiler {
+    source,
+    lines: scan.LineIndex.new(source),
+    tokens: tokens.split(source),
+    output,
+  }
+
   compiler.whole_file() catch TooDeep {} { fail compiler.error("this is nested too deeply") }
   take compiler.output
-}
-
-fn Compiler.whole_file(edit self) {
-  while @peek().kind is not :end {
-    if @eat("typedef") {
-      @typedef()
-    } else {
-      _ = @base_type()
-      @expect_symbol(";")
-    }
-  }
 }
 
 fn Compiler.peek(self) -> read Token { @tokens[@at] }
@@ -97,4 +98,43 @@ fn Compiler.look_up(self, name: Str) -> Meaning? {
 fn Compiler.define(edit self, name: Str, meaning: Meaning) {
   if @scopes[@scopes.size - 1].names.has(name) { fail @error("`{name}` is already declared") }
   @scopes[@scopes.size - 1].names[name] = meaning
+}
+
+// Returns the instruction's position.
+fn Compiler.emit(edit self, take op: Op) -> ignorable Int {
+  @output.code.push(Instruction { op, site: @site })
+  @output.code.size - 1
+}
+
+// Points an earlier jump at the next instruction.
+fn Compiler.land(edit self, jump: Int) {
+  to = @output.code.size
+  edit op = @output.code[jump].op
+  op = if op is :jump(_) { :jump(to) } else { :jump_if_zero(to) }
+}
+
+// Starts a new site at the next token, and returns that token's index for `end_site`.
+fn Compiler.begin_site(edit self) -> Int {
+  @add_site(@at, "")
+  @at
+}
+
+fn Compiler.add_site(edit self, token: Int, text: Str) {
+  @output.sites.push(Site { line: @lines.line_at(@tokens[token].start), text })
+  @site = @output.sites.size - 1
+}
+
+// Gives the site the text that's been read since it began, on one line and without comments.
+fn Compiler.end_site(edit self, first: Int) {
+  var text = ""
+  for index in first..@at {
+    token = @tokens[index]
+    if index > first and @tokens[index - 1].start + @tokens[index - 1].text.size < token.start {
+      text.add(" ")
+    }
+
+    text.add(token.text)
+  }
+
+  @output.sites[@site].text = text
 }

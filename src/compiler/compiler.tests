@@ -1,3 +1,5 @@
+import ../machine { Machine, Step }
+
 fn refusal(source: Str) -> Text {
   _ = compile(source) catch e { return "{e.line}:{e.column}: {e.message}" }
   "accepted"
@@ -5,7 +7,7 @@ fn refusal(source: Str) -> Text {
 
 // Describes the first struct of an example.
 fn layout(source: Str) -> Text {
-  example = compile(source)
+  example = compile("{source} int main() \{}")
   record = example.types.get(TypeId(4))
   fields =
     record.fields.map(field => "{field.name}:{example.types.name(field.type_id)}@{field.offset}")
@@ -32,3 +34,69 @@ expect refusal("struct A \{ int x[20000]; };") == "1:23: this is too large for t
 expect refusal("struct A \{\n  float x;") == "2:3: `float` isn't part of this machine's C"
 expect refusal("struct A \{ int x") == "1:17: expected `;`, but the file ends"
 expect refusal("struct \{".repeat(1000)).ends_with("this is nested too deeply")
+
+fn steps_of(source: Str) -> List<Step> {
+  example = compile(source)
+  var machine = Machine.new(example), steps = List<Step>()
+  while not machine.is_finished(example) { steps.push(machine.step(example)) }
+  steps
+}
+
+// Returns what main returns, or else the fault that stopped it.
+fn outcome(source: Str) -> Text {
+  steps = steps_of(source)
+  last = steps[steps.size - 1]
+  if last.fault is some(fault) { return "{fault}".cut('(').0.trim_prefix(":") }
+  some(:returned(_, some(result))) = last.remarks.last() else panic("main returns a number")
+  "{result.bits}"
+}
+
+fn in_main(body: Str) -> Text { "struct P \{ char tag; int x, y; }; int main() \{ {body} }" }
+
+fn body_outcome(body: Str) -> Text { outcome(in_main(body)) }
+
+fn body_refusal(body: Str) -> Text { refusal(in_main(body)).cut(' ').1 else "accepted" }
+
+expect body_outcome("") == "0"
+expect body_outcome("return 1 + 2 * 3 - 8 / 4 % 3 << 1 | 1;") == "11"
+expect body_outcome("return -~5 + !0 + !7 + (3 < 4 == 1);") == "8"
+expect body_outcome("int a = 5, b = a++, c = --a; a *= 2; return a * 100 + b * 10 + c;") == "1055"
+expect body_outcome("char c = 127; int was = c++; return was * 1000 + c;") == "126872"
+expect body_outcome("int n = 0; 0 && n++; 1 || n++; 2 && (n += 5); return n ? n : 9;") == "5"
+expect body_outcome("int a[3], *p = a + 2; *p-- = 4; p[0] = 3; return *(1 + p) * (p - a);") == "4"
+expect body_outcome("int m[2][3]; m[1][2] = 6; return m[1][2] + sizeof m + sizeof(m[0]);") == "42"
+expect body_outcome("struct P a, b, *p = &b; a.y = 2; b = a; a.y = 3; return p->y;") == "2"
+expect body_outcome("int n = 0x01020304; ((char *)&n)[1] = 0; return n;") == "16908292"
+expect body_outcome("int n = 1; sizeof(n++); return n;") == "1"
+
+expect body_outcome("int n; return n;") == "unset"
+expect body_outcome("struct P *p = NULL; return p->y;") == "null_pointer"
+expect body_outcome("int a[2], b; a[2] = 1;") == "out_of_bounds"
+expect body_outcome("int a, b; return &a - &b;") == "unrelated_pointers"
+expect body_outcome("return 2147483647 + 1;") == "overflow"
+
+expect outcome(
+  `int total = 3, zero; int f(int); int main() { return f(4) + total + zero; } int f(int n) { return n < 2 ? 1 : n * f(n - 1); }`
+) == "27"
+
+expect outcome(
+  `struct P { int x; }; int bump(struct P p) { return ++p.x; } int main() { struct P p; p.x = 1; return bump(p) * 10 + p.x; }`
+) == "21"
+
+expect outcome(`int *leak() { int n = 1; return &n; } int main() { return *leak(); }`) == "dangling"
+expect outcome(`int f() {} int main() { return f(); }`) == "no_result"
+expect outcome(`int main() { return main(); }`) == "stack_overflow"
+
+expect body_refusal("int *p = 4;") == "expected `int*`, but this is `int`"
+expect body_refusal("int *p = (int *)4;") == "`int` can't be cast to `int*`"
+expect body_refusal("int n; char *p = &n;") == "expected `char*`, but this is `int*`"
+expect body_refusal("struct P p; p.z = 1;") == "`P` has no field `z`"
+expect body_refusal("struct P p; return !p;") == "this operator can't take `P` and `int`"
+expect body_refusal("void *p; *p;") == "the size of `void` isn't known"
+expect body_refusal("1 = 2;") == "this can't be assigned to"
+expect body_refusal("n = 2;") == "`n` hasn't been declared"
+expect body_refusal("(".repeat(5000)) == "this is nested too deeply"
+expect refusal("") == "1:1: there's no `main` function"
+expect refusal(`int f(); int main() { f(); }`) == "1:23: `f` has no body"
+expect refusal(`int f(int); char f(int);`) == "1:23: `f` was declared with other types"
+expect refusal(`int a[961];`) == "1:10: the globals are too large for the machine's memory"

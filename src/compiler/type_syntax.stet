@@ -17,6 +17,10 @@ table explain(problem: types.Problem) -> Str {
   :no_size   => "this needs a type whose size is known, and isn't zero"
 }
 
+fn Compiler.sees_type(self) -> Bool {
+  @sees("struct") or @sees("const") or @named_type(@peek().text) is not none
+}
+
 fn Compiler.base_type(edit self) -> TypeId {
   max_depth 200
 
