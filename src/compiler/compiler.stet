@@ -14,6 +14,9 @@ type Meaning = alias(TypeId) | function(Int) | local(Int) | global(Int)
 
 type Scope { names: Map<Text, Meaning> = Map() }
 
+// `depth` counts the scopes around the loop's body. The lists hold jumps that have yet to land.
+type Loop { depth: Int, breaks: List<Int> = [], continues: List<Int> = [] }
+
 type Compiler {
   source: Str,
   lines: scan.LineIndex,
@@ -22,6 +25,7 @@ type Compiler {
   at: Int = 0,  // The index of the next token.
   tags: Map<Text, TypeId> = Map(),
   scopes: List<Scope> = [Scope {}],
+  loops: List<Loop> = [],
   parameter_types: Map<Int, List<TypeId>> = Map(),  // By function.
   first_calls: Map<Int, Int> = Map(),  // The token at which each function is first called.
   function: Int = program.globals,  // The one that's being compiled.

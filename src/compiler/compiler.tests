@@ -100,3 +100,30 @@ expect refusal("") == "1:1: there's no `main` function"
 expect refusal(`int f(); int main() { f(); }`) == "1:23: `f` has no body"
 expect refusal(`int f(int); char f(int);`) == "1:23: `f` was declared with other types"
 expect refusal(`int a[961];`) == "1:10: the globals are too large for the machine's memory"
+
+expect body_outcome(`if (0) return 1; else if (NULL) return 2; else return 3;`) == "3"
+expect body_outcome(`int n = 0; while (n < 5) n += 2; do n++; while (0); return n;`) == "7"
+expect body_outcome(`int n = 1; { int n = 2; n++; } return n;`) == "1"
+expect body_outcome(`int n = 0; for (;;) if (++n == 4) break; return n;`) == "4"
+
+expect body_outcome(
+  `int n = 0; for (int i = 0, j = 9; i < j; i++, j--) { if (i % 2) continue; n += j; } return n;`
+) == "21"
+
+expect body_refusal("break;") == "this isn't inside a loop"
+expect body_refusal("if (1) int n;") == "expected an expression, but found `int`"
+expect body_refusal(`{`.repeat(5000)) == "this is nested too deeply"
+
+test "a variable dies however its scope is left" {
+  way_out = each("", "break;", "continue;")
+  expect body_outcome("int *p; do \{ int n = 1; p = &n; {way_out} } while (0); return *p;")
+    == "dangling"
+}
+
+test "each step is reported under its own line and text" {
+  source = "int main() \{\n  for (int i = 0; /* once */ i < 1; i++)\n    \{ int\n n; }\n}"
+  example = compile(source)
+  sites = steps_of(source).map(step => example.sites[step.site])
+  expect sites.map(site => "{site.line} {site.text}").join("|")
+    == "1 int main()|2 int i = 0;|2 i < 1;|3 int n;|4 }|2 i++|2 i < 1;|4 (the end of the for loop)|5 }"
+}
