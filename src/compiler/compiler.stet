@@ -1,9 +1,9 @@
 // Compiles an example, written in a small part of C, in one pass.
-part type_syntax, declarations, expressions, operators, statements
+part type_syntax, declarations, expressions, operators, statements, initializers, library
 
 import scan
 import ../memory
-import ../program { Function, Instruction, Op, Operator, Program, Site, Variable }
+import ../program { Function, Instruction, Op, Operator, Piece, Program, Site, Variable }
 import ../tokens { Token }
 import ../types { TypeId, Types }
 
@@ -30,6 +30,7 @@ type Compiler {
   first_calls: Map<Int, Int> = Map(),  // The token at which each function is first called.
   function: Int = program.globals,  // The one that's being compiled.
   site: Int = 0,
+  literal_count: Int = 0,
 }
 
 pub fn compile(source: Str) -> Program fails scan.ParseError {

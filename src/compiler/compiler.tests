@@ -127,3 +127,45 @@ test "each step is reported under its own line and text" {
   expect sites.map(site => "{site.line} {site.text}").join("|")
     == "1 int main()|2 int i = 0;|2 i < 1;|3 int n;|4 }|2 i++|2 i < 1;|4 (the end of the for loop)|5 }"
 }
+
+fn printed(body: Str) -> Text {
+  var output = List<u8>()
+  for step in steps_of(in_main(body)) {
+    for remark in step.remarks {
+      if remark is :printed(bytes) { output.extend(bytes) }
+    }
+  }
+
+  output.utf8_lossy()
+}
+
+// Returns the type that each allocation's items are described by.
+fn block_types(body: Str) -> List<Text> {
+  example = compile(in_main(body))
+  example.code.filter_map(instruction => {
+    :allocate(item, _) = instruction.op else return none
+    example.types.name(item)
+  })
+}
+
+expect block_types("struct P *p = malloc(12); void *v = (int **)calloc(2, 4); v = malloc(1);")
+  == ["P", "int*", "char"]
+
+expect body_outcome("int *p = calloc(3, 4); free(NULL); return p[2] + !malloc(70000);") == "1"
+expect body_outcome("return !calloc(-1, -1) + !calloc(65536, 65536);") == "2"
+expect body_outcome("int *p = malloc(4); free(p); free(p);") == "double_free"
+expect body_outcome("int n; free(&n);") == "not_on_heap"
+
+expect body_outcome(`int a[] = {1, (2, 3), 4,}; return sizeof a * 10 + a[1];`) == "123"
+expect body_outcome(`struct P p[2] = {{'a', 2}, {0}}; return p[0].x + p[0].y + p[1].y;`) == "2"
+expect body_outcome(`char s[] = "hi", *t[] = {"a", "bc"}; return sizeof s + t[1][1];`) == "102"
+expect body_outcome(`char *s = "hi"; *s = 0;`) == "read_only"
+expect body_outcome(`char s[2] = "hi"; printf("%s", s);`) == "out_of_bounds"
+expect body_refusal(`int a[1] = {1, 2};`) == "this is more than `int[1]` holds"
+expect body_refusal(`char s[1] = "hi";`) == "this string doesn't fit in `char[1]`"
+
+expect printed(`printf("%d%% %x %c %s %p\n", -5, -1, 65, "é", malloc(1));`)
+  == "-5% ffffffff A é 0x1000\n"
+
+expect body_refusal(`printf("%f", 1);`) == "printf only knows %d, %i, %x, %c, %s, %p and %%"
+expect body_refusal(`printf("%d");`) == "expected `,`, but found `)`"

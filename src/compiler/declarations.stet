@@ -111,21 +111,28 @@ fn Compiler.parameters(edit self) -> List<Declarator> {
 fn Compiler.variables(edit self, base: TypeId) {
   if @eat(";") { return }
   loop {
-    Declarator { name, type_id, is_open_array } = @declarator(base)
-    if is_open_array { fail @error(explain(:no_size)) }
-    index = @add_variable(name, type_id)
-    is_global = @function == program.globals
-    if not is_global { @emit(:declare(index, false)) }
-    if @eat("=") {
-      @emit(if is_global { :global(index) } else { :local(index) })
-      @assign(type_id)
-      @emit(:discard)
-    }
-
+    @declare_variable(base)
     if not @eat(",") { break }
   }
 
   @expect_symbol(";")
+}
+
+fn Compiler.declare_variable(edit self, base: TypeId) {
+  declared = @declarator(base)
+  has_value = @eat("=")
+  var type_id = declared.type_id
+  if declared.is_open_array {
+    if not has_value { fail @error(explain(:no_size)) }
+    type_id = @array_of(type_id, @count_items())
+  }
+
+  index = @add_variable(declared.name, type_id)
+  is_global = @function == program.globals
+  if not is_global { @emit(:declare(index, has_value and @sees_items(type_id))) }
+  if has_value {
+    @initializer(if is_global { :global(index) } else { :local(index) }, 0, type_id)
+  }
 }
 
 fn Compiler.add_variable(edit self, name: Str, type_id: TypeId) -> Int {

@@ -7,6 +7,8 @@ type Operand {
   type_id: TypeId,
   is_place: Bool = false,
   is_null: Bool = false,  // It's 0 or NULL, as written.
+  // If it comes straight from malloc, this is that instruction's position.
+  allocation: Int? = none,
 }
 
 const number = Operand { type_id: types.int }
@@ -58,6 +60,7 @@ fn Compiler.convert(edit self, operand: Operand, to: TypeId) {
 }
 
 fn Compiler.reinterpret(edit self, value: Operand, to: TypeId) {
+  if value.allocation is some(allocation) { @describe_block(allocation, to) }
   if value.type_id != to and @output.types.is_integer(to) { @emit(:narrow(@output.types.size(to))) }
 }
 
@@ -195,6 +198,11 @@ fn Compiler.primary(edit self) -> Operand {
     return @constant(value)
   }
 
+  if copy @peek().kind is :string(bytes) {
+    @at += 1
+    return @string_literal(bytes)
+  }
+
   if @eat("NULL") {
     @emit(:push(0))
     return Operand { type_id: @output.types.pointer_to(types.void), is_null: true }
@@ -213,7 +221,7 @@ fn Compiler.primary(edit self) -> Operand {
     some(:global(index)) => @variable(:global(index), program.globals, index)
     some(:function(function)) => @call(function)
     some(:alias(_)) => fail @error("`{name}` is a type, and not a value")
-    none => fail @error("`{name}` hasn't been declared")
+    none => @library_call(name)
   }
 }
 

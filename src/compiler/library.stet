@@ -1,0 +1,81 @@
+// Compiles calls of the built-in functions: malloc, calloc, free and printf.
+part of compiler
+
+fn Compiler.library_call(edit self, name: Str) -> Operand {
+  match name {
+    "malloc" => {
+      @emit(:push(1))
+      @arguments([types.int])
+      @allocation(is_zeroed: false)
+    }
+    "calloc" => {
+      @arguments([types.int, types.int])
+      @allocation(is_zeroed: true)
+    }
+    "free" => {
+      any_pointer = @output.types.pointer_to(types.void)
+      @arguments([any_pointer])
+      @emit(:free)
+      Operand { type_id: types.void }
+    }
+    "printf" => @printf()
+    else => fail @error("`{name}` hasn't been declared")
+  }
+}
+
+// A block is plain bytes unless `describe_block` says more.
+fn Compiler.allocation(edit self, is_zeroed: Bool) -> Operand {
+  allocation = @emit(:allocate(types.char, is_zeroed))
+  Operand { type_id: @output.types.pointer_to(types.void), allocation }
+}
+
+// A new block is described by the type of pointer that it's first converted to.
+fn Compiler.describe_block(edit self, allocation: Int, pointer: TypeId) {
+  item = @output.types.pointee(pointer) else return
+  :allocate(_, is_zeroed) = @output.code[allocation].op else panic("this is malloc's instruction")
+  if @output.types.size(item) > 0 { @output.code[allocation].op = :allocate(item, is_zeroed) }
+}
+
+table conversion(letter: u8) -> Piece? {
+  'd' or 'i' => :decimal
+  'x'        => :hex
+  'c'        => :letter
+  's'        => :string
+  'p'        => :address
+  '%'        => :text(['%'])
+  else       => none
+}
+
+fn Compiler.printf(edit self) -> Operand {
+  @expect_symbol("(")
+  :string(format) = copy @peek().kind else fail @unexpected("a format in quotes")
+  @at += 1
+  pieces = parse_format(format) else fail @error("printf only knows %d, %i, %x, %c, %s, %p and %%")
+  for piece in pieces {
+    wanted = match piece {
+      :text(_) => continue
+      :decimal | :hex | :letter => types.int
+      :string => @output.types.pointer_to(types.char)
+      :address => @output.types.pointer_to(types.void)
+    }
+
+    @expect_symbol(",")
+    argument = @assignment()
+    @convert(argument, wanted)
+  }
+
+  @expect_symbol(")")
+  @emit(:print(pieces))
+  Operand { type_id: types.void }
+}
+
+fn parse_format(format: [u8]) -> List<Piece>? {
+  var pieces = List<Piece>(), rest = format
+  loop {
+    (text, after) = rest.cut('%')
+    pieces.push(:text(text))
+    remainder = after else return pieces
+    pieces.push(try conversion(try remainder.first()))
+    rest = remainder[1..]
+  }
+}
