@@ -1,0 +1,39 @@
+// The short texts that are written in boxes. They're all ASCII, so a byte is a column.
+import ./objects { Object }
+import ./program { Program }
+import ./scene { Row }
+
+const longest = 40
+
+// One very long name would push every other box off the screen, so its middle is left out.
+fn shorten(text: Str) -> Text {
+  if text.size <= longest { return text }
+  "{text.first_bytes(longest / 2 - 1)}..{text.last_bytes(longest / 2 - 1)}"
+}
+
+pub fn title(example: Program, object: Object) -> Text {
+  match object.role {
+    :frame(function) => shorten(example.functions[function].name)
+    :block(number) => "#{number} {shorten(block_type(example, object))}"
+    :variable(_, _) => panic("a variable is drawn in its frame's box")
+  }
+}
+
+fn block_type(example: Program, block: Object) -> Text {
+  name = example.types.name(block.type_id)
+  item_size = example.types.size(block.type_id)
+  if block.size == item_size { return name }
+  if block.size % item_size == 0 { return "{name}[{block.size / item_size}]" }
+  "{name}, {block.size.with_noun("byte", "bytes")}"
+}
+
+pub fn label(row: Row) -> Text { shorten(row.cell.label) }
+
+// Returns the width of a box that fits a title, with its corners and an address along the bottom.
+pub fn title_width(text: Str) -> Int { max(text.size + 4, "+ LOST  0x0000 +".size) }
+
+// Returns the width of a box that fits a row, with its walls and a column for the change mark.
+pub fn row_width(row: Row) -> Int { label(row).size + row.value_text().size + 5 }
+
+expect shorten("a".repeat(40)).size == 40
+expect shorten("start{"x".repeat(99)}[7]") == "startxxxxxxxxxxxxxx..xxxxxxxxxxxxxxxx[7]"

@@ -1,0 +1,36 @@
+import ./compiler/compiler
+
+const source = """
+  struct Node \{ int value; struct Node *next; };
+  void link(struct Node **where, struct Node *to) \{ *where = to; }
+  int main() \{
+    struct Node *a = malloc(8);
+    link(&a->next, a);
+    struct Node *b = malloc(8);
+    a->next = b;
+    b->value = -2000000000;
+    link(&a, NULL);
+    free(b);
+  }
+  """
+
+test "it finds each box's life and widest row" {
+  found = survey(compiler.compile(source), 100)
+  lives = found.subjects.map(subject => (subject.life.start, subject.life.end))
+  expect lives == [(1, 15), (2, 16), (3, 5), (7, 14), (10, 12)]
+  expect found.subjects.map(subject => subject.caller) == [none, none, 0, none, 0]
+  expect found.subjects[3].width == "|*value -2000000000 |".size
+  expect (found.most_to_stack, found.most_to_heap) == (1, 3)
+}
+
+test "a link knows how full the heap was" {
+  expect survey(compiler.compile(source), 100).links == [
+    Link { from: 1, row: 1, to: 1, life: Period { start: 4, end: 8 }, fullness: 2, steps_full: 1 },
+    Link { from: 1, row: 1, to: 3, life: Period { start: 8, end: 14 }, fullness: 2, steps_full: 6 },
+  ]
+}
+
+test "it stops at the last step that's allowed" {
+  found = survey(compiler.compile(`int main() { for (;;) malloc(1); }`), 7)
+  expect found.subjects.map(subject => subject.life.end) == [8, 8, 8, 8]
+}
