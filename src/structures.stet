@@ -1,0 +1,184 @@
+// Recognizes lists and trees, and picks for each block the one block that it's drawn after or
+// under.
+//
+// A struct's own description says which of its fields can link it to its kind, and the run shows
+// which of those only point back, as `prev` and `parent` do. One forward field makes a list, and
+// more make a tree.
+import graph
+import ./survey { Link, Subject, Survey }
+import ./types { Cell, TypeId, Types }
+
+// When two fields mirror each other, these names settle which of them points back.
+const backward_names = ["prev", "parent", "back"]
+
+// A field that leads to more of the same struct. `row` is its row in the struct's box.
+pub data Branch { row: Int, label: Text }
+
+pub type Form = single | list | tree
+
+pub data Member {
+  form: Form,
+  parent: Int? = none,
+  row: Int = 0,              // The parent's row that points here.
+  children: List<Int> = [],  // The best supported come first.
+}
+
+pub data Structures {
+  members: List<Member>,  // One for each subject of the survey. They make a forest.
+  branches: Map<TypeId, List<Branch>>,
+}
+
+pub fn form_of(branches: [Branch]) -> Form {
+  match branches.size {
+    0 => :single
+    1 => :list
+    else => :tree
+  }
+}
+
+// Returns the struct that a subject is, if it's a block with just one.
+fn node_type(descriptions: Types, subject: Subject) -> TypeId? {
+  type_id = subject.object.type_id
+  if descriptions.is_record(type_id) and subject.object.size == descriptions.size(type_id) {
+    type_id
+  } else {
+    none
+  }
+}
+
+// Returns the struct that both ends of a link are, if they're the same.
+fn shared_type(descriptions: Types, found: Survey, link: Link) -> TypeId? {
+  type_id = try node_type(descriptions, found.subjects[link.from])
+  if node_type(descriptions, found.subjects[link.to]) == type_id { type_id } else { none }
+}
+
+pub fn recognize(descriptions: Types, found: Survey) -> Structures {
+  var own_links = Map<TypeId, List<Link>>()
+  for subject in found.subjects {
+    if node_type(descriptions, subject) is some(type_id) {
+      _ = own_links.get_or_insert(type_id, [])
+    }
+  }
+
+  for link in found.links {
+    if shared_type(descriptions, found, link) is some(type_id) { own_links[type_id].push(link) }
+  }
+
+  var branches = Map<TypeId, List<Branch>>()
+  for type_id, links in own_links {
+    branches[type_id] = forward_fields(descriptions, type_id, links)
+  }
+
+  members = found.subjects.map(subject => Member {
+    form: if node_type(descriptions, subject) is some(id) {
+      form_of(branches[id])
+    } else {
+      :single
+    },
+  })
+
+  var structures = Structures { members, branches }
+  structures.choose_parents(descriptions, found)
+  structures
+}
+
+// A field points back if most of its links are answered by a link in a forward field.
+fn forward_fields(descriptions: Types, type_id: TypeId, links: [Link]) -> List<Branch> {
+  var forward = Map<Int, Branch>()
+  for row, cell in descriptions.cells(Cell { label: "", type_id, offset: 0 }) {
+    if descriptions.pointee(cell.type_id) == type_id {
+      forward[row] = Branch { row, label: cell.label }
+    }
+  }
+
+  by_ends = links.group_by(link => (link.from, link.to))
+  by_row = links.group_by(link => link.row)
+  candidates = forward.values()
+    .filter(branch => by_row.has(branch.row))
+    .sorted_by(
+      branch => (
+        not backward_names.any(name => branch.label.lower_ascii().contains(name)),
+        -by_row[branch.row].size,
+        -branch.row,
+      )
+    )
+  for Branch { row, .. } in candidates {
+    answered = by_row[row].count(link => {
+      answers = by_ends.get((link.to, link.from)) else return false
+      answers.any(
+        answer => answer.row != row and forward.has(answer.row) and lasts_with(link, answer)
+      )
+    })
+
+    if answered * 2 > by_row[row].size { _ = forward.swap_remove(row) }
+  }
+
+  forward.values().sorted_by(branch => branch.row)
+}
+
+// A rotation makes two nodes point at each other too, but only for a moment.
+fn lasts_with(link: Link, answer: Link) -> Bool {
+  link.life.overlap(answer.life) * 2 > link.life.end - link.life.start
+}
+
+// Says whether a subject follows its parent in a list.
+pub fn Structures.is_in_list(self, found: Survey, index: Int) -> Bool {
+  parent = @members[index].parent else return false
+  @members[index].form is :list
+    and @members[parent].form is :list
+    and found.subjects[parent].object.type_id == found.subjects[index].object.type_id
+}
+
+// Makes each child of a forest join its parent, without ever closing a cycle.
+type Forest { groups: graph.UnionFind = graph.UnionFind.new(), roots: Map<Int, Int> = Map() }
+
+fn Forest.root(edit self, index: Int) -> Int { @roots.get(@groups.find(index)) else index }
+
+fn Forest.adopt(edit self, edit members: [Member], parent: Int, row: Int, child: Int) -> Bool {
+  root = @root(parent)
+  if members[child].parent is not none or not @groups.union(parent, child) { return false }
+  @roots[@groups.find(parent)] = root
+  members[child].parent = parent
+  members[child].row = row
+  members[parent].children.push(child)
+  true
+}
+
+// Links are taken in order of how well they describe the structure when it was fullest.
+fn Structures.choose_parents(edit self, descriptions: Types, found: Survey) {
+  var own = List<Link>(), others = List<Link>()
+  for link in found.links.sorted_by(link => (-link.fullness, -link.steps_full, link.life.start)) {
+    match shared_type(descriptions, found, link) {
+      some(type_id) => if @branches[type_id].any(branch => branch.row == link.row) {
+        own.push(link)
+      }
+      none => others.push(link)
+    }
+  }
+
+  // First each field gets one child. Then come those that it pointed to at other times.
+  var forest = Forest {}, filled = Set<(Int, Int)>()
+  for link in own {
+    if filled.has((link.from, link.row)) { continue }
+    if forest.adopt(edit @members, link.from, link.row, link.to) {
+      filled.add((link.from, link.row))
+    }
+  }
+
+  for link in own {
+    _ = forest.adopt(edit @members, link.from, link.row, link.to)
+  }
+
+  // A list that runs into the middle of another, as after a pop and a push, goes in just there.
+  for link in own {
+    head = forest.root(link.from)
+    if @is_in_list(found, link.to) and @members[link.to].parent is some(previous) {
+      _ = forest.adopt(edit @members, previous, link.row, head)
+    }
+  }
+
+  // An owner is usually older than what it owns, and a link the other way is a back pointer.
+  for link in others.sorted_by(link => link.from > link.to) {
+    _ = forest.adopt(edit @members, link.from, link.row, link.to)
+  }
+}

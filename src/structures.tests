@@ -1,0 +1,66 @@
+import ./compiler/compiler
+
+// Describes the forest, as in "list(next) 1>2 2>3", where the numbers are the blocks'.
+fn recognized(fields: Str, body: Str) -> Text {
+  example = compiler.compile("""
+    typedef struct N \{ {fields} } N;
+    N *make() \{ return calloc(1, sizeof(N)); }
+    int main() \{ N *a = make(), *b = make(), *c = make(); {body} a = a; a = a; a = a; }
+    """)
+  found = survey.survey(example, 1000)
+  structures = recognize(example.types, found)
+  branches = structures.branches[TypeId(4)]
+  var text = "{form_of(branches).name}({branches.map(branch => branch.label).join(" ")})"
+  for index, member in structures.members {
+    for child in member.children {
+      text.add(" {number_of(found, index)}>{number_of(found, child)}")
+    }
+  }
+
+  text
+}
+
+fn number_of(found: Survey, index: Int) -> Int {
+  if found.subjects[index].object.role is :block(number) {
+    number
+  } else {
+    panic("frames have no links")
+  }
+}
+
+const next = "struct N *next;"
+
+test "a list is recognized in whatever order it's linked" {
+  expect recognized(next, "c->next = b; b->next = a;") == "list(next) 2>1 3>2"
+}
+
+test "a ring is cut at its newest link" {
+  expect recognized(next, "a->next = b; b->next = c; c->next = a;") == "list(next) 1>2 2>3"
+}
+
+test "a doubly linked list is a list" {
+  body = "a->next = b; b->prev = a; b->next = c; c->prev = b;"
+  expect recognized("struct N *prev, *next;", body) == "list(next) 1>2 2>3"
+  renamed = body.replace("next", "on").replace("prev", "off")
+  expect recognized("struct N *on, *off;", renamed) == "list(on) 1>2 2>3"
+}
+
+test "a tree's parent pointers aren't branches" {
+  expect recognized("struct N *up, *l, *r;", "a->up = b; b->l = a; c->up = b; b->r = c;")
+    == "tree(l r) 2>1 2>3"
+}
+
+test "a rotated tree is still a tree, with the shape that lasted" {
+  expect recognized("struct N *l, *r;", "a->r = b; b->r = c; b->l = a; a->r = NULL;")
+    == "tree(l r) 2>3 2>1"
+}
+
+test "a node that's pushed after a pop joins the same list" {
+  // #4's link lasts longer than #3's did, so it's #3 that's fitted in.
+  expect recognized(next, "b->next = a; c->next = b; free(c); c = make(); c->next = b;")
+    == "list(next) 2>1 4>2 4>3"
+}
+
+test "a block hangs from its owner" {
+  expect recognized("char *name;", "b->name = malloc(3);") == "single() 2>4"
+}
