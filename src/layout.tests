@@ -1,0 +1,83 @@
+import ./compiler/compiler
+import ./scripts
+
+fn plan_for(source: Str, width: Int) -> (Survey, Plan) {
+  example = compiler.compile(source)
+  found = survey.survey(example, 100_000)
+  made = plan(found, structures.recognize(example.types, found), width)
+  (found, made)
+}
+
+// Returns the blocks' places, in order of allocation.
+fn blocks(source: Str, width: Int = 120) -> List<Rect> {
+  (found, made) = plan_for(source, width)
+  found.subjects.filter(subject => subject.is_block()).map(subject => made.places[subject.id])
+}
+
+fn list_example(body: Str) -> Text {
+  """
+    typedef struct N \{ struct N *next; } N;
+    N *push(N *next) \{ N *n = malloc(4); n->next = next; return n; }
+    int main() \{ {body} }
+    """
+}
+
+type Width = Int where 40 <= it <= 200
+
+test "boxes that are alive together have space between them, and fit the width" (
+  seed: Int,
+  width: Width,
+) {
+  (found, made) = plan_for(scripts.generate(seed, 150).source, width)
+  for index, first in found.subjects {
+    a = made.places[first.id]
+    expect a.width >= first.width and a.height == first.height
+    expect a.x >= 0 and a.y >= 0 and a.x + a.width < made.width and a.y + a.height < made.height
+    expect made.width <= max(width, made.heap_x + 20 + edge)
+    for second in found.subjects[..index] {
+      if first.life.overlap(second.life) == 0 { continue }
+      b = made.places[second.id]
+      expect a.x >= b.x + b.width + 4
+        or b.x >= a.x + a.width + 4
+        or a.y >= b.y + b.height + 2
+        or b.y >= a.y + a.height + 2
+    }
+  }
+}
+
+test "a list runs from left to right, and wraps" {
+  source = list_example("N *head = push(push(push(NULL)));")
+  [third, second, first] = blocks(source) else panic("there are three")
+  expect first.x < second.x < third.x and first.y == second.y == third.y
+  [wrapped, _, start] = blocks(source, 70) else panic("there are three")
+  expect wrapped.x == start.x and wrapped.y > start.y
+}
+
+test "a tree's children are below it, each on its own side" {
+  source = """
+    struct T \{ struct T *left, *right; };
+    int main() \{
+      struct T *root = malloc(8);
+      root->right = malloc(8); root->left = malloc(8); root->left->right = malloc(8);
+    }
+    """
+  [root, right, left, inner] = blocks(source) else panic("there are four")
+  expect left.x < root.x < right.x and left.x < inner.x
+  expect root.y < left.y < inner.y and left.y == right.y
+}
+
+test "space is used again, so a long run with few blocks stays small" {
+  body = each(
+    "for (int i = 0; i < 300; i++) \{ N *n = push(NULL); free(n); }",
+    "N *top = push(NULL); for (int i = 0; i < 300; i++) \{ N *n = push(top); free(n); }",
+    "N **slot = malloc(4); for (int i = 0; i < 300; i++) \{ *slot = push(NULL); free(*slot); }",
+    "N *a = push(NULL); for (int i = 0; i < 300; i++) \{ N *b = a->next = push(NULL); free(a); a = b; }",
+  )
+  expect plan_for(list_example(body), 120).1.height < 20
+}
+
+test "frames are stacked in order of their calls" {
+  (found, made) =
+    plan_for(`int g; int f(int n) { return n ? f(n - 1) : 0; } int main() { f(1); f(0); }`, 80)
+  expect found.subjects.map(subject => made.places[subject.id].y) == [0, 3, 5, 8, 5]
+}
