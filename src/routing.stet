@@ -1,0 +1,179 @@
+// Finds a short and plain path for an arrow, by an A* search over cells and directions.
+part of wires
+
+// Nobody can follow a line that's several screens tall, so the target is named instead.
+const tallest_arrow = 200
+const slack = 16  // How many rows a path may stray above or below its ends.
+
+const level_cost = 2
+const upright_cost = 3
+const bend_cost = 7
+const crossing_cost = 12
+const planned_cost = 10  // An arrow here will have to move when the box comes.
+const hugging_cost = 3
+const wrong_side_cost = 40
+
+// A step of a path, into the cell at x and y.
+data Move { x: Int, y: Int, direction: Direction }
+
+// The best way found to make a move. It's left over from an earlier search unless `round` is this
+// one.
+type Mark { round: Int = 0, cost: Int = 0, previous: Move? = none }
+
+// `estimate` is the least that a path through this move can cost.
+type Candidate { estimate: Int, cost: Int, move: Move, is_last: Bool }
+
+// This is kept between searches, so that each one only touches what it explores.
+type Search {
+  width: Int,
+  marks: List<Mark>,
+  queue: Heap<Candidate> = Heap(),
+  round: Int = 0,
+  top: Int = 0,
+  bottom: Int = 0,
+}
+
+fn Search.new(width: Int, height: Int) -> Search {
+  rows = min(height, tallest_arrow + 2 * slack + 1)
+  Search { width, marks: List.filled(rows * width * Direction.all.size, Mark {}) }
+}
+
+fn Search.mark(self, move: Move) -> edit Mark {
+  @marks[((move.y - @top) * @width + move.x) * 4 + Int(move.direction)]
+}
+
+// Of two that tie, the one that has come further goes first, so a line turns as late as it can.
+fn is_sooner(a: Candidate, b: Candidate) -> Bool {
+  a.estimate < b.estimate or (a.estimate == b.estimate and a.cost > b.cost)
+}
+
+fn Search.offer(edit self, previous: Move?, candidate: Candidate) {
+  round = @round
+  edit mark = @mark(candidate.move)
+  if mark.round == round and mark.cost <= candidate.cost { return }
+  mark = Mark { round, cost: candidate.cost, previous }
+  @queue.push(candidate, is_sooner)
+}
+
+fn Search.path_to(self, last: Move) -> List<Move> {
+  var path: List<Move> = [last]
+  while @mark(path[path.size - 1]).previous is some(previous) { path.push(previous) }
+  path.reverse()
+  path
+}
+
+fn Terminal.is_whole_box(self) -> Bool { @y == @box.y }
+
+// Returns the least that it can cost to get from a cell to one of the target's arrowheads.
+fn Terminal.distance(self, x: Int, y: Int) -> Int {
+  (left, right) = (@box.x - 1, @box.x + @box.width)
+  if not @is_whole_box() {
+    return min((x - left).abs(), (x - right).abs()) * level_cost + (y - @y).abs() * upright_cost
+  }
+
+  max(max(left - x, x - right), 0) * level_cost + max(@y - 1 - y, y - @y) * upright_cost
+}
+
+// Returns the way that an arrowhead in this cell would point, and what it costs to end there.
+fn Terminal.entrance(self, x: Int, y: Int) -> (Direction, Int)? {
+  if y == @y and x == @box.x - 1 { return (:right, 0) }
+
+  // A pointer needs its right side for its own arrow.
+  if y == @y and x == @box.x + @box.width {
+    return (:left, if @is_pointer { wrong_side_cost } else { 0 })
+  }
+
+  if @is_whole_box() and y == @y - 1 and @box.x < x < @box.x + @box.width - 1 {
+    return (:down, (x - @box.x - @box.width / 2).abs() / 2)
+  }
+
+  none
+}
+
+fn Wires.find_path(edit self, source: Terminal, target: Terminal) -> List<Move>? {
+  if (source.y - target.y).abs() > tallest_arrow { return none }
+  @search.round += 1
+  @search.queue.clear()
+  @search.top = max(min(source.y, target.y) - slack, 0)
+  @search.bottom = min(max(source.y, target.y) + slack + 1, @height)
+  @offer_starts(source, target)
+
+  while @search.queue.pop(is_sooner) is some(best) {
+    if best.cost > @search.mark(best.move).cost { continue }
+    if best.is_last { return @search.path_to(best.move) }
+    here = @cell(best.move.x, best.move.y)
+    may_turn = here.arms == 0 and here.ground is :open
+    for direction in Direction.all {
+      is_turn = direction != best.move.direction
+      if is_turn and (not may_turn or direction.arm == best.move.direction.back_arm) { continue }
+      move = Move { x: best.move.x + direction.dx, y: best.move.y + direction.dy, direction }
+
+      // Its own exit.
+      if move.x == source.box.x + source.box.width and move.y == source.y { continue }
+      (extra, is_last) = @price(move, target) else continue
+      cost = best.cost
+        + extra
+        + (if direction.dy == 0 { level_cost } else { upright_cost })
+        + Int(is_turn) * bend_cost
+      @search.offer(best.move, Candidate {
+        estimate: cost + target.distance(move.x, move.y),
+        cost,
+        move,
+        is_last,
+      })
+    }
+  }
+
+  none
+}
+
+// An arrow within one column of boxes, as from frame to frame, keeps to the left of it. That leaves
+// the right for those that go to the heap.
+fn Wires.offer_starts(edit self, source: Terminal, target: Terminal) {
+  is_in_column = source.box.x == target.box.x
+  starts = [
+    (source.box.x + source.box.width, Direction.right, if is_in_column { bend_cost } else { 0 }),
+    (source.box.x - 1, Direction.left, if is_in_column { 0 } else { bend_cost }),
+  ]
+  for (x, direction, cost) in starts {
+    // A pointer to itself needs one side for its arrowhead.
+    if x < 0
+        or @cell(x, source.y).arms != 0
+        or (direction is :left and target.entrance(x, source.y) is not none) {
+      continue
+    }
+
+    move = Move { x, y: source.y, direction }
+    @search.offer(none, Candidate {
+      estimate: cost + target.distance(x, source.y),
+      cost,
+      move,
+      is_last: false,
+    })
+  }
+}
+
+// Returns what a move costs beyond its length, and whether it ends the path, or none if it's
+// barred.
+fn Wires.price(self, move: Move, target: Terminal) -> (Int, Bool)? {
+  Move { x, y, direction } = move
+  if not 0 <= x < @width or not @search.top <= y < @search.bottom { return none }
+  cell = @cell(x, y)
+  if target.entrance(x, y) is some((inward, cost)) and cell.arms == 0 {
+    return if direction == inward { (cost, true) } else { none }
+  }
+
+  if cell.ground is not :open { return none }
+  if cell.arms == 0 {
+    is_over_box = y + 1 < @height and @cell(x, y + 1).ground is :solid
+    is_under_box = y > 0 and @cell(x, y - 1).ground is :solid
+    return (
+      Int(cell.is_planned) * planned_cost + Int(is_over_box or is_under_box) * hugging_cost,
+      false,
+    )
+  }
+
+  if cell.arms.count_ones() != 2 or (cell.arms & direction.back_arm) != 0 { return none }
+  if cell.across == @net_of(target) { return (0, true) }
+  if (cell.arms & direction.arm) == 0 { (crossing_cost, false) } else { none }
+}
