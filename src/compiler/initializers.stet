@@ -37,7 +37,7 @@ fn Compiler.initializer(edit self, address: Op, offset: Int, type_id: TypeId) {
   max_depth 200
 
   if not @sees_items(type_id) {
-    @emit(address)
+    @emit(copy address)
     @advance_by(offset)
     @assign(type_id)
     @emit(:discard)

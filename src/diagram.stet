@@ -1,0 +1,159 @@
+// Keeps the picture up to date, by drawing again only the boxes, rows and arrows that a step
+// changed.
+import ./canvas { Canvas }
+import ./labels
+import ./layout { Plan, Rect }
+import ./machine { address_text }
+import ./objects { ObjectId, Objects }
+import ./program { Program }
+import ./scene { Scene, Spot, Update }
+import ./wires { Terminal, Wire, Wires }
+
+pub type Diagram {
+  plan: Plan,  // This is never changed, so a box can't move.
+  canvas: Canvas,
+  wires: Wires,
+  arrows: Map<Spot, Wire> = Map(),
+  nets: Map<u32, Set<Spot>> = Map(),
+  marked: Set<Spot> = Set(),  // The rows and boxes that are marked as changed by the last step.
+  fresh: Set<ObjectId> = Set(),
+  // The pointers that have a sign in place of an arrow, which a note has to explain.
+  pub readonly flagged: Set<Spot> = Set(),
+}
+
+// What the diagram reads in order to draw.
+pub data Sources { example: read Program, objects: read Objects, scene: read Scene }
+
+pub fn Diagram.new(take plan: Plan) -> Diagram {
+  Diagram { canvas: Canvas.new(plan.width, plan.height), wires: Wires.new(plan), plan }
+}
+
+pub fn Diagram.text(edit self) -> Text {
+  heading = "{" ".repeat(@plan.stack_x)}STACK".pad_end(@plan.heap_x)
+  "{heading}HEAP\n{@canvas.text()}"
+}
+
+pub fn Diagram.apply(edit self, sources: Sources, update: Update) {
+  var rows = replace(edit @marked, Set()), borders = replace(edit @fresh, Set.of(update.opened))
+  var pointers = Set.of(update.changed)
+  for spot in update.changed {
+    @disconnect(spot)
+    if not @fresh.has(spot.card) { @marked.add(spot) }
+  }
+
+  for card in update.closed { @erase_box(card) }
+  for card in update.opened { pointers.add_all(@make_way(card)) }
+  for card in update.opened + update.lost {
+    borders.add(card)
+    for row in 0..sources.scene.cards[card].rows.size { rows.add(Spot { card, row }) }
+  }
+
+  // The links within a structure get the first choice of paths.
+  for spot in pointers.keys().sorted_by(spot => @plan.places[spot.card].x < @plan.heap_x) {
+    @connect(sources, spot)
+    rows.add(spot)
+  }
+
+  for card in borders {
+    if sources.scene.cards.has(card) { @draw_borders(sources, card) }
+  }
+
+  for spot in rows {
+    if sources.scene.cards.has(spot.card) { @draw_row(sources.scene, spot) }
+  }
+}
+
+fn Diagram.erase_box(edit self, card: ObjectId) {
+  box = @plan.places[card]
+  for row in 0..box.height - 2 { @disconnect(Spot { card, row }) }
+  @wires.vacate(box)
+  @canvas.clear(box)
+}
+
+// Erases the arrows that cross a new box's place, and returns their pointers.
+fn Diagram.make_way(edit self, card: ObjectId) -> Set<Spot> {
+  var displaced = Set<Spot>()
+  for net in @wires.occupy(@plan.places[card]) { displaced.add_all(@nets[net]) }
+  for spot in displaced { @disconnect(spot) }
+  displaced
+}
+
+fn Diagram.disconnect(edit self, spot: Spot) {
+  _ = @flagged.swap_remove(spot)
+  wire = @arrows.swap_remove(spot) else return
+  @wires.erase(edit @canvas, wire)
+  _ = @nets[wire.net].swap_remove(spot)
+  if @nets[wire.net].is_empty() { _ = @nets.swap_remove(wire.net) }
+}
+
+fn Diagram.connect(edit self, sources: Sources, spot: Spot) {
+  match sources.scene.row(spot).reading {
+    :arrow(_, _, target) => {
+      from = @terminal(sources, spot.card, spot.row)
+      to = @terminal(sources, target.card, target.row)
+      if @wires.connect(edit @canvas, from, to) is some(wire) {
+        @arrows[spot] = wire
+        @nets.get_or_insert(wire.net, Set()).add(spot)
+      } else {
+        @flagged.add(spot)
+      }
+    }
+    :dangling(_, _) | :outside(_, _) | :wild(_) => @flagged.add(spot)
+    :out_of_scope | :unset | :number(_) | :null => {}
+  }
+}
+
+fn Diagram.terminal(self, sources: Sources, card: ObjectId, which: Int?) -> Terminal {
+  box = @plan.places[card]
+  row = which else return Terminal { box, y: box.y }
+  type_id = sources.scene.row(Spot { card, row }).cell.type_id
+  Terminal {
+    box,
+    y: box.y + 1 + row,
+    is_pointer: sources.example.types.pointee(type_id) is not none,
+  }
+}
+
+// Returns a top or bottom border, which has `left` and `right` written in it.
+fn border(width: Int, left: Str, right: Str, is_lost: Bool) -> Text {
+  line = if is_lost { "╌" } else { "─" }
+  "{left}{line.repeat(width - left.char_count() - right.char_count())}{right}"
+}
+
+fn Diagram.draw_borders(edit self, sources: Sources, card: ObjectId) {
+  Rect { x, y, width, height } = @plan.places[card]
+  object = sources.objects.get(card)
+  is_lost = sources.scene.cards[card].is_lost
+  tag = if is_lost { " LOST " } else if @fresh.has(card) { " new " } else { "" }
+  @canvas.write(x, y, border(width, "┌ {labels.title(sources.example, object)} ", "┐", is_lost))
+  @canvas.write(
+    x,
+    y + height - 1,
+    border(width, "└{tag}", " {address_text(object.address)} ┘", is_lost),
+  )
+}
+
+fn Diagram.draw_row(edit self, scene: Scene, spot: Spot) {
+  box = @plan.places[spot.card]
+  y = box.y + 1 + spot.row
+  row = scene.row(spot)
+  wall = if scene.cards[spot.card].is_lost { "╎" } else { "│" }
+  mark = if @marked.has(spot) { "*" } else { " " }
+  value = row.value_text()
+  label: Text = if row.is_in_scope { labels.label(row) } else { "" }
+  @canvas.write(box.x, y, "{wall}{mark}{label.pad_end(box.width - 4 - value.size)}{value} {wall}")
+
+  sign = sign_for(row.reading, @arrows.has(spot)) else return
+  is_left = @arrows.get(spot)?.direction == :left
+  @canvas.put(if is_left { box.x } else { box.x + box.width - 1 }, y, sign)
+}
+
+// Returns what's drawn in the wall beside a pointer.
+pub fn sign_for(reading: scene.Reading, has_arrow: Bool) -> Char? {
+  match reading {
+    :arrow(_, _, _) => if has_arrow { '●' } else { '○' }
+    :dangling(_, _) => '✗'
+    :outside(_, _) | :wild(_) => '!'
+    :out_of_scope | :unset | :number(_) | :null => none
+  }
+}
