@@ -2,15 +2,16 @@
 import printf
 import ./diagram { Diagram, Sources }
 import ./layout
-import ./machine { Machine }
+import ./machine { Machine, Step }
+import ./notes
 import ./program { Program }
-import ./scene { Scene }
+import ./scene { Scene, Update }
 import ./structures
 import ./survey
 
 pub data Settings { width: Int, max_steps: Int }
 
-pub type Ending = finished | faulted | out_of_steps
+pub type Ending = finished | faulted(line: Int, reason: Text) | out_of_steps
 
 pub fn present<E>(example: Program, settings: Settings, show: fn(Str) fails E) -> Ending {
   found = survey.survey(example, settings.max_steps)
@@ -21,14 +22,36 @@ pub fn present<E>(example: Program, settings: Settings, show: fn(Str) fails E) -
     if machine.step_count == settings.max_steps { return :out_of_steps }
     step = machine.step(example)
     update = scene.update(example, machine.memory, step)
-    diagram.apply(Sources { example, objects: machine.memory.objects, scene }, update)
-
-    site = example.sites[step.site]
-    var page = "Step {step.number}, line {site.line}: {printf.replace_control_chars(site.text)}\n"
-    if not update.is_empty() { page.add("\n{diagram.text()}") }
-    show("{page}\n")
-    if step.fault is not none { return :faulted }
+    sources = Sources { example, objects: machine.memory.objects, scene }
+    diagram.apply(sources, update)
+    show(page(sources, edit diagram, step, update))
+    if step.fault is some(fault) {
+      return :faulted(example.sites[step.site].line, notes.fault_text(sources, fault))
+    }
   }
 
   :finished
+}
+
+// A step that changes nothing has no picture, unless it's the one that goes wrong.
+fn page(sources: Sources, edit diagram: Diagram, step: Step, update: Update) -> Text {
+  site = sources.example.sites[step.site]
+  var text = "Step {step.number}, line {site.line}: {printf.replace_control_chars(site.text)}\n"
+  var lines = notes.happenings(sources, step, update)
+  if not update.is_empty() or step.fault is not none {
+    text.add("\n{diagram.text()}\n")
+    for spot in diagram.flagged.keys().sorted_by(spot => (spot.card, spot.row)) {
+      lines.push(notes.flag(sources, spot))
+    }
+  } else if lines.is_empty() {
+    lines.push("Nothing changes.")
+  }
+
+  if step.fault is some(fault) {
+    lines.push("The program stops here: {notes.fault_text(sources, fault)}.")
+  }
+
+  for line in lines { text.add("  {line}\n") }
+  if not lines.is_empty() { text.add("\n") }
+  text
 }

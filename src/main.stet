@@ -42,7 +42,7 @@ fn main() -> u8 {
 
   match ending {
     :finished => 0
-    :faulted => 1
+    :faulted(line, reason) => report(1, "line {line}: the program stops: {reason}")
     :out_of_steps => report(1, "stopped after {options.max_steps} steps; --max-steps allows more")
   }
 }

@@ -25,8 +25,11 @@ test "each way of stopping has its exit code" with scenarios {
     }
 
     expect run_command("tiny.c --width 3").exit_code == 2
-    expect run_command("", input: `int main() { return 1 / 0; }`).exit_code == 1
     expect run_command("tiny.c --max-steps 4").exit_code == 0
+
+    faulty = run_command("", input: `int main() { return 1 / 0; }`)
+    expect faulty.exit_code == 1
+    expect faulty.stderr == "memdraw: line 1: the program stops: it divides by zero\n"
 
     endless = run_command("--max-steps 3", input: `int main() { for (;;); }`)
     expect endless.exit_code == 1 and endless.stdout.count("Step ") == 3

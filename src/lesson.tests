@@ -1,0 +1,48 @@
+import ./compiler/compiler
+
+fn pages(source: Str) -> List<Text> {
+  var shown = List<Text>()
+  _ = present(
+    compiler.compile(source),
+    Settings { width: 120, max_steps: 1000 },
+    page => shown.push(page),
+  )
+  shown
+}
+
+// Returns the notes of the last step before main returns, or of the step that goes wrong.
+fn last_notes(body: Str) -> Text {
+  all = pages("int *id(int *p) \{ return p; } int main() \{ {body} }")
+  last = all.last_where(page => not page.contains("main returns")) else panic("main is called")
+  notes = last.lines().filter(line => line.starts_with("  ") and line.ends_with("."))
+  notes.map(line => line.trim()).join(" ")
+}
+
+expect last_notes("free(malloc(1));") == "Allocated block #1: 1 byte at 0x1000. Freed block #1."
+
+expect last_notes("int *p = malloc(8); p = NULL;")
+  == "Lost block #1 (8 bytes): the program can't reach it to free it."
+
+expect last_notes("malloc(99999);") == "There's no room for the block, so the result is NULL."
+expect last_notes("int n = 1; n = 1;") == "Nothing changes."
+expect last_notes("if (0);") == "The test is false."
+expect last_notes("return !id(NULL);") == "id returns NULL."
+expect last_notes(`printf("%c\n", 27);`) == "Prints \"\u{fffd}\\n\"."
+
+expect last_notes("int *p; \{ int n; p = &n; }")
+  == "✗ `p` in main is dangling: it pointed to `n` in main, which is out of scope."
+
+expect last_notes("int a[2], *p = a + 2, *q = a - 1;")
+  == "! `p` in main points just past the end of `a` in main. ! `q` in main points outside `a` in main."
+
+expect last_notes("char *p = malloc(300); p += 299;")
+  == "○ `p` in main points to `[299]` in block #1, but there's no room for the arrow."
+
+expect last_notes("int *p = malloc(4); p[1] = 0;")
+  == "The program stops here: it reaches outside block #1, which has 4 bytes."
+
+expect last_notes("int n; n++;")
+  == "The program stops here: it reads a value that was never set, from `n` in main."
+
+expect last_notes("int n; free(&n);")
+  == "The program stops here: it frees `n` in main, which isn't on the heap."
