@@ -63,7 +63,7 @@ fn choose_bands(extents: [Extent]) -> List<Int> {
   }
 
   changes.sort()
-  var rows = Spans.new(edge - 1, Int.max_value()), tops = List.filled(extents.size, 0)
+  var rows = Spans.new(edge, Int.max_value()), tops = List.filled(extents.size, 0)
   for (_, is_start, index) in changes {
     height = extents[index].height + band_gap
     if is_start {

@@ -144,41 +144,58 @@ fn Forest.adopt(edit self, edit members: [Member], parent: Int, row: Int, child:
   true
 }
 
-// Links are taken in order of how well they describe the structure when it was fullest.
+// A structure's own links are taken before those to other things. Within each sort, those that
+// describe it when it was fullest come first.
 fn Structures.choose_parents(edit self, descriptions: Types, found: Survey) {
-  var own = List<Link>(), others = List<Link>()
+  var of_lists = List<Link>(), of_trees = List<Link>(), others = List<Link>()
   for link in found.links.sorted_by(link => (-link.fullness, -link.steps_full, link.life.start)) {
-    match shared_type(descriptions, found, link) {
-      some(type_id) => if @branches[type_id].any(branch => branch.row == link.row) {
-        own.push(link)
-      }
-      none => others.push(link)
+    type_id = shared_type(descriptions, found, link) else {
+      others.push(link)
+      continue
     }
+
+    if not @branches[type_id].any(branch => branch.row == link.row) { continue }
+    if @members[link.from].form is :list { of_lists.push(link) } else { of_trees.push(link) }
   }
 
-  // First each field gets one child. Then come those that it pointed to at other times.
-  var forest = Forest {}, filled = Set<(Int, Int)>()
-  for link in own {
-    if filled.has((link.from, link.row)) { continue }
-    if forest.adopt(edit @members, link.from, link.row, link.to) {
-      filled.add((link.from, link.row))
-    }
-  }
+  var forest = Forest {}
+  @link_lists(edit forest, of_lists)
+  @link_trees(edit forest, of_trees)
 
-  for link in own {
+  // An owner is usually older than what it owns, and a link the other way is a back pointer.
+  for link in others.sorted_by(link => link.from > link.to) {
+    _ = forest.adopt(edit @members, link.from, link.row, link.to)
+  }
+}
+
+// A list is drawn in the order that it was built in, whatever is done to it later. A node that has
+// pointed to itself is the start of a ring, so the links back to it are taken last.
+fn Structures.link_lists(edit self, edit forest: Forest, links: [Link]) {
+  ring_starts = Set.of(links.filter(link => link.from == link.to).map(link => link.to))
+  in_order = links.sorted_by(link => (ring_starts.has(link.to), link.life.start))
+  for link in in_order {
     _ = forest.adopt(edit @members, link.from, link.row, link.to)
   }
 
   // A list that runs into the middle of another, as after a pop and a push, goes in just there.
-  for link in own {
+  for link in in_order {
+    previous = @members[link.to].parent else continue
     head = forest.root(link.from)
-    if @is_in_list(found, link.to) and @members[link.to].parent is some(previous) {
-      _ = forest.adopt(edit @members, previous, link.row, head)
+    _ = forest.adopt(edit @members, previous, link.row, head)
+  }
+}
+
+// First each field gets one child. Then come those that it pointed to at other times.
+fn Structures.link_trees(edit self, edit forest: Forest, links: [Link]) {
+  var filled = Set<(Int, Int)>()
+  for link in links {
+    if not filled.has((link.from, link.row))
+        and forest.adopt(edit @members, link.from, link.row, link.to) {
+      filled.add((link.from, link.row))
     }
   }
 
-  // An owner is usually older than what it owns, and a link the other way is a back pointer.
-  for link in others.sorted_by(link => link.from > link.to) {
+  for link in links {
     _ = forest.adopt(edit @members, link.from, link.row, link.to)
   }
 }

@@ -38,6 +38,21 @@ test "a ring is cut at its newest link" {
   expect recognized(next, "a->next = b; b->next = c; c->next = a;") == "list(next) 1>2 2>3"
 }
 
+test "a ring that's grown from one node starts there" {
+  body = "a->next = a; b->next = a; a->next = b; c->next = a; b->next = c;"
+  expect recognized(next, body) == "list(next) 1>2 2>3"
+}
+
+test "a list that's reversed keeps the order that it was built in" {
+  body = "a->next = b; b->next = c; a->next = NULL; b->next = a; c->next = b;"
+  expect recognized(next, body) == "list(next) 1>2 2>3"
+}
+
+test "a node that's put in the middle of a list stays there when the list is reversed" {
+  body = "a->next = b; c->next = b; a->next = c; a->next = NULL; c->next = a; b->next = c;"
+  expect recognized(next, body) == "list(next) 1>2 1>3"
+}
+
 test "a doubly linked list is a list" {
   body = "a->next = b; b->prev = a; b->next = c; c->prev = b;"
   expect recognized("struct N *prev, *next;", body) == "list(next) 1>2 2>3"
@@ -56,9 +71,8 @@ test "a rotated tree is still a tree, with the shape that lasted" {
 }
 
 test "a node that's pushed after a pop joins the same list" {
-  // #4's link lasts longer than #3's did, so it's #3 that's fitted in.
   expect recognized(next, "b->next = a; c->next = b; free(c); c = make(); c->next = b;")
-    == "list(next) 2>1 4>2 4>3"
+    == "list(next) 2>1 3>2 3>4"
 }
 
 test "a block hangs from its owner" {
