@@ -16,7 +16,7 @@ pub data Arranged { structures: List<Extent>, positions: List<Position?> }  // F
 const column_gap = 5
 const row_gap = 2
 const line_gap = 3
-const indent = 4
+pub const indent = 4
 const most_tracks = 10
 
 // A block, along with all that's been arranged around it so far. `x` and `y` place that group

@@ -11,6 +11,8 @@ const bend_cost = 7
 const crossing_cost = 12
 const planned_cost = 10  // An arrow here will have to move when the box comes.
 const hugging_cost = 3
+const side_entry_cost = 12  // An arrow to a whole box looks best at the middle of its top.
+const off_center_cost = 3
 const wrong_side_cost = 40
 
 // A step of a path, into the cell at x and y.
@@ -76,15 +78,16 @@ fn Terminal.distance(self, x: Int, y: Int) -> Int {
 
 // Returns the way that an arrowhead in this cell would point, and what it costs to end there.
 fn Terminal.entrance(self, x: Int, y: Int) -> (Direction, Int)? {
-  if y == @y and x == @box.x - 1 { return (:right, 0) }
+  side_cost = if @is_whole_box() { side_entry_cost } else { 0 }
+  if y == @y and x == @box.x - 1 { return (:right, side_cost) }
 
   // A pointer needs its right side for its own arrow.
   if y == @y and x == @box.x + @box.width {
-    return (:left, if @is_pointer { wrong_side_cost } else { 0 })
+    return (:left, if @is_pointer { wrong_side_cost } else { side_cost })
   }
 
   if @is_whole_box() and y == @y - 1 and @box.x < x < @box.x + @box.width - 1 {
-    return (:down, (x - @box.x - @box.width / 2).abs() / 2)
+    return (:down, (x - @box.x - @box.width / 2).abs() * off_center_cost)
   }
 
   none
@@ -127,10 +130,10 @@ fn Wires.find_path(edit self, source: Terminal, target: Terminal) -> List<Move>?
   none
 }
 
-// An arrow within one column of boxes, as from frame to frame, keeps to the left of it. That leaves
-// the right for those that go to the heap.
+// An arrow within one column of boxes, as from frame to frame or down to what a node owns, keeps to
+// the left of it. That leaves the right for those that go on to other columns.
 fn Wires.offer_starts(edit self, source: Terminal, target: Terminal) {
-  is_in_column = source.box.x == target.box.x
+  is_in_column = 0 <= target.box.x - source.box.x <= indent
   starts = [
     (source.box.x + source.box.width, Direction.right, if is_in_column { bend_cost } else { 0 }),
     (source.box.x - 1, Direction.left, if is_in_column { 0 } else { bend_cost }),

@@ -4,6 +4,7 @@
 // nets only at right angles. So a reader who follows a line always comes to one arrowhead.
 part routing
 
+import ./arrange { indent }
 import ./canvas { Canvas }
 import ./layout { Plan, Rect }
 
