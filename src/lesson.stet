@@ -18,6 +18,7 @@ pub fn present<E>(example: Program, settings: Settings, show: fn(Str) fails E) -
   shapes = structures.recognize(example.types, found)
   var diagram = Diagram.new(layout.plan(found, shapes, settings.width))
   var machine = Machine.new(example), scene = Scene.new()
+  show(notes.introduction(example, shapes))
   while not machine.is_finished(example) {
     if machine.step_count == settings.max_steps { return :out_of_steps }
     step = machine.step(example)

@@ -46,3 +46,13 @@ expect last_notes("int n; n++;")
 
 expect last_notes("int n; free(&n);")
   == "The program stops here: it frees `n` in main, which isn't on the heap."
+
+test "the introduction names the lists and trees" {
+  source = """
+    struct L \{ struct L *next; }; struct T \{ struct T *kids[2]; }; struct P \{ int x; };
+    int main() \{ struct L *l = malloc(4); struct T *t = malloc(8); struct P *p = malloc(4); }
+    """
+  expect pages(source)[0].ends_with(
+    "meet.\nL is drawn as a list, along `next`.\nT is drawn as a tree, along `kids[0]`, `kids[1]`.\n\n"
+  )
+}

@@ -4,7 +4,27 @@ import ./diagram { Sources, sign_for }
 import ./faults { Fault }
 import ./machine { Remark, Step, address_text }
 import ./objects { ObjectId, Value }
+import ./program { Program }
 import ./scene { Spot, Update }
+import ./structures { Structures }
+
+const key = """
+  Key:  * changed   ? no value yet   ●──► pointer   ✗ dangling   ! stray   LOST unreachable
+  A branch in a line is two arrows merging. Lines that cross don't meet.
+  """
+
+// Says how to read the diagrams, and which lists and trees were recognized.
+pub fn introduction(example: Program, shapes: Structures) -> Text {
+  var text = "{key}\n"
+  for type_id, branches in shapes.branches {
+    form = structures.form_of(branches)
+    if form is :single { continue }
+    fields = branches.map(branch => "`{branch.label}`").join(", ")
+    text.add("{example.types.name(type_id)} is drawn as a {form.name}, along {fields}.\n")
+  }
+
+  "{text}\n"
+}
 
 // Names an object as in "block #2" or "`n` in main".
 fn name(sources: Sources, id: ObjectId) -> Text {

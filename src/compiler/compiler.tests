@@ -124,8 +124,17 @@ test "each step is reported under its own line and text" {
   source = "int main() \{\n  for (int i = 0; /* once */ i < 1; i++)\n    \{ int\n n; }\n}"
   example = compile(source)
   sites = steps_of(source).map(step => example.sites[step.site])
-  expect sites.map(site => "{site.line} {site.text}").join("|")
-    == "1 int main()|2 int i = 0;|2 i < 1;|3 int n;|4 }|2 i++|2 i < 1;|4 (the end of the for loop)|5 }"
+  expect sites.map(site => "{site.line} {site.text}") == [
+    "1 int main()",
+    "2 int i = 0;",
+    "2 for (...; i < 1; ...)",
+    "3 int n;",
+    "4 }",
+    "2 for (...; ...; i++)",
+    "2 for (...; i < 1; ...)",
+    "4 (the end of the for loop)",
+    "5 }",
+  ]
 }
 
 fn printed(body: Str) -> Text {

@@ -153,8 +153,8 @@ fn Compiler.for_loop(edit self) {
   test_start = @output.code.size
   first = @begin_site()
   operand = if @sees(";") { @constant(1) } else { @expression() }
+  @end_clause(first, "for (...; ", "; ...)")
   @expect_symbol(";")
-  @end_site(first)
   to_end = @branch_on(operand)
   to_body = @emit(:jump(0))
 
@@ -162,7 +162,8 @@ fn Compiler.for_loop(edit self) {
   if not @sees(")") {
     clause = @begin_site()
     @effect()
-    @end_step(clause)
+    @end_clause(clause, "for (...; ...; ", ")")
+    @emit(:pause(:statement))
   }
 
   @expect_symbol(")")
@@ -171,6 +172,12 @@ fn Compiler.for_loop(edit self) {
   breaks = @loop_body()
   @end_loop(next_start, to_end, breaks)
   @close_scope("(the end of the for loop)")
+}
+
+// A clause such as `p` would be puzzling by itself, so it's shown in its place.
+fn Compiler.end_clause(edit self, first: Int, before: Str, after: Str) {
+  @end_site(first)
+  @output.sites[@site].text = "{before}{@output.sites[@site].text}{after}"
 }
 
 fn Compiler.jump_statement(edit self) {
