@@ -9,9 +9,16 @@ import ./scene { Scene, Update }
 import ./structures
 import ./survey
 
-pub data Settings { width: Int, max_steps: Int }
+pub data Settings {
+  width: Int,
+  max_steps: Int,
+  // Only these steps are shown. They look just as they do in the whole sequence.
+  from: Int = 1,
+  to: Int? = none,
+  draws_every_step: Bool = false,
+}
 
-pub type Ending = finished | faulted(line: Int, reason: Text) | out_of_steps
+pub type Ending = finished | faulted(line: Int, reason: Text) | out_of_steps | too_short(steps: Int)
 
 pub fn present<E>(example: Program, settings: Settings, show: fn(Str) fails E) -> Ending {
   found = survey.survey(example, settings.max_steps)
@@ -19,33 +26,48 @@ pub fn present<E>(example: Program, settings: Settings, show: fn(Str) fails E) -
   var diagram = Diagram.new(layout.plan(found, shapes, settings.width))
   var machine = Machine.new(example), scene = Scene.new()
   show(notes.introduction(example, shapes))
-  while not machine.is_finished(example) {
+  while not machine.is_finished(example) and machine.step_count != settings.to {
     if machine.step_count == settings.max_steps { return :out_of_steps }
     step = machine.step(example)
     update = scene.update(example, machine.memory, step)
     sources = Sources { example, objects: machine.memory.objects, scene }
     diagram.apply(sources, update)
-    show(page(sources, edit diagram, step, update))
+    if step.number >= settings.from {
+      // A step that changes nothing can usually do without a picture.
+      is_drawn = not update.is_empty()
+        or step.fault is not none
+        or step.number == settings.from
+        or settings.draws_every_step
+      show(page(sources, edit diagram, step, update, is_drawn))
+    }
+
     if step.fault is some(fault) {
       return :faulted(example.sites[step.site].line, notes.fault_text(sources, fault))
     }
   }
 
-  :finished
+  if machine.step_count < settings.from { :too_short(machine.step_count) } else { :finished }
 }
 
-// A step that changes nothing has no picture, unless it's the one that goes wrong.
-fn page(sources: Sources, edit diagram: Diagram, step: Step, update: Update) -> Text {
+fn page(
+  sources: Sources,
+  edit diagram: Diagram,
+  step: Step,
+  update: Update,
+  is_drawn: Bool,
+) -> Text {
   site = sources.example.sites[step.site]
   var text = "Step {step.number}, line {site.line}: {printf.replace_control_chars(site.text)}\n"
   var lines = notes.happenings(sources, step, update)
-  if not update.is_empty() or step.fault is not none {
+  if update.is_empty() and lines.is_empty() and step.fault is none {
+    lines.push("Nothing changes.")
+  }
+
+  if is_drawn {
     text.add("\n{diagram.text()}\n")
     for spot in diagram.flagged.keys().sorted_by(spot => (spot.card, spot.row)) {
       lines.push(notes.flag(sources, spot))
     }
-  } else if lines.is_empty() {
-    lines.push("Nothing changes.")
   }
 
   if step.fault is some(fault) {

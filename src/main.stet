@@ -7,17 +7,27 @@ import system
 import ./compiler/compiler
 import ./lesson { Settings }
 
-type Width = Int where 40 <= it <= 1000
-type StepCount = Int where it >= 1
+const narrowest = 40
+const widest = 1000
+const usual_width = 120
+const clear_screen = "\u{1b}[H\u{1b}[2J"
+
+type Width = Int where narrowest <= it <= widest
+type StepNumber = Int where it >= 1
 
 // Draws the stack and the heap after each step of a small C program.
 data Options {
   file: cli.File?,
-  width: Width = 120,             // the number of columns that a diagram should fit in
-  max_steps: StepCount = 10_000,  // stop after this many steps, in case the program never ends
+  pause: Bool,                     // show one step at a time, and wait for Enter
+  from: StepNumber = 1,            // the first step to show
+  to: StepNumber?,                 // the last step to show
+  width: Width?,                   // the columns to fit in (default: the terminal's, or else 120)
+  max_steps: StepNumber = 10_000,  // stop after this many steps, in case the program never ends
 }
+  where from <= (to else from), "--from is after --to",
+    not pause or file is not none, "--pause needs a FILE, since it reads the keyboard"
 
-Options is cli.Cli { file as "FILE", width as "-w --width" }
+Options is cli.Cli { file as "FILE", pause as "-p --pause", width as "-w --width" }
 
 fn report(exit_code: u8, message: Str) -> u8 {
   io.report(exit_code, "memdraw: {system.unquoted_line(message)}")
@@ -28,6 +38,17 @@ fn read_source(file: cli.File?) -> Text {
   input.read_all().utf8_lossy()
 }
 
+fn screen_width() -> Int {
+  :ok(columns, _) = Terminal.size(:output) else return usual_width
+  columns.clamp(narrowest, widest)
+}
+
+// Each page starts at the top of the screen, so the boxes stand still from one to the next.
+fn show_and_wait(page: Str) {
+  io.write_stdout("{clear_screen}{page}Press Enter to go on.")
+  _ = io.read_stdin_line(system.no_limit)
+}
+
 fn main() -> u8 {
   options = cli.read<Options>("memdraw") catch e { return cli.report(e) }
   source = read_source(options.file) catch e { return report(2, "{e}") }
@@ -35,14 +56,19 @@ fn main() -> u8 {
     return report(2, "line {e.line}, column {e.column}: {e.message}")
   }
 
-  settings = Settings { width: options.width, max_steps: options.max_steps }
-  ending = lesson.present(example, settings, page => io.write_stdout(page)) catch e {
+  Options { pause, from, to, max_steps, .. } = options
+  width = options.width else screen_width()
+  settings = Settings { width, max_steps, from, to, draws_every_step: pause }
+  ending = lesson.present(example, settings, page => {
+    if pause { show_and_wait(page) } else { io.write_stdout(page) }
+  }) catch e {
     return report(3, "the output is incomplete: {e}")
   }
 
   match ending {
     :finished => 0
     :faulted(line, reason) => report(1, "line {line}: the program stops: {reason}")
-    :out_of_steps => report(1, "stopped after {options.max_steps} steps; --max-steps allows more")
+    :out_of_steps => report(1, "stopped after {max_steps} steps; --max-steps allows more")
+    :too_short(steps) => report(2, "there's no step {from}: the program ends at step {steps}")
   }
 }

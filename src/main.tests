@@ -36,3 +36,26 @@ test "each way of stopping has its exit code" with scenarios {
     expect endless.stderr == "memdraw: stopped after 3 steps; --max-steps allows more\n"
   })
 }
+
+test "chosen steps look just as they do in the whole run" with scenarios {
+  with_tool(() => {
+    (introduction, some(all)) =
+      copy run_command("tiny.c").stdout.cut_text("Step 1,") else panic("there's a step 1")
+    third = (all.cut_text("Step 3,").1 else "").cut_text("Step 4,").0
+    expect run_command("tiny.c --from 3 --to 3")
+      == CommandResult { stdout: "{introduction}Step 3,{third}" }
+    expect run_command("tiny.c --from 3 --to 2").exit_code == 2
+
+    late = run_command("tiny.c --from 5")
+    expect late.exit_code == 2
+      and late.stderr == "memdraw: there's no step 5: the program ends at step 4\n"
+  })
+}
+
+test "--pause shows each page on a clear screen" with scenarios {
+  with_tool(() => {
+    paused = run_command("tiny.c --pause", input: "\n\n\n\n\n")
+    expect paused.exit_code == 0 and paused.stdout.count(clear_screen) == 5
+    expect run_command("--pause", input: tiny).exit_code == 2
+  })
+}
