@@ -148,7 +148,8 @@ fn Forest.adopt(edit self, edit members: [Member], parent: Int, row: Int, child:
 // describe it when it was fullest come first.
 fn Structures.choose_parents(edit self, descriptions: Types, found: Survey) {
   var of_lists = List<Link>(), of_trees = List<Link>(), others = List<Link>()
-  for link in found.links.sorted_by(link => (-link.fullness, -link.steps_full, link.life.start)) {
+  ranked = found.links.sorted_by(link => (link.fullness, link.steps_full, -link.life.start))
+  for link in reverse ranked {
     type_id = shared_type(descriptions, found, link) else {
       others.push(link)
       continue

@@ -70,6 +70,17 @@ test "a rotated tree is still a tree, with the shape that lasted" {
     == "tree(l r) 2>3 2>1"
 }
 
+test "a tree gets the shape that it has when the call that changed it has returned" {
+  example = compiler.compile("""
+    struct T \{ struct T *l, *r; } *a, *b;
+    void rotate() \{ b = a->r = malloc(8); for (int i = 0; i < 9; i++); b->l = a; a->r = NULL; }
+    int main() \{ a = malloc(8); rotate(); }
+    """)
+  found = survey.survey(example, 1000)
+  parents = recognize(example.types, found).members.filter_map(member => member.parent)
+  expect parents.map(index => number_of(found, index)) == [2]
+}
+
 test "a node that's pushed after a pop joins the same list" {
   expect recognized(next, "b->next = a; c->next = b; free(c); c = make(); c->next = b;")
     == "list(next) 2>1 3>2 3>4"

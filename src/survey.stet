@@ -28,9 +28,12 @@ pub data Subject {
   caller: Int?,  // The frame above this one, if this is a frame.
 }
 
-// A pointer from one block to another. `fullness` is the most blocks that were alive while it
-// lasted, and `steps_full` is how long it lasted with that many.
-pub data Link { from: Int, row: Int, to: Int, life: Period, fullness: Int, steps_full: Int }
+// How well a step shows the heap's structures: the number of blocks, and then minus the number of
+// frames, since a structure is at rest when the function that changes it has returned.
+pub type Fullness = (Int, Int)
+
+// A pointer from one block to another. It lasted for `steps_full` steps at its greatest `fullness`.
+pub data Link { from: Int, row: Int, to: Int, life: Period, fullness: Fullness, steps_full: Int }
 
 pub data Survey {
   subjects: List<Subject> = [],  // In order of birth.
@@ -40,7 +43,7 @@ pub data Survey {
 }
 
 type Arrow { to: Int, start: Int }
-type Census { step: Int, blocks: Int }
+type Census { step: Int, fullness: Fullness }
 
 type Surveyor {
   found: Survey = Survey {},
@@ -51,7 +54,7 @@ type Surveyor {
   blocks: Int = 0,
   to_stack: Int = 0,
   to_heap: Int = 0,
-  peaks: List<Census> = [],  // The steps that no later step has had more blocks than.
+  peaks: List<Census> = [],  // The steps that no later step has been fuller than.
 }
 
 pub fn survey(example: Program, max_steps: Int) -> Survey {
@@ -83,8 +86,9 @@ fn Surveyor.follow(
 
   @found.most_to_stack = max(@found.most_to_stack, @to_stack)
   @found.most_to_heap = max(@found.most_to_heap, @to_heap)
-  while @peaks.last() is some(last) and last.blocks < @blocks { _ = @peaks.pop() }
-  @peaks.push(Census { step, blocks: @blocks })
+  fullness = (@blocks, -@frames.size)
+  while @peaks.last() is some(last) and last.fullness < fullness { _ = @peaks.pop() }
+  @peaks.push(Census { step, fullness })
 }
 
 pub fn Subject.is_block(self) -> Bool { @object.role is :block(_) }
@@ -138,8 +142,8 @@ fn Surveyor.end_arrow(edit self, from: Int, row: Int, step: Int) {
   if not @found.subjects[from].is_block() or not @found.subjects[to].is_block() { return }
 
   first = @peaks.partition_point(peak => peak.step < start)
-  fullness = @peaks[first].blocks
-  steps_full = @peaks.partition_point(peak => peak.blocks >= fullness) - first
+  fullness = @peaks[first].fullness
+  steps_full = @peaks.partition_point(peak => peak.fullness >= fullness) - first
   link = Link { from, row, to, life: Period { start, end: step }, fullness, steps_full }
   index = @link_indexes.get_or_insert((from, row, to), @found.links.size)
   if index == @found.links.size {

@@ -25,8 +25,22 @@ test "it finds each box's life and widest row" {
 
 test "a link knows how full the heap was" {
   expect survey(compiler.compile(source), 100).links == [
-    Link { from: 1, row: 1, to: 1, life: Period { start: 4, end: 8 }, fullness: 2, steps_full: 1 },
-    Link { from: 1, row: 1, to: 3, life: Period { start: 8, end: 14 }, fullness: 2, steps_full: 6 },
+    Link {
+      from: 1,
+      row: 1,
+      to: 1,
+      life: Period { start: 4, end: 8 },
+      fullness: (2, -1),
+      steps_full: 1,
+    },
+    Link {
+      from: 1,
+      row: 1,
+      to: 3,
+      life: Period { start: 8, end: 14 },
+      fullness: (2, -1),
+      steps_full: 4,
+    },
   ]
 }
 
