@@ -48,8 +48,8 @@ pub fn Diagram.apply(edit self, sources: Sources, update: Update) {
     for row in 0..sources.scene.cards[card].rows.size { rows.add(Spot { card, row }) }
   }
 
-  // The links within a structure get the first choice of paths.
-  for spot in pointers.keys().sorted_by(spot => @plan.places[spot.card].x < @plan.heap_x) {
+  for spot in update.changed { pointers.add_all(@claim_right_of_way(sources, spot)) }
+  for spot in pointers.keys().sorted_by(spot => @precedence(sources, spot)) {
     @connect(sources, spot)
     rows.add(spot)
   }
@@ -78,6 +78,29 @@ fn Diagram.make_way(edit self, card: ObjectId) -> Set<Spot> {
   displaced
 }
 
+// The links that make a structure have the first choice of paths, shortest first, and those from
+// the stack go around them.
+fn Diagram.precedence(self, sources: Sources, spot: Spot) -> (Bool, Int) {
+  (from, to) = @ends(sources, spot) else return (false, 0)
+  (from.box.x < @plan.heap_x, (from.box.x - to.box.x).abs() + 2 * (from.y - to.y).abs())
+}
+
+// Erases the lesser arrows that are in the way of a block's new one, and returns their pointers.
+fn Diagram.claim_right_of_way(edit self, sources: Sources, spot: Spot) -> Set<Spot> {
+  var displaced = Set<Spot>()
+  (from, to) = @ends(sources, spot) else return displaced
+  if from.box.x < @plan.heap_x { return displaced }
+
+  precedence = @precedence(sources, spot)
+  for net in @wires.rivals(from, to) {
+    members = @nets.get(net) else continue
+    displaced.extend(members.filter(other => @precedence(sources, other) > precedence).keys())
+  }
+
+  for other in displaced { @disconnect(other) }
+  displaced
+}
+
 fn Diagram.disconnect(edit self, spot: Spot) {
   _ = @flagged.swap_remove(spot)
   wire = @arrows.swap_remove(spot) else return
@@ -87,20 +110,19 @@ fn Diagram.disconnect(edit self, spot: Spot) {
 }
 
 fn Diagram.connect(edit self, sources: Sources, spot: Spot) {
-  match sources.scene.row(spot).reading {
-    :arrow(_, _, target) => {
-      from = @terminal(sources, spot.card, spot.row)
-      to = @terminal(sources, target.card, target.row)
-      if @wires.connect(edit @canvas, from, to) is some(wire) {
-        @arrows[spot] = wire
-        @nets.get_or_insert(wire.net, Set()).add(spot)
-      } else {
-        @flagged.add(spot)
-      }
-    }
-    :dangling(_, _) | :outside(_, _) | :wild(_) => @flagged.add(spot)
-    :out_of_scope | :unset | :number(_) | :null => {}
+  if @ends(sources, spot) is some((from, to))
+      and @wires.connect(edit @canvas, from, to) is some(wire) {
+    @arrows[spot] = wire
+    @nets.get_or_insert(wire.net, Set()).add(spot)
+  } else if sign_for(sources.scene.row(spot).reading, has_arrow: false) is not none {
+    @flagged.add(spot)
   }
+}
+
+// Returns where a row's arrow starts and ends, if it has one.
+fn Diagram.ends(self, sources: Sources, spot: Spot) -> (Terminal, Terminal)? {
+  :arrow(_, _, target) = sources.scene.row(spot).reading else return none
+  (@terminal(sources, spot.card, spot.row), @terminal(sources, target.card, target.row))
 }
 
 fn Diagram.terminal(self, sources: Sources, card: ObjectId, which: Int?) -> Terminal {

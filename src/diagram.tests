@@ -137,3 +137,16 @@ test "arrows reach variables, fields and items, from the stack and from the heap
   expect arrows.join(" ")
     == "p>main.n pp>main.p second>main.items[1] self>main.self pair>#1 field>#1.a b>main.n"
 }
+
+test "a list's links run straight, whatever pointed at its nodes first" {
+  source = """
+    typedef struct N \{ int v; struct N *next; } N;
+    int main() \{
+      N *head = NULL;
+      for (int i = 0; i < 5; i++) \{ N *n = calloc(1, 8); n->next = head; head = n; }
+    }
+    """
+  shown = pages(source, 90)
+  last = shown[shown.size - 1]
+  expect last.count("┌►┌") == 3 and last.count("●───┘") == 3
+}

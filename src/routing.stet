@@ -11,7 +11,7 @@ const bend_cost = 7
 const crossing_cost = 12
 const planned_cost = 10  // An arrow here will have to move when the box comes.
 const hugging_cost = 3
-const side_entry_cost = 12  // An arrow to a whole box looks best at the middle of its top.
+const side_entry_cost = 12  // From above, an arrow looks best at the middle of a box's top.
 const off_center_cost = 3
 const wrong_side_cost = 40
 
@@ -77,8 +77,8 @@ fn Terminal.distance(self, x: Int, y: Int) -> Int {
 }
 
 // Returns the way that an arrowhead in this cell would point, and what it costs to end there.
-fn Terminal.entrance(self, x: Int, y: Int) -> (Direction, Int)? {
-  side_cost = if @is_whole_box() { side_entry_cost } else { 0 }
+fn Terminal.entrance(self, source: Terminal, x: Int, y: Int) -> (Direction, Int)? {
+  side_cost = if @is_whole_box() and source.y < @y - 2 { side_entry_cost } else { 0 }
   if y == @y and x == @box.x - 1 { return (:right, side_cost) }
 
   // A pointer needs its right side for its own arrow.
@@ -111,9 +111,7 @@ fn Wires.find_path(edit self, source: Terminal, target: Terminal) -> List<Move>?
       if is_turn and (not may_turn or direction.arm == best.move.direction.back_arm) { continue }
       move = Move { x: best.move.x + direction.dx, y: best.move.y + direction.dy, direction }
 
-      // Its own exit.
-      if move.x == source.box.x + source.box.width and move.y == source.y { continue }
-      (extra, is_last) = @price(move, target) else continue
+      (extra, is_last) = @price(move, source, target) else continue
       cost = best.cost
         + extra
         + (if direction.dy == 0 { level_cost } else { upright_cost })
@@ -142,7 +140,7 @@ fn Wires.offer_starts(edit self, source: Terminal, target: Terminal) {
     // A pointer to itself needs one side for its arrowhead.
     if x < 0
         or @cell(x, source.y).arms != 0
-        or (direction is :left and target.entrance(x, source.y) is not none) {
+        or (direction is :left and target.entrance(source, x, source.y) is not none) {
       continue
     }
 
@@ -158,11 +156,12 @@ fn Wires.offer_starts(edit self, source: Terminal, target: Terminal) {
 
 // Returns what a move costs beyond its length, and whether it ends the path, or none if it's
 // barred.
-fn Wires.price(self, move: Move, target: Terminal) -> (Int, Bool)? {
+fn Wires.price(self, move: Move, source: Terminal, target: Terminal) -> (Int, Bool)? {
   Move { x, y, direction } = move
   if not 0 <= x < @width or not @search.top <= y < @search.bottom { return none }
+  if x == source.box.x + source.box.width and y == source.y { return none }  // Its own way out.
   cell = @cell(x, y)
-  if target.entrance(x, y) is some((inward, cost)) and cell.arms == 0 {
+  if target.entrance(source, x, y) is some((inward, cost)) and cell.arms == 0 {
     return if direction == inward { (cost, true) } else { none }
   }
 

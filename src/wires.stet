@@ -16,6 +16,7 @@ pub table Direction | dx: Int | dy: Int | arm: u8 | back_arm: u8 | head: Char {
 }
 
 const crossing: u8 = 15
+const doorway = 4  // An arrow needs this many columns beside a wall to get away cleanly.
 
 // The glyph for each set of arms. At a crossing, the upright line passes over the other.
 const glyphs: List<Char> = "   ┌ ─┐┬ └│├┘┴┤│".char_list()
@@ -70,6 +71,23 @@ pub fn Wires.occupy(edit self, box: Rect) -> Set<u32> {
       edit cell = @cell(x, y)
       cell.ground = if box.x <= x < box.x + box.width { :solid } else { :margin }
       if cell.arms != 0 { nets.extend([cell.across, cell.upright]) }
+    }
+  }
+
+  nets
+}
+
+// Returns the nets that could spoil a new arrow: those that pass just outside either of its ends,
+// and its own, which it might join somewhere awkward.
+pub fn Wires.rivals(self, source: Terminal, target: Terminal) -> Set<u32> {
+  var nets = Set.of([@net_of(target)])
+  for Terminal { box, y, .. } in [source, target] {
+    for step in 0..doorway {
+      for x in [box.x - 1 - step, box.x + box.width + step] {
+        if 0 <= x < @width and @cell(x, y).arms != 0 {
+          nets.extend([@cell(x, y).across, @cell(x, y).upright])
+        }
+      }
     }
   }
 
