@@ -1,4 +1,7 @@
+import random
 import ./compiler/compiler
+import ./tokens
+import ./pictures
 
 fn pages(source: Str) -> List<Text> {
   var shown = List<Text>()
@@ -55,4 +58,45 @@ test "the introduction names the lists and trees" {
   expect pages(source)[0].ends_with(
     "meet.\nL is drawn as a list, along `next`.\nT is drawn as a tree, along `kids[0]`, `kids[1]`.\n\n"
   )
+}
+
+const examples: [(Str, Str)] = embed "../examples/"
+
+// These are the slips that students make, and most of them still compile.
+const swaps: List<List<Text>> = [
+  ["*", "&", "", "-", "!", "++"],
+  ["0", "1", "2", "9", "300", "NULL", "2147483647", `"ab"`, "malloc(5)", "calloc(3, 8)"],
+  ["int", "char", "short", "void", "int *", "char *", "void *"],
+  ["<", ">", "==", "=", "+", "-", "+=", "&&", ",", "/", "<<"],
+  [";", "; break;", "; continue;", "; return 0;", "; \{ int z; }", ""],
+  ["next", "value", "prev", "name", "left", "right", "key", "first", "last"],
+  ["head", "node", "link", "rest", "done", "tree", "root", "pupil", "old", "new", "size", "i", "p"],
+  ["(", "( (void *)", "( (char *)", "( &", "( sizeof", "( 1 ? 0 :", ")", "[", "\{"],
+]
+
+fn damaged(seed: Int) -> Text {
+  var rng = random.new(seed)
+  var words = tokens.split(examples[rng.below(examples.size)].1).map(token => token.text)
+  var left = 1 + rng.below(3)
+  while left > 0 {
+    at = rng.below(words.size)
+    group = swaps.first_where(group => group.has(words[at])) else continue
+    words[at] = group[rng.below(group.size)]
+    left -= 1
+  }
+
+  words.join(" ")
+}
+
+test "a damaged example is refused or drawn, and never crashes the command" (seed: Int) {
+  set_time_limit(120s)
+  for variant in 0..8 {
+    example = compiler.compile(damaged(seed *% 8 +% variant)) catch _ { continue }
+    var last = ""
+    _ = present(example, Settings { width: 80, max_steps: 150 }, page => {
+      if page.contains("HEAP") { last = page }
+    })
+
+    _ = pictures.read_page(last)
+  }
 }
