@@ -9,6 +9,9 @@ import ./program { Program }
 import ./scene { Scene, Spot, Update }
 import ./wires { Terminal, Wire, Wires }
 
+// A link that's longer than this has to wind anyway, and takes the paths that are left.
+const neighbor_distance = 50
+
 pub type Diagram {
   plan: Plan,  // This is never changed, so a box can't move.
   canvas: Canvas,
@@ -85,13 +88,14 @@ fn Diagram.precedence(self, sources: Sources, spot: Spot) -> (Bool, Int) {
   (from.box.x < @plan.heap_x, (from.box.x - to.box.x).abs() + 2 * (from.y - to.y).abs())
 }
 
-// Erases the lesser arrows that are in the way of a block's new one, and returns their pointers.
+// Erases the lesser arrows that are in the way of a new link between neighbors, and returns their
+// pointers.
 fn Diagram.claim_right_of_way(edit self, sources: Sources, spot: Spot) -> Set<Spot> {
   var displaced = Set<Spot>()
   (from, to) = @ends(sources, spot) else return displaced
-  if from.box.x < @plan.heap_x { return displaced }
-
   precedence = @precedence(sources, spot)
+  if precedence > (false, neighbor_distance) { return displaced }
+
   for net in @wires.rivals(from, to) {
     members = @nets.get(net) else continue
     displaced.extend(members.filter(other => @precedence(sources, other) > precedence).keys())

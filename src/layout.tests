@@ -76,6 +76,16 @@ test "space is used again, so a long run with few blocks stays small" {
   expect plan_for(list_example(body), 120).1.height < 20
 }
 
+test "a large buffer that each node has for a moment isn't given room beside each node" {
+  source = """
+    struct N \{ char *buffer; struct N *next; } *head, *n;
+    int main() \{
+      for (int i = 0; i < 30; i++) \{ n = malloc(8); n->next = head; head = n; n->buffer = malloc(500); free(n->buffer); }
+    }
+    """
+  expect plan_for(source, 120).1.height < 600
+}
+
 test "frames are stacked in order of their calls" {
   (found, made) =
     plan_for(`int g; int f(int n) { return n ? f(n - 1) : 0; } int main() { f(1); f(0); }`, 80)

@@ -11,6 +11,10 @@ import ./types { Cell, TypeId, Types }
 // When two fields mirror each other, these names settle which of them points back.
 const backward_names = ["prev", "parent", "back"]
 
+// A block that's drawn with its owner has that space for as long as the owner's structure lives, so
+// a taller one stands alone, where its space is used again as soon as it's freed.
+const tallest_owned = 40
+
 // A field that leads to more of the same struct. `row` is its row in the struct's box.
 pub data Branch { row: Int, label: Text }
 
@@ -151,7 +155,7 @@ fn Structures.choose_parents(edit self, descriptions: Types, found: Survey) {
   ranked = found.links.sorted_by(link => (link.fullness, link.steps_full, -link.life.start))
   for link in reverse ranked {
     type_id = shared_type(descriptions, found, link) else {
-      others.push(link)
+      if found.subjects[link.to].height <= tallest_owned { others.push(link) }
       continue
     }
 
