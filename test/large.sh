@@ -1,0 +1,58 @@
+#!/bin/sh
+# Runs examples that fill the machine's memory through the built program, $PROGRAM.
+set -eu
+
+expect_count() {
+  found=$(grep -oF -- "$2" out | wc -l)
+  [ "$found" -eq "$1" ] || { echo "expected '$2' $1 times, but found it $found times"; exit 1; }
+}
+
+# Shows only the last step, which the command itself reports when it's asked for a later one.
+show_last_step() {
+  last=$("$PROGRAM" "$1" --max-steps 1000000 --from 1000000 2>&1 | sed -n 's/.*ends at step //p')
+  "$PROGRAM" "$1" --max-steps 1000000 --from "$last" > page
+  sed -n '/^Step/,$p' page > out  # This leaves out the key.
+}
+
+# The longest list that fits is built, reversed and lost. Each node is drawn once.
+cat > list.c <<'END'
+typedef struct N { int value; struct N *next; } N;
+int main() {
+  N *head = NULL, *done = NULL, *n;
+  while ((n = calloc(1, sizeof(N)))) { n->next = head; head = n; }
+  while (head) { n = head; head = n->next; n->next = done; done = n; }
+}
+END
+show_last_step list.c
+expect_count 5632 '└ LOST'
+expect_count 5631 '●'
+
+# The deepest tree that fits.
+cat > spine.c <<'END'
+struct T { struct T *left, *right; } *root, *n;
+int main() { while ((n = calloc(1, 8))) { n->left = root; root = n; } }
+END
+show_last_step spine.c
+expect_count 5632 '┌ #'
+expect_count 0 '└ LOST'
+
+# Thousands of pointers dangle at once, and their address is used again.
+cat > fan.c <<'END'
+int **all, *again;
+int main() {
+  all = malloc(11000 * sizeof(int *));
+  int *one = malloc(4);
+  for (int i = 0; i < 11000; i++) all[i] = one;
+  free(one);
+  again = malloc(4);
+}
+END
+show_last_step fan.c
+expect_count 11000 'is dangling'
+
+# Recursion without an end fills the stack.
+echo 'int f(int n, int *up) { return f(n + 1, &n); } int main() { f(0, NULL); }' > deep.c
+code=0
+"$PROGRAM" deep.c --from 1024 > out 2> err || code=$?
+[ "$code" -eq 1 ]
+grep -qF 'the stack is full' err
