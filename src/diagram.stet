@@ -13,7 +13,7 @@ import ./wires { Terminal, Wire, Wires }
 const neighbor_distance = 50
 
 pub type Diagram {
-  plan: Plan,  // This is never changed, so a box can't move.
+  plan: Plan,
   canvas: Canvas,
   wires: Wires,
   arrows: Map<Spot, Wire> = Map(),
@@ -23,6 +23,8 @@ pub type Diagram {
   // The pointers that have a sign in place of an arrow, which a note has to explain.
   pub readonly flagged: Set<Spot> = Set(),
 }
+  // A box is only ever drawn at its place in the plan, and no step changes that.
+  claim every method { identical(@plan, old @plan) }
 
 // What the diagram reads in order to draw.
 pub data Sources { example: read Program, objects: read Objects, scene: read Scene }

@@ -91,8 +91,15 @@ pub fn Memory.allocate(edit self, item: TypeId, size: Int) -> Value {
 }
 
 pub fn Memory.free(edit self, pointer: Value) {
-  claim if succeeds and pointer.origin is some(id) {
-    not has_died(old @objects.all, id) and has_died(@objects.all, id)
+  claim if pointer.origin is some(id) and 0 <= Int(id) < old @objects.all.size {
+    block = (old @objects.all)[Int(id)]
+    succeeds == (block.role is :block(_) and block.is_alive and block.address == pointer.bits)
+  }
+
+  // Freeing kills that block, and no other object.
+  claim every index, object in old @objects.all {
+    is_freed = succeeds and pointer.origin == ObjectId(index)
+    @objects.all[index].is_alive == (object.is_alive and not is_freed)
   }
 
   id = pointer.origin else {
@@ -119,6 +126,10 @@ pub fn Memory.check(self, pointer: Value, size: Int) -> ObjectId {
     :dangling(id) => fail Fault.dangling(id)
     :outside(id) => fail Fault.out_of_bounds(id)
   }
+}
+
+spec fn can_write(all: [Object], pointer: Value, size: Int) -> Bool {
+  can_reach(all, pointer, size) and pointer.origin is some(id) and not all[Int(id)].is_read_only
 }
 
 fn Memory.check_write(self, pointer: Value, size: Int) -> ObjectId {
@@ -148,7 +159,7 @@ pub fn Memory.load(self, pointer: Value, size: Int) -> Value {
 }
 
 pub fn Memory.store(edit self, pointer: Value, size: Int, value: Value) {
-  claim if succeeds { can_reach(old @objects.all, pointer, size) }
+  claim succeeds == can_write(old @objects.all, pointer, size)
 
   id = @check_write(pointer, size)
   for index in 0..size {
@@ -162,9 +173,8 @@ pub fn Memory.store(edit self, pointer: Value, size: Int, value: Value) {
 
 // Copies a struct. Parts of it may have no value yet, and then the copy's don't either.
 pub fn Memory.copy_bytes(edit self, to: Value, from: Value, size: Int) {
-  claim if succeeds {
-    can_reach(old @objects.all, to, size) and can_reach(old @objects.all, from, size)
-  }
+  claim succeeds
+    == (can_write(old @objects.all, to, size) and can_reach(old @objects.all, from, size))
 
   _ = @check(from, size)
   id = @check_write(to, size)
