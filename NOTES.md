@@ -19,3 +19,26 @@ SPEC.md is a brief, so these were decided here. The owner may want otherwise.
    points to, and what the step changed is marked.
 6. A step revisits only the objects that it affects.
 7. A mistake in my program is explained, with its line. It never crashes the command.
+
+## Other rules
+- A step is a declaration, a statement, a test, a call, a return, or the end of a scope that has
+  variables. One that changes nothing has no picture, unless it's the first shown, it goes wrong, or
+  `--pause` is on.
+- A frame has a row for each of its function's variables, which is blank while that's out of scope.
+- Writing the value that's already there isn't a change.
+- A freed block's box goes at once. `malloc` gives the lowest free address, a multiple of 8, or NULL.
+- The program stops at a NULL, dangling, stray or out-of-bounds access, a read of a value that was
+  never set, a bad `free`, a write to a string literal, a full stack, arithmetic that overflows or
+  divides by zero, or a function other than `main` that ends without its result.
+- A block isn't lost while an unfinished expression, an out-of-bounds pointer or even a part of a
+  pointer still leads to it. A pointer that's copied byte by byte is as good as the original.
+- A block that's first kept in a `void *` is shown as bytes.
+- A struct with one field that points on to its own kind is a list, and with more it's a tree. A
+  field that mostly answers another, as `prev` and `parent` do, isn't counted.
+- A list wraps at the width, and a tree that's too wide stacks its branches. A picture only exceeds
+  the width if the stack and one block don't fit side by side.
+- An arrow may move to let in a new box or a link between neighbors. One that would span more than
+  200 rows, or finds no path, is shown as `○` until its pointer changes.
+- A name of more than 40 characters loses its middle in a box.
+- `const` and `#include` are accepted and ignored, and so is `static` outside a function. Source
+  that's nested more than about 200 deep is refused.
