@@ -10,6 +10,7 @@ import ./lesson { Settings }
 const narrowest = 40
 const widest = 1000
 const usual_width = 120
+const closed_pipe: u8 = 141  // Quitting a pager early is no error, so end as other tools do.
 const clear_screen = "\u{1b}[H\u{1b}[2J"
 
 type Width = Int where narrowest <= it <= widest
@@ -62,6 +63,7 @@ fn main() -> u8 {
   ending = lesson.present(example, settings, page => {
     if pause { show_and_wait(page) } else { io.write_stdout(page) }
   }) catch e {
+    if e.reason is :closed { return closed_pipe }
     return report(3, "the output is incomplete: {e}")
   }
 

@@ -1,5 +1,5 @@
 // These tests run the real main on a simulated machine.
-import server/scenarios { CommandResult, run_command }
+import server/scenarios { CommandResult, run_command, start_command }
 
 const tiny = "int main() \{\n  int *p = malloc(4);\n  *p = 7;\n}\n"
 
@@ -57,5 +57,13 @@ test "--pause shows each page on a clear screen" with scenarios {
     paused = run_command("tiny.c --pause", input: "\n\n\n\n\n")
     expect paused.exit_code == 0 and paused.stdout.count(clear_screen) == 5
     expect run_command("--pause", input: tiny).exit_code == 2
+  })
+}
+
+test "a reader that goes away ends the tool with 141" with scenarios {
+  with_tool(() => {
+    process = start_command("tiny.c")
+    process.close_output()
+    expect process.wait_for_exit(1m) == 141
   })
 }
