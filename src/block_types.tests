@@ -1,0 +1,225 @@
+// Checks which type each block is drawn with.
+import ./compiler/compiler
+import ./lesson { Settings }
+
+// Returns what `--from step --to step` prints after the key.
+fn shown_at(source: Str, step: Int) -> Text {
+  var text = ""
+  settings = Settings { width: 100, max_steps: 1000, from: step, to: step }
+  _ = lesson.present(compiler.compile(source), settings, page => text.add(page))
+  (text.cut_text("don't meet.\n").1 else panic("the key comes first")).trim()
+}
+
+const helper = """
+  typedef struct Node \{ int value; struct Node *next; } Node;
+  void *xmalloc(int size) \{
+    void *p = malloc(size);
+    if (!p) printf("out of memory\\n");
+    return p;
+  }
+  """
+
+fn reuse_example(result: Str) -> Text {
+  """
+    {helper}
+    int main(void) \{
+      Node *head = xmalloc(sizeof(Node));
+      head->value = 1;
+      head->next = xmalloc(sizeof(Node));
+      free(head->next);
+      Node *other = xmalloc(sizeof(Node));
+      return {result};
+    }
+    """
+}
+
+test "a field dangles in a block that came from a helper" {
+  expect shown_at(reuse_example("0"), 18) == """
+    Node is drawn as a list, along `next`.
+
+    Step 18, line 12: Node *other = xmalloc(sizeof(Node));
+
+    STACK                 HEAP
+    ┌ main ────────┐
+    │ head  0x1000 ●────┐
+    │*other 0x1008 ●───┐│
+    └────── 0xfff0 ┘   │└►┌ #1 Node ─────┐
+                       │  │ value      1 │
+                       │  │ next  0x1008 ✗
+                       │  └────── 0x1000 ┘
+                       │
+                       │
+                       └─►┌ #3 Node ─────┐
+                          │ value      ? │
+                          │ next       ? │
+                          └────── 0x1008 ┘
+
+      ✗ `next` in block #1 is dangling: it pointed to block #2, which was freed.
+    """
+}
+
+test "a block has its type from the step that allocates it" {
+  expect shown_at(reuse_example("0"), 3) == """
+    Node is drawn as a list, along `next`.
+
+    Step 3, line 3: void *p = malloc(size);
+
+    STACK                 HEAP
+    ┌ main ────────┐
+    │ head       ? │
+    │              │
+    └────── 0xfff0 ┘    ┌►┌ #1 Node ─────┐
+    ┌ xmalloc ─────┐    │ │ value      ? │
+    │ size       8 │    │ │ next       ? │
+    │*p     0x1000 ●────┘ └ new ─ 0x1000 ┘
+    └────── 0xffe0 ┘
+
+      Allocated block #1: 8 bytes at 0x1000.
+    """
+}
+
+test "following a field that dangles in a helper's block stops the program" {
+  expect shown_at(reuse_example("head->next->value"), 19) == """
+    Node is drawn as a list, along `next`.
+
+    Step 19, line 13: return head->next->value;
+
+    STACK                 HEAP
+    ┌ main ────────┐
+    │ head  0x1000 ●────┐
+    │ other 0x1008 ●───┐│
+    └────── 0xfff0 ┘   │└►┌ #1 Node ─────┐
+                       │  │ value      1 │
+                       │  │ next  0x1008 ✗
+                       │  └────── 0x1000 ┘
+                       │
+                       │
+                       └─►┌ #3 Node ─────┐
+                          │ value      ? │
+                          │ next       ? │
+                          └────── 0x1008 ┘
+
+      ✗ `next` in block #1 is dangling: it pointed to block #2, which was freed.
+      The program stops here: it follows a dangling pointer to block #2, which was freed.
+    """
+}
+
+test "one helper serves several types" {
+  source = """
+    {helper}
+    int main(void) \{
+      Node *head = xmalloc(sizeof(Node));
+      head->next = xmalloc(sizeof(Node));
+      int *marks = xmalloc(3 * sizeof(int));
+      marks[1] = 300;
+      head = NULL;
+      return 0;
+    }
+    """
+  expect shown_at(source, 18) == """
+    Node is drawn as a list, along `next`.
+
+    Step 18, line 12: head = NULL;
+
+    STACK                 HEAP
+    ┌ main ────────┐
+    │*head    NULL │
+    │ marks 0x1010 ●───┐
+    └────── 0xfff0 ┘   │  ┌ #1 Node ╌╌╌╌╌┐   ┌►┌ #2 Node ╌╌╌╌╌┐
+                       │  ╎ value      ? ╎   │ ╎ value      ? ╎
+                       │  ╎ next  0x1008 ●───┘ ╎ next       ? ╎
+                       │  └ LOST  0x1000 ┘     └ LOST  0x1008 ┘
+                       │
+                       │
+                       │  ┌ #3 int[3] ───┐
+                       └─►│ [0]        ? │
+                          │ [1]      300 │
+                          │ [2]        ? │
+                          └────── 0x1010 ┘
+
+      Lost block #1 (8 bytes): the program can't reach it to free it.
+      Lost block #2 (8 bytes): the program can't reach it to free it.
+    """
+}
+
+test "a cast in a later step gives a type, and a block with none is bytes" {
+  source = """
+    int main(void) \{
+      void *data = malloc(4);
+      void *spare = malloc(2);
+      *(int *)data = 300;
+      return 0;
+    }
+    """
+  expect shown_at(source, 4) == """
+    Step 4, line 4: *(int *)data = 300;
+
+    STACK                 HEAP
+    ┌ main ────────┐
+    │ data  0x1000 ●────┐
+    │ spare 0x1008 ●───┐│
+    └────── 0xfff0 ┘   │└►┌ #1 int ──────┐
+                       │  │*         300 │
+                       │  └────── 0x1000 ┘
+                       │
+                       │
+                       └─►┌ #2 char[2] ──┐
+                          │ [0]        ? │
+                          │ [1]        ? │
+                          └────── 0x1008 ┘
+    """
+}
+
+test "a block that's used as two types keeps the first" {
+  source = """
+    typedef struct Node \{ int value; struct Node *next; } Node;
+    int main(void) \{
+      void *raw = malloc(8);
+      int *pair = raw;
+      Node *node = raw;
+      node->value = 300;
+      return 0;
+    }
+    """
+  expect shown_at(source, 5) == """
+    Step 5, line 6: node->value = 300;
+
+    STACK                  HEAP
+    ┌ main ────────┐
+    │ raw   0x1000 ●─────┐
+    │ pair  0x1000 ●────┐│
+    │ node  0x1000 ●────┤└►┌ #1 int[2] ───┐
+    └────── 0xffec ┘    └─►│*[0]      300 │
+                           │ [1]        ? │
+                           └────── 0x1000 ┘
+    """
+}
+
+test "converting a dangling pointer gives no block a type" {
+  source = """
+    int main(void) \{
+      void *first = malloc(4);
+      free(first);
+      void *second = malloc(4);
+      int *stale = first;
+      return 0;
+    }
+    """
+  expect shown_at(source, 5) == """
+    Step 5, line 5: int *stale = first;
+
+    STACK                 HEAP
+    ┌ main ─────────┐
+    │ first  0x1000 ✗
+    │ second 0x1000 ●───┐
+    │*stale  0x1000 ✗   └►┌ #2 char[4] ──┐
+    └─────── 0xffec ┘     │ [0]        ? │
+                          │ [1]        ? │
+                          │ [2]        ? │
+                          │ [3]        ? │
+                          └────── 0x1000 ┘
+
+      ✗ `first` in main is dangling: it pointed to block #1, which was freed.
+      ✗ `stale` in main is dangling: it pointed to block #1, which was freed.
+    """
+}
