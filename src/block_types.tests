@@ -1,6 +1,8 @@
 // Checks which type each block is drawn with.
 import ./compiler/compiler
+import ./conversions { Kind }
 import ./lesson { Settings }
+import ./pictures
 
 // Returns what `--from step --to step` prints after the key.
 fn shown_at(source: Str, step: Int) -> Text {
@@ -222,4 +224,48 @@ test "converting a dangling pointer gives no block a type" {
       ✗ `first` in main is dangling: it pointed to block #1, which was freed.
       ✗ `stale` in main is dangling: it pointed to block #1, which was freed.
     """
+}
+
+fn pages(source: Str) -> List<Text> {
+  var shown = List<Text>()
+  settings = Settings { width: 100, max_steps: 1000, draws_every_step: true }
+  expect lesson.present(compiler.compile(source), settings, page => shown.push(page)) == :finished
+  shown
+}
+
+test "a block has one type for life, and its fields dangle, however it's converted" (seed: Int) {
+  set_time_limit(120s)
+  script = conversions.generate(seed, 24)
+  shown = pages(script.source)
+  kinds = script.worlds[script.worlds.size - 1].blocks.map(block => block.kind else Kind.bytes)
+  for index, kind in kinds {
+    title = "┌ #{index + 1} "
+    for page in shown {
+      expect page.count(title) == page.count("{title}{kind.title} ")
+    }
+  }
+
+  for at, world in script.worlds {
+    page = shown.last_where(page => page.contains(", line {conversions.first_line + at}: "))
+      else panic("each line has a step")
+    boxes = pictures.read_page(page) else panic("each step has a picture")
+    for index, block in world.blocks {
+      if block.is_freed { continue }
+      box = boxes.first_where(box => box.name == "#{index + 1}") else panic("a block isn't drawn")
+      dangles = block.link > 0 and not world.is_alive(block.link)
+      marked = box.rows.filter(row => row.sign == '✗').map(row => row.label).join(" ")
+      expect marked == if dangles { kinds[index].link_label else "" } else { "" }
+    }
+  }
+}
+
+test "each picture is just as if every cast were written at its allocation" (seed: Int) {
+  set_time_limit(120s)
+  script = conversions.generate(seed, 24)
+  (shown, twin) = (pages(script.source), pages(script.twin))
+  expect shown.size == twin.size
+  for index, page in shown {
+    // The first line quotes the source.
+    expect page.cut('\n').1 == twin[index].cut('\n').1
+  }
 }
