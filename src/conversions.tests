@@ -6,10 +6,10 @@ const variable_names = ["a", "b", "c"]
 
 // Every block has 8 bytes. `link_label` is the row of the last four, if those are a pointer.
 pub table Kind | item: Str | title: Str | link_label: Str? {
-  node         | "Node"   | "Node"     | "next"
-  pointers     | "void *" | "void*[2]" | "[1]"
-  ints         | "int"    | "int[2]"   | none
-  bytes        | "char"   | "char[8]"  | none
+  node         | "Node"    | "Node"     | "next"
+  pointers     | "void *"  | "void*[2]" | "[1]"
+  ints         | "int"     | "int[2]"   | none
+  bytes        | "char"    | "char[8]"  | none
 }
 
 // Blocks are numbered from 1, and 0 stands for null. `link` is what the last four bytes point to.
@@ -49,9 +49,7 @@ fn fill(template: Str, kind: Kind, pointer: Str) -> Text {
   template.replace("$T", kind.item).replace("$K", kind.name).replace("$P", pointer)
 }
 
-pub fn World.is_alive(self, number: Int) -> Bool {
-  number > 0 and not @blocks[number - 1].is_freed
-}
+pub fn World.is_alive(self, number: Int) -> Bool { number > 0 and not @blocks[number - 1].is_freed }
 
 fn World.convert(edit self, number: Int, kind: Kind) {
   if @is_alive(number) and @blocks[number - 1].kind is none { @blocks[number - 1].kind = kind }

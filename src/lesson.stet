@@ -24,7 +24,7 @@ pub fn present<E>(example: Program, settings: Settings, show: fn(Str) fails E) -
   found = survey.survey(example, settings.max_steps)
   shapes = structures.recognize(example.types, found)
   var diagram = Diagram.new(layout.plan(found, shapes, settings.width))
-  var machine = Machine.new(example), scene = Scene.new()
+  var machine = Machine.new(example, found.block_types), scene = Scene.new()
   show(notes.introduction(example, shapes))
   while not machine.is_finished(example) and machine.step_count != settings.to {
     if machine.step_count == settings.max_steps { return :out_of_steps }

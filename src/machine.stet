@@ -1,4 +1,5 @@
 // The invented machine, which runs a program one step at a time.
+import ./block_types { BlockTypes }
 import ./faults { Fault }
 import ./memory { Event, Memory, globals_start }
 import ./objects { Object, ObjectId, Value }
@@ -26,6 +27,7 @@ type Call { frame: ObjectId, function: Int, return_to: Int, variables: List<Obje
 
 pub type Machine {
   pub readonly memory: Memory,
+  pub readonly block_types: BlockTypes,
   pub readonly step_count: Int = 0,
   calls: List<Call> = [],
   operands: List<Value> = [],
@@ -35,7 +37,8 @@ pub type Machine {
   has_faulted: Bool = false,
 }
 
-pub fn Machine.new(example: Program) -> Machine {
+// `block_types` has what a rehearsal of the example found, or nothing if this is the rehearsal.
+pub fn Machine.new(example: Program, take block_types: BlockTypes) -> Machine {
   var memory = Memory.new(), variables = List<ObjectId?>()
   globals = example.functions[program.globals]
   frame = memory.create(Object {
@@ -58,7 +61,11 @@ pub fn Machine.new(example: Program) -> Machine {
     variables.push(id)
   }
 
-  Machine { memory, calls: [Call { frame, function: program.globals, return_to: 0, variables }] }
+  Machine {
+    memory,
+    block_types,
+    calls: [Call { frame, function: program.globals, return_to: 0, variables }],
+  }
 }
 
 pub fn Machine.is_finished(self, example: Program) -> Bool {
@@ -136,6 +143,7 @@ fn Machine.execute(edit self, example: Program, op: Op) {
       @operands[last - 1] = Value { bits: compute(operator, @top().bits, right) }
     }
     :narrow(size) => @operands[last] = Value { bits: narrow(@top().bits, size) }
+    :convert(item) => @block_types.convert(@memory.objects, @top(), item)
     :duplicate => @operands.push(@top())
     :discard => _ = @pop()
     :exchange => @operands.swap(last - 1, last)
@@ -148,7 +156,7 @@ fn Machine.execute(edit self, example: Program, op: Op) {
     :retire(index) => @retire(index)
     :call(function) => @call(example, function)
     :leave(has_result) => @leave(example, has_result)
-    :allocate(item, is_zeroed) => @allocate(item, is_zeroed)
+    :allocate(is_zeroed) => @allocate(example, is_zeroed)
     :free => {
       @memory.free(@top())
       _ = @pop()
@@ -219,13 +227,13 @@ fn Machine.leave(edit self, example: Program, has_result: Bool) {
   @next = return_to
 }
 
-fn Machine.allocate(edit self, item: types.TypeId, is_zeroed: Bool) {
+fn Machine.allocate(edit self, example: Program, is_zeroed: Bool) {
   size = @pop().bits
   count = @pop().bits
   block = if size < 0 or count < 0 {
     Value { bits: 0 }
   } else {
-    @memory.allocate(item, count * size)
+    @memory.allocate(@block_types.item(example.types, @memory.block_count + 1), count * size)
   }
 
   match block.origin {

@@ -15,7 +15,7 @@ fn run_body(body: [Op]) -> List<Step> {
     code: ops.map(op => Instruction { op, site: 0 }),
   }
 
-  var machine = Machine.new(example), steps = List<Step>()
+  var machine = Machine.new(example, BlockTypes.new()), steps = List<Step>()
   while not machine.is_finished(example) { steps.push(machine.step(example)) }
   steps
 }
@@ -41,7 +41,7 @@ test "a fault is the last step" {
 }
 
 test "a block that's being returned is held" {
-  steps = run_body([:push(1), :push(4), :allocate(types.int, false), :leave(true)])
+  steps = run_body([:push(1), :push(4), :allocate(false), :leave(true)])
   expect steps[1].held == [ObjectId(2)]
 }
 

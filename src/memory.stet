@@ -29,7 +29,7 @@ pub type Memory {
   is_set: List<Bool>,
   origins: List<ObjectId?>,
   heap: Spans,
-  block_count: Int = 0,
+  pub readonly block_count: Int = 0,
   stack_top: Int = memory_size,
   journal: List<Event> = [],
 }

@@ -37,18 +37,19 @@ pub type Op =
   | distance(scale: Int)    // pointer pointer -> count
   | binary(Operator)        // left right -> number
   | narrow(size: Int)       // value -> number
+  | convert(item: TypeId)   // pointer -> the same, as a pointer to that type
   | duplicate
   | discard
   | exchange
   | jump(to: Int)
-  | jump_if_zero(to: Int)                    // value ->
-  | declare(index: Int, is_zeroed: Bool)     // Begins a local variable's life.
-  | retire(index: Int)                       // Ends it.
-  | call(function: Int)                      // arguments ->
-  | leave(has_result: Bool)                  // The result stays on the stack.
-  | allocate(item: TypeId, is_zeroed: Bool)  // count size -> pointer
-  | free                                     // pointer ->
-  | print(List<Piece>)                       // arguments ->
+  | jump_if_zero(to: Int)                 // value ->
+  | declare(index: Int, is_zeroed: Bool)  // Begins a local variable's life.
+  | retire(index: Int)                    // Ends it.
+  | call(function: Int)                   // arguments ->
+  | leave(has_result: Bool)               // The result stays on the stack.
+  | allocate(is_zeroed: Bool)             // count size -> pointer
+  | free                                  // pointer ->
+  | print(List<Piece>)                    // arguments ->
   | pause(Pause)
   | halt
 

@@ -1,3 +1,4 @@
+import ./block_types { BlockTypes }
 import ./compiler/compiler
 import ./machine { Machine }
 import ./scripts
@@ -7,7 +8,7 @@ data Loss { line: Int, block: Int }
 // Runs an example, and returns what it loses, and how many blocks the searches came to.
 fn follow(source: Str) -> (List<Loss>, Int) {
   example = compiler.compile(source)
-  var machine = Machine.new(example), reach = Reach.new(), losses = List<Loss>()
+  var machine = Machine.new(example, BlockTypes.new()), reach = Reach.new(), losses = List<Loss>()
   while not machine.is_finished(example) {
     step = machine.step(example)
     expect step.fault is none

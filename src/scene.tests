@@ -1,10 +1,11 @@
+import ./block_types
 import ./compiler/compiler
 import ./machine { Machine }
 
 // Runs an example up to main's return, and returns the scene.
 fn last_scene(source: Str) -> Scene {
   example = compiler.compile(source)
-  var machine = Machine.new(example), scene = Scene.new()
+  var machine = Machine.new(example, block_types.rehearse(example, 1000)), scene = Scene.new()
   loop {
     step = machine.step(example)
     expect step.fault is none

@@ -1,5 +1,6 @@
-// Runs an example once without drawing it, to learn each box's size, life and links. A box can't
+// Runs an example without drawing it, to learn each box's type, size, life and links. A box can't
 // move, so its place has to suit the list or tree that it will join later.
+import ./block_types { BlockTypes }
 import ./labels
 import ./machine { Machine }
 import ./memory { Memory }
@@ -36,6 +37,7 @@ pub type Fullness = (Int, Int)
 pub data Link { from: Int, row: Int, to: Int, life: Period, fullness: Fullness, steps_full: Int }
 
 pub data Survey {
+  block_types: BlockTypes,
   subjects: List<Subject> = [],  // In order of birth.
   links: List<Link> = [],        // If the same link is made many times, only the fullest is kept.
   most_to_stack: Int = 0,        // The most arrows from frames to frames at one time.
@@ -46,7 +48,7 @@ type Arrow { to: Int, start: Int }
 type Census { step: Int, fullness: Fullness }
 
 type Surveyor {
-  found: Survey = Survey {},
+  found: Survey,
   indexes: Map<ObjectId, Int> = Map(),
   link_indexes: Map<(Int, Int, Int), Int> = Map(),
   arrows: Map<(Int, Int), Arrow> = Map(),  // By subject and row.
@@ -58,7 +60,11 @@ type Surveyor {
 }
 
 pub fn survey(example: Program, max_steps: Int) -> Survey {
-  var machine = Machine.new(example), scene = Scene.new(), surveyor = Surveyor {}
+  var surveyor = Surveyor {
+    found: Survey { block_types: block_types.rehearse(example, max_steps) },
+  }
+
+  var machine = Machine.new(example, surveyor.found.block_types), scene = Scene.new()
   while not machine.is_finished(example) and machine.step_count < max_steps {
     step = machine.step(example)
     update = scene.update(example, machine.memory, step)

@@ -1,4 +1,6 @@
+import ../block_types { BlockTypes }
 import ../machine { Machine, Step }
+import ../survey
 
 fn refusal(source: Str) -> Text {
   _ = compile(source) catch e { return "{e.line}:{e.column}: {e.message}" }
@@ -37,7 +39,7 @@ expect refusal("struct \{".repeat(1000)).ends_with("this is nested too deeply")
 
 fn steps_of(source: Str) -> List<Step> {
   example = compile(source)
-  var machine = Machine.new(example), steps = List<Step>()
+  var machine = Machine.new(example, BlockTypes.new()), steps = List<Step>()
   while not machine.is_finished(example) { steps.push(machine.step(example)) }
   steps
 }
@@ -149,15 +151,13 @@ fn printed(body: Str) -> Text {
 }
 
 // Returns the type that each allocation's items are described by.
-fn block_types(body: Str) -> List<Text> {
+fn item_types(body: Str) -> List<Text> {
   example = compile(in_main(body))
-  example.code.filter_map(instruction => {
-    :allocate(item, _) = instruction.op else return none
-    example.types.name(item)
-  })
+  blocks = survey.survey(example, 100).subjects.filter(subject => subject.is_block())
+  blocks.map(block => example.types.name(block.object.type_id))
 }
 
-expect block_types("struct P *p = malloc(12); void *v = (int **)calloc(2, 4); v = malloc(1);")
+expect item_types("struct P *p = malloc(12); void *v = (int **)calloc(2, 4); v = malloc(1);")
   == ["P", "int*", "char"]
 
 expect body_outcome("int *p = calloc(3, 4); free(NULL); return p[2] + !malloc(70000);") == "1"

@@ -7,8 +7,6 @@ type Operand {
   type_id: TypeId,
   is_place: Bool = false,
   is_null: Bool = false,  // It's 0 or NULL, as written.
-  // If it comes straight from malloc, this is that instruction's position.
-  allocation: Int? = none,
 }
 
 const number = Operand { type_id: types.int }
@@ -60,7 +58,7 @@ fn Compiler.convert(edit self, operand: Operand, to: TypeId) {
 }
 
 fn Compiler.reinterpret(edit self, value: Operand, to: TypeId) {
-  if value.allocation is some(allocation) { @describe_block(allocation, to) }
+  if @output.types.pointee(to) is some(item) and item != types.void { @emit(:convert(item)) }
   if value.type_id != to and @output.types.is_integer(to) { @emit(:narrow(@output.types.size(to))) }
 }
 

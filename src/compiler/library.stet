@@ -23,17 +23,9 @@ fn Compiler.library_call(edit self, name: Str) -> Operand {
   }
 }
 
-// A block is plain bytes unless `describe_block` says more.
 fn Compiler.allocation(edit self, is_zeroed: Bool) -> Operand {
-  allocation = @emit(:allocate(types.char, is_zeroed))
-  Operand { type_id: @output.types.pointer_to(types.void), allocation }
-}
-
-// A new block is described by the type of pointer that it's first converted to.
-fn Compiler.describe_block(edit self, allocation: Int, pointer: TypeId) {
-  item = @output.types.pointee(pointer) else return
-  :allocate(_, is_zeroed) = @output.code[allocation].op else panic("this is malloc's instruction")
-  if @output.types.size(item) > 0 { @output.code[allocation].op = :allocate(item, is_zeroed) }
+  @emit(:allocate(is_zeroed))
+  Operand { type_id: @output.types.pointer_to(types.void) }
 }
 
 table conversion(letter: u8) -> Piece? {
