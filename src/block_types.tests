@@ -233,6 +233,31 @@ fn pages(source: Str) -> List<Text> {
   shown
 }
 
+// Returns each block's type, as it's first drawn.
+fn titles(source: Str) -> Text {
+  var found = List<Text>()
+  for page in pages("typedef struct Node \{ int value; struct Node *next; } Node; {source}") {
+    while page.cut_text("┌ #{found.size + 1} ").1 is some(rest) { found.push(rest.cut(' ').0) }
+  }
+
+  found.join(" ")
+}
+
+expect titles(`void *get() { return malloc(8); } Node *g = get(); int main() {}`) == "Node"
+expect titles(`int main() { void *v = malloc(0); int *p = v; }`) == "int[0]"
+expect titles(`int main() { void *v = malloc(8); free(v); Node *n = v; }`) == "char[8]"
+expect titles(`int main() { void *v = malloc(8); (int)v; (Node *)v; }`) == "Node"
+expect titles(`struct S *f() { return malloc(4); } struct S { int x; }; int main() { f(); }`) == "S"
+expect titles(`int main() { struct Hidden *h = malloc(8); (Node *)h; }`) == "char[8]"
+
+test "a conversion that the run stops short of gives no type" {
+  var text = ""
+  example = compiler.compile(`int main() { void *v = malloc(4); for (;;); (int *)v; }`)
+  expect lesson.present(example, Settings { width: 100, max_steps: 5 }, page => text.add(page))
+    == :out_of_steps
+  expect text.contains("#1 char[4]")
+}
+
 test "a block has one type for life, and its fields dangle, however it's converted" (seed: Int) {
   set_time_limit(120s)
   script = conversions.generate(seed, 24)
