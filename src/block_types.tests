@@ -250,6 +250,20 @@ expect titles(`int main() { void *v = malloc(8); (int)v; (Node *)v; }`) == "Node
 expect titles(`struct S *f() { return malloc(4); } struct S { int x; }; int main() { f(); }`) == "S"
 expect titles(`int main() { struct Hidden *h = malloc(8); (Node *)h; }`) == "char[8]"
 
+test "a field dangles in a block that a helper passed back through a `void **`" {
+  source = """
+    typedef struct Node \{ int value; struct Node *next; } Node;
+    void get(void **out) \{ *out = malloc(sizeof(Node)); }
+    int main() \{
+      Node *head;
+      get((void **)&head);
+      get((void **)&head->next);
+      free(head->next);
+    }
+    """
+  expect shown_at(source, 11).contains("✗ `next` in block #1 is dangling")
+}
+
 test "a conversion that the run stops short of gives no type" {
   var text = ""
   example = compiler.compile(`int main() { void *v = malloc(4); for (;;); (int *)v; }`)

@@ -34,6 +34,9 @@ const conversions: List<Str> = [
   `{ $T *t = NULL; t = !t ? $P : t; }`,
   `accept_$K($P);`,
   `as_$K($P);`,
+  // These follow a pointer that got its type with no conversion.
+  `{ $T *t; *(void **)&t = $P; &*t; }`,
+  `{ $T *t = NULL; &(!t ? $P : t)[0]; }`,
 ]
 
 // These only look like conversions.
