@@ -147,6 +147,10 @@ fn Compiler.dereference(edit self, operand: Operand) -> Operand {
     else fail @error("expected a pointer, but this is {@type_name(pointer)}")
 
   _ = @known_size(target)
+
+  // This counts as a conversion, since the pointer may have had none, if it was set through a
+  // `void **` or chosen by `?:`.
+  @emit(:convert(target))
   Operand { type_id: target, is_place: true }
 }
 
