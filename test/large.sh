@@ -27,6 +27,21 @@ show_last_step list.c
 expect_count 5632 '└ LOST'
 expect_count 5631 '●'
 
+# The longest list comes from a helper, and then every other node is freed.
+cat > helper.c <<'END'
+typedef struct N { struct N *next, *spare; } N;
+N *head;
+void *get() { return calloc(1, sizeof(N)); }
+int main() {
+  void *raw;
+  while ((raw = get())) { N *n = raw; n->next = head; head = n; }
+  for (N *n = head; n; n = n->next) { n->spare = n->next; n->next = n->spare->next; free(n->spare); }
+}
+END
+show_last_step helper.c
+expect_count 2816 ' N ─'
+expect_count 2816 'is dangling'
+
 # The deepest tree that fits.
 cat > spine.c <<'END'
 struct T { struct T *left, *right; } *root, *n;
