@@ -5,15 +5,21 @@ SPEC.md is a brief, so these were decided here. The owner may want otherwise.
 - **What language are the examples in?** A small part of C, since that's where students meet
   pointers. Its `struct` declarations are the supplied type descriptions.
 - **How can a box both keep its place and sit in a tidy list or tree,** when it's allocated before
-  it's linked? The example is run once to see where each block ends up, and again to draw it. So a
-  picture may have gaps where later boxes will go, and a list that's reversed keeps its boxes and
-  turns its arrows around.
+  it's linked? The example is run ahead to see each block's type and where it ends up, and again to
+  draw it. So a picture may have gaps where later boxes will go, and a list that's reversed keeps
+  its boxes and turns its arrows around.
 - **Is a block lost when `main` returns without freeing it?** Yes, unless a global leads to it.
+- **What type has a block whose pointer is set through a `void **`,** as by `get((void **)&head)`?
+  Nothing converts it, but rule 3 needs its fields. So following a pointer, by `*`, `->` or `[]`,
+  counts as a conversion to that pointer's type.
+- **What if the first pointer is to a struct that isn't defined?** If it's defined further down the
+  file, the block has that type. If it never is, the block stays as bytes.
 
 ## Rules that must always hold
 1. An object is drawn once, however many pointers reach it.
-2. A box keeps its place for as long as it lives, and nothing is drawn over it.
-3. A pointer to freed memory stays marked as dangling, even after that address is reused.
+2. A box keeps its place, size and type for as long as it lives, and nothing is drawn over it.
+3. A pointer to freed memory stays marked as dangling, even after that address is reused. So does a
+   pointer field, however its own block was allocated.
 4. A block is marked as lost exactly when my program can no longer reach it.
 5. The picture tells the truth: each value is what memory holds, each arrow ends at what its pointer
    points to, and what the step changed is marked.
@@ -32,7 +38,10 @@ SPEC.md is a brief, so these were decided here. The owner may want otherwise.
   divides by zero, or a function other than `main` that ends without its result.
 - A block isn't lost while an unfinished expression, an out-of-bounds pointer or even a part of a
   pointer still leads to it. A pointer that's copied byte by byte is as good as the original.
-- A block that's first kept in a `void *` is shown as bytes.
+- A block's rows, marks, place and part in a list or tree are just as if the cast to its type had
+  been written at the allocation, whatever `--from` and `--to` say. Converting a dangling pointer
+  gives no block a type, and nor does a conversion that comes after a fault or `--max-steps`.
+- `printf`'s `%s` converts its argument to `char *`.
 - A struct with one field that points on to its own kind is a list, and with more it's a tree. A
   field that mostly answers another, as `prev` and `parent` do, isn't counted.
 - A list wraps at the width, and a tree that's too wide stacks its branches. A picture only exceeds

@@ -56,8 +56,14 @@ if output was lost.
 | `LOST`, dashed walls | The program can no longer reach this block to free it. |
 
 ## Writing an example
-The program's own `struct` and `typedef` declarations describe its types, and a heap block is
-decoded as the type of pointer that `malloc`'s result is first converted to.
+The program's own `struct` and `typedef` declarations describe its types. A heap block has the type
+of the first pointer, other than `void *`, that its address is converted to while it lives. That may
+be in any later step or function, by a cast, an initializer, an assignment, an argument or a return,
+and following a pointer counts too. The block is drawn with that type from the step that allocates
+it, so one helper that returns `void *` can serve several types.
+
+A block that's never converted is shown as bytes. One that's used as two types keeps the first, so a
+pointer that's stored in a `char` buffer is shown as bytes, with no arrow and no mark if it dangles.
 
 - **It has** `char`, `short`, `int`, `void`, pointers, arrays, structs, globals, functions, C's
   operators, casts, `sizeof`, `if`, `while`, `do`, `for`, `break`, `continue`, initializer lists,
@@ -70,8 +76,9 @@ decoded as the type of pointer that `malloc`'s result is first converted to.
 ## How it works
 src/compiler turns the example into instructions for src/machine.stet, whose memory keeps a journal
 of each step. From that, scene.stet decodes only the rows that were affected, and reach.stet finds
-lost blocks. A first run (survey.stet) lets structures.stet and layout.stet give every box its
-place. In the second, diagram.stet patches one lasting canvas, and wires.stet routes the arrows.
+lost blocks. The example is run three times. The first run (block_types.stet) finds each block's
+type. The second (survey.stet) lets structures.stet and layout.stet give every box its place. In the
+third, diagram.stet patches one lasting canvas, and wires.stet routes the arrows.
 
 ## What's proved and what's tested
 **Proved,** of the machine's memory:
@@ -81,12 +88,17 @@ place. In the second, diagram.stet patches one lasting canvas, and wires.stet ro
   exactly there, unless that's a string literal.
 - Freeing an object succeeds exactly when the pointer is to the start of a living block, and it ends
   no other object's life.
+- No object's address, size or type changes once it's made.
 
-It's also proved that no step changes the plan that gives each box its place.
+It's also proved that no step changes the plan that gives each box its place, and that recording a
+conversion gives a type to the pointer's own block alone, exactly when that's alive and has none yet.
 
-**Only tested:** that pointers carry the right object through a program, and all of the drawing.
+**Only tested:** that pointers carry the right object through a program, that every conversion is
+recorded and its type reaches the block's allocation, and all of the drawing.
+
 Random programs are run, their printed pictures are read back by following the lines, and those are
 compared with a plain model: each object drawn once, in one place, with nothing over it, and with
-the right values, arrows, and marks for changed, dangling and lost. The compiler, the recognition of
-lists and trees, and how little a step revisits are tested by examples. Damaged programs, and ones
-that fill the memory, are tested not to crash the command.
+the right values, arrows, and marks for changed, dangling and lost. Others convert their blocks
+late, and have to give the same pictures as with each cast at its allocation. The compiler, the
+recognition of lists and trees, and how little a step revisits are tested by examples. Damaged
+programs, and ones that fill the memory, are tested not to crash the command.
