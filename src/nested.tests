@@ -1,0 +1,333 @@
+// Generates examples with nested scopes, pointers to variables and fields, arrays of structs and
+// struct copies, along with a plain model of each step. The model knows nothing of bytes or
+// addresses.
+import random
+
+pub table Kind | type_name: Str | suffix: Str | pointee: Kind? {
+  number       | "int"          | ""          | none
+  node         | "Node"         | ""          | none
+  nodes        | "Node"         | "[2]"       | none
+  to_number    | "int *"        | ""          | :number
+  to_node      | "Node *"       | ""          | :node
+  to_link      | "Node **"      | ""          | :to_node
+}
+
+const node_fields: List<(Str, Kind)> = [("key", :number), ("num", :to_number), ("next", :to_node)]
+
+pub data Place { object: Int, cell: Int }
+pub type Content = unset | number(Int) | null | pointer(Place)
+
+// A number or a pointer, which is one row of a box.
+pub data Cell { label: Text, kind: Kind, content: Content = :unset }
+
+// A variable or a block. `box` is its function's name, or its number, as in "#3".
+pub data Object { box: Text, name: Text, kind: Kind, cells: List<Cell>, is_alive: Bool = true }
+
+pub data World { objects: List<Object> = [], frames: List<Text> = [] }
+
+// `line` is the source line that the step is reported under.
+pub data Step { line: Text, world: World }
+
+pub data Script { source: Text, steps: List<Step> }
+
+pub fn Object.is_block(self) -> Bool { @box.starts_with("#") }
+
+// Searches from the variables, and returns the boxes of the living blocks that weren't found.
+pub fn World.lost(self) -> List<Text> {
+  var found = Set<Int>(), pending = List<Int>()
+  for index, object in @objects {
+    if not object.is_block() { pending.push(index) }
+  }
+
+  while pending.pop() is some(index) {
+    if not @objects[index].is_alive or found.has(index) { continue }
+    found.add(index)
+    for cell in @objects[index].cells {
+      if cell.content is :pointer(target) { pending.push(target.object) }
+    }
+  }
+
+  var boxes = List<Text>()
+  for index, object in @objects {
+    if object.is_alive and not found.has(index) { boxes.push(object.box) }
+  }
+
+  boxes
+}
+
+fn cells_of(kind: Kind, name: Str) -> List<Cell> {
+  match kind {
+    :node => node_fields.map(((field, of_field)) => Cell {
+      label: "{name}.{field}".trim_prefix("."),
+      kind: of_field,
+    })
+    :nodes => cells_of(:node, "{name}[0]") + cells_of(:node, "{name}[1]")
+    else => [Cell { label: name, kind }]
+  }
+}
+
+fn zeros(kind: Kind) -> List<Content> {
+  cells_of(kind, "").map(cell => if cell.kind is :number { Content.number(0) } else { :null })
+}
+
+// An expression that can be assigned to, and where that would write.
+type Path { text: Text, kind: Kind, place: Place }
+
+// An expression, and what it gives for each cell.
+type Source { text: Text, contents: List<Content> }
+
+// How a run of statements ended.
+type Exit = fell_through | broke | continued
+
+type Writer {
+  rng: random.Rng,
+  steps_left: Int,
+  world: World = World {},
+  steps: List<Step> = [],
+  body: Text = "",
+  visible: List<Int> = [],  // The variables that can be named here.
+}
+
+fn Writer.contents(self, place: Place, kind: Kind) -> List<Content> {
+  cells = @world.objects[place.object].cells[place.cell..]
+  cells[..cells_of(kind, "").size].map(cell => cell.content)
+}
+
+fn Writer.write(edit self, place: Place, contents: [Content]) {
+  for index, content in contents {
+    @world.objects[place.object].cells[place.cell + index].content = content
+  }
+}
+
+// Lists a path, and all that it leads to by following up to `depth` pointers.
+fn Writer.expand(self, path: Path, depth: Int) -> List<Path> {
+  Place { object, cell } = path.place
+  var parts = List<Path>(), targets = List<Path>()
+  if path.kind is :node {
+    for index, (field, kind) in node_fields {
+      parts.push(Path {
+        text: "{path.text}.{field}",
+        kind,
+        place: Place { object, cell: cell + index },
+      })
+    }
+  } else if path.kind is :nodes {
+    for index in 0..2 {
+      place = Place { object, cell: index * node_fields.size }
+      parts.push(Path { text: "{path.text}[{index}]", kind: :node, place })
+    }
+  } else if depth > 0 {
+    targets = @targets(path)
+  }
+
+  var paths: List<Path> = [path]
+  for part in parts { paths.append(@expand(part, depth)) }
+  for target in targets { paths.append(@expand(target, depth - 1)) }
+  paths
+}
+
+// A pointer into an array leads to the other item too.
+fn Writer.targets(self, pointer: Path) -> List<Path> {
+  kind = pointer.kind.pointee else return []
+  :pointer(place) = @contents(pointer.place, pointer.kind)[0] else return []
+  object = @world.objects[place.object]
+  if not object.is_alive { return [] }
+  var paths: List<Path> = [Path { text: "(*{pointer.text})", kind, place }]
+  if kind is :node and object.kind is :nodes {
+    step = if place.cell == 0 { 1 } else { -1 }
+    other = Place { ..place, cell: place.cell + step * node_fields.size }
+    paths.push(Path { text: "{pointer.text}[{step}]", kind, place: other })
+  }
+
+  paths
+}
+
+fn Writer.paths(self) -> List<Path> {
+  @visible.flat_map(object => {
+    Object { name, kind, .. } = @world.objects[object]
+    @expand(Path { text: name, kind, place: Place { object, cell: 0 } }, 2)
+  })
+}
+
+fn Writer.pick(edit self, paths: [Path]) -> Path? {
+  if paths.is_empty() { none } else { paths[@rng.below(paths.size)] }
+}
+
+// Returns the new object's first cell.
+fn Writer.create(edit self, box: Str, name: Str, kind: Kind) -> Place {
+  @world.objects.push(Object { box, name, kind, cells: cells_of(kind, name) })
+  Place { object: @world.objects.size - 1, cell: 0 }
+}
+
+fn Writer.allocate(edit self, item: Kind) -> Source {
+  kind = if item is :node and @rng.chance(0.3) { Kind.nodes } else { item }
+  count = if kind is :nodes { 2 } else { 1 }
+  place = @create("#{@world.objects.count(object => object.is_block()) + 1}", "", kind)
+  size = "sizeof({item.type_name})"
+  contents: List<Content> = [:pointer(place)]
+  if @rng.chance(0.3) { return Source { text: "malloc({count} * {size})", contents } }
+  @write(place, zeros(kind))
+  Source { text: "calloc({count}, {size})", contents }
+}
+
+// Makes up a value of any kind but an array. Only a struct can be copied before it's set.
+fn Writer.source(edit self, kind: Kind, paths: [Path]) -> Source {
+  choice = @rng.below(10)
+  if choice < 3 or kind is :node {
+    readable = paths.filter(path => {
+      path.kind == kind and (kind is :node or @contents(path.place, kind) != [:unset])
+    })
+
+    if @pick(readable) is some(path) {
+      return Source { text: path.text, contents: @contents(path.place, kind) }
+    }
+  }
+
+  pointee = kind.pointee else {
+    number = @rng.between(-2000, 2000)
+    return Source { text: "{number}", contents: [:number(number)] }
+  }
+
+  // The latest variables die first, so they're the best to point to.
+  near = paths.filter(path => path.kind == pointee).last_items(if choice < 6 { 3 } else { 99 })
+  if choice < 7 and @pick(near) is some(path) {
+    return Source { text: "&{path.text}", contents: [:pointer(path.place)] }
+  }
+
+  if choice < 9 { @allocate(pointee) } else { Source { text: "NULL", contents: [:null] } }
+}
+
+fn Writer.end_step(edit self, line: Str) {
+  @steps.push(Step { line, world: @world })
+  @steps_left -= 1
+}
+
+// Adds a line that takes one step.
+fn Writer.say(edit self, line: Str) {
+  @body.add("{line}\n")
+  @end_step(line)
+}
+
+// Returns the variable's declaration, without a value, and its first cell.
+fn Writer.add_variable(edit self, kind: Kind) -> (Text, Place) {
+  name = "v{@world.objects.size}"
+  place = @create(@world.frames[@world.frames.size - 1], name, kind)
+  @visible.push(place.object)
+  ("{kind.type_name} {name}{kind.suffix}", place)
+}
+
+fn Writer.declare(edit self) {
+  kind = Kind.all[@rng.below(Kind.all.size)]
+  value: Source? = if @rng.chance(0.2) {
+    none
+  } else if kind is :nodes {
+    Source { text: `{0}`, contents: zeros(kind) }
+  } else {
+    @source(kind, @paths())
+  }
+
+  (declaration, place) = @add_variable(kind)
+  Source { text, contents } = value else return @say("{declaration};")
+  @write(place, contents)
+  @say("{declaration} = {text};")
+}
+
+fn Writer.assign(edit self) {
+  paths = @paths()
+  to = @pick(paths.filter(path => path.kind is not :nodes)) else panic("there are globals")
+  value = @source(to.kind, paths)
+
+  // Most statements should change something.
+  if value.contents == @contents(to.place, to.kind) and @rng.chance(0.9) { return @assign() }
+  @write(to.place, value.contents)
+  @say("{to.text} = {value.text};")
+}
+
+fn Writer.free(edit self) {
+  freeable = @paths().filter(path => {
+    path.kind.pointee is not none and match @contents(path.place, path.kind)[0] {
+      :pointer(Place { object, cell }) =>
+        cell == 0 and @world.objects[object].is_alive and @world.objects[object].is_block()
+      else => false
+    }
+  })
+
+  path = @pick(freeable) else return @say("free(NULL);")
+  if @contents(path.place, path.kind)[0] is :pointer(target) {
+    @world.objects[target.object].is_alive = false
+  }
+
+  @say("free({path.text});")
+}
+
+// Ends the lives of all but the first `count` visible variables.
+fn Writer.retire(edit self, count: Int) {
+  for object in @visible.split_off(count) { @world.objects[object].is_alive = false }
+}
+
+// Writes a block. `outside_loop` counts the variables that a `break` would leave alive.
+fn Writer.scope(edit self, depth: Int, outside_loop: Int?) -> Exit {
+  outside = @visible.size
+  @body.add("\{\n")
+  @declare()
+  exit = @statements(1 + @rng.below(6), depth + 1, outside_loop)
+  @body.add("}\n")
+  if exit is :fell_through {
+    @retire(outside)
+    @end_step("}")
+  }
+
+  exit
+}
+
+fn Writer.loop_once(edit self, depth: Int) {
+  @body.add("do\n")
+  exit = @scope(depth, @visible.size)
+  @body.add("while (0);\n")
+  if exit is not :broke { @end_step("while (0);") }
+}
+
+fn Writer.statements(edit self, count: Int, depth: Int, outside_loop: Int?) -> Exit {
+  for _ in 0..count {
+    if @steps_left <= 0 { break }
+    match @rng.below(20) {
+      0..=2 => @declare()
+      3 | 4 => @free()
+      5 | 6 if depth < 4 => {
+        exit = @scope(depth, outside_loop)
+        if exit is not :fell_through { return exit }
+      }
+      7 if depth < 4 => @loop_once(depth)
+      8 | 9 if outside_loop is some(outside) => {
+        is_break = @rng.chance(0.5)
+        @retire(outside)
+        @say(if is_break { "break;" } else { "continue;" })
+        return if is_break { :broke } else { :continued }
+      }
+      else => @assign()
+    }
+  }
+
+  :fell_through
+}
+
+// The script has about `length` steps.
+pub fn generate(seed: Int, length: Int) -> Script {
+  var writer = Writer { rng: random.new(seed), steps_left: length }
+  var source = "typedef struct Node \{ int key; int *num; struct Node *next; } Node;\n"
+  writer.world.frames.push("globals")
+  for kind in [Kind.node, :to_node] {
+    (declaration, place) = writer.add_variable(kind)
+    writer.write(place, zeros(kind))
+    source.add("{declaration};\n")
+  }
+
+  globals = writer.visible.size
+  writer.world.frames.push("main")
+  writer.say("int main() \{")
+  _ = writer.statements(length, 0, none)
+  writer.retire(globals)
+  _ = writer.world.frames.pop()
+  writer.say("}")
+  Script { source: source + writer.body, steps: writer.steps }
+}

@@ -1,0 +1,176 @@
+// Reads back the pictures of programs with nested scopes, and compares them with their model.
+import ./compiler/compiler
+import ./lesson { Settings }
+import ./nested { Object, Place, Script, World }
+import ./pictures { Drawn }
+
+// Every number and pointer in these programs has this many bytes.
+const cell_size = 4
+
+// Lists the cells that a box has rows for, whether or not they're in scope.
+fn rows_of(script: Script, box: Str) -> List<Place> {
+  var places = List<Place>()
+  for object, made in script.steps[script.steps.size - 1].world.objects {
+    if made.box != box { continue }
+    for cell in 0..made.cells.size { places.push(Place { object, cell }) }
+  }
+
+  places
+}
+
+fn boxes_of(world: World) -> List<Text> {
+  blocks = world.objects.filter(object => object.is_alive and object.is_block())
+  world.frames + blocks.map(block => block.box)
+}
+
+// Names a row, or with no label a box, as the notes do.
+fn name(box: Str, label: Str) -> Text {
+  owner: Text = if box.starts_with("#") { "block {box}" } else { box }
+  if label.is_empty() { owner } else { "`{label}` in {owner}" }
+}
+
+// What a row should show, apart from an address.
+type Shown = blank | plain(Text) | arrow(Place) | dangling(Place)
+
+fn expected(world: World, place: Place) -> Shown {
+  object = world.objects.get(place.object) else return :blank
+  if not object.is_alive { return :blank }
+  match object.cells[place.cell].content {
+    :unset => :plain("?")
+    :number(number) => :plain("{number}")
+    :null => :plain("NULL")
+    :pointer(to) => if world.objects[to.object].is_alive { :arrow(to) } else { :dangling(to) }
+  }
+}
+
+// Where a box was first seen. It's kept after the box has gone.
+data Seen { x: Int, y: Int, width: Int, address: Int }
+
+fn address(text: Str) -> Int {
+  digits = (text.cut_text("0x").1 else panic("there's no address")).first_bytes(4)
+  digits.parse_digits(16) else panic("an address isn't in hex")
+}
+
+type Reader { script: read Script, seen: Map<Text, Seen> = Map() }
+
+fn Reader.address_of(self, world: World, place: Place) -> Int {
+  box = world.objects[place.object].box
+  row = rows_of(@script, box).find(place) else panic("each cell has a row")
+  @seen[box].address + row * cell_size
+}
+
+fn Reader.check_row(self, page: Str, world: World, place: Place, row: pictures.Row) {
+  shown = expected(world, place)
+  if shown is :blank {
+    expect row.label == "" and row.value == "" and row.sign is none
+    return
+  }
+
+  Object { box, cells, .. } = world.objects[place.object]
+  cell = cells[place.cell]
+  expect row.label == cell.label
+  subject = "{if cell.label.is_empty() { "the value in " } else { "" }}{name(box, cell.label)}"
+  match shown {
+    :blank => {}
+    :plain(text) => expect row.value == text and row.sign is none
+    :dangling(to) => {
+      target = world.objects[to.object]
+      fate = if target.is_block() { "was freed" } else { "is out of scope" }
+      note = "✗ {subject} is dangling: it pointed to {name(target.box, target.name)}, which {fate}."
+      expect row.sign == '✗' and address(row.value) == @address_of(world, to)
+      expect page.contains(note)
+    }
+    :arrow(to) => {
+      target = world.objects[to.object]
+      is_whole = target.is_block() and target.kind == cell.kind.pointee
+      label: Text = if is_whole { "" } else { target.cells[to.cell].label }
+      expect address(row.value) == @address_of(world, to)
+      if row.sign == '○' {
+        expect page.contains("○ {subject} points to {name(target.box, label)}, but")
+      } else {
+        expect row.arrow_to == "{target.box}.{label}".trim_suffix(".")
+      }
+    }
+  }
+}
+
+fn Reader.check_page(edit self, page: Str, before: World, world: World) {
+  names = boxes_of(world)
+  boxes: List<Drawn> = pictures.read_page(page) else {
+    expect names == boxes_of(before) and world.lost() == before.lost()
+    expect world.objects == before.objects
+    return
+  }
+
+  expect boxes.map(box => box.name).sorted() == names.sorted()
+  for Drawn { name: box, x, y, width, footer, .. } in boxes {
+    here = Seen { x, y, width, address: address(footer) }
+    expect @seen.get_or_insert(box, here) == here
+  }
+
+  (lost, earlier) = (world.lost(), boxes_of(before))
+  for box in boxes {
+    is_new = not earlier.has(box.name)
+    expect box.footer.contains("LOST") == lost.has(box.name)
+    expect box.footer.contains("new") == (is_new and not lost.has(box.name))
+    places = rows_of(@script, box.name)
+    expect box.rows.size == places.size
+    for index, place in places {
+      @check_row(page, world, place, box.rows[index])
+      is_changed = expected(before, place) != expected(world, place)
+      expect box.rows[index].is_marked == (is_changed and not is_new)
+    }
+  }
+}
+
+fn check_script(script: Script, width: Int) {
+  var pages = List<Text>()
+  settings = Settings { width, max_steps: 1000 }
+  ending = lesson.present(compiler.compile(script.source), settings, page => pages.push(page))
+  expect ending == :finished and pages.size == 1 + script.steps.size
+
+  var reader = Reader { script }, before = World {}
+  lines = script.source.lines()
+  for index, step in script.steps {
+    page = pages[1 + index]
+    line = page.strip_prefix("Step {index + 1}, line ")?.cut(':').0.to_int()
+    expect lines[(line else panic("a page has no heading")) - 1] == step.line
+    reader.check_page(page, before, step.world)
+    before = step.world
+  }
+}
+
+type Width = Int where 40 <= it <= 200
+
+test "every picture of a program with nested scopes shows what a plain model holds" (
+  seed: Int,
+  width: Width,
+) {
+  set_time_limit(120s)
+  check_script(nested.generate(seed, 30), width)
+}
+
+test "so does every picture of a long one" {
+  set_time_limit(120s)
+  check_script(nested.generate(each(1, 2), 100), 120)
+}
+
+// The tests above would show little if the programs stopped doing these things.
+test "the programs often have each thing that they're meant to try" {
+  scripts = List.filled_by(40, seed => nested.generate(seed, 30))
+  expect scripts.count(script => script.steps.any(step => has_stale_variable(step.world))) >= 10
+  for text in ["break;", "continue;", "= &v", "= &(*", "[1].", "calloc(2,", "free(v", " Node v"] {
+    expect scripts.count(script => script.source.replace("\n", " ").contains(text)) >= 5
+  }
+}
+
+// Says whether a pointer dangles because its variable went out of scope.
+fn has_stale_variable(world: World) -> Bool {
+  world.objects.any(object => {
+    object.is_alive and object.cells.any(cell => {
+      cell.content is :pointer(to)
+        and not world.objects[to.object].is_alive
+        and not world.objects[to.object].is_block()
+    })
+  })
+}
