@@ -1,6 +1,6 @@
-// Generates examples with nested scopes, pointers to variables and fields, arrays of structs and
-// struct copies, along with a plain model of each step. The model knows nothing of bytes or
-// addresses.
+// Generates examples with nested calls and scopes, pointers to variables and fields, arrays of
+// structs and struct copies, along with a plain model of each step. The model knows nothing of
+// bytes or addresses.
 import random
 
 pub table Kind | type_name: Str | suffix: Str | pointee: Kind? {
@@ -14,6 +14,8 @@ pub table Kind | type_name: Str | suffix: Str | pointee: Kind? {
 
 const node_fields: List<(Str, Kind)> = [("key", :number), ("num", :to_number), ("next", :to_node)]
 
+const global_kinds: List<Kind> = [:node, :to_node]
+
 pub data Place { object: Int, cell: Int }
 pub type Content = unset | number(Int) | null | pointer(Place)
 
@@ -23,7 +25,8 @@ pub data Cell { label: Text, kind: Kind, content: Content = :unset }
 // A variable or a block. `box` is its function's name, or its number, as in "#3".
 pub data Object { box: Text, name: Text, kind: Kind, cells: List<Cell>, is_alive: Bool = true }
 
-pub data World { objects: List<Object> = [], frames: List<Text> = [] }
+// `held` has the objects that unfinished expressions point to.
+pub data World { objects: List<Object> = [], frames: List<Text> = [], held: List<Int> = [] }
 
 // `line` is the source line that the step is reported under.
 pub data Step { line: Text, world: World }
@@ -32,9 +35,9 @@ pub data Script { source: Text, steps: List<Step> }
 
 pub fn Object.is_block(self) -> Bool { @box.starts_with("#") }
 
-// Searches from the variables, and returns the boxes of the living blocks that weren't found.
+// Searches from the variables and what's held, and returns the living blocks that weren't found.
 pub fn World.lost(self) -> List<Text> {
-  var found = Set<Int>(), pending = List<Int>()
+  var found = Set<Int>(), pending = copy @held
   for index, object in @objects {
     if not object.is_block() { pending.push(index) }
   }
@@ -77,14 +80,17 @@ type Path { text: Text, kind: Kind, place: Place }
 type Source { text: Text, contents: List<Content> }
 
 // How a run of statements ended.
-type Exit = fell_through | broke | continued
+type Exit = fell_through | broke | continued | returned(Content)
 
 type Writer {
   rng: random.Rng,
   steps_left: Int,
   world: World = World {},
   steps: List<Step> = [],
+  functions: Text = "",  // Each is written as it runs, so it's only called once.
+  function_count: Int = 0,
   body: Text = "",
+  result: Kind = :number,
   visible: List<Int> = [],  // The variables that can be named here.
 }
 
@@ -246,8 +252,10 @@ fn Writer.assign(edit self) {
 fn Writer.free(edit self) {
   freeable = @paths().filter(path => {
     path.kind.pointee is not none and match @contents(path.place, path.kind)[0] {
-      :pointer(Place { object, cell }) =>
-        cell == 0 and @world.objects[object].is_alive and @world.objects[object].is_block()
+      :pointer(Place { object, cell }) => {
+        block = @world.objects[object]
+        cell == 0 and block.is_alive and block.is_block() and not @world.held.has(object)
+      }
       else => false
     }
   })
@@ -280,30 +288,92 @@ fn Writer.scope(edit self, depth: Int, outside_loop: Int?) -> Exit {
   exit
 }
 
-fn Writer.loop_once(edit self, depth: Int) {
+fn Writer.loop_once(edit self, depth: Int) -> Exit {
   @body.add("do\n")
   exit = @scope(depth, @visible.size)
   @body.add("while (0);\n")
-  if exit is not :broke { @end_step("while (0);") }
+  if exit is :fell_through | :continued { @end_step("while (0);") }
+  if exit is :returned(_) { exit } else { :fell_through }
+}
+
+fn Writer.leave(edit self) -> Exit {
+  value = @source(@result, @paths())
+  @retire(global_kinds.size)
+  _ = @world.frames.pop()
+  held = @world.held.size
+  if value.contents[0] is :pointer(to) { @world.held.push(to.object) }
+  @say("return {value.text};")
+  @world.held.truncate(held)
+  :returned(value.contents[0])
+}
+
+// Writes the rest of a function whose parameters have been declared, and returns its result.
+fn Writer.function(edit self, heading: Str, length: Int, depth: Int) -> Content {
+  @say("{heading} \{")
+  var exit = @statements(length, depth, none)
+  if exit is :fell_through { exit = @leave() }
+  @functions.add("{replace(edit @body, "")}}\n")
+  :returned(result) = exit else panic("there's no loop to leave")
+  result
+}
+
+// Calls a new function. Its result is assigned or dropped.
+fn Writer.call(edit self, depth: Int) {
+  paths = @paths()
+  to = @pick(paths.filter(path => path.kind is not :node | :nodes)) else panic("there are globals")
+  is_assigned = @rng.chance(0.8)
+  var arguments = List<(Kind, Source)>()
+  for _ in 0..@rng.below(4) {
+    kind = Kind.all[@rng.below(Kind.all.size)]
+    if kind is not :nodes { arguments.push((kind, @source(kind, paths))) }
+  }
+
+  @function_count += 1
+  name = "f{@function_count}"
+  caller = (replace(edit @body, ""), @visible.split_off(global_kinds.size), @result)
+  @result = to.kind
+  @world.frames.push(name)
+  if is_assigned { @world.held.push(to.place.object) }
+  var parameters = List<Text>()
+  for (kind, argument) in arguments {
+    (declaration, place) = @add_variable(kind)
+    @write(place, argument.contents)
+    parameters.push(declaration)
+  }
+
+  heading = "{to.kind.type_name} {name}({parameters.join(", ")})"
+  result = @function(heading, @rng.below(8), depth + 1)
+  (@body, @result) = (caller.0, caller.2)
+  @visible.extend(caller.1)
+  call = "{name}({arguments.map(((_, argument)) => argument.text).join(", ")});"
+  if not is_assigned { return @say(call) }
+  _ = @world.held.pop()
+  @write(to.place, [result])
+  @say("{to.text} = {call}")
 }
 
 fn Writer.statements(edit self, count: Int, depth: Int, outside_loop: Int?) -> Exit {
   for _ in 0..count {
     if @steps_left <= 0 { break }
-    match @rng.below(20) {
+    match @rng.below(24) {
       0..=2 => @declare()
       3 | 4 => @free()
       5 | 6 if depth < 4 => {
         exit = @scope(depth, outside_loop)
         if exit is not :fell_through { return exit }
       }
-      7 if depth < 4 => @loop_once(depth)
-      8 | 9 if outside_loop is some(outside) => {
+      7 | 8 if depth < 4 => {
+        exit = @loop_once(depth)
+        if exit is not :fell_through { return exit }
+      }
+      9..=12 if outside_loop is some(outside) => {
         is_break = @rng.chance(0.5)
         @retire(outside)
         @say(if is_break { "break;" } else { "continue;" })
         return if is_break { :broke } else { :continued }
       }
+      13..=15 if depth < 5 => @call(depth)
+      16 if @world.frames.last() != "main" => return @leave()
       else => @assign()
     }
   }
@@ -316,18 +386,13 @@ pub fn generate(seed: Int, length: Int) -> Script {
   var writer = Writer { rng: random.new(seed), steps_left: length }
   var source = "typedef struct Node \{ int key; int *num; struct Node *next; } Node;\n"
   writer.world.frames.push("globals")
-  for kind in [Kind.node, :to_node] {
+  for kind in global_kinds {
     (declaration, place) = writer.add_variable(kind)
     writer.write(place, zeros(kind))
     source.add("{declaration};\n")
   }
 
-  globals = writer.visible.size
   writer.world.frames.push("main")
-  writer.say("int main() \{")
-  _ = writer.statements(length, 0, none)
-  writer.retire(globals)
-  _ = writer.world.frames.pop()
-  writer.say("}")
-  Script { source: source + writer.body, steps: writer.steps }
+  _ = writer.function("int main()", length, 0)
+  Script { source: source + writer.functions, steps: writer.steps }
 }

@@ -1,4 +1,4 @@
-// Reads back the pictures of programs with nested scopes, and compares them with their model.
+// Reads back the pictures of programs with nested calls and scopes, and compares them with a model.
 import ./compiler/compiler
 import ./lesson { Settings }
 import ./nested { Object, Place, Script, World }
@@ -142,7 +142,7 @@ fn check_script(script: Script, width: Int) {
 
 type Width = Int where 40 <= it <= 200
 
-test "every picture of a program with nested scopes shows what a plain model holds" (
+test "every picture of a program with calls and scopes shows what a plain model holds" (
   seed: Int,
   width: Width,
 ) {
@@ -159,6 +159,8 @@ test "so does every picture of a long one" {
 test "the programs often have each thing that they're meant to try" {
   scripts = List.filled_by(40, seed => nested.generate(seed, 30))
   expect scripts.count(script => script.steps.any(step => has_stale_variable(step.world))) >= 10
+  expect scripts.count(script => script.steps.any(step => step.world.frames.size > 3)) >= 10
+  expect scripts.count(script => script.source.contains("return &")) >= 10
   for text in ["break;", "continue;", "= &v", "= &(*", "[1].", "calloc(2,", "free(v", " Node v"] {
     expect scripts.count(script => script.source.replace("\n", " ").contains(text)) >= 5
   }
@@ -173,4 +175,25 @@ fn has_stale_variable(world: World) -> Bool {
         and not world.objects[to.object].is_block()
     })
   })
+}
+
+// Returns what each picture shows in the wall beside the first row with this label.
+fn signs(source: Str, label: Str) -> Text {
+  var text = ""
+  _ = lesson.present(compiler.compile(source), Settings { width: 120, max_steps: 99 }, page => {
+    if page.starts_with("Step") and pictures.read_page(page) is some(boxes) {
+      row = boxes.flat_map(box => box.rows).first_where(row => row.label == label)
+      text.push_char(row?.sign else '-')
+    }
+  })
+
+  text
+}
+
+// The random programs never run a line twice.
+test "a pointer still dangles when a loop or a call brings its variable back" {
+  looping = `int *p; int main() { for (int i = 0; i < 2; i++) { int n; if (!i) p = &n; } }`
+  expect signs(looping, "p") == "---●✗✗✗✗✗✗✗"
+  calling = `int *p; void f(int n) { if (n) p = &n; } int main() { f(1); f(0); }`
+  expect signs(calling, "p") == "--●✗✗✗✗"
 }
