@@ -31,9 +31,23 @@ pub data World { objects: List<Object> = [], frames: List<Text> = [], held: List
 // `line` is the source line that the step is reported under.
 pub data Step { line: Text, world: World }
 
-pub data Script { source: Text, steps: List<Step> }
+// `objects` has all that the source makes, even after a fault. If there's one, it's the last step.
+pub data Script { source: Text, steps: List<Step>, objects: List<Object>, fault: Text? }
+
+// Every number and pointer in these programs has this many bytes.
+pub const cell_size = 4
+
+// Names a row or a variable, or with no label a box, as the notes do.
+pub fn name_in(box: Str, label: Str) -> Text {
+  owner: Text = if box.starts_with("#") { "block {box}" } else { box }
+  if label.is_empty() { owner } else { "`{label}` in {owner}" }
+}
 
 pub fn Object.is_block(self) -> Bool { @box.starts_with("#") }
+
+pub fn Object.obituary(self) -> Text {
+  "{name_in(@box, @name)}, which {if @is_block() { "was freed" } else { "is out of scope" }}"
+}
 
 // Searches from the variables and what's held, and returns the living blocks that weren't found.
 pub fn World.lost(self) -> List<Text> {
@@ -85,6 +99,8 @@ type Exit = fell_through | broke | continued | returned(Content)
 type Writer {
   rng: random.Rng,
   steps_left: Int,
+  goes_wrong: Bool,
+  fault: (Int, Text)? = none,  // The number of steps up to and including it, and its reason.
   world: World = World {},
   steps: List<Step> = [],
   functions: Text = "",  // Each is written as it runs, so it's only called once.
@@ -268,6 +284,51 @@ fn Writer.free(edit self) {
   @say("free({path.text});")
 }
 
+// Lists the statements that would go wrong with this pointer, along with their reasons.
+fn Writer.mistakes(self, pointer: Path) -> List<(Text, Text)> {
+  (write, free) = ("*(int *){pointer.text} = 1;", "free({pointer.text});")
+  content = @contents(pointer.place, pointer.kind)[0]
+  if content is :null { return [(write, "it follows a NULL pointer")] }
+  :pointer(to) = content else {
+    Object { box, name, .. } = @world.objects[pointer.place.object]
+    return [(free, "it reads a value that was never set, from {name_in(box, name)}")]
+  }
+
+  target = @world.objects[to.object]
+  name = name_in(target.box, target.name)
+  var found = List<(Text, Text)>()
+  if target.is_alive {
+    outside = "it reaches outside {name}, which has {target.cells.size * cell_size} bytes"
+    for index in [-to.cell - 1, target.cells.size - to.cell] {
+      found.push(("((int *){pointer.text})[{index}] = 1;", outside))
+    }
+  } else {
+    found.push((write, "it follows a dangling pointer to {target.obituary()}"))
+  }
+
+  if not target.is_block() {
+    found.push((free, "it frees {name}, which isn't on the heap"))
+  } else if not target.is_alive {
+    found.push((free, "it frees {name} a second time"))
+  } else {
+    line = if to.cell > 0 { free } else { "free((int *){pointer.text} + 1);" }
+    found.push((line, "it frees a pointer that isn't to the start of {name}"))
+  }
+
+  found
+}
+
+// The rest of the program is still written, though it never runs.
+fn Writer.go_wrong(edit self) {
+  pointers = @paths().filter(path => path.kind.pointee is not none)
+  all = pointers.flat_map(pointer => @mistakes(pointer))
+  dangling = all.filter(((_, reason)) => reason.contains("dangling"))
+  choices = if not dangling.is_empty() and @rng.chance(0.5) { dangling } else { all }
+  (line, reason) = choices[@rng.below(choices.size)]
+  @say(line)
+  @fault = (@steps.size, reason)
+}
+
 // Ends the lives of all but the first `count` visible variables.
 fn Writer.retire(edit self, count: Int) {
   for object in @visible.split_off(count) { @world.objects[object].is_alive = false }
@@ -354,6 +415,7 @@ fn Writer.call(edit self, depth: Int) {
 
 fn Writer.statements(edit self, count: Int, depth: Int, outside_loop: Int?) -> Exit {
   for _ in 0..count {
+    if @goes_wrong and @fault is none and @steps_left <= 0 { @go_wrong() }
     if @steps_left <= 0 { break }
     match @rng.below(24) {
       0..=2 => @declare()
@@ -382,8 +444,8 @@ fn Writer.statements(edit self, count: Int, depth: Int, outside_loop: Int?) -> E
 }
 
 // The script has about `length` steps.
-pub fn generate(seed: Int, length: Int) -> Script {
-  var writer = Writer { rng: random.new(seed), steps_left: length }
+pub fn generate(seed: Int, length: Int, goes_wrong: Bool = false) -> Script {
+  var writer = Writer { rng: random.new(seed), steps_left: length, goes_wrong }
   var source = "typedef struct Node \{ int key; int *num; struct Node *next; } Node;\n"
   writer.world.frames.push("globals")
   for kind in global_kinds {
@@ -394,5 +456,11 @@ pub fn generate(seed: Int, length: Int) -> Script {
 
   writer.world.frames.push("main")
   _ = writer.function("int main()", length, 0)
-  Script { source: source + writer.functions, steps: writer.steps }
+  if writer.fault is some((count, _)) { writer.steps.truncate(count) }
+  Script {
+    source: source + writer.functions,
+    steps: writer.steps,
+    objects: writer.world.objects,
+    fault: writer.fault?.1,
+  }
 }

@@ -1,16 +1,13 @@
 // Reads back the pictures of programs with nested calls and scopes, and compares them with a model.
 import ./compiler/compiler
 import ./lesson { Settings }
-import ./nested { Object, Place, Script, World }
+import ./nested { Object, Place, Script, World, cell_size, name_in }
 import ./pictures { Drawn }
-
-// Every number and pointer in these programs has this many bytes.
-const cell_size = 4
 
 // Lists the cells that a box has rows for, whether or not they're in scope.
 fn rows_of(script: Script, box: Str) -> List<Place> {
   var places = List<Place>()
-  for object, made in script.steps[script.steps.size - 1].world.objects {
+  for object, made in script.objects {
     if made.box != box { continue }
     for cell in 0..made.cells.size { places.push(Place { object, cell }) }
   }
@@ -21,12 +18,6 @@ fn rows_of(script: Script, box: Str) -> List<Place> {
 fn boxes_of(world: World) -> List<Text> {
   blocks = world.objects.filter(object => object.is_alive and object.is_block())
   world.frames + blocks.map(block => block.box)
-}
-
-// Names a row, or with no label a box, as the notes do.
-fn name(box: Str, label: Str) -> Text {
-  owner: Text = if box.starts_with("#") { "block {box}" } else { box }
-  if label.is_empty() { owner } else { "`{label}` in {owner}" }
 }
 
 // What a row should show, apart from an address.
@@ -69,16 +60,15 @@ fn Reader.check_row(self, page: Str, world: World, place: Place, row: pictures.R
   Object { box, cells, .. } = world.objects[place.object]
   cell = cells[place.cell]
   expect row.label == cell.label
-  subject = "{if cell.label.is_empty() { "the value in " } else { "" }}{name(box, cell.label)}"
+  subject = "{if cell.label.is_empty() { "the value in " } else { "" }}{name_in(box, cell.label)}"
   match shown {
     :blank => {}
     :plain(text) => expect row.value == text and row.sign is none
     :dangling(to) => {
-      target = world.objects[to.object]
-      fate = if target.is_block() { "was freed" } else { "is out of scope" }
-      note = "✗ {subject} is dangling: it pointed to {name(target.box, target.name)}, which {fate}."
       expect row.sign == '✗' and address(row.value) == @address_of(world, to)
-      expect page.contains(note)
+      expect page.contains(
+        "✗ {subject} is dangling: it pointed to {world.objects[to.object].obituary()}."
+      )
     }
     :arrow(to) => {
       target = world.objects[to.object]
@@ -86,7 +76,7 @@ fn Reader.check_row(self, page: Str, world: World, place: Place, row: pictures.R
       label: Text = if is_whole { "" } else { target.cells[to.cell].label }
       expect address(row.value) == @address_of(world, to)
       if row.sign == '○' {
-        expect page.contains("○ {subject} points to {name(target.box, label)}, but")
+        expect page.contains("○ {subject} points to {name_in(target.box, label)}, but")
       } else {
         expect row.arrow_to == "{target.box}.{label}".trim_suffix(".")
       }
@@ -127,7 +117,15 @@ fn check_script(script: Script, width: Int) {
   var pages = List<Text>()
   settings = Settings { width, max_steps: 1000 }
   ending = lesson.present(compiler.compile(script.source), settings, page => pages.push(page))
-  expect ending == :finished and pages.size == 1 + script.steps.size
+  expect pages.size == 1 + script.steps.size
+  match script.fault {
+    none => expect ending == :finished
+    some(expected_reason) => {
+      :faulted(line, reason) = ending else panic("the mistake wasn't noticed")
+      expect reason == expected_reason
+      expect script.source.lines()[line - 1] == script.steps[script.steps.size - 1].line
+    }
+  }
 
   var reader = Reader { script }, before = World {}
   lines = script.source.lines()
@@ -155,6 +153,11 @@ test "so does every picture of a long one" {
   check_script(nested.generate(each(1, 2), 100), 120)
 }
 
+test "a mistake is explained with its line, and changes nothing" (seed: Int) {
+  set_time_limit(120s)
+  check_script(nested.generate(seed, 20, goes_wrong: true), 120)
+}
+
 // The tests above would show little if the programs stopped doing these things.
 test "the programs often have each thing that they're meant to try" {
   scripts = List.filled_by(40, seed => nested.generate(seed, 30))
@@ -163,6 +166,13 @@ test "the programs often have each thing that they're meant to try" {
   expect scripts.count(script => script.source.contains("return &")) >= 10
   for text in ["break;", "continue;", "= &v", "= &(*", "[1].", "calloc(2,", "free(v", " Node v"] {
     expect scripts.count(script => script.source.replace("\n", " ").contains(text)) >= 5
+  }
+}
+
+test "they make each sort of mistake" {
+  faults = List.filled_by(200, seed => nested.generate(seed, 20, goes_wrong: true).fault else "")
+  for sort in ["NULL", "never set", "outside", "freed", "scope", "heap", "second", "start"] {
+    expect faults.any(fault => fault.contains(sort))
   }
 }
 
