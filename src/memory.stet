@@ -34,6 +34,38 @@ pub type Memory {
   journal: List<Event> = [],
 }
   claim every method { keeps_history(old @objects.all, @objects.all) }
+  // Only the heap's own addresses are ever free, and no living block has one that is.
+  claim @heap.is_taken(Int.min_value(), heap_start) and @heap.is_taken(stack_limit, Int.max_value())
+  claim every object in @objects.all {
+    if object.is_alive { is_in_its_area(object, @heap) }
+  }
+  // A living block shares no byte with any other living object.
+  claim every i, block in @objects.all {
+    every j, other in @objects.all {
+      if i != j and block.role is :block(_) and block.is_alive and other.is_alive {
+        are_apart(block, other)
+      }
+    }
+  }
+
+// A block takes a multiple of 8 bytes. Even an empty one takes some, so that no two blocks have one
+// address.
+spec fn end_of(object: Object) -> Int {
+  room = if object.role is :block(_) { (max(object.size, 1) + 7) / 8 * 8 } else { object.size }
+  object.address + room
+}
+
+spec fn are_apart(a: Object, b: Object) -> Bool { end_of(a) <= b.address or end_of(b) <= a.address }
+
+spec fn is_in_its_area(object: Object, heap: Spans) -> Bool {
+  if object.role is :block(_) {
+    heap_start <= object.address
+      and end_of(object) <= stack_limit
+      and heap.is_taken(object.address, end_of(object))
+  } else {
+    end_of(object) <= heap_start or stack_limit <= object.address
+  }
+}
 
 pub fn Memory.new() -> Memory {
   Memory {
@@ -48,8 +80,23 @@ pub fn Memory.new() -> Memory {
 // Returns what has happened since the last call.
 pub fn Memory.take_journal(edit self) -> List<Event> { replace(edit @journal, []) }
 
-// Begins an object's life. Its bytes have no values yet.
+// Begins the life of a frame or a variable.
 pub fn Memory.create(edit self, object: Object) -> ObjectId {
+  require object.role is not :block(_)
+  require object.address + object.size <= heap_start or stack_limit <= object.address
+
+  @begin_life(object)
+}
+
+// The object's bytes have no values yet.
+fn Memory.begin_life(edit self, object: Object) -> ObjectId {
+  proved require is_in_its_area(object, @heap)
+  proved require every other in @objects.all {
+    if other.is_alive and (object.role is :block(_) or other.role is :block(_)) {
+      are_apart(object, other)
+    }
+  }
+
   id = @objects.add(object)
   @is_set[object.address..object.address + object.size].fill(false)
   @journal.push(:born(id))
@@ -78,15 +125,34 @@ pub fn Memory.pop_frame(edit self, frame: ObjectId) {
   @destroy(frame)
 }
 
-// Even an empty block takes some room, so that no two blocks have one address.
 fn room_for(size: Int) -> Int { max(size, 1).round_up(block_align) }
 
 // Returns null if there's no room. The lowest free address is used, so a student soon sees reuse.
 pub fn Memory.allocate(edit self, item: TypeId, size: Int) -> Value {
+  // The result is null, or points to the start of a new block of that size.
+  claim match result.origin {
+    none => result.bits == 0 and @objects.all == old @objects.all
+    some(id) => Int(id) == old @objects.all.size
+      and @objects.all
+        == old @objects.all
+          + [Object { role: :block(@block_count), address: result.bits, size, type_id: item }]
+  }
+
+  // It's only null if there's no room.
+  claim (result.origin is not none)
+    == (0 <= size <= memory_size and (old @heap).has_room(room_for(size)))
+
+  // The block overlaps no object that's alive.
+  claim every other in old @objects.all {
+    if result.origin is not none and other.is_alive {
+      result.bits + size <= other.address or other.address + other.size <= result.bits
+    }
+  }
+
   if not 0 <= size <= memory_size { return Value { bits: 0 } }
   address = @heap.acquire(room_for(size)) else return Value { bits: 0 }
   @block_count += 1
-  id = @create(Object { role: :block(@block_count), address, size, type_id: item })
+  id = @begin_life(Object { role: :block(@block_count), address, size, type_id: item })
   Value { bits: address, origin: id }
 }
 
@@ -95,6 +161,10 @@ pub fn Memory.free(edit self, pointer: Value) {
     block = (old @objects.all)[Int(id)]
     succeeds == (block.role is :block(_) and block.is_alive and block.address == pointer.bits)
   }
+
+  // `free(NULL)` succeeds and does nothing, and freeing a wild pointer fails.
+  claim if pointer.origin is none { succeeds == (pointer.bits == 0) }
+  claim if fails or pointer.origin is none { identical(self, old self) }
 
   // Freeing kills that block, and no other object.
   claim every index, object in old @objects.all {
@@ -111,8 +181,8 @@ pub fn Memory.free(edit self, pointer: Value) {
   if block.role is not :block(_) { fail Fault.not_on_heap(id) }
   if not block.is_alive { fail Fault.double_free(id) }
   if pointer.bits != block.address { fail Fault.not_at_start(id) }
-  @heap.release(block.address, room_for(block.size))
   @destroy(id)
+  @heap.release(block.address, room_for(block.size))
 }
 
 // Returns the object that holds the bytes, if the pointer may be used to reach them.

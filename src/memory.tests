@@ -29,6 +29,16 @@ test "a pointer can't stray into the next block" {
   expect memory.free(first.plus(4)) fails :not_at_start(_)
 }
 
+test "freeing NULL does nothing, and a wild pointer can't be freed or followed" {
+  var memory = Memory.new()
+  block = memory.allocate(types.int, 4)
+  wild = Value { bits: block.bits }
+  expect memory.free(Value { bits: 0 }) succeeds
+  expect memory.free(wild) fails :wild_pointer
+  expect memory.load(wild, 4) fails :wild_pointer
+  expect memory.check(block, 4) == block.origin
+}
+
 test "a new block has no values, whatever was there before" {
   var memory = Memory.new()
   earlier = memory.allocate(types.int, 4)

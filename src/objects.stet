@@ -34,12 +34,14 @@ pub type Aim =
 pub type Objects { pub readonly all: List<Object> = [] }
   claim every method { keeps_history(old @all, @all) }
 
-// No object is forgotten, moved, resized or given another type, and none that has died comes back.
+// No object is forgotten, moved, resized or given another type or role, and none that has died
+// comes back.
 pub spec fn keeps_history(before: [Object], after: [Object]) -> Bool {
   after.size >= before.size and every index, object in before {
     after[index].address == object.address
       and after[index].size == object.size
       and after[index].type_id == object.type_id
+      and after[index].role == object.role
       and (object.is_alive or not after[index].is_alive)
   }
 }

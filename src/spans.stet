@@ -14,6 +14,10 @@ pub spec fn Spans.is_taken(self, start: Int, end: Int) -> Bool {
   every span in @free { span.end <= start or end <= span.start }
 }
 
+pub spec fn Spans.has_room(self, size: Int) -> Bool {
+  any span in @free { span.end - span.start >= size }
+}
+
 pub fn Spans.new(start: Int, end: Int) -> Spans {
   require start < end
   claim every from: Int {
@@ -26,7 +30,7 @@ pub fn Spans.new(start: Int, end: Int) -> Spans {
 // Returns the start of the part, or none if there's no room.
 pub fn Spans.acquire(edit self, size: Int) -> Int? {
   require size > 0
-  claim (result is none) == every span in old @free { span.end - span.start < size }
+  claim (result is not none) == (old self).has_room(size)
   claim if result is some(start) { @is_taken(start, start + size) }
 
   // What was taken stays taken, and the new part has none of it.
