@@ -34,6 +34,7 @@ pub type Memory {
   journal: List<Event> = [],
 }
   claim every method { keeps_history(old @objects.all, @objects.all) }
+  claim @bytes.size == memory_size and @is_set.size == memory_size and @origins.size == memory_size
   // Only the heap's own addresses are ever free, and no living block has one that is.
   claim @heap.is_taken(Int.min_value(), heap_start) and @heap.is_taken(stack_limit, Int.max_value())
   claim every object in @objects.all {
@@ -67,6 +68,35 @@ spec fn is_in_its_area(object: Object, heap: Spans) -> Bool {
   }
 }
 
+// All that's known about one byte.
+spec fn Memory.byte(self, at: Int) -> (u8, Bool, ObjectId?)? {
+  if 0 <= at < memory_size { (@bytes[at], @is_set[at], @origins[at]) } else { none }
+}
+
+spec fn Memory.only_differs_in(self, earlier: Memory, address: Int, size: Int) -> Bool {
+  every at in 0..memory_size {
+    address <= at < address + size or @byte(at) == earlier.byte(at)
+  }
+}
+
+spec fn Memory.has_values(self, address: Int, size: Int) -> Bool {
+  every at in address..address + size { @byte(at) is some((_, true, _)) }
+}
+
+// The value is in the range of a char, a short, or an int or pointer.
+spec fn fits(value: Value, size: Int) -> Bool {
+  (size == 1 and -0x80 <= value.bits < 0x80)
+    or (size == 2 and -0x8000 <= value.bits < 0x8000)
+    or (size == 4 and -0x8000_0000 <= value.bits < 0x8000_0000)
+}
+
+// These bytes are the value's, low byte first, and each has its origin.
+spec fn Memory.holds(self, address: Int, size: Int, value: Value) -> Bool {
+  1 <= size <= 4 and every index in 0..size {
+    @byte(address + index) == (u8.wrap(value.bits >> (8 * index)), true, value.origin)
+  }
+}
+
 pub fn Memory.new() -> Memory {
   Memory {
     objects: Objects.new(),
@@ -78,12 +108,17 @@ pub fn Memory.new() -> Memory {
 }
 
 // Returns what has happened since the last call.
-pub fn Memory.take_journal(edit self) -> List<Event> { replace(edit @journal, []) }
+pub fn Memory.take_journal(edit self) -> List<Event> {
+  claim result == old @journal and identical(self, Memory { ..old self, journal: [] })
+
+  replace(edit @journal, [])
+}
 
 // Begins the life of a frame or a variable.
 pub fn Memory.create(edit self, object: Object) -> ObjectId {
   require object.role is not :block(_)
   require object.address + object.size <= heap_start or stack_limit <= object.address
+  claim @only_differs_in(old self, object.address, object.size)
 
   @begin_life(object)
 }
@@ -106,6 +141,7 @@ fn Memory.begin_life(edit self, object: Object) -> ObjectId {
 // Ends an object's life, along with the pointers that it holds.
 pub fn Memory.destroy(edit self, id: ObjectId) {
   claim has_died(@objects.all, id)
+  claim @only_differs_in(old self, @objects.get(id).address, @objects.get(id).size)
 
   Object { address, size, .. } = @objects.get(id)
   @set_origins(id, address, size, none)
@@ -149,6 +185,13 @@ pub fn Memory.allocate(edit self, item: TypeId, size: Int) -> Value {
     }
   }
 
+  // It has no values yet, and no other byte changes.
+  claim if result.origin is not none {
+    every at in result.bits..result.bits + size { not @has_values(at, 1) }
+  }
+
+  claim @only_differs_in(old self, result.bits, if result.origin is none { 0 } else { size })
+
   if not 0 <= size <= memory_size { return Value { bits: 0 } }
   address = @heap.acquire(room_for(size)) else return Value { bits: 0 }
   @block_count += 1
@@ -170,6 +213,10 @@ pub fn Memory.free(edit self, pointer: Value) {
   claim every index, object in old @objects.all {
     is_freed = succeeds and pointer.origin == ObjectId(index)
     @objects.all[index].is_alive == (object.is_alive and not is_freed)
+  }
+
+  claim if succeeds and pointer.origin is some(id) {
+    @only_differs_in(old self, pointer.bits, @objects.get(id).size)
   }
 
   id = pointer.origin else {
@@ -211,8 +258,29 @@ fn Memory.check_write(self, pointer: Value, size: Int) -> ObjectId {
 // Decodes a signed number from raw bytes, or returns none if any of them has no value. It has an
 // origin only if they all have the same one, so a pointer that's partly overwritten is wild.
 pub fn Memory.peek(self, address: Int, size: Int) -> Value? {
+  require size > 0
+  claim (result is not none) == @has_values(address, size)
+  claim every value: Value {
+    if fits(value, size) and @holds(address, size, value) { result == value }
+  }
+
+  claim if result is some(value) {
+    every id: ObjectId {
+      (value.origin == id) == every at in address..address + size { @origins[at] == id }
+    }
+  }
+
   var bits = Int(i8.wrap(@bytes[address + size - 1])), origin = @origins[address]
-  for at in reverse address..address + size - 1 { bits = bits * 256 + Int(@bytes[at]) }
+  for at in reverse address..address + size - 1 {
+    invariant every value: Value {
+      if fits(value, size) and @holds(address, size, value) {
+        bits == value.bits >> (8 * (at - address))
+      }
+    }
+
+    bits = bits * 256 + Int(@bytes[at])
+  }
+
   for at in address..address + size {
     if not @is_set[at] { return none }
     if @origins[at] != origin { origin = none }
@@ -222,14 +290,32 @@ pub fn Memory.peek(self, address: Int, size: Int) -> Value? {
 }
 
 pub fn Memory.load(self, pointer: Value, size: Int) -> Value {
-  claim if succeeds { can_reach(@objects.all, pointer, size) }
+  claim succeeds == (can_reach(@objects.all, pointer, size) and @has_values(pointer.bits, size))
+  claim every value: Value {
+    if succeeds and fits(value, size) and @holds(pointer.bits, size, value) { result == value }
+  }
 
   id = @check(pointer, size)
   @peek(pointer.bits, size) else fail Fault.unset(id)
 }
 
 pub fn Memory.store(edit self, pointer: Value, size: Int, value: Value) {
+  require 1 <= size <= 4
   claim succeeds == can_write(old @objects.all, pointer, size)
+  claim if fails { identical(self, old self) }
+  claim if succeeds { @holds(pointer.bits, size, value) }
+  claim @only_differs_in(old self, pointer.bits, size) and @objects.all == old @objects.all
+
+  // A read gives back the value, along with the object that a pointer was made from.
+  claim if succeeds { @has_values(pointer.bits, size) }
+  claim if succeeds and fits(value, size) and @load(pointer, size) returns found { found == value }
+
+  // No living block changes, unless the pointer was made from it.
+  claim every index, block in @objects.all {
+    if block.role is :block(_) and block.is_alive and pointer.origin != ObjectId(index) {
+      every at in block.address..block.address + block.size { @byte(at) == (old self).byte(at) }
+    }
+  }
 
   id = @check_write(pointer, size)
   for index in 0..size {
@@ -245,6 +331,11 @@ pub fn Memory.store(edit self, pointer: Value, size: Int, value: Value) {
 pub fn Memory.copy_bytes(edit self, to: Value, from: Value, size: Int) {
   claim succeeds
     == (can_write(old @objects.all, to, size) and can_reach(old @objects.all, from, size))
+  claim if fails { identical(self, old self) }
+  claim @only_differs_in(old self, to.bits, size) and @objects.all == old @objects.all
+  claim if succeeds {
+    every index in 0..size { @byte(to.bits + index) == (old self).byte(from.bits + index) }
+  }
 
   _ = @check(from, size)
   id = @check_write(to, size)
@@ -257,6 +348,9 @@ pub fn Memory.copy_bytes(edit self, to: Value, from: Value, size: Int) {
 
 // Gives a new object its first bytes, and sets the rest to zero.
 pub fn Memory.initialize(edit self, id: ObjectId, first: [u8]) {
+  require first.size <= @objects.get(id).size
+  claim @only_differs_in(old self, @objects.get(id).address, @objects.get(id).size)
+
   Object { address, size, .. } = @objects.get(id)
   @bytes[address..address + size].fill(0)
   @bytes[address..address + first.size].copy_from(first)
@@ -265,6 +359,11 @@ pub fn Memory.initialize(edit self, id: ObjectId, first: [u8]) {
 }
 
 fn Memory.set_origins(edit self, holder: ObjectId, address: Int, size: Int, origin: ObjectId?) {
+  claim identical(self, Memory { ..old self, origins: @origins, journal: @journal })
+  claim every at in 0..memory_size {
+    @origins[at] == if address <= at < address + size { origin } else { (old @origins)[at] }
+  }
+
   for at in address..address + size {
     if replace(edit @origins[at], origin) is some(was) { note_link(edit @journal, holder, was, -1) }
   }
