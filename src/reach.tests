@@ -56,3 +56,17 @@ test "a long list is built, walked and reversed with a few visits for each node"
   (losses, visits) = follow(source)
   expect losses.is_empty() and visits < 500 * 20
 }
+
+test "a block that many point to is seen to be safe without a look at each of them" {
+  add = each("n->next = head; head = n;", "if (tail) tail->next = n; else head = n; tail = n;")
+  source = """
+    struct Node \{ struct Node *next; int *shared; } *head, *tail;
+    int main() \{
+      int *p = malloc(4);
+      for (int i = 0; i < 500; i++) \{ struct Node *n = calloc(1, 8); n->shared = p; {add} }
+      for (int i = 0; i < 500; i++) \{ p = head->shared; p = NULL; }
+    }
+    """
+  (losses, visits) = follow(source)
+  expect losses.is_empty() and visits < 500 * 20
+}
