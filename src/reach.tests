@@ -18,7 +18,7 @@ fn follow(source: Str) -> (List<Loss>, Int) {
     }
   }
 
-  (losses, reach.visit_count)
+  (losses, reach.visit_count())
 }
 
 test "a block is lost at the step when a full search stops finding it" (seed: Int) {
