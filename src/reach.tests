@@ -1,7 +1,11 @@
+import random
 import ./block_types { BlockTypes }
 import ./compiler/compiler
 import ./machine { Machine }
+import ./memory { Memory, globals_start }
+import ./objects { Object, Role, Value }
 import ./scripts
+import ./types
 
 data Loss { line: Int, block: Int }
 
@@ -69,4 +73,67 @@ test "a block that many point to is seen to be safe without a look at each of th
     """
   (losses, visits) = follow(source)
   expect losses.is_empty() and visits < 500 * 20
+}
+
+// Searches memory itself, byte by byte, from a variable and what's held.
+fn reachable(memory: Memory, roots: [ObjectId]) -> Set<ObjectId> {
+  var found = Set<ObjectId>(), pending = copy roots
+  while pending.pop() is some(id) {
+    object = memory.objects.get(id)
+    if not object.is_alive or found.has(id) { continue }
+    found.add(id)
+    for at in object.address..object.address + object.size {
+      if memory.peek(at, 1)?.origin is some(target) { pending.push(target) }
+    }
+  }
+
+  found
+}
+
+const room = 8  // Each object in the next test has this many bytes.
+
+// Returns a pointer to any `size` bytes of one of these objects.
+fn any_pointer(memory: Memory, ids: [ObjectId], size: Int, edit rng: random.Rng) -> Value {
+  id = ids[rng.below(ids.size)]
+  Value { bits: memory.objects.get(id).address + rng.below(room - size + 1), origin: id }
+}
+
+// Makes one change, by pointers to the objects that are `usable`, and adds any new block to those.
+fn scramble(edit memory: Memory, edit usable: List<ObjectId>, edit rng: random.Rng) {
+  size = 1 << rng.below(3)
+  to = any_pointer(memory, usable, size, edit rng)
+  from = any_pointer(memory, usable, size, edit rng)
+  match rng.below(10) {
+    0..=2 => {
+      block = memory.allocate(types.char, room)
+      usable.push(block.origin else panic("there's room"))
+      memory.store(to, size, block)
+    }
+    3..=5 => memory.store(to, size, from)
+    6 => memory.store(to, size, Value { bits: 0 })
+    7 | 8 => memory.copy_bytes(to, from, size)
+    else => if usable.size > 1 {
+      id = usable.remove(1 + rng.below(usable.size - 1))
+      memory.free(Value { bits: memory.objects.get(id).address, origin: id })
+    }
+  }
+}
+
+test "parts of pointers and overlapping copies lose what a search of memory does" (seed: Int) {
+  var rng = random.new(seed), memory = Memory.new(), reach = Reach.new()
+  var held = List<ObjectId>(), lost = Set<ObjectId>()
+  role = Role.variable(ObjectId(0), 0)
+  variable = memory.create(Object { role, address: globals_start, size: room, type_id: types.char })
+  for number in 1..=60 {
+    var usable = reachable(memory, held + [variable]).keys().sorted()
+    for _ in 0..=rng.below(3) { scramble(edit memory, edit usable, edit rng) }
+    held = List.filled_by(rng.below(3), _ => usable[rng.below(usable.size)])
+    step = Step { number, site: 0, events: memory.take_journal(), remarks: [], held, fault: none }
+    lost.extend(reach.update(memory.objects, step))
+
+    found = reachable(memory, held + [variable])
+    for index, object in memory.objects.all {
+      expect lost.has(ObjectId(index)) == (object.is_alive and not found.has(ObjectId(index)))
+    }
+  }
 }
