@@ -97,6 +97,31 @@ spec fn Memory.holds(self, address: Int, size: Int, value: Value) -> Bool {
   }
 }
 
+// The journal's total for the bytes of a holder that are part of a pointer to a target.
+spec fn link_total(journal: [Event], holder: ObjectId, target: ObjectId) -> Int {
+  journal.sum(event => if event is :linked(from, to, bytes) and from == holder and to == target {
+    bytes
+  } else {
+    0
+  })
+}
+
+spec fn Memory.bytes_leading_to(self, target: ObjectId) -> Int {
+  @origins.count(origin => origin == target)
+}
+
+// Since `earlier`, the journal has recorded just the pointer bytes that memory has gained and lost,
+// and has put them down to this holder.
+spec fn Memory.has_noted_links(self, earlier: Memory, holder: ObjectId) -> Bool {
+  every from: ObjectId {
+    every target: ObjectId {
+      gained = @bytes_leading_to(target) - earlier.bytes_leading_to(target)
+      noted = link_total(@journal, from, target) - link_total(earlier.journal, from, target)
+      noted == if from == holder { gained } else { 0 }
+    }
+  }
+}
+
 pub fn Memory.new() -> Memory {
   Memory {
     objects: Objects.new(),
@@ -140,7 +165,8 @@ fn Memory.begin_life(edit self, object: Object) -> ObjectId {
 
 // Ends an object's life, along with the pointers that it holds.
 pub fn Memory.destroy(edit self, id: ObjectId) {
-  claim has_died(@objects.all, id)
+  claim has_died(@objects.all, id) and @journal.last() == :died(id)
+  claim @has_noted_links(old self, id)
   claim @only_differs_in(old self, @objects.get(id).address, @objects.get(id).size)
 
   Object { address, size, .. } = @objects.get(id)
@@ -305,6 +331,10 @@ pub fn Memory.store(edit self, pointer: Value, size: Int, value: Value) {
   claim if fails { identical(self, old self) }
   claim if succeeds { @holds(pointer.bits, size, value) }
   claim @only_differs_in(old self, pointer.bits, size) and @objects.all == old @objects.all
+  claim if pointer.origin is some(id) { @has_noted_links(old self, id) }
+  claim if succeeds and pointer.origin is some(id) {
+    @journal.last() == :wrote(id, pointer.bits, size)
+  }
 
   // A read gives back the value, along with the object that a pointer was made from.
   claim if succeeds { @has_values(pointer.bits, size) }
@@ -333,6 +363,8 @@ pub fn Memory.copy_bytes(edit self, to: Value, from: Value, size: Int) {
     == (can_write(old @objects.all, to, size) and can_reach(old @objects.all, from, size))
   claim if fails { identical(self, old self) }
   claim @only_differs_in(old self, to.bits, size) and @objects.all == old @objects.all
+  claim if to.origin is some(id) { @has_noted_links(old self, id) }
+  claim if succeeds and to.origin is some(id) { @journal.last() == :wrote(id, to.bits, size) }
   claim if succeeds {
     every index in 0..size { @byte(to.bits + index) == (old self).byte(from.bits + index) }
   }
@@ -342,7 +374,12 @@ pub fn Memory.copy_bytes(edit self, to: Value, from: Value, size: Int) {
   origins = copy @origins[from.bits..from.bits + size]
   @bytes.copy_items(from.bits, to.bits, size)
   @is_set.copy_items(from.bits, to.bits, size)
-  for index, origin in origins { @set_origins(id, to.bits + index, 1, origin) }
+  for index, origin in origins {
+    invariant @has_noted_links(old self, id)
+
+    @set_origins(id, to.bits + index, 1, origin)
+  }
+
   @journal.push(:wrote(id, to.bits, size))
 }
 
@@ -359,12 +396,23 @@ pub fn Memory.initialize(edit self, id: ObjectId, first: [u8]) {
 }
 
 fn Memory.set_origins(edit self, holder: ObjectId, address: Int, size: Int, origin: ObjectId?) {
+  require size >= 0
   claim identical(self, Memory { ..old self, origins: @origins, journal: @journal })
+  claim @has_noted_links(old self, holder)
   claim every at in 0..memory_size {
     @origins[at] == if address <= at < address + size { origin } else { (old @origins)[at] }
   }
 
   for at in address..address + size {
+    invariant every from: ObjectId {
+      every target: ObjectId {
+        gained = @bytes_leading_to(target) - (old self).bytes_leading_to(target)
+        unnoted = if origin == target { at - address } else { 0 }
+        noted = link_total(@journal, from, target) - link_total(old @journal, from, target)
+        noted == if from == holder { gained - unnoted } else { 0 }
+      }
+    }
+
     if replace(edit @origins[at], origin) is some(was) { note_link(edit @journal, holder, was, -1) }
   }
 
@@ -373,6 +421,14 @@ fn Memory.set_origins(edit self, holder: ObjectId, address: Int, size: Int, orig
 
 // The bytes of one pointer make one event.
 fn note_link(edit journal: List<Event>, holder: ObjectId, target: ObjectId, bytes: Int) {
+  claim every from: ObjectId {
+    every to: ObjectId {
+      link_total(journal, from, to)
+        == link_total(old journal, from, to)
+          + if from == holder and to == target { bytes } else { 0 }
+    }
+  }
+
   if journal.last() is some(:linked(from, to, earlier)) and from == holder and to == target {
     journal[journal.size - 1] = :linked(holder, target, earlier + bytes)
   } else {
