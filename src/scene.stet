@@ -1,8 +1,10 @@
 // Decodes memory into what the picture shows, though not yet where. A step only has the rows read
 // again that it wrote, or whose pointers it left dangling.
+part scene_proof
+
 import ./machine { Step, address_text }
-import ./memory { Memory }
-import ./objects { Object, ObjectId, Value }
+import ./memory { Event, Memory }
+import ./objects { Object, ObjectId, Value, has_died }
 import ./program { Program }
 import ./reach { Reach }
 import ./types { Cell, TypeId }
@@ -42,6 +44,7 @@ pub type Scene {
   watchers: Map<ObjectId, Set<Spot>> = Map(),  // The rows that point to each living object.
   reach: Reach = Reach.new(),
 }
+  claim lists_watchers(@watchers, @cards)
 
 pub fn Scene.new() -> Scene { Scene {} }
 
@@ -50,8 +53,79 @@ pub fn Scene.row(self, spot: Spot) -> read Row { @cards[spot.card].rows[spot.row
 pub fn Update.is_empty(self) -> Bool { self == Update {} }
 
 pub fn Scene.update(edit self, example: Program, memory: Memory, step: Step) -> Update {
+  // A row is only read again if the step affected it.
+  claim before Scene.decode(_, _, _, spot) {
+    any event in step.events { affects(event, memory, old @cards, spot) }
+  }
+
+  // Nor does any other row change, so a dangling mark stays until its own box is affected.
+  claim every spot in result.changed {
+    any event in step.events { affects(event, memory, old @cards, spot) }
+  }
+
+  // A row that pointed to an object that has died in this step is marked as dangling, unless it has
+  // been given another value or has left its scope.
+  claim every id: ObjectId {
+    every spot: Spot {
+      if step.events.has(:died(id))
+          and watches(old @cards, spot, id)
+          and not result.opened.has(spot.card)
+          and row_at(@cards, spot) is some(row) {
+        marks_dangling(example, memory, spot.card, row)
+      }
+    }
+  }
+
+  // No row still shows a good pointer to an object that has died in this step.
+  claim every id: ObjectId {
+    if step.events.has(:died(id)) and has_died(memory.objects.all, id) {
+      every spot: Spot { not watches(@cards, spot, id) }
+    }
+  }
+
+  // The rows that are reported as changed are just those that did, on cards that were there before.
+  claim every spot: Spot {
+    if @cards.has(spot.card) and not result.opened.has(spot.card) {
+      result.changed.has(spot) == (reading_at(@cards, spot) != reading_at(old @cards, spot))
+    }
+  }
+
+  // The cards that become lost are just those of the blocks that do.
+  claim every id: ObjectId {
+    result.lost.has(id) == (@reach.is_lost(id) and not (old @reach).is_lost(id))
+  }
+
+  claim every id: ObjectId {
+    is_marked_lost(@cards, id)
+      == (result.lost.has(id) or (is_marked_lost(old @cards, id) and not result.closed.has(id)))
+  }
+
   var update = Update {}, stale = Set<Spot>()
-  for event in step.events {
+  for at, event in step.events {
+    invariant identical(@reach, old @reach) and update.changed.is_empty()
+    invariant every spot in stale {
+      any cause in step.events { affects(cause, memory, old @cards, spot) }
+    }
+
+    invariant every id: ObjectId {
+      every spot: Spot {
+        if watches(@cards, spot, id) {
+          watches(old @cards, spot, id)
+            and (stale.has(spot) or not step.events[..at].has(:died(id)))
+        }
+      }
+    }
+
+    invariant every spot: Spot {
+      if @cards.has(spot.card) and not update.opened.has(spot.card) {
+        reading_at(@cards, spot) == reading_at(old @cards, spot)
+      }
+    }
+
+    invariant every id: ObjectId {
+      is_marked_lost(@cards, id) == (is_marked_lost(old @cards, id) and not update.closed.has(id))
+    }
+
     match event {
       :born(id) => {
         if @open(example, memory.objects.get(id), id) { update.opened.push(id) }
@@ -60,24 +134,82 @@ pub fn Scene.update(edit self, example: Program, memory: Memory, step: Step) -> 
       :died(id) => {
         if @close(id) { update.closed.push(id) }
         @set_scope(memory, id, false, edit stale)
-        if @watchers.swap_remove(id) is some(pointers) { stale.add_all(pointers) }
+        if @watchers.get(id) is some(pointers) { stale.add_all(pointers) }
       }
       :wrote(id, address, size) => stale.extend(@spots_over(example, memory, id, address, size))
       :linked(_, _, _) => {}
     }
   }
 
-  for spot in stale {
-    if @cards.has(spot.card) and @read_again(example, memory, spot) { update.changed.push(spot) }
+  update.changed = @read_all_again(example, memory, stale)
+  update.lost = @reach.update(memory.objects, step)
+  @mark_lost(update.lost)
+  update
+}
+
+fn Scene.mark_lost(edit self, ids: [ObjectId]) {
+  claim identical(@reach, old @reach)
+  claim every spot: Spot { row_at(@cards, spot) == row_at(old @cards, spot) }
+  claim every id: ObjectId {
+    @cards.has(id) == (old @cards).has(id)
+      and is_marked_lost(@cards, id) == (is_marked_lost(old @cards, id) or ids.has(id))
   }
 
-  update.lost = @reach.update(memory.objects, step)
-  for id in update.lost { @cards[id].is_lost = true }
-  update
+  for id in ids { @cards[id].is_lost = true }
+}
+
+// Returns the rows that have changed.
+fn Scene.read_all_again(
+  edit self,
+  example: Program,
+  memory: Memory,
+  stale: Set<Spot>,
+) -> List<Spot> {
+  claim has_same_cards(@cards, old @cards) and identical(@reach, old @reach)
+  claim every spot: Spot {
+    result.has(spot) == (reading_at(@cards, spot) != reading_at(old @cards, spot))
+  }
+
+  claim every spot: Spot {
+    if not stale.has(spot) { not result.has(spot) }
+  }
+
+  claim every spot in stale {
+    if row_at(@cards, spot) is some(row) { marks_dangling(example, memory, spot.card, row) }
+  }
+
+  var changed = List<Spot>()
+  for spot in stale {
+    invariant lists_watchers(@watchers, @cards)
+    invariant has_same_cards(@cards, old @cards) and identical(@reach, old @reach)
+    invariant every other: Spot {
+      changed.has(other) == (reading_at(@cards, other) != reading_at(old @cards, other))
+    }
+
+    invariant every other in changed { stale.has(other) and not _rest.has(other) }
+    invariant every other in stale {
+      if not _rest.has(other) and row_at(@cards, other) is some(row) {
+        marks_dangling(example, memory, other.card, row)
+      }
+    }
+
+    if @cards.has(spot.card) and @read_again(example, memory, spot) { changed.push(spot) }
+  }
+
+  changed
 }
 
 // Returns whether the object gets a card. One that died in the step that made it doesn't.
 fn Scene.open(edit self, example: Program, object: Object, id: ObjectId) -> Bool {
+  require not @cards.has(id)
+  claim identical(@reach, old @reach)
+    and @cards.has(id) == result
+    and not is_marked_lost(@cards, id)
+  claim every other: ObjectId { other == id or @cards.get(other) == (old @cards).get(other) }
+  claim every spot: Spot {
+    spot.card != id or reading_at(@cards, spot) is none | some(:out_of_scope)
+  }
+
   if not object.is_alive { return false }
   cells = match object.role {
     :variable(_, _) => return false
@@ -94,8 +226,21 @@ fn Scene.open(edit self, example: Program, object: Object, id: ObjectId) -> Bool
 }
 
 fn Scene.close(edit self, id: ObjectId) -> Bool {
+  claim identical(@reach, old @reach) and not @cards.has(id) and result == (old @cards).has(id)
+  claim every other: ObjectId { other == id or @cards.get(other) == (old @cards).get(other) }
+
   card = @cards.swap_remove(id) else return false
-  for index, row in card.rows { @stop_watching(row.reading, Spot { card: id, row: index }) }
+  for index, row in card.rows {
+    invariant every target: ObjectId {
+      every spot: Spot {
+        is_listed(@watchers, target, spot)
+          == (watches(old @cards, spot, target) and (spot.card != id or spot.row >= index))
+      }
+    }
+
+    stop_watching(edit @watchers, row.reading, Spot { card: id, row: index })
+  }
+
   true
 }
 
@@ -103,9 +248,19 @@ fn watched_object(reading: Reading) -> ObjectId? {
   if reading is :arrow(_, id, _) | :outside(_, id) { id } else { none }
 }
 
-fn Scene.stop_watching(edit self, reading: Reading, spot: Spot) {
+fn stop_watching(edit watchers: Map<ObjectId, Set<Spot>>, reading: Reading, spot: Spot) {
+  claim every id: ObjectId {
+    every other: Spot {
+      is_listed(watchers, id, other)
+        == (is_listed(old watchers, id, other)
+          and not (other == spot and watched_object(reading) == id))
+    }
+  }
+
   id = watched_object(reading) else return
-  if edit @watchers.get(id) is some(spots) { _ = spots.swap_remove(spot) }
+  edit spots = watchers.get(id) else return
+  _ = spots.swap_remove(spot)
+  if spots.is_empty() { _ = watchers.swap_remove(id) }
 }
 
 // Returns the card that an object is shown on.
@@ -121,6 +276,11 @@ fn Scene.set_scope(
   is_in_scope: Bool,
   edit stale: Set<Spot>,
 ) {
+  claim has_same_cards(@cards, old @cards) and has_same_readings(@cards, old @cards)
+  claim identical(@reach, old @reach)
+  claim every spot in old stale { stale.has(spot) }
+  claim every spot in stale { (old stale).has(spot) or is_on_card(memory, id, spot.card) }
+
   object = memory.objects.get(id)
   if object.role is :frame(_) { return }
   card = card_of(memory, id)
@@ -146,6 +306,8 @@ fn Scene.spots_over(
   address: Int,
   size: Int,
 ) -> List<Spot> {
+  claim every spot in result { is_on_card(memory, id, spot.card) }
+
   card = card_of(memory, id)
   rows = (@cards.get(card) else return []).rows
   offset = address - memory.objects.get(card).address
@@ -159,16 +321,29 @@ fn Scene.spots_over(
 
 // Returns whether the row has changed.
 fn Scene.read_again(edit self, example: Program, memory: Memory, spot: Spot) -> Bool {
+  claim has_same_cards(@cards, old @cards) and identical(@reach, old @reach)
+  claim every other: Spot {
+    (reading_at(@cards, other) != reading_at(old @cards, other)) == (result and other == spot)
+  }
+
+  claim every other: Spot {
+    other == spot or row_at(@cards, other) == row_at(old @cards, other)
+  }
+
+  claim row_at(@cards, spot) is some(row) and marks_dangling(example, memory, spot.card, row)
+
   @decode_count += 1
   reading = @decode(example, memory, spot)
   earlier = replace(edit @cards[spot.card].rows[spot.row].reading, reading)
   if reading == earlier { return false }
-  @stop_watching(earlier, spot)
+  stop_watching(edit @watchers, earlier, spot)
   if watched_object(reading) is some(id) { @watchers.get_or_insert(id, Set()).add(spot) }
   true
 }
 
 fn Scene.decode(self, example: Program, memory: Memory, spot: Spot) -> Reading {
+  claim marks_dangling(example, memory, spot.card, Row { ..@row(spot), reading: result })
+
   Row { cell, is_in_scope, .. } = @row(spot)
   if not is_in_scope { return :out_of_scope }
   address = memory.objects.get(spot.card).address + cell.offset
