@@ -29,7 +29,7 @@ pub data Object { box: Text, name: Text, kind: Kind, cells: List<Cell>, is_alive
 pub data World { objects: List<Object> = [], frames: List<Text> = [], held: List<Int> = [] }
 
 // `line` is the source line that the step is reported under.
-pub data Step { line: Text, world: World }
+pub data Step { line: Text, world: World, written: List<Place> }
 
 // `objects` has all that the source makes, even after a fault. If there's one, it's the last step.
 pub data Script { source: Text, steps: List<Step>, objects: List<Object>, fault: Text? }
@@ -103,6 +103,7 @@ type Writer {
   fault: (Int, Text)? = none,  // The number of steps up to and including it, and its reason.
   world: World = World {},
   steps: List<Step> = [],
+  written: List<Place> = [],
   functions: Text = "",  // Each is written as it runs, so it's only called once.
   function_count: Int = 0,
   body: Text = "",
@@ -118,6 +119,7 @@ fn Writer.contents(self, place: Place, kind: Kind) -> List<Content> {
 fn Writer.write(edit self, place: Place, contents: [Content]) {
   for index, content in contents {
     @world.objects[place.object].cells[place.cell + index].content = content
+    @written.push(Place { ..place, cell: place.cell + index })
   }
 }
 
@@ -220,7 +222,7 @@ fn Writer.source(edit self, kind: Kind, paths: [Path]) -> Source {
 }
 
 fn Writer.end_step(edit self, line: Str) {
-  @steps.push(Step { line, world: @world })
+  @steps.push(Step { line, world: @world, written: replace(edit @written, []) })
   @steps_left -= 1
 }
 

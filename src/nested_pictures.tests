@@ -1,8 +1,11 @@
 // Reads back the pictures of programs with nested calls and scopes, and compares them with a model.
+import ./block_types
 import ./compiler/compiler
 import ./lesson { Settings }
+import ./machine { Machine }
 import ./nested { Object, Place, Script, World, cell_size, name_in }
 import ./pictures { Drawn }
+import ./scene { Scene }
 
 // Lists the cells that a box has rows for, whether or not they're in scope.
 fn rows_of(script: Script, box: Str) -> List<Place> {
@@ -156,6 +159,27 @@ test "so does every picture of a long one" {
 test "a mistake is explained with its line, and changes nothing" (seed: Int) {
   set_time_limit(120s)
   check_script(nested.generate(seed, 20, goes_wrong: true), 120)
+}
+
+// Lists the rows that a step has written, or that should show something else after it.
+fn affected_rows(script: Script, before: World, step: nested.Step) -> List<Place> {
+  boxes_of(step.world).flat_map(box => rows_of(script, box)).filter(place => {
+    step.written.has(place) or expected(before, place) != expected(step.world, place)
+  })
+}
+
+test "a step decodes each row that it affects once, and no other" (seed: Int) {
+  script = nested.generate(seed, 60)
+  example = compiler.compile(script.source)
+  var machine = Machine.new(example, block_types.rehearse(example, 1000))
+  var scene = Scene.new(), before = World {}
+  for step in script.steps {
+    earlier = scene.decode_count
+    taken = machine.step(example)
+    _ = scene.update(example, machine.memory, taken)
+    expect scene.decode_count - earlier == affected_rows(script, before, step).size
+    before = step.world
+  }
 }
 
 // The tests above would show little if the programs stopped doing these things.
