@@ -24,6 +24,7 @@ pub type Diagram {
   pub readonly flagged: Set<Spot> = Set(),
 }
   // A box is only ever drawn at its place in the plan, and no step changes that.
+  claim every card, box in @canvas.boxes { @plan.places.get(card) == box }
   claim every method { identical(@plan, old @plan) }
 
 // What the diagram reads in order to draw.
@@ -39,6 +40,13 @@ pub fn Diagram.text(edit self) -> Text {
 }
 
 pub fn Diagram.apply(edit self, sources: Sources, update: Update) {
+  // The boxes in the picture are those that have been opened and not closed.
+  claim every card: ObjectId {
+    @canvas.boxes.has(card)
+      == (update.opened.has(card)
+        or ((old @canvas.boxes).has(card) and not update.closed.has(card)))
+  }
+
   var rows = replace(edit @marked, Set()), borders = replace(edit @fresh, Set.of(update.opened))
   var pointers = Set.of(update.changed)
   for spot in update.changed {
@@ -47,7 +55,11 @@ pub fn Diagram.apply(edit self, sources: Sources, update: Update) {
   }
 
   for card in update.closed { @erase_box(card) }
-  for card in update.opened { pointers.add_all(@make_way(card)) }
+  for card in update.opened {
+    pointers.add_all(@make_way(card))
+    @canvas.add_box(card, @plan.places[card])
+  }
+
   for card in update.opened + update.lost {
     borders.add(card)
     for row in 0..sources.scene.cards[card].rows.size { rows.add(Spot { card, row }) }
@@ -72,7 +84,7 @@ fn Diagram.erase_box(edit self, card: ObjectId) {
   box = @plan.places[card]
   for row in 0..box.height - 2 { @disconnect(Spot { card, row }) }
   @wires.vacate(box)
-  @canvas.clear(box)
+  @canvas.remove_box(card)
 }
 
 // Erases the arrows that cross a new box's place, and returns their pointers.
@@ -149,31 +161,29 @@ fn border(width: Int, left: Str, right: Str, is_lost: Bool) -> Text {
 }
 
 fn Diagram.draw_borders(edit self, sources: Sources, card: ObjectId) {
-  Rect { x, y, width, height } = @plan.places[card]
+  Rect { width, height, .. } = @plan.places[card]
   object = sources.objects.get(card)
   is_lost = sources.scene.cards[card].is_lost
   tag = if is_lost { " LOST " } else if @fresh.has(card) { " new " } else { "" }
-  @canvas.write(x, y, border(width, "┌ {labels.title(sources.example, object)} ", "┐", is_lost))
+  @canvas.write(card, 0, border(width, "┌ {labels.title(sources.example, object)} ", "┐", is_lost))
   @canvas.write(
-    x,
-    y + height - 1,
+    card,
+    height - 1,
     border(width, "└{tag}", " {address_text(object.address)} ┘", is_lost),
   )
 }
 
 fn Diagram.draw_row(edit self, scene: Scene, spot: Spot) {
   box = @plan.places[spot.card]
-  y = box.y + 1 + spot.row
   row = scene.row(spot)
-  wall = if scene.cards[spot.card].is_lost { "╎" } else { "│" }
+  wall: Char = if scene.cards[spot.card].is_lost { '╎' } else { '│' }
+  sign = sign_for(row.reading, @arrows.has(spot)) else wall
+  (left, right) = if @arrows.get(spot)?.direction == :left { (sign, wall) } else { (wall, sign) }
   mark = if @marked.has(spot) { "*" } else { " " }
   value = row.value_text()
   label: Text = if row.is_in_scope { labels.label(row) } else { "" }
-  @canvas.write(box.x, y, "{wall}{mark}{label.pad_end(box.width - 4 - value.size)}{value} {wall}")
-
-  sign = sign_for(row.reading, @arrows.has(spot)) else return
-  is_left = @arrows.get(spot)?.direction == :left
-  @canvas.put(if is_left { box.x } else { box.x + box.width - 1 }, y, sign)
+  text = "{left}{mark}{label.pad_end(box.width - 4 - value.size)}{value} {right}"
+  @canvas.write(spot.card, 1 + spot.row, text)
 }
 
 // Returns what's drawn in the wall beside a pointer.

@@ -13,7 +13,8 @@ fn Bench.new() -> Bench {
   var canvas = Canvas.new(16, 8)
   for box in boxes {
     _ = wires.occupy(box)
-    for y in box.y..box.y + box.height { canvas.write(box.x, y, "###") }
+    canvas.add_box(ObjectId(box.y), box)
+    for line in 0..box.height { canvas.write(ObjectId(box.y), line, "###") }
   }
 
   Bench { wires, canvas }
