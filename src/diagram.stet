@@ -1,5 +1,7 @@
 // Keeps the picture up to date, by drawing again only the boxes, rows and arrows that a step
 // changed.
+part diagram_proof
+
 import ./canvas { Canvas }
 import ./labels
 import ./layout { Plan, Rect }
@@ -41,34 +43,51 @@ pub fn Diagram.text(edit self) -> Text {
 
 pub fn Diagram.apply(edit self, sources: Sources, update: Update) {
   // The boxes in the picture are those that have been opened and not closed.
-  claim every card: ObjectId {
-    @canvas.boxes.has(card)
-      == (update.opened.has(card)
-        or ((old @canvas.boxes).has(card) and not update.closed.has(card)))
+  claim @has_boxes_after(old self, update.opened, update.closed)
+
+  // A row is only drawn again if it or its box has changed, it has a mark to lose, or its arrow may
+  // have to make way for a new box or a new arrow.
+  claim before Diagram.draw_row(_, _, spot) {
+    update.changed.has(spot)
+      or update.opened.has(spot.card)
+      or update.lost.has(spot.card)
+      or (old @marked).has(spot)
+      or may_move(old @nets, sources.scene, update, spot)
   }
+
+  claim before Diagram.draw_borders(_, _, card) {
+    update.opened.has(card) or update.lost.has(card) or (old @fresh).has(card)
+  }
+
+  // Every row that has changed or has a mark to lose is drawn, if its box is still there.
+  claim every spot: Spot {
+    if sources.scene.cards.has(spot.card)
+        and (update.changed.has(spot) or (old @marked).has(spot)) {
+      any Diagram.draw_row(_, _, drawn) returned _ { drawn == spot }
+    }
+  }
+
+  // The marks are on just the rows that changed, except in a new box.
+  claim every spot: Spot {
+    @marked.has(spot) == (update.changed.has(spot) and not update.opened.has(spot.card))
+  }
+
+  claim every card: ObjectId { @fresh.has(card) == update.opened.has(card) }
 
   var rows = replace(edit @marked, Set()), borders = replace(edit @fresh, Set.of(update.opened))
-  var pointers = Set.of(update.changed)
-  for spot in update.changed {
-    @disconnect(spot)
-    if not @fresh.has(spot.card) { @marked.add(spot) }
-  }
-
-  for card in update.closed { @erase_box(card) }
-  for card in update.opened {
-    pointers.add_all(@make_way(card))
-    @canvas.add_box(card, @plan.places[card])
-  }
-
+  @marked.extend(update.changed.filter(spot => not @fresh.has(spot.card)))
   for card in update.opened + update.lost {
+    invariant every spot in old @marked { rows.has(spot) }
+
     borders.add(card)
-    for row in 0..sources.scene.cards[card].rows.size { rows.add(Spot { card, row }) }
+    add_rows(edit rows, card, sources.scene.cards[card].rows.size)
   }
 
-  for spot in update.changed { pointers.add_all(@claim_right_of_way(sources, spot)) }
-  for spot in pointers.keys().sorted_by(spot => @precedence(sources, spot)) {
-    @connect(sources, spot)
-    rows.add(spot)
+  pointers = @clear_the_way(sources, update)
+  @connect_all(sources, pointers)
+  rows.add_all(pointers)
+  prove every spot: Spot {
+    if update.changed.has(spot) or (old @marked).has(spot) { rows.has(spot) }
   }
 
   for card in borders {
@@ -76,11 +95,80 @@ pub fn Diagram.apply(edit self, sources: Sources, update: Update) {
   }
 
   for spot in rows {
+    invariant every other in rows {
+      if sources.scene.cards.has(other.card) and not _rest.has(other) {
+        any Diagram.draw_row(_, _, drawn) returned _ { drawn == other }
+      }
+    }
+
     if sources.scene.cards.has(spot.card) { @draw_row(sources.scene, spot) }
   }
 }
 
+fn add_rows(edit rows: Set<Spot>, card: ObjectId, count: Int) {
+  claim every spot: Spot {
+    rows.has(spot) == ((old rows).has(spot) or (spot.card == card and 0 <= spot.row < count))
+  }
+
+  for row in 0..count { rows.add(Spot { card, row }) }
+}
+
+// Removes and adds boxes, and erases the arrows that are out of date or in the way. Returns the
+// rows that may need an arrow.
+fn Diagram.clear_the_way(edit self, sources: Sources, update: Update) -> Set<Spot> {
+  claim @has_marks_of(old self) and @has_boxes_after(old self, update.opened, update.closed)
+  claim every spot in update.changed { result.has(spot) }
+  claim every spot in result {
+    update.changed.has(spot) or may_move(old @nets, sources.scene, update, spot)
+  }
+
+  var pointers = Set.of(update.changed)
+  for spot in update.changed {
+    invariant only_shrank(@nets, old @nets)
+
+    @disconnect(spot)
+  }
+
+  for at, card in update.closed {
+    invariant only_shrank(@nets, old @nets) and @has_boxes_after(old self, [], update.closed[..at])
+
+    @erase_box(card)
+  }
+
+  for at, card in update.opened {
+    invariant only_shrank(@nets, old @nets)
+    invariant @has_boxes_after(old self, update.opened[..at], update.closed)
+    invariant every spot in pointers {
+      update.changed.has(spot) or may_move(old @nets, sources.scene, update, spot)
+    }
+
+    pointers.add_all(@make_way(card))
+    @canvas.add_box(card, @plan.places[card])
+  }
+
+  for spot in update.changed {
+    invariant only_shrank(@nets, old @nets)
+    invariant every other in pointers {
+      update.changed.has(other) or may_move(old @nets, sources.scene, update, other)
+    }
+
+    pointers.add_all(@claim_right_of_way(sources, spot))
+  }
+
+  pointers
+}
+
+fn Diagram.connect_all(edit self, sources: Sources, pointers: Set<Spot>) {
+  claim @has_marks_of(old self) and identical(@canvas.boxes, old @canvas.boxes)
+
+  for spot in pointers.keys().sorted_by(spot => @precedence(sources, spot)) {
+    @connect(sources, spot)
+  }
+}
+
 fn Diagram.erase_box(edit self, card: ObjectId) {
+  claim only_shrank(@nets, old @nets)
+
   box = @plan.places[card]
   for row in 0..box.height - 2 { @disconnect(Spot { card, row }) }
   @wires.vacate(box)
@@ -89,6 +177,8 @@ fn Diagram.erase_box(edit self, card: ObjectId) {
 
 // Erases the arrows that cross a new box's place, and returns their pointers.
 fn Diagram.make_way(edit self, card: ObjectId) -> Set<Spot> {
+  claim only_shrank(@nets, old @nets) and every spot in result { is_in_a_net(old @nets, spot) }
+
   var displaced = Set<Spot>()
   for net in @wires.occupy(@plan.places[card]) { displaced.add_all(@nets[net]) }
   for spot in displaced { @disconnect(spot) }
@@ -105,6 +195,11 @@ fn Diagram.precedence(self, sources: Sources, spot: Spot) -> (Bool, Int) {
 // Erases the lesser arrows that are in the way of a new link between neighbors, and returns their
 // pointers.
 fn Diagram.claim_right_of_way(edit self, sources: Sources, spot: Spot) -> Set<Spot> {
+  claim only_shrank(@nets, old @nets)
+  claim every other in result {
+    is_in_a_net(old @nets, other) and shows_arrow(sources.scene, spot)
+  }
+
   var displaced = Set<Spot>()
   (from, to) = @ends(sources, spot) else return displaced
   precedence = @precedence(sources, spot)
@@ -120,6 +215,8 @@ fn Diagram.claim_right_of_way(edit self, sources: Sources, spot: Spot) -> Set<Sp
 }
 
 fn Diagram.disconnect(edit self, spot: Spot) {
+  claim only_shrank(@nets, old @nets) and identical(@canvas.boxes, old @canvas.boxes)
+
   _ = @flagged.swap_remove(spot)
   wire = @arrows.swap_remove(spot) else return
   @wires.erase(edit @canvas, wire)

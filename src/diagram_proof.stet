@@ -1,0 +1,39 @@
+// The terms that the diagram's claims are written in.
+part of diagram
+
+spec fn is_in_a_net(nets: Map<u32, Set<Spot>>, spot: Spot) -> Bool {
+  any net: u32 { nets.get(net) is some(members) and members.has(spot) }
+}
+
+spec fn only_shrank(nets: Map<u32, Set<Spot>>, earlier: Map<u32, Set<Spot>>) -> Bool {
+  every spot: Spot {
+    if is_in_a_net(nets, spot) { is_in_a_net(earlier, spot) }
+  }
+}
+
+spec fn shows_arrow(scene: Scene, spot: Spot) -> Bool {
+  scene.cards.get(spot.card) is some(card)
+    and card.rows.get(spot.row)?.reading is some(:arrow(_, _, _))
+}
+
+// The row has an arrow, and the step brings a box or an arrow that may need its place.
+spec fn may_move(nets: Map<u32, Set<Spot>>, scene: Scene, update: Update, spot: Spot) -> Bool {
+  is_in_a_net(nets, spot)
+    and (update.opened.size > 0 or any changed in update.changed { shows_arrow(scene, changed) })
+}
+
+spec fn Diagram.has_marks_of(self, earlier: Diagram) -> Bool {
+  identical(@marked, earlier.marked) and identical(@fresh, earlier.fresh)
+}
+
+spec fn Diagram.has_boxes_after(
+  self,
+  earlier: Diagram,
+  opened: [ObjectId],
+  closed: [ObjectId],
+) -> Bool {
+  every card: ObjectId {
+    @canvas.boxes.has(card)
+      == (opened.has(card) or (earlier.canvas.boxes.has(card) and not closed.has(card)))
+  }
+}
