@@ -1,4 +1,5 @@
 import ./compiler/compiler
+import ./nested
 import ./scripts
 
 fn plan_for(source: Str, width: Int) -> (Survey, Plan) {
@@ -90,4 +91,60 @@ test "frames are stacked in order of their calls" {
   (found, made) =
     plan_for(`int g; int f(int n) { return n ? f(n - 1) : 0; } int main() { f(1); f(0); }`, 80)
   expect found.subjects.map(subject => made.places[subject.id].y) == [0, 3, 5, 8, 5]
+}
+
+// Inserts, removes and reverses the nodes of several lists, some of which own a buffer or a list.
+fn churning_lists(seed: u16) -> Text {
+  """
+    typedef struct Item \{ struct Item *next; } Item;
+    typedef struct N \{ char *text; Item *items; struct N *next; } N;
+    N *heads[3];
+    int seed = {seed};
+    int below(int n) \{ seed = (seed * 1103 + 12345) % 65521; return seed / 7 % n; }
+    int main() \{
+      for (int i = 0; i < 80; i++) \{
+        N **link = &heads[below(3)];
+        while (*link && below(3)) link = &(*link)->next;
+        N *n = *link, *rest;
+        int choice = n ? below(9) : 0;
+        if (choice < 3) \{ *link = calloc(1, sizeof(N)); (*link)->next = n; }
+        else if (choice < 5) \{ *link = n->next; free(n->text); free(n); }
+        else if (choice < 6) \{ free(n->text); n->text = malloc(1 + below(50)); }
+        else if (choice < 8) \{ Item *item = malloc(4); item->next = n->items; n->items = item; }
+        else for (*link = NULL; n; n = rest) \{ rest = n->next; n->next = *link; *link = n; }
+      }
+    }
+    """
+}
+
+expect blocks(churning_lists(1)).size > 40
+
+fn check_apart(source: Str, width: Int) {
+  (found, made) = plan_for(source, width)
+  for index, first in found.subjects {
+    a = made.places[first.id]
+    expect a.width >= first.width and a.height == first.height
+    expect a.x >= 0 and a.y >= 0 and a.x + a.width < made.width and a.y + a.height < made.height
+    expect a.x + a.width + edge <= width or a.x <= made.heap_x
+    for second in found.subjects[..index] {
+      if first.life.overlap(second.life) == 0 { continue }
+      b = made.places[second.id]
+      gap = if first.is_block() or second.is_block() { 2 } else { 0 }  // Frames touch.
+      expect a.x >= b.x + b.width + 4
+        or b.x >= a.x + a.width + 4
+        or a.y >= b.y + b.height + gap
+        or b.y >= a.y + a.height + gap
+    }
+  }
+}
+
+test "lists that change, and what their nodes own, stay apart and fit the width" (
+  seed: u16,
+  width: Width,
+) {
+  check_apart(churning_lists(seed), width)
+}
+
+test "so do nested frames, and the blocks that they point to" (seed: Int, width: Width) {
+  check_apart(nested.generate(seed, 100).source, width)
 }
