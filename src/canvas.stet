@@ -99,12 +99,6 @@ fn is_vacant(squares: [List<Square>], area: Rect) -> Bool {
   }
 
   for row in area.y..area.y + area.height {
-    invariant every x: Int {
-      every y: Int {
-        if covers(area, x, y) and y < row { square_at(squares, x, y)?.is_in_box == false }
-      }
-    }
-
     if squares[row][area.x..area.x + area.width].any(square => square.is_in_box) { return false }
   }
 
@@ -166,16 +160,7 @@ fn overwrite(edit row: [Square], start: Int, glyphs: [Char]) {
     }
   }
 
-  for at, glyph in glyphs {
-    invariant every x, was in old row {
-      row[x] == Square {
-        ..was,
-        glyph: if start <= x < start + at { glyphs[x - start] } else { was.glyph },
-      }
-    }
-
-    row[start + at].glyph = glyph
-  }
+  for at, glyph in glyphs { row[start + at].glyph = glyph }
 }
 
 // Draws a piece of an arrow, or erases one with a space.

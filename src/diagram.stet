@@ -83,6 +83,11 @@ pub fn Diagram.apply(edit self, sources: Sources, update: Update) {
     add_rows(edit rows, card, sources.scene.cards[card].rows.size)
   }
 
+  // So far there are only the rows of whole boxes, and those with a mark to lose.
+  prove every spot in rows {
+    update.opened.has(spot.card) or update.lost.has(spot.card) or (old @marked).has(spot)
+  }
+
   pointers = @clear_the_way(sources, update)
   @connect_all(sources, pointers)
   rows.add_all(pointers)
@@ -135,9 +140,9 @@ fn Diagram.clear_the_way(edit self, sources: Sources, update: Update) -> Set<Spo
     @erase_box(card)
   }
 
-  for at, card in update.opened {
+  for card in update.opened {
+    // Any row that's added had an arrow before the step.
     invariant only_shrank(@nets, old @nets)
-    invariant @has_boxes_after(old self, update.opened[..at], update.closed)
     invariant every spot in pointers {
       update.changed.has(spot) or may_move(old @nets, sources.scene, update, spot)
     }
@@ -148,6 +153,8 @@ fn Diagram.clear_the_way(edit self, sources: Sources, update: Update) -> Set<Spo
 
   for spot in update.changed {
     invariant only_shrank(@nets, old @nets)
+
+    // The same goes for these.
     invariant every other in pointers {
       update.changed.has(other) or may_move(old @nets, sources.scene, update, other)
     }

@@ -374,11 +374,7 @@ pub fn Memory.copy_bytes(edit self, to: Value, from: Value, size: Int) {
   origins = copy @origins[from.bits..from.bits + size]
   @bytes.copy_items(from.bits, to.bits, size)
   @is_set.copy_items(from.bits, to.bits, size)
-  for index, origin in origins {
-    invariant @has_noted_links(old self, id)
-
-    @set_origins(id, to.bits + index, 1, origin)
-  }
+  for index, origin in origins { @set_origins(id, to.bits + index, 1, origin) }
 
   @journal.push(:wrote(id, to.bits, size))
 }

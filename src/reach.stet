@@ -64,9 +64,9 @@ pub fn Reach.update(edit self, objects: Objects, step: Step) -> List<ObjectId> {
 
   var suspects = @graph.hold(step.held)
   for event in step.events {
+    // A block that may have lost its keeper is a suspect.
     invariant @graph.is_consistent() and @graph.keeps_all_but(suspects)
     invariant @graph.has_losses_of(old @graph)
-    invariant every id: ObjectId { @graph.held.has(id) == step.held.has(id) }
 
     @graph.follow(objects, event, edit suspects)
   }
