@@ -14,6 +14,10 @@ SPEC.md is a brief, so these were decided here. The owner may want otherwise.
   counts as a conversion to that pointer's type.
 - **What if the first pointer is to a struct that isn't defined?** If it's defined further down the
   file, the block has that type. If it never is, the block stays as bytes.
+- **Does rule 6 cover the search for lost blocks?** A block that loses a pointer usually takes a
+  look or two. But if it was the way in to a ring, as when a list's only pointer moves one node
+  round, the search follows the whole ring to learn that nothing is lost. That was taken as allowed,
+  since any of those blocks might have been. They aren't decoded or drawn again.
 
 ## Rules that must always hold
 1. An object is drawn once, however many pointers reach it.

@@ -81,24 +81,77 @@ type. The second (survey.stet) lets structures.stet and layout.stet give every b
 third, diagram.stet patches one lasting canvas, and wires.stet routes the arrows.
 
 ## What's proved and what's tested
-**Proved,** of the machine's memory:
+The proofs are about one part at a time, and about calls that return. That the parts fit together,
+and that the command doesn't crash, is only tested.
+
+### Proved
+**Memory** (memory.stet, objects.stet)
 - A pointer counts as dangling exactly when the object that it was made from has died. No change to
   memory revives an object or reuses its identity, so that lasts, whatever has its address later.
-- A read only succeeds inside the living object that its pointer was made from. A write succeeds
-  exactly there, unless that's a string literal.
-- Freeing an object succeeds exactly when the pointer is to the start of a living block, and it ends
-  no other object's life.
-- No object's address, size or type changes once it's made.
+- A write succeeds exactly inside the living object that its pointer was made from, unless that's a
+  string literal. A read succeeds exactly inside it too, if each byte has been given a value.
+- A read gives back the value that was written there, if it fitted, and the object that a pointer
+  was made from. A struct copy carries both. Neither a write nor a copy changes any other bytes.
+- A new block overlaps no living object, and has no values yet.
+- `free` succeeds exactly for NULL and for the start of a living block, and it ends no other
+  object's life.
+- No object's address, size or type changes once it's made. Recording a conversion gives a type to
+  the pointer's own block alone, exactly when that's alive and has none yet.
 
-It's also proved that no step changes the plan that gives each box its place, and that recording a
-conversion gives a type to the pointer's own block alone, exactly when that's alive and has none yet.
+*Only tested:* that a program's instructions carry the right values and objects, that variables
+don't overlap each other, that freed room is used again, and that every conversion is recorded and
+its type reaches the block's allocation.
 
-**Only tested:** that pointers carry the right object through a program, that every conversion is
-recorded and its type reaches the block's allocation, and all of the drawing.
+**Lost blocks** (reach.stet)
+- After each step, a block counts as lost exactly when no chain of pointers leads to it from a
+  variable or an unfinished expression. A step marks just the blocks that it loses.
+- The pointers there are those in memory's journal. Each write, copy and death adds to the journal
+  just the pointers that it makes and ends, and following an entry changes just that count.
 
+*Only tested:* that every entry is followed, and that an unfinished expression's pointers are known.
+
+**Rows** (scene.stet)
+- A step only decodes a row if something in its box was made, written or ended, or if the object
+  that it pointed to died.
+- When the journal says that an object died, each row that pointed to it is decoded. It's then shown
+  as dangling exactly if it's in scope and holds a pointer to a dead object.
+- In the boxes that were there before a step, the rows that count as changed are just those whose
+  contents differ.
+
+*Only tested:* that a write has the right rows of its box decoded, and no others, the text of a
+value, and the row that an arrow aims at.
+
+**Boxes** (diagram.stet, canvas.stet)
+- Each box is drawn at its place in the plan, and no step changes the plan. The picture has one box
+  for each that the scene has opened and not closed.
+- A step draws each row that changed or has a mark to lose. Beyond those, it only draws the rows of
+  boxes that are new or newly lost, and rows whose arrow may have to make way for a new box or arrow.
+
+*Only tested:* what's written in a box, the arrows' paths, and the printing of the canvas.
+
+### Checked on every call
+If one of these ever failed, the command would stop with exit code 101 and not print that picture.
+- **No two boxes in a picture overlap, each line fits its box, and no arrow is drawn over a box.**
+  It's proved that no drawing gets past these checks. That the layout and the routing always pass
+  them is only tested.
+- The proofs about memory rely on checks that frames and variables lie outside the heap, and that no
+  room is given back twice.
+- The proof about lost blocks relies on checks that no block is born twice, that its pointers end
+  before it does, and that a lost block is never used again.
+
+### The tests
 Random programs are run, their printed pictures are read back by following the lines, and those are
 compared with a plain model: each object drawn once, in one place, with nothing over it, and with
-the right values, arrows, and marks for changed, dangling and lost. Others convert their blocks
-late, and have to give the same pictures as with each cast at its allocation. The compiler, the
-recognition of lists and trees, and how little a step revisits are tested by examples. Damaged
+the right values, arrows, and marks for changed, dangling and lost.
+- Some link and free the nodes of a crowded heap.
+- Some have nested calls and scopes, `break`, `continue`, pointers to variables and fields, arrays
+  of structs and struct copies. Their steps have to decode exactly the rows that the model says are
+  affected. Some end with a mistake, whose reason and line are checked. They never run a line twice,
+  so loops and recursion are tested by examples.
+- Some convert their blocks late, and have to give the same pictures as with each cast at its
+  allocation.
+
+Lost blocks are also compared with a search of raw memory, under partial pointers and overlapping
+copies. The layout is tried on random lists, trees and frames. The compiler, the recognition of
+lists and trees, and how far the search for lost blocks goes are tested by examples. Damaged
 programs, and ones that fill the memory, are tested not to crash the command.
