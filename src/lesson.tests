@@ -100,3 +100,15 @@ test "a damaged example is refused or drawn, and never crashes the command" (see
     _ = pictures.read_page(last)
   }
 }
+
+test "pointers that are swapped byte by byte, by way of an int, are still good" {
+  body = """
+    int *p = malloc(4), *q = malloc(4);
+    char *x = (char *)&p, *y = (char *)&q;
+    for (int i = 0; i < 4; i++) \{ int t = x[i]; x[i] = y[i]; y[i] = t; }
+    free(q);
+    q = NULL;
+    free(p), p = NULL;
+    """
+  expect last_notes(body) == "Freed block #2."
+}
