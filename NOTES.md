@@ -41,7 +41,9 @@ SPEC.md is a brief, so these were decided here. The owner may want otherwise.
   never set, a bad `free`, a write to a string literal, a full stack, arithmetic that overflows or
   divides by zero, or a function other than `main` that ends without its result.
 - A block isn't lost while an unfinished expression, an out-of-bounds pointer or even a part of a
-  pointer still leads to it. A pointer that's copied byte by byte is as good as the original.
+  pointer still leads to it. A pointer that's copied byte by byte is as good as the original,
+  whatever types the bytes pass through. But `(int)p`, or the result of any arithmetic on a byte,
+  even `& 0xff`, is only a number.
 - A block's rows, marks, place and part in a list or tree are just as if the cast to its type had
   been written at the allocation, whatever `--from` and `--to` say. Converting a dangling pointer
   gives no block a type, and nor does a conversion that comes after a fault or `--max-steps`.

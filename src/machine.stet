@@ -142,7 +142,9 @@ fn Machine.execute(edit self, example: Program, op: Op) {
       right = @pop().bits
       @operands[last - 1] = Value { bits: compute(operator, @top().bits, right) }
     }
-    :narrow(size) => @operands[last] = Value { bits: narrow(@top().bits, size) }
+    // A number keeps its origin, since it may be a part of a pointer that's being copied.
+    :narrow(size) => @operands[last].bits = narrow(@top().bits, size)
+    :as_number => @operands[last].origin = none
     :convert(item) => @block_types.convert(@memory.objects, @top(), item)
     :duplicate => @operands.push(@top())
     :discard => _ = @pop()

@@ -36,7 +36,8 @@ pub type Op =
   | advance(scale: Int)     // pointer count -> pointer
   | distance(scale: Int)    // pointer pointer -> count
   | binary(Operator)        // left right -> number
-  | narrow(size: Int)       // value -> number
+  | narrow(size: Int)       // number -> the same, as a number of that size
+  | as_number               // pointer -> its address, which leads to no object
   | convert(item: TypeId)   // pointer -> the same, as a pointer to that type
   | duplicate
   | discard

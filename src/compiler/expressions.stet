@@ -59,7 +59,10 @@ fn Compiler.convert(edit self, operand: Operand, to: TypeId) {
 
 fn Compiler.reinterpret(edit self, value: Operand, to: TypeId) {
   if @output.types.pointee(to) is some(item) and item != types.void { @emit(:convert(item)) }
-  if value.type_id != to and @output.types.is_integer(to) { @emit(:narrow(@output.types.size(to))) }
+  if value.type_id != to and @output.types.is_integer(to) {
+    if @is_pointer(value) { @emit(:as_number) }
+    @emit(:narrow(@output.types.size(to)))
+  }
 }
 
 // Compiles an expression whose value isn't wanted.

@@ -128,7 +128,6 @@ fn Compiler.conditional(edit self) -> Operand {
   @land(to_end)
 
   if @output.types.is_integer(first.type_id) and @output.types.is_integer(second.type_id) {
-    @emit(:narrow(@output.types.size(types.int)))
     return number
   }
 
