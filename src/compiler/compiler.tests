@@ -85,6 +85,10 @@ expect outcome(
   `struct P { int x; }; int bump(struct P p) { return ++p.x; } int main() { struct P p; p.x = 1; return bump(p) * 10 + p.x; }`
 ) == "21"
 
+expect outcome(
+  `int total; int visit() { total += 10; return 1; } int main() { total += visit(); return total; }`
+) == "11"
+
 expect outcome(`int *leak() { int n = 1; return &n; } int main() { return *leak(); }`) == "dangling"
 expect outcome(`int f() {} int main() { return f(); }`) == "no_result"
 expect outcome(`int main() { return main(); }`) == "stack_overflow"
