@@ -182,3 +182,53 @@ expect printed(`printf("%d%% %x %c %s %p\n", -5, -1, 65, "é", malloc(1));`)
 
 expect body_refusal(`printf("%f", 1);`) == "printf only knows %d, %i, %x, %c, %s, %p and %%"
 expect body_refusal(`printf("%d");`) == "expected `,`, but found `)`"
+
+table Place | text: Str {
+  variable  | "n"
+  pointee   | "*p"
+  item      | "a[1]"
+  field     | "r->n"
+}
+
+table Update  | symbol: Str {
+  add         | "+"
+  subtract    | "-"
+  multiply    | "*"
+  divide      | "/"
+  remainder   | "%"
+  shift_left  | "<<"
+  shift_right | ">>"
+  bit_and     | "&"
+  bit_or      | "|"
+  bit_xor     | "^"
+}
+
+type NumberType = char | short | int
+
+// C11 6.5.16.2: no call comes between the read and the write of a compound assignment.
+test "a compound assignment updates what's there after the call on its right" (
+  kind: NumberType,
+  place: Place,
+  update: Update,
+  start: i8,
+  written: i8,
+  right: i8,
+) {
+  left = place.text
+  opening = """
+    {kind.name} n, *p = &n, a[2];
+    struct R \{ {kind.name} other, n; } record, *r = &record;
+    int change() \{ {left} = {written}; return {right}; }
+    int main() \{
+      {left} = {start};
+    """
+  expect outcome("{opening} {left} {update.symbol}= change(); return {left}; }")
+    == outcome("{opening} int x = change(); {left} = {left} {update.symbol} x; return {left}; }")
+}
+
+expect outcome(
+  `int a[4], *p = a; int skip() { p++; return 2; } int main() { p += skip(); return p - a; }`
+) == "3"
+
+expect outcome(`int set(int *n) { return *n = 2; } int main() { int n; return n *= set(&n); }`)
+  == "4"
