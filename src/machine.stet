@@ -121,6 +121,7 @@ fn Machine.execute(edit self, example: Program, op: Op) {
     :local(index) => @push_address(@calls[@calls.size - 1].variables[index])
     :global(index) => @push_address(@calls[0].variables[index])
     :load(size) => @operands[last] = @memory.load(@top(), size)
+    :load_under(size) => @operands.insert(last, @memory.load(@operands[last - 1], size))
     :store(size) => {
       @memory.store(@operands[last - 1], size, @operands[last])
       _ = @operands.remove(last - 1)
@@ -146,7 +147,6 @@ fn Machine.execute(edit self, example: Program, op: Op) {
     :narrow(size) => @operands[last].bits = narrow(@top().bits, size)
     :as_number => @operands[last].origin = none
     :convert(item) => @block_types.convert(@memory.objects, @top(), item)
-    :duplicate => @operands.push(@top())
     :discard => _ = @pop()
     :exchange => @operands.swap(last - 1, last)
     :jump(to) => @next = to

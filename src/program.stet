@@ -31,6 +31,7 @@ pub type Op =
   | local(index: Int)       // -> address
   | global(index: Int)      // -> address
   | load(size: Int)         // address -> value
+  | load_under(size: Int)   // address right -> address value right
   | store(size: Int)        // address value -> value
   | copy_record(size: Int)  // to from -> to
   | advance(scale: Int)     // pointer count -> pointer
@@ -39,7 +40,6 @@ pub type Op =
   | narrow(size: Int)       // number -> the same, as a number of that size
   | as_number               // pointer -> its address, which leads to no object
   | convert(item: TypeId)   // pointer -> the same, as a pointer to that type
-  | duplicate
   | discard
   | exchange
   | jump(to: Int)

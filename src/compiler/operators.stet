@@ -49,9 +49,9 @@ fn Compiler.assignment(edit self) -> Operand {
   symbol = @peek().text.strip_suffix("=") else return left
   (operator, _) = binary_operator(symbol) else return left
   @at += 1
-  current = @begin_update(left)
+  @check_updatable(left)
   right = @assignment()
-  @end_update(operator, current, right)
+  @update(operator, left, right)
 }
 
 fn Compiler.check_assignable(self, operand: Operand) {
@@ -70,28 +70,34 @@ fn Compiler.assign(edit self, type_id: TypeId) {
   @emit(if @output.types.is_record(type_id) { :copy_record(size) } else { :store(size) })
 }
 
-// Loads a place's value, and leaves its address beneath for `end_update`.
-fn Compiler.begin_update(edit self, place: Operand) -> Operand {
+fn Compiler.check_updatable(self, place: Operand) {
   @check_assignable(place)
   if not @output.types.is_scalar(place.type_id) {
     fail @error("expected a number or a pointer, but this is {@type_name(place.type_id)}")
   }
-
-  @emit(:duplicate)
-  @value_of(place)
 }
 
-fn Compiler.end_update(edit self, operator: Operator, current: Operand, right: Operand) -> Operand {
+// The place is read after the right operand has run, since a call there may change it.
+fn Compiler.update(
+  edit self,
+  operator: Operator,
+  place: Operand,
+  right_operand: Operand,
+) -> Operand {
+  right = @value_of(right_operand)
+  size = @output.types.size(place.type_id)
+  @emit(:load_under(size))
+  current = Operand { type_id: place.type_id }
   updated = @apply(operator, current, right)
   @convert(updated, current.type_id)
-  @emit(:store(@output.types.size(current.type_id)))
+  @emit(:store(size))
   current
 }
 
 fn Compiler.increment(edit self, place: Operand, operator: Operator) -> Operand {
-  current = @begin_update(place)
+  @check_updatable(place)
   one = @constant(1)
-  @end_update(operator, current, one)
+  @update(operator, place, one)
 }
 
 // The old value is worked out from the new one.
