@@ -50,6 +50,12 @@ expect last_notes("int n; n++;")
 expect last_notes("int n; free(&n);")
   == "The program stops here: it frees `n` in main, which isn't on the heap."
 
+expect last_notes(`struct N { char name[256]; struct N *next; } *head = NULL; head = head->next;`)
+  == "The program stops here: it follows a NULL pointer."
+
+expect last_notes(`int *p; for (int i = 0; i < 4; i++) ((char *)&p)[i] = -1; *p = 1;`)
+  .ends_with("The program stops here: it uses a wild pointer.")
+
 test "the introduction names the lists and trees" {
   source = """
     struct L \{ struct L *next; }; struct T \{ struct T *kids[2]; }; struct P \{ int x; };
