@@ -170,3 +170,37 @@ test "a number that's cast or worked out from a pointer doesn't keep its block" 
   expect last_notes("int *p = malloc(8), n = {number}; p = NULL;")
     == "Lost block #1 (8 bytes): the program can't reach it to free it."
 }
+
+// The ways to follow `p` to the byte that's `n` past it.
+table Access | text: Str {
+  read_item  | `return p[n];`
+  write_item | `*(n + p) = 1;`
+  kept       | `char *q = p + n; return *q;`
+  passed     | `return *(char *)id((int *)(p + n));`
+  moved      | `p += n; p -= n; p += n; printf("%s", p);`
+  field      | `struct { char name[999]; int age; } *r = (void *)(p + n); r->age = 1;`
+  copied     | `struct { int x, y; } *r = (void *)(p + n), s = *r;`
+}
+
+test "NULL is blamed however far it's moved" (access: Access, n: i16) {
+  expect last_notes("char *p = NULL; int n = {n}; {access.text}")
+    .ends_with("The program stops here: it follows a NULL pointer.")
+}
+
+test "an overwritten pointer is blamed whatever its address" (access: Access, n: i16, bits: i16) {
+  // One that comes to exactly 0 can't be told from NULL.
+  if bits == 0 or Int(bits) + n == 0 or Int(bits) + n == -1000 { return }
+  expect last_notes("char *p; *(int *)&p = {bits}; int n = {n}; {access.text}")
+    .ends_with("The program stops here: it uses a wild pointer.")
+}
+
+test "NULL may be moved, so long as it isn't followed" (n: i16) {
+  expect last_notes("""
+    char *p = NULL, *q = p + {n};
+    int n = q - p, address = (int)&p[n];
+    q -= n;
+    free(q);
+    printf("%d %d %d", n, address, q == NULL);
+    """)
+    == "Prints \"{n} {n} 1\"."
+}
