@@ -40,6 +40,8 @@ SPEC.md is a brief, so these were decided here. The owner may want otherwise.
 - The program stops at a NULL, dangling, stray or out-of-bounds access, a read of a value that was
   never set, a bad `free`, a write to a string literal, a full stack, arithmetic that overflows or
   divides by zero, or a function other than `main` that ends without its result.
+- Moving NULL, as in `&p->next` or `p + 1`, doesn't stop the program. Following the result counts as
+  following NULL, however far it was moved.
 - A block isn't lost while an unfinished expression, an out-of-bounds pointer or even a part of a
   pointer still leads to it. A pointer that's copied byte by byte is as good as the original,
   whatever types the bytes pass through. But `(int)p`, or the result of any arithmetic on a byte,

@@ -51,7 +51,7 @@ if output was lost.
 | `?` | It hasn't been given a value. |
 | `●──►` | A pointer. It ends at a box's top row for the whole block, or else at a variable, field or item. |
 | `✗` | A dangling pointer, to a freed block or a variable that's out of scope. |
-| `!` | A stray pointer, which has left its object or had its bytes overwritten. |
+| `!` | A stray pointer, which has left its object, was made from NULL, or had its bytes overwritten. |
 | `○` | A good pointer whose arrow has no room. A note names its target. |
 | `LOST`, dashed walls | The program can no longer reach this block to free it. |
 

@@ -15,7 +15,7 @@ pub fn title(example: Program, object: Object) -> Text {
   match object.role {
     :frame(function) => shorten(example.functions[function].name)
     :block(number) => "#{number} {shorten(block_type(example, object))}"
-    :variable(_, _) => panic("a variable is drawn in its frame's box")
+    :variable(_, _) | :nowhere => panic("only frames and blocks have boxes")
   }
 }
 

@@ -194,6 +194,13 @@ test "an overwritten pointer is blamed whatever its address" (access: Access, n:
     .ends_with("The program stops here: it uses a wild pointer.")
 }
 
+expect last_notes("int *p = NULL; free(p += 100);")
+  == "! `p` in main points to nothing: it was made from NULL. The program stops here: it frees an address that was made from NULL, which isn't on the heap."
+
+// These bytes come to 0, though each is from a pointer that was moved away from it.
+expect last_notes("char *p = NULL, *q = p + 256; p++; *(char *)&p = *(char *)&q;")
+  == "! `p` in main points to nothing: it was made from NULL. ! `q` in main points to nothing: it was made from NULL."
+
 test "NULL may be moved, so long as it isn't followed" (n: i16) {
   expect last_notes("""
     char *p = NULL, *q = p + {n};

@@ -23,12 +23,15 @@ pub data Step {
   fault: Fault?,
 }
 
+const null = Value { bits: 0 }
+
 type Call { frame: ObjectId, function: Int, return_to: Int, variables: List<ObjectId?> }
 
 pub type Machine {
   pub readonly memory: Memory,
   pub readonly block_types: BlockTypes,
   pub readonly step_count: Int = 0,
+  nowhere: ObjectId,
   calls: List<Call> = [],
   operands: List<Value> = [],
   remarks: List<Remark> = [],
@@ -61,9 +64,11 @@ pub fn Machine.new(example: Program, take block_types: BlockTypes) -> Machine {
     variables.push(id)
   }
 
+  nowhere = memory.create(Object { role: :nowhere, address: 0, size: 0, type_id: types.void })
   Machine {
     memory,
     block_types,
+    nowhere,
     calls: [Call { frame, function: program.globals, return_to: 0, variables }],
   }
 }
@@ -113,6 +118,16 @@ fn Machine.push_address(edit self, variable: ObjectId?) {
   @operands.push(Value { bits: @memory.objects.get(id).address, origin: id })
 }
 
+fn Machine.origin_of(self, pointer: Value) -> ObjectId? {
+  if pointer == null { @nowhere } else { pointer.origin }
+}
+
+// A pointer that's made from NULL remembers that, so that following it is explained rightly.
+fn Machine.moved(self, pointer: Value, bytes: Int) -> Value {
+  moved = Value { bits: fit(pointer.bits + bytes), origin: @origin_of(pointer) }
+  if moved.bits == 0 and moved.origin == @nowhere { null } else { moved }
+}
+
 // An operand stays on the stack until it's been used, so that a fault doesn't lose its block.
 fn Machine.execute(edit self, example: Program, op: Op) {
   last = @operands.size - 1
@@ -132,10 +147,10 @@ fn Machine.execute(edit self, example: Program, op: Op) {
     }
     :advance(scale) => {
       count = @pop().bits
-      @operands[last - 1].bits = fit(@top().bits + count * scale)
+      @operands[last - 1] = @moved(@top(), count * scale)
     }
     :distance(scale) => {
-      if @operands[last - 1].origin != @top().origin { fail Fault.unrelated_pointers }
+      if @origin_of(@operands[last - 1]) != @origin_of(@top()) { fail Fault.unrelated_pointers }
       from = @pop().bits
       @operands[last - 1] = Value { bits: fit((@top().bits - from) / scale) }
     }
@@ -233,7 +248,7 @@ fn Machine.allocate(edit self, example: Program, is_zeroed: Bool) {
   size = @pop().bits
   count = @pop().bits
   block = if size < 0 or count < 0 {
-    Value { bits: 0 }
+    null
   } else {
     @memory.allocate(@block_types.item(example.types, @memory.block_count + 1), count * size)
   }

@@ -42,7 +42,7 @@ test "a fault is the last step" {
 
 test "a block that's being returned is held" {
   steps = run_body([:push(1), :push(4), :allocate(false), :leave(true)])
-  expect steps[1].held == [ObjectId(2)]
+  expect steps[1].held == [ObjectId(3)]
 }
 
 expect compute(:divide, -7, 2) == -3 and compute(:remainder, -7, 2) == -1

@@ -265,8 +265,9 @@ pub fn Memory.check(self, pointer: Value, size: Int) -> ObjectId {
   match @objects.aim(pointer, size) {
     :inside(id) => id
     :null => fail Fault.null_pointer
-    :wild => fail if pointer.bits < globals_start { Fault.null_pointer } else { Fault.wild_pointer }
+    :wild => fail Fault.wild_pointer
     :dangling(id) => fail Fault.dangling(id)
+    :outside(id) if @objects.get(id).role is :nowhere => fail Fault.null_pointer
     :outside(id) => fail Fault.out_of_bounds(id)
   }
 }

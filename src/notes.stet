@@ -31,6 +31,7 @@ fn name(sources: Sources, id: ObjectId) -> Text {
   match sources.objects.get(id).role {
     :block(number) => "block #{number}"
     :frame(function) => sources.example.functions[function].name
+    :nowhere => "an address that was made from NULL"
     :variable(frame, index) => {
       :frame(function) = sources.objects.get(frame).role else panic("a variable is in a frame")
       "`{sources.example.functions[function].variables[index].name}` in {name(sources, frame)}"
@@ -106,6 +107,8 @@ pub fn flag(sources: Sources, spot: Spot) -> Text {
   reading = sources.scene.row(spot).reading
   explanation = match reading {
     :dangling(_, id) => "is dangling: it pointed to {obituary(sources, id)}"
+    :outside(_, id) if sources.objects.get(id).role is :nowhere =>
+      "points to nothing: it was made from NULL"
     :outside(address, id) => {
       object = sources.objects.get(id)
       "points {if address == object.address + object.size { "just past the end of" } else { "outside" }} {name(sources, id)}"

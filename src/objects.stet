@@ -10,6 +10,7 @@ pub type Role =
   | frame(function: Int)
   | variable(frame: ObjectId, index: Int)  // The index is among its function's variables.
   | block(number: Int)                     // Blocks are numbered from 1 as they're allocated.
+  | nowhere                                // The empty object that a moved NULL is made from.
 
 pub data Object {
   role: Role,

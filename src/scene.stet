@@ -212,7 +212,7 @@ fn Scene.open(edit self, example: Program, object: Object, id: ObjectId) -> Bool
 
   if not object.is_alive { return false }
   cells = match object.role {
-    :variable(_, _) => return false
+    :variable(_, _) | :nowhere => return false
     :block(_) => example.types.block_cells(object.type_id, object.size)
     :frame(function) => example.functions[function].variables.flat_map(variable => {
       program.Variable { name, type_id, offset, .. } = variable
@@ -353,6 +353,7 @@ fn Scene.decode(self, example: Program, memory: Memory, spot: Spot) -> Reading {
     :null => :null
     :wild => :wild(value.bits)
     :dangling(id) => :dangling(value.bits, id)
+    :outside(id) if memory.objects.get(id).role is :nowhere => :outside(value.bits, id)
     // Only an empty block's own address is outside it.
     :outside(id) if value.bits != memory.objects.get(id).address => :outside(value.bits, id)
     :inside(id) | :outside(id) =>
