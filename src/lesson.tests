@@ -28,6 +28,7 @@ expect last_notes("int *p = malloc(8); p = NULL;")
 
 expect last_notes("malloc(99999);") == "There's no room for the block, so the result is NULL."
 expect last_notes("int n = 1; n = 1;") == "Nothing changes."
+expect last_notes("int n; *(char *)&n = 1;") == ""
 expect last_notes("if (0);") == "The test is false."
 expect last_notes("return !id(NULL);") == "id returns NULL."
 expect last_notes(`printf("%c\n", 27);`) == "Prints \"\u{fffd}\\n\"."
