@@ -35,7 +35,8 @@ SPEC.md is a brief, so these were decided here. The owner may want otherwise.
   variables. One that changes nothing has no picture, unless it's the first shown, it goes wrong, or
   `--pause` is on.
 - A frame has a row for each of its function's variables, which is blank while that's out of scope.
-- Writing the value that's already there isn't a change.
+- Writing the value that's already there isn't a change. Nor is writing to a struct's padding, which
+  isn't drawn.
 - A freed block's box goes at once. `malloc` gives the lowest free address, a multiple of 8, or NULL.
 - The program stops at a NULL, dangling, stray or out-of-bounds access, a read of a value that was
   never set, a bad `free`, a write to a string literal, a full stack, arithmetic that overflows or

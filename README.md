@@ -48,7 +48,7 @@ if output was lost.
 | Mark | Meaning |
 |-|-|
 | `*`, `new` | This step changed the row, or made the box. |
-| `?` | It hasn't been given a value. |
+| `?` | It hasn't been given a value. If only some of its bytes have, it looks like `0x??????01`. |
 | `●──►` | A pointer. It ends at a box's top row for the whole block, or else at a variable, field or item. |
 | `✗` | A dangling pointer, to a freed block or a variable that's out of scope. |
 | `!` | A stray pointer, which has left its object, was made from NULL, or had its bytes overwritten. |

@@ -296,6 +296,6 @@ pub fn sign_for(reading: scene.Reading, has_arrow: Bool) -> Char? {
     :arrow(_, _, _) => if has_arrow { '●' } else { '○' }
     :dangling(_, _) => '✗'
     :outside(_, _) | :wild(_) => '!'
-    :out_of_scope | :unset | :number(_) | :null => none
+    :out_of_scope | :unset | :partly_set(_) | :number(_) | :null => none
   }
 }

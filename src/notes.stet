@@ -116,7 +116,8 @@ pub fn flag(sources: Sources, spot: Spot) -> Text {
     :wild(_) => "is wild: it wasn't made from any object's address"
     :arrow(_, _, target) =>
       "points to {row_name(sources, target.card, target.row)}, but there's no room for the arrow"
-    :out_of_scope | :unset | :number(_) | :null => panic("only pointers are flagged")
+    :out_of_scope | :unset | :partly_set(_) | :number(_) | :null =>
+      panic("only pointers are flagged")
   }
 
   sign = sign_for(reading, has_arrow: false) else panic("only pointers are flagged")

@@ -23,6 +23,7 @@ pub data Target { card: ObjectId, row: Int? }
 pub type Reading =
   | out_of_scope
   | unset
+  | partly_set(List<u8?>)  // The low byte comes first.
   | number(Int)
   | null
   | arrow(address: Int, ObjectId, Target)
@@ -347,7 +348,8 @@ fn Scene.decode(self, example: Program, memory: Memory, spot: Spot) -> Reading {
   Row { cell, is_in_scope, .. } = @row(spot)
   if not is_in_scope { return :out_of_scope }
   address = memory.objects.get(spot.card).address + cell.offset
-  value = memory.peek(address, example.types.size(cell.type_id)) else return :unset
+  size = example.types.size(cell.type_id)
+  value = memory.peek(address, size) else return read_bytes(memory, address, size)
   pointee = example.types.pointee(cell.type_id) else return :number(value.bits)
   match memory.objects.aim(value, 1) {
     :null => :null
@@ -359,6 +361,14 @@ fn Scene.decode(self, example: Program, memory: Memory, spot: Spot) -> Reading {
     :inside(id) | :outside(id) =>
       :arrow(value.bits, id, @target(example, memory, id, value.bits, pointee))
   }
+}
+
+// Reads a row that has no value as a whole, though some of its bytes may have been written.
+fn read_bytes(memory: Memory, address: Int, size: Int) -> Reading {
+  claim result is :unset | :partly_set(_)
+
+  bytes = List.filled_by(size, at => memory.peek(address + at, 1).map(byte => u8.wrap(byte.bits)))
+  if bytes.all(byte => byte is none) { :unset } else { :partly_set(bytes) }
 }
 
 // A struct and its first field have one address, so the pointer's type says which is meant.
@@ -387,6 +397,10 @@ pub fn Row.value_text(self) -> Text {
   match @reading {
     :out_of_scope => ""
     :unset => "?"
+    :partly_set(bytes) => {
+      digits = bytes.reversed().map(byte => byte.map(known => Int(known).hex(2)) else "??")
+      "0x{digits.join("")}"
+    }
     :number(code) if @cell.type_id == types.char and ' ' <= code <= '~' =>
       "{code} '{Char(u8(code))}'"
     :number(number) => "{number}"

@@ -21,7 +21,7 @@ fn Scene.describe(self, row: Row) -> Text {
     :dangling(_, _) => "dangling {row.value_text()}"
     :outside(_, _) => "outside"
     :wild(_) => "wild"
-    :out_of_scope | :unset | :number(_) | :null => row.value_text()
+    :out_of_scope | :unset | :partly_set(_) | :number(_) | :null => row.value_text()
   }
 }
 
@@ -37,6 +37,8 @@ expect shown(`struct P p; p.tag = 'a'; short s[2] = {-2};`)
   == "p.tag=97 'a', p.y=?, s[0]=-2, s[1]=0"
 
 expect shown(`int n = 0; ((char *)&n)[1] = 1;`) == "n=256"
+
+expect shown(`int n; short s; ((char *)&n)[1] = -2; *(char *)&s = 1;`) == "n=0x????fe??, s=0x??01"
 
 expect shown(`struct P *p = malloc(8); char *t = &p->tag; int *y = &p->y;`)
   == "p=to block, t=to tag, y=to y | tag=?, y=?"
