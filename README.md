@@ -81,8 +81,9 @@ type. The second (survey.stet) lets structures.stet and layout.stet give every b
 third, diagram.stet patches one lasting canvas, and wires.stet routes the arrows.
 
 ## What's proved and what's tested
-The proofs are about one part at a time, and about calls that return. That the parts fit together,
-and that the command doesn't crash, is only tested.
+The proofs are about one part at a time, and about calls that return. It's only tested that the
+parts fit together, that your C is run as C would run it, that each value and mark reaches the
+printed picture, and that the command doesn't crash.
 
 ### Proved
 **Memory** (memory.stet, objects.stet)
@@ -98,36 +99,39 @@ and that the command doesn't crash, is only tested.
 - No object's address, size or type changes once it's made. Recording a conversion gives a type to
   the pointer's own block alone, exactly when that's alive and has none yet.
 
-*Only tested:* that a program's instructions carry the right values and objects, that variables
-don't overlap each other, that freed room is used again, and that every conversion is recorded and
-its type reaches the block's allocation.
+*Only tested:* that a pointer keeps its object as it passes through an expression, the reason that's
+given for a mistake, that variables don't overlap each other, that freed room is used again, and
+that every conversion is recorded and its type reaches the block's allocation.
 
 **Lost blocks** (reach.stet)
 - After each step, a block counts as lost exactly when no chain of pointers leads to it from a
   variable or an unfinished expression. A step marks just the blocks that it loses.
-- The pointers there are those in memory's journal. Each write, copy and death adds to the journal
-  just the pointers that it makes and ends, and following an entry changes just that count.
+- The search learns of pointers from memory's journal. A write, a copy or the end of an object
+  records there just the pointers that it makes and ends.
 
-*Only tested:* that every entry is followed, and that an unfinished expression's pointers are known.
+*Only tested:* that every `malloc` and `free` reaches the journal, that the search reads all of it,
+and that an unfinished expression's pointers are known.
 
 **Rows** (scene.stet)
 - A step only decodes a row if something in its box was made, written or ended, or if the object
   that it pointed to died.
-- When the journal says that an object died, each row that pointed to it is decoded. It's then shown
+- When the journal says that an object died, each row that pointed to it is decoded. It then counts
   as dangling exactly if it's in scope and holds a pointer to a dead object.
-- In the boxes that were there before a step, the rows that count as changed are just those whose
-  contents differ.
+- In the boxes that were there before a step, a row counts as changed exactly when it's decoded to
+  something new.
 
-*Only tested:* that a write has the right rows of its box decoded, and no others, the text of a
-value, and the row that an arrow aims at.
+*Only tested:* that a row is decoded to the value that memory holds, that a write has just its own
+rows decoded and marked, and the row that an arrow aims at.
 
 **Boxes** (diagram.stet, canvas.stet)
 - Each box is drawn at its place in the plan, and no step changes the plan. The picture has one box
   for each that the scene has opened and not closed.
 - A step draws each row that changed or has a mark to lose. Beyond those, it only draws the rows of
-  boxes that are new or newly lost, and rows whose arrow may have to make way for a new box or arrow.
+  boxes that are new or newly lost. But a step that adds a box or an arrow may draw any row that has
+  an arrow.
 
-*Only tested:* what's written in a box, the arrows' paths, and the printing of the canvas.
+*Only tested:* that the arrows that move are those in the way, and that each is whole and ends at
+its target.
 
 ### Checked on every call
 If one of these ever failed, the command would stop with exit code 101 and not print that picture.
@@ -150,6 +154,9 @@ the right values, arrows, and marks for changed, dangling and lost.
   so loops and recursion are tested by examples.
 - Some convert their blocks late, and have to give the same pictures as with each cast at its
   allocation.
+
+Other random tests copy pointers byte by byte, write single bytes, follow NULL and overwritten
+pointers, and put calls in compound assignments.
 
 Lost blocks are also compared with a search of raw memory, under partial pointers and overlapping
 copies. The layout is tried on random lists, trees and frames. The compiler, the recognition of
