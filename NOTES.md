@@ -1,7 +1,8 @@
 # Notes
 
 ## Open questions
-SPEC.md is a brief, so these were decided here. The owner may want otherwise.
+SPEC.md is a brief, so these were decided here. The owner may want otherwise, and REVIEWS.md has
+more for the owner to decide.
 - **What language are the examples in?** A small part of C, since that's where students meet
   pointers. Its `struct` declarations are the supplied type descriptions.
 - **How can a box both keep its place and sit in a tidy list or tree,** when it's allocated before
@@ -41,6 +42,8 @@ SPEC.md is a brief, so these were decided here. The owner may want otherwise.
 - The program stops at a NULL, dangling, stray or out-of-bounds access, a read of a value that was
   never set, a bad `free`, a write to a string literal, a full stack, arithmetic that overflows or
   divides by zero, or a function other than `main` that ends without its result.
+- An access is only out of bounds if it leaves its whole variable or block, so an array in a struct
+  can overrun into the next field. Reading padding that was never set stops the program.
 - Moving NULL, as in `&p->next` or `p + 1`, doesn't stop the program. Following the result counts as
   following NULL, however far it was moved.
 - A block isn't lost while an unfinished expression, an out-of-bounds pointer or even a part of a
@@ -54,9 +57,10 @@ SPEC.md is a brief, so these were decided here. The owner may want otherwise.
 - A struct with one field that points on to its own kind is a list, and with more it's a tree. A
   field that mostly answers another, as `prev` and `parent` do, isn't counted.
 - A list wraps at the width, and a tree that's too wide stacks its branches. A picture only exceeds
-  the width if the stack and one block don't fit side by side.
+  the width if the stack, the room for its arrows and one block don't fit side by side.
 - An arrow may move to let in a new box or a link between neighbors. One that would span more than
   200 rows, or finds no path, is shown as `○` until its pointer changes.
 - A name of more than 40 characters loses its middle in a box.
+- `sizeof` gives an `int`.
 - `const` and `#include` are accepted and ignored, and so is `static` outside a function. Source
   that's nested more than about 200 deep is refused.

@@ -11,6 +11,7 @@
   no keyboard.
 
 ### Bugs, worst first
+All four are fixed.
 1. **A correct program is told that it lost a block and used a wild pointer.** It swaps two pointers
    byte by byte, with `int t = *x; *x++ = *y; *y++ = t;`, or copies one with
    `to[i] = i < n ? from[i] : 0;`. NOTES.md says that such a copy is as good as the original. The
