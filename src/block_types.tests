@@ -3,14 +3,10 @@ import ./compiler/compiler
 import ./conversions { Kind }
 import ./lesson { Settings }
 import ./pictures
+import ./runs
 
 // Returns what `--from step --to step` prints after the key.
-fn shown_at(source: Str, step: Int) -> Text {
-  var text = ""
-  settings = Settings { width: 100, max_steps: 1000, from: step, to: step }
-  _ = lesson.present(compiler.compile(source), settings, page => text.add(page))
-  (text.cut_text("don't meet.\n").1 else panic("the key comes first")).trim()
-}
+fn shown_at(source: Str, step: Int) -> Text { runs.shown(source, step, step) }
 
 const helper = """
   typedef struct Node \{ int value; struct Node *next; } Node;

@@ -1,0 +1,11 @@
+// Runs whole examples for other tests.
+import ./compiler/compiler
+import ./lesson { Settings }
+
+// Returns what `--width 100` prints after the key.
+pub fn shown(source: Str, from: Int = 1, to: Int? = none) -> Text {
+  var text = ""
+  settings = Settings { width: 100, max_steps: 1000, from, to }
+  _ = lesson.present(compiler.compile(source), settings, page => text.add(page))
+  (text.cut_text("don't meet.\n").1 else panic("the key comes first")).trim()
+}
