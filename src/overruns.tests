@@ -161,3 +161,91 @@ test "an array of arrays counts as one, and a pointer to the struct reaches all 
       The program stops here: it reaches outside `g.cells` in main, which has 4 bytes.
     """
 }
+
+// Where a struct can be. Its rows' labels start with `prefix`.
+table Home | setup: Str                             | record: Str | prefix: Str | box: Str {
+  variable | `Outer s = {0};`                       | "s"         | "s."        | "main"
+  global   | ""                                     | "g"         | "g."        | "globals"
+  item     | `Outer a[3] = {0};`                    | "a[1]"      | "a[1]."     | "main"
+  block    | `Outer *b = calloc(1, sizeof(Outer));` | "(*b)"      | ""          | "block #1"
+  in_block | `Outer *b = calloc(3, sizeof(Outer));` | "b[1]"      | "[1]."      | "block #1"
+}
+
+// The ways to get a pointer from an array of the struct $S. It starts `offset` bytes into that.
+table Source  | text: Str             | label: Str     | size: Int | offset: Int {
+  whole       | `$S.one.text`         | "one.text"     | 5         | 0
+  address     | `&$S.one.text`        | "one.text"     | 5         | 0
+  item        | `&$S.one.text[3]`     | "one.text"     | 5         | 3
+  grid_row    | `$S.one.grid[1]`      | "one.grid"     | 8         | 4
+  last        | `$S.last`             | "last"         | 4         | 0
+  records     | `$S.many`             | "many"         | 32        | 0
+  their_field | `&$S.many[1].tag`     | "many"         | 32        | 16
+  innermost   | `($S.many + 1)->text` | "many[1].text" | 5         | 0
+  same_size   | `$S.only`             | "only"         | 4         | 0
+  its_inside  | `$S.only->all`        | "only[0].all"  | 4         | 0
+}
+
+// The ways for a pointer, $P, to travel.
+table Passage | text: Str {
+  cast        | `(char *)(void *)(int *)$P`
+  away        | `($P + 1000 - 1000)`
+  stepped     | `(kept = $P, kept--, ++kept)`
+  chosen      | `(1 ? $P : NULL)`
+  call        | `same($P)`
+  struct_copy | `(from.p = $P, to = from, to.p)`
+  bytes       | `by_bytes($P)`
+  as_an_int   | `(from.p = $P, *(int *)&to.p = *(int *)&from.p, to.p)`
+}
+
+// The ways to reach `size` bytes at `p`.
+table Access  | text: Str                       | size: Int {
+  read_char   | `return *p;`                    | 1
+  write_char  | `*p = 1;`                       | 1
+  write_int   | `*(int *)p = 1;`                | 4
+  update      | `*(short *)p += 1;`             | 2
+  copy_char   | `char c = *p;`                  | 1
+  copy_in     | `Word w = {0}; *(Word *)p = w;` | 4
+  copy_out    | `Word w = *(Word *)p;`          | 4
+  pass        | `accept(*(Word *)p);`           | 4
+  print       | `printf("%s", p);`              | 1
+  other_array | `*(int *)((Word *)p)->all = 1;` | 4
+}
+
+const declarations = """
+  typedef struct \{ char all[4]; } Word;
+  typedef struct \{ char tag, text[5]; short grid[2][2], count; } Inner;
+  typedef struct \{ int first; Inner one, many[2]; Word only[1]; int last[1]; } Outer;
+  Outer g;
+  struct \{ char *p; } from, to;
+  char *kept;
+  char *same(char *p) \{ return p; }
+  void accept(Word w) \{}
+  char *by_bytes(char *p) \{
+    char *q;
+    for (int i = 0; i < 4; i++) ((char *)&q)[i] = ((char *)&p)[i];
+    return q;
+  }
+  """
+
+type Nudge = Int where -5 <= it <= 5
+
+test "an access through a struct's array stops exactly when it leaves that array" (
+  home: Home,
+  source: Source,
+  way: [Passage; 2],
+  access: Access,
+  is_near_end: Bool,
+  nudge: Nudge,
+) {
+  var pointer = "(char *)({source.text.replace("$S", home.record)})"
+  for passage in way { pointer = passage.text.replace("$P", pointer) }
+  at = nudge + if is_near_end { source.size } else { 0 }
+  body = "{home.setup} char *p = {pointer}; p += {at - source.offset}; {access.text}"
+  fault = runs.fault("{declarations} int main() \{ {body} }")
+  if 0 <= at and at + access.size <= source.size {
+    expect fault is none
+  } else {
+    array = "`{home.prefix}{source.label}` in {home.box}"
+    expect fault == "it reaches outside {array}, which has {source.size} bytes"
+  }
+}

@@ -9,3 +9,11 @@ pub fn shown(source: Str, from: Int = 1, to: Int? = none) -> Text {
   _ = lesson.present(compiler.compile(source), settings, page => text.add(page))
   (text.cut_text("don't meet.\n").1 else panic("the key comes first")).trim()
 }
+
+// Returns why the program stops, or none if it doesn't.
+pub fn fault(source: Str) -> Text? {
+  settings = Settings { width: 100, max_steps: 1000, from: 1001 }
+  ending = lesson.present(compiler.compile(source), settings, _ => {})
+  expect ending is not :out_of_steps
+  if ending is :faulted(_, reason) { reason } else { none }
+}
