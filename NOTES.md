@@ -30,6 +30,7 @@ more for the owner to decide.
    points to, and what the step changed is marked.
 6. A step revisits only the objects that it affects.
 7. A mistake in my program is explained, with its line. It never crashes the command.
+8. No access through an array in a struct reaches anything outside that array.
 
 ## Other rules
 - A step is a declaration, a statement, a test, a call, a return, or the end of a scope that has
@@ -42,8 +43,13 @@ more for the owner to decide.
 - The program stops at a NULL, dangling, stray or out-of-bounds access, a read of a value that was
   never set, a bad `free`, a write to a string literal, a full stack, arithmetic that overflows or
   divides by zero, or a function other than `main` that ends without its result.
-- An access is only out of bounds if it leaves its whole variable or block, so an array in a struct
-  can overrun into the next field. Reading padding that was never set stops the program.
+- An overrun's reason names the array as its rows do, or by its field if the object is drawn as
+  another type. If the struct is dead or out of bounds, the reason names what the struct has left.
+  But in a block that's too small for its struct, an array that fits is still named for an overrun
+  that stays in the block.
+- `free`, comparison and subtraction take no notice of which array a pointer belongs to. A pointer
+  that's put together from the bytes of two is wild, unless they share their object and array.
+- Reading padding that was never set stops the program.
 - Moving NULL, as in `&p->next` or `p + 1`, doesn't stop the program. Following the result counts as
   following NULL, however far it was moved.
 - A block isn't lost while an unfinished expression, an out-of-bounds pointer or even a part of a

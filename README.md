@@ -51,7 +51,7 @@ if output was lost.
 | `?` | It hasn't been given a value. If only some of its bytes have, it looks like `0x??????01`. |
 | `●──►` | A pointer. It ends at a box's top row for the whole block, or else at a variable, field or item. |
 | `✗` | A dangling pointer, to a freed block or a variable that's out of scope. |
-| `!` | A stray pointer, which has left its object, was made from NULL, or had its bytes overwritten. |
+| `!` | A stray pointer, which has left its object or array, was made from NULL, or had its bytes overwritten. |
 | `○` | A good pointer whose arrow has no room. A note names its target. |
 | `LOST`, dashed walls | The program can no longer reach this block to free it. |
 
@@ -64,6 +64,11 @@ it, so one helper that returns `void *` can serve several types.
 
 A block that's never converted is shown as bytes. One that's used as two types keeps the first, so a
 pointer that's stored in a `char` buffer is shown as bytes, with no arrow and no mark if it dangles.
+
+A pointer that comes from an array in a struct belongs to that array, through any move, copy, cast
+or call, so `s.name[4]` can't reach the next field. If such arrays nest, the innermost counts, and an
+array of arrays counts as one. A struct's last array gets no exception: `char text[1]` has one byte,
+however large its block is.
 
 - **It has** `char`, `short`, `int`, `void`, pointers, arrays, structs, globals, functions, C's
   operators, casts, `sizeof`, `if`, `while`, `do`, `for`, `break`, `continue`, initializer lists,
@@ -91,17 +96,22 @@ printed picture, and that the command doesn't crash.
   memory revives an object or reuses its identity, so that lasts, whatever has its address later.
 - A write succeeds exactly inside the living object that its pointer was made from, unless that's a
   string literal. A read succeeds exactly inside it too, if each byte has been given a value.
-- A read gives back the value that was written there, if it fitted, and the object that a pointer
-  was made from. A struct copy carries both. Neither a write nor a copy changes any other bytes.
+  For a pointer that's been confined to an array, both have to be inside that array as well.
+- Once a pointer is confined to an array, it reaches just what it could before that's also in the
+  array, wherever it's moved.
+- A read gives back the value that was written there, if it fitted, and the object and array that a
+  pointer was made from. A struct copy carries them all. Neither a write nor a copy changes any
+  other bytes.
 - A new block overlaps no living object, and has no values yet.
 - `free` succeeds exactly for NULL and for the start of a living block, and it ends no other
   object's life.
 - No object's address, size or type changes once it's made. Recording a conversion gives a type to
   the pointer's own block alone, exactly when that's alive and has none yet.
 
-*Only tested:* that a pointer keeps its object as it passes through an expression, the reason that's
-given for a mistake, that variables don't overlap each other, that freed room is used again, and
-that every conversion is recorded and its type reaches the block's allocation.
+*Only tested:* that each use of a struct's array confines its pointer, that a pointer keeps its
+object and array as it passes through an expression, the reason that's given for a mistake, that
+variables don't overlap each other, that freed room is used again, and that every conversion is
+recorded and its type reaches the block's allocation.
 
 **Lost blocks** (reach.stet)
 - After each step, a block counts as lost exactly when no chain of pointers leads to it from a
@@ -156,7 +166,7 @@ the right values, arrows, and marks for changed, dangling and lost.
   allocation.
 
 Other random tests copy pointers byte by byte, write single bytes, follow NULL and overwritten
-pointers, and put calls in compound assignments.
+pointers, put calls in compound assignments, and reach past the ends of arrays in structs.
 
 Lost blocks are also compared with a search of raw memory, under partial pointers and overlapping
 copies. The layout is tried on random lists, trees and frames. The compiler, the recognition of

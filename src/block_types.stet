@@ -22,7 +22,7 @@ pub fn rehearse(example: Program, max_steps: Int) -> BlockTypes {
 }
 
 spec fn leads_to_living_block(all: [Object], pointer: Value, number: Int) -> Bool {
-  pointer.origin is some(id)
+  pointer.object() is some(id)
     and 0 <= Int(id) < all.size
     and all[Int(id)].is_alive
     and all[Int(id)].role == :block(number)
@@ -40,7 +40,7 @@ pub fn BlockTypes.convert(edit self, objects: Objects, pointer: Value, item: Typ
     }
   }
 
-  object = objects.get(pointer.origin else return)
+  object = objects.get(pointer.object() else return)
   if object.is_alive and object.role is :block(number) and not @items.has(number) {
     @items[number] = item
   }

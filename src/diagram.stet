@@ -295,7 +295,7 @@ pub fn sign_for(reading: scene.Reading, has_arrow: Bool) -> Char? {
   match reading {
     :arrow(_, _, _) => if has_arrow { '●' } else { '○' }
     :dangling(_, _) => '✗'
-    :outside(_, _) | :wild(_) => '!'
+    :outside(_, _, _) | :wild(_) => '!'
     :out_of_scope | :unset | :partly_set(_) | :number(_) | :null => none
   }
 }

@@ -1,11 +1,12 @@
 // The mistakes that stop an example.
-import ./objects { ObjectId }
+import ./objects { ArrayField, ObjectId }
 
 pub type Fault =
   | null_pointer
   | wild_pointer
   | dangling(ObjectId)
-  | out_of_bounds(ObjectId)
+  // The array, if it's that and not the object that was left.
+  | out_of_bounds(ObjectId, ArrayField?)
   | unset(ObjectId)
   | read_only(ObjectId)
   | double_free(ObjectId)

@@ -2,7 +2,7 @@
 import ./block_types { BlockTypes }
 import ./faults { Fault }
 import ./memory { Event, Memory, globals_start }
-import ./objects { Object, ObjectId, Value }
+import ./objects { Object, ObjectId, Origin, Value, pointer_into }
 import ./program { Op, Operator, Piece, Program }
 import ./types
 
@@ -90,7 +90,7 @@ pub fn Machine.step(edit self, example: Program) -> Step {
     site: @site,
     events: @memory.take_journal(),
     remarks: replace(edit @remarks, []),
-    held: @operands.filter_map(value => value.origin),
+    held: @operands.filter_map(value => value.object()),
     fault,
   }
 }
@@ -115,17 +115,17 @@ fn Machine.push_number(edit self, bits: Int) { @operands.push(Value { bits }) }
 
 fn Machine.push_address(edit self, variable: ObjectId?) {
   id = variable else panic("a variable is only named while it's in scope")
-  @operands.push(Value { bits: @memory.objects.get(id).address, origin: id })
+  @operands.push(pointer_into(id, @memory.objects.get(id).address))
 }
 
-fn Machine.origin_of(self, pointer: Value) -> ObjectId? {
-  if pointer == null { @nowhere } else { pointer.origin }
+fn Machine.origin_of(self, pointer: Value) -> Origin? {
+  if pointer == null { Origin { object: @nowhere } } else { pointer.origin }
 }
 
 // A pointer that's made from NULL remembers that, so that following it is explained rightly.
 fn Machine.moved(self, pointer: Value, bytes: Int) -> Value {
   moved = Value { bits: fit(pointer.bits + bytes), origin: @origin_of(pointer) }
-  if moved.bits == 0 and moved.origin == @nowhere { null } else { moved }
+  if moved.bits == 0 and moved.object() == @nowhere { null } else { moved }
 }
 
 // An operand stays on the stack until it's been used, so that a fault doesn't lose its block.
@@ -149,8 +149,13 @@ fn Machine.execute(edit self, example: Program, op: Op) {
       count = @pop().bits
       @operands[last - 1] = @moved(@top(), count * scale)
     }
+    :confine(record, field) =>
+      @operands[last] = @memory.objects.confine(@top(), example.types, record, field)
     :distance(scale) => {
-      if @origin_of(@operands[last - 1]) != @origin_of(@top()) { fail Fault.unrelated_pointers }
+      if @origin_of(@operands[last - 1])?.object != @origin_of(@top())?.object {
+        fail Fault.unrelated_pointers
+      }
+
       from = @pop().bits
       @operands[last - 1] = Value { bits: fit((@top().bits - from) / scale) }
     }
@@ -221,7 +226,7 @@ fn Machine.call(edit self, example: Program, function: Int) {
   for index, argument in @operands.split_off(first) {
     id = @declare(example, index)
     Object { address, size, type_id, .. } = @memory.objects.get(id)
-    place = Value { bits: address, origin: id }
+    place = pointer_into(id, address)
     if example.types.is_record(type_id) {
       @memory.copy_bytes(place, argument, size)
     } else {
@@ -253,7 +258,7 @@ fn Machine.allocate(edit self, example: Program, is_zeroed: Bool) {
     @memory.allocate(@block_types.item(example.types, @memory.block_count + 1), count * size)
   }
 
-  match block.origin {
+  match block.object() {
     some(id) => if is_zeroed { @memory.initialize(id, []) }
     none => @remarks.push(:out_of_memory)
   }

@@ -4,7 +4,7 @@
 // part of. It also keeps a journal, so that the picture can follow a step without searching for
 // what changed.
 import ./faults { Fault }
-import ./objects { Object, ObjectId, Objects, Value, can_reach, has_died, keeps_history }
+import ./objects { Object, ObjectId, Objects, Origin, Value, can_reach, has_died, keeps_history }
 import ./spans { Spans }
 import ./types { TypeId }
 
@@ -27,7 +27,7 @@ pub type Memory {
   pub readonly objects: Objects,
   bytes: List<u8>,
   is_set: List<Bool>,
-  origins: List<ObjectId?>,
+  origins: List<Origin?>,
   heap: Spans,
   pub readonly block_count: Int = 0,
   stack_top: Int = memory_size,
@@ -69,7 +69,7 @@ spec fn is_in_its_area(object: Object, heap: Spans) -> Bool {
 }
 
 // All that's known about one byte.
-spec fn Memory.byte(self, at: Int) -> (u8, Bool, ObjectId?)? {
+spec fn Memory.byte(self, at: Int) -> (u8, Bool, Origin?)? {
   if 0 <= at < memory_size { (@bytes[at], @is_set[at], @origins[at]) } else { none }
 }
 
@@ -107,7 +107,7 @@ spec fn link_total(journal: [Event], holder: ObjectId, target: ObjectId) -> Int 
 }
 
 spec fn Memory.bytes_leading_to(self, target: ObjectId) -> Int {
-  @origins.count(origin => origin == target)
+  @origins.count(origin => origin?.object == target)
 }
 
 // Since `earlier`, the journal has recorded just the pointer bytes that memory has gained and lost,
@@ -127,7 +127,7 @@ pub fn Memory.new() -> Memory {
     objects: Objects.new(),
     bytes: List.filled(memory_size, u8(0)),
     is_set: List.filled(memory_size, false),
-    origins: List<ObjectId?>.filled(memory_size, none),
+    origins: List<Origin?>.filled(memory_size, none),
     heap: Spans.new(heap_start, stack_limit),
   }
 }
@@ -192,9 +192,10 @@ fn room_for(size: Int) -> Int { max(size, 1).round_up(block_align) }
 // Returns null if there's no room. The lowest free address is used, so a student soon sees reuse.
 pub fn Memory.allocate(edit self, item: TypeId, size: Int) -> Value {
   // The result is null, or points to the start of a new block of that size.
-  claim match result.origin {
+  claim match result.object() {
     none => result.bits == 0 and @objects.all == old @objects.all
     some(id) => Int(id) == old @objects.all.size
+      and result.origin == Origin { object: id }
       and @objects.all
         == old @objects.all
           + [Object { role: :block(@block_count), address: result.bits, size, type_id: item }]
@@ -222,11 +223,11 @@ pub fn Memory.allocate(edit self, item: TypeId, size: Int) -> Value {
   address = @heap.acquire(room_for(size)) else return Value { bits: 0 }
   @block_count += 1
   id = @begin_life(Object { role: :block(@block_count), address, size, type_id: item })
-  Value { bits: address, origin: id }
+  objects.pointer_into(id, address)
 }
 
 pub fn Memory.free(edit self, pointer: Value) {
-  claim if pointer.origin is some(id) and 0 <= Int(id) < old @objects.all.size {
+  claim if pointer.object() is some(id) and 0 <= Int(id) < old @objects.all.size {
     block = (old @objects.all)[Int(id)]
     succeeds == (block.role is :block(_) and block.is_alive and block.address == pointer.bits)
   }
@@ -237,15 +238,15 @@ pub fn Memory.free(edit self, pointer: Value) {
 
   // Freeing kills that block, and no other object.
   claim every index, object in old @objects.all {
-    is_freed = succeeds and pointer.origin == ObjectId(index)
+    is_freed = succeeds and pointer.object() == ObjectId(index)
     @objects.all[index].is_alive == (object.is_alive and not is_freed)
   }
 
-  claim if succeeds and pointer.origin is some(id) {
+  claim if succeeds and pointer.object() is some(id) {
     @only_differs_in(old self, pointer.bits, @objects.get(id).size)
   }
 
-  id = pointer.origin else {
+  id = pointer.object() else {
     if pointer.bits == 0 { return }
     fail Fault.wild_pointer
   }
@@ -268,12 +269,12 @@ pub fn Memory.check(self, pointer: Value, size: Int) -> ObjectId {
     :wild => fail Fault.wild_pointer
     :dangling(id) => fail Fault.dangling(id)
     :outside(id) if @objects.get(id).role is :nowhere => fail Fault.null_pointer
-    :outside(id) => fail Fault.out_of_bounds(id)
+    :outside(id) => fail Fault.out_of_bounds(id, @objects.array_overrun(pointer, size))
   }
 }
 
 spec fn can_write(all: [Object], pointer: Value, size: Int) -> Bool {
-  can_reach(all, pointer, size) and pointer.origin is some(id) and not all[Int(id)].is_read_only
+  can_reach(all, pointer, size) and pointer.object() is some(id) and not all[Int(id)].is_read_only
 }
 
 fn Memory.check_write(self, pointer: Value, size: Int) -> ObjectId {
@@ -292,8 +293,8 @@ pub fn Memory.peek(self, address: Int, size: Int) -> Value? {
   }
 
   claim if result is some(value) {
-    every id: ObjectId {
-      (value.origin == id) == every at in address..address + size { @origins[at] == id }
+    every source: Origin {
+      (value.origin == source) == every at in address..address + size { @origins[at] == source }
     }
   }
 
@@ -332,8 +333,8 @@ pub fn Memory.store(edit self, pointer: Value, size: Int, value: Value) {
   claim if fails { identical(self, old self) }
   claim if succeeds { @holds(pointer.bits, size, value) }
   claim @only_differs_in(old self, pointer.bits, size) and @objects.all == old @objects.all
-  claim if pointer.origin is some(id) { @has_noted_links(old self, id) }
-  claim if succeeds and pointer.origin is some(id) {
+  claim if pointer.object() is some(id) { @has_noted_links(old self, id) }
+  claim if succeeds and pointer.object() is some(id) {
     @journal.last() == :wrote(id, pointer.bits, size)
   }
 
@@ -343,7 +344,7 @@ pub fn Memory.store(edit self, pointer: Value, size: Int, value: Value) {
 
   // No living block changes, unless the pointer was made from it.
   claim every index, block in @objects.all {
-    if block.role is :block(_) and block.is_alive and pointer.origin != ObjectId(index) {
+    if block.role is :block(_) and block.is_alive and pointer.object() != ObjectId(index) {
       every at in block.address..block.address + block.size { @byte(at) == (old self).byte(at) }
     }
   }
@@ -364,8 +365,8 @@ pub fn Memory.copy_bytes(edit self, to: Value, from: Value, size: Int) {
     == (can_write(old @objects.all, to, size) and can_reach(old @objects.all, from, size))
   claim if fails { identical(self, old self) }
   claim @only_differs_in(old self, to.bits, size) and @objects.all == old @objects.all
-  claim if to.origin is some(id) { @has_noted_links(old self, id) }
-  claim if succeeds and to.origin is some(id) { @journal.last() == :wrote(id, to.bits, size) }
+  claim if to.object() is some(id) { @has_noted_links(old self, id) }
+  claim if succeeds and to.object() is some(id) { @journal.last() == :wrote(id, to.bits, size) }
   claim if succeeds {
     every index in 0..size { @byte(to.bits + index) == (old self).byte(from.bits + index) }
   }
@@ -392,7 +393,7 @@ pub fn Memory.initialize(edit self, id: ObjectId, first: [u8]) {
   @journal.push(:wrote(id, address, size))
 }
 
-fn Memory.set_origins(edit self, holder: ObjectId, address: Int, size: Int, origin: ObjectId?) {
+fn Memory.set_origins(edit self, holder: ObjectId, address: Int, size: Int, origin: Origin?) {
   require size >= 0
   claim identical(self, Memory { ..old self, origins: @origins, journal: @journal })
   claim @has_noted_links(old self, holder)
@@ -404,16 +405,18 @@ fn Memory.set_origins(edit self, holder: ObjectId, address: Int, size: Int, orig
     invariant every from: ObjectId {
       every target: ObjectId {
         gained = @bytes_leading_to(target) - (old self).bytes_leading_to(target)
-        unnoted = if origin == target { at - address } else { 0 }
+        unnoted = if origin?.object == target { at - address } else { 0 }
         noted = link_total(@journal, from, target) - link_total(old @journal, from, target)
         noted == if from == holder { gained - unnoted } else { 0 }
       }
     }
 
-    if replace(edit @origins[at], origin) is some(was) { note_link(edit @journal, holder, was, -1) }
+    if replace(edit @origins[at], origin) is some(was) {
+      note_link(edit @journal, holder, was.object, -1)
+    }
   }
 
-  if origin is some(target) { note_link(edit @journal, holder, target, size) }
+  if origin?.object is some(target) { note_link(edit @journal, holder, target, size) }
 }
 
 // The bytes of one pointer make one event.

@@ -25,7 +25,9 @@ test "a pointer can't stray into the next block" {
   first = memory.allocate(types.int, 8)
   second = memory.allocate(types.int, 8)
   expect first.plus(8).bits == second.bits
-  expect memory.store(first.plus(each(-1, 5, 8)), 4, Value { bits: 0 }) fails :out_of_bounds(_)
+  expect memory.store(first.plus(each(-1, 5, 8)), 4, Value { bits: 0 }) fails :out_of_bounds(
+    _, none,
+  )
   expect memory.free(first.plus(4)) fails :not_at_start(_)
 }
 
@@ -36,7 +38,7 @@ test "freeing NULL does nothing, and a wild pointer can't be freed or followed" 
   expect memory.free(Value { bits: 0 }) succeeds
   expect memory.free(wild) fails :wild_pointer
   expect memory.load(wild, 4) fails :wild_pointer
-  expect memory.check(block, 4) == block.origin
+  expect memory.check(block, 4) == block.object()
 }
 
 test "a new block has no values, whatever was there before" {

@@ -3,10 +3,11 @@ import printf
 import ./diagram { Sources, sign_for }
 import ./faults { Fault }
 import ./machine { Remark, Step, address_text }
-import ./objects { ObjectId, Value }
+import ./objects { ArrayField, ObjectId, Value }
 import ./program { Program }
 import ./scene { Spot, Update }
 import ./structures { Structures }
+import ./types { Cell }
 
 const key = """
   Key:  * changed   ? no value yet   ●──► pointer   ✗ dangling   ! stray   LOST unreachable
@@ -32,11 +33,46 @@ fn name(sources: Sources, id: ObjectId) -> Text {
     :block(number) => "block #{number}"
     :frame(function) => sources.example.functions[function].name
     :nowhere => "an address that was made from NULL"
-    :variable(frame, index) => {
-      :frame(function) = sources.objects.get(frame).role else panic("a variable is in a frame")
-      "`{sources.example.functions[function].variables[index].name}` in {name(sources, frame)}"
-    }
+    :variable(frame, index) => "`{variable_name(sources, frame, index)}` in {name(sources, frame)}"
   }
+}
+
+fn variable_name(sources: Sources, frame: ObjectId, index: Int) -> Text {
+  :frame(function) = sources.objects.get(frame).role else panic("a variable is in a frame")
+  sources.example.functions[function].variables[index].name
+}
+
+// Names an array as its rows do. If its object is drawn as another type, it has no rows of its own.
+fn array_name(sources: Sources, id: ObjectId, array: ArrayField) -> Text {
+  (object, descriptions) = (sources.objects.get(id), sources.example.types)
+  offset = array.address - object.address
+  (box, whole) = if object.role is :variable(frame, index) {
+    (
+      frame,
+      Cell { label: variable_name(sources, frame, index), type_id: object.type_id, offset: 0 },
+    )
+  } else {
+    index = offset / descriptions.size(object.type_id)
+    (id, descriptions.block_item(object.type_id, object.size, index))
+  }
+
+  field = descriptions.get(array.record).fields[array.index]
+  match descriptions.field_label(whole, field.type_id, offset) {
+    some(label) => "`{label}` in {name(sources, box)}"
+    none => "`{field.name}` in {name(sources, id)}"
+  }
+}
+
+// The object or array that a pointer has left.
+type Bounds { name: Text, address: Int, size: Int }
+
+fn bounds(sources: Sources, id: ObjectId, array: ArrayField?) -> Bounds {
+  if array is some(field) {
+    return Bounds { name: array_name(sources, id, field), address: field.address, size: field.size }
+  }
+
+  object = sources.objects.get(id)
+  Bounds { name: name(sources, id), address: object.address, size: object.size }
 }
 
 fn is_block(sources: Sources, id: ObjectId) -> Bool { sources.objects.get(id).role is :block(_) }
@@ -107,11 +143,11 @@ pub fn flag(sources: Sources, spot: Spot) -> Text {
   reading = sources.scene.row(spot).reading
   explanation = match reading {
     :dangling(_, id) => "is dangling: it pointed to {obituary(sources, id)}"
-    :outside(_, id) if sources.objects.get(id).role is :nowhere =>
+    :outside(_, id, _) if sources.objects.get(id).role is :nowhere =>
       "points to nothing: it was made from NULL"
-    :outside(address, id) => {
-      object = sources.objects.get(id)
-      "points {if address == object.address + object.size { "just past the end of" } else { "outside" }} {name(sources, id)}"
+    :outside(address, id, array) => {
+      left = bounds(sources, id, array)
+      "points {if address == left.address + left.size { "just past the end of" } else { "outside" }} {left.name}"
     }
     :wild(_) => "is wild: it wasn't made from any object's address"
     :arrow(_, _, target) =>
@@ -139,8 +175,10 @@ pub fn fault_text(sources: Sources, fault: Fault) -> Text {
     :null_pointer => "it follows a NULL pointer"
     :wild_pointer => "it uses a wild pointer"
     :dangling(id) => "it follows a dangling pointer to {obituary(sources, id)}"
-    :out_of_bounds(id) =>
-      "it reaches outside {name(sources, id)}, which has {size_text(sources, id)}"
+    :out_of_bounds(id, array) => {
+      left = bounds(sources, id, array)
+      "it reaches outside {left.name}, which has {left.size.with_noun("byte", "bytes")}"
+    }
     :unset(id) => "it reads a value that was never set, from {name(sources, id)}"
     :read_only(_) => "it writes to a string literal"
     :double_free(id) => "it frees {name(sources, id)} a second time"

@@ -21,15 +21,38 @@ pub data Object {
   is_alive: Bool = true,
 }
 
-// A number, or a pointer along with the object that it was made from.
-pub data Value { bits: Int, origin: ObjectId? = none }
+// An array that's a field of a struct.
+pub data ArrayField {
+  address: Int,
+  size: Int,
+  record: TypeId,
+  index: Int,       // Among the struct's fields.
+  overhangs: Bool,  // Its struct doesn't fit in the object, as in a block that's too small.
+}
+
+// A pointer that came from an array in a struct only reaches the bytes from `start` up to `end`.
+// `array` is the innermost such array that was itself in bounds.
+pub data Fence { start: Int, end: Int, array: ArrayField? }
+
+// What a pointer was made from.
+pub data Origin { object: ObjectId, fence: Fence? = none }
+
+// A number, or a pointer along with what it was made from.
+pub data Value { bits: Int, origin: Origin? = none }
+
+pub fn Value.object(self) -> ObjectId? { @origin?.object }
+
+// Returns a pointer that may reach all of an object.
+pub fn pointer_into(object: ObjectId, address: Int) -> Value {
+  Value { bits: address, origin: Origin { object } }
+}
 
 // What a pointer leads to.
 pub type Aim =
   | null
   | wild  // It wasn't made from any object's address.
   | dangling(ObjectId)
-  | outside(ObjectId)  // The object is alive, but the pointer has left its bounds.
+  | outside(ObjectId)  // The object is alive, but the pointer has left it or its fence.
   | inside(ObjectId)
 
 pub type Objects { pub readonly all: List<Object> = [] }
@@ -72,24 +95,87 @@ pub fn Objects.kill(edit self, id: ObjectId) {
 
 // Says what a pointer leads to, if it's used to reach `size` bytes.
 pub fn Objects.aim(self, pointer: Value, size: Int) -> Aim {
-  claim (result is :dangling(_)) == (pointer.origin is some(id) and has_died(@all, id))
+  claim (result is :dangling(_)) == (pointer.object() is some(id) and has_died(@all, id))
   claim (result is :inside(_)) == can_reach(@all, pointer, size)
-  claim if result is :inside(id) | :outside(id) | :dangling(id) { pointer.origin == id }
+  claim if result is :inside(id) | :outside(id) | :dangling(id) { pointer.object() == id }
 
-  id = pointer.origin else return if pointer.bits == 0 { :null } else { :wild }
-  object = @get(id)
-  if not object.is_alive { return :dangling(id) }
-  offset = pointer.bits - object.address
-  if 0 <= offset <= object.size - size { :inside(id) } else { :outside(id) }
+  origin = pointer.origin else return if pointer.bits == 0 { :null } else { :wild }
+  id = origin.object
+  if not @get(id).is_alive { return :dangling(id) }
+  is_inside = @extent(id).holds(pointer.bits, size) and @bounds(origin).holds(pointer.bits, size)
+  if is_inside { :inside(id) } else { :outside(id) }
+}
+
+fn Fence.holds(self, address: Int, size: Int) -> Bool { @start <= address <= @end - size }
+
+fn Objects.extent(self, id: ObjectId) -> Fence {
+  Object { address, size, .. } = @get(id)
+  Fence { start: address, end: address + size, array: none }
+}
+
+fn Objects.bounds(self, origin: Origin) -> Fence { origin.fence else @extent(origin.object) }
+
+// Takes a pointer to a struct's field, which is an array, and keeps it to that array from now on.
+pub fn Objects.confine(
+  self,
+  pointer: Value,
+  descriptions: types.Types,
+  record: TypeId,
+  index: Int,
+) -> Value {
+  claim result.bits == pointer.bits and result.object() == pointer.object()
+
+  // Wherever it's moved, it reaches just what it could before that's also in the array.
+  claim every at: Int {
+    every size: Int {
+      end = pointer.bits + descriptions.size(descriptions.get(record).fields[index].type_id)
+      can_reach(@all, Value { ..result, bits: at }, size)
+        == (can_reach(@all, Value { ..pointer, bits: at }, size)
+          and pointer.bits <= at
+          and at + size <= end)
+    }
+  }
+
+  field = descriptions.get(record).fields[index]
+  (address, size) = (pointer.bits, descriptions.size(field.type_id))
+  origin = pointer.origin else return pointer
+  outer = @bounds(origin)
+  overhangs = not @extent(origin.object).holds(address - field.offset, descriptions.size(record))
+  fence = Fence {
+    start: max(address, outer.start),
+    end: min(address + size, outer.end),
+    array: if outer.holds(address, size) {
+      ArrayField { address, size, record, index, overhangs }
+    } else {
+      outer.array
+    },
+  }
+
+  Value { bits: address, origin: Origin { ..origin, fence } }
+}
+
+// Returns the array that explains why some bytes are out of a pointer's reach, or none if its
+// object does.
+pub fn Objects.array_overrun(self, pointer: Value, size: Int) -> ArrayField? {
+  origin = try pointer.origin
+  array = try @bounds(origin).array
+  if array.overhangs and not @extent(origin.object).holds(pointer.bits, size) { return none }
+  array
 }
 
 // The bytes all belong to the object that the pointer was made from, and that's still alive.
+// They're inside its fence too, if it has one.
 pub spec fn can_reach(all: [Object], pointer: Value, size: Int) -> Bool {
-  pointer.origin is some(id)
+  pointer.origin is some(Origin { object: id, fence })
     and 0 <= Int(id) < all.size
     and all[Int(id)].is_alive
     and all[Int(id)].address <= pointer.bits
     and pointer.bits + size <= all[Int(id)].address + all[Int(id)].size
+    and if fence is some(Fence { start, end, .. }) {
+      start <= pointer.bits and pointer.bits + size <= end
+    } else {
+      true
+    }
 }
 
 // Every change keeps the history, so a pointer that dangles once dangles for good.

@@ -249,3 +249,70 @@ test "an access through a struct's array stops exactly when it leaves that array
     expect fault == "it reaches outside {array}, which has {source.size} bytes"
   }
 }
+
+// Returns why the statements stop, or "" if they don't.
+fn reason(body: Str) -> Text {
+  source = """
+    typedef struct \{ char name[4]; int age, mark; } Pupil;
+    typedef struct \{ Pupil pupils[2]; int count; } Class;
+    int main() \{ {body} }
+    """
+  (runs.fault(source) else "").trim_prefix("it ")
+}
+
+test "a struct that's dead or out of bounds is blamed, and not its array" {
+  expect reason("Pupil *p = malloc(12); char *c = p->name; free(p); c[4] = 1;")
+    == "follows a dangling pointer to block #1, which was freed"
+  expect reason("Pupil *p = NULL; p->name[{each(0, 4)}] = 1;") == "follows a NULL pointer"
+  expect reason("Pupil *p = malloc(24); p[2].name[{each(0, 4, -1)}] = 1;")
+    == "reaches outside block #1, which has 24 bytes"
+  expect reason("Class c; c.pupils[{each(-1, 2, 9)}].name[0] = 1;")
+    == "reaches outside `c.pupils` in main, which has 24 bytes"
+}
+
+test "a block that's too small for its struct can be used as far as it goes" {
+  expect reason("Pupil *p = malloc(2); p->name[1] = 1;") == ""
+  expect reason("Pupil *p = malloc(2); p->name[2] = 1;")
+    == "reaches outside block #1, which has 2 bytes"
+  expect reason("Pupil *p = malloc(sizeof p); p->name[4] = 1;")
+    == "reaches outside block #1, which has 4 bytes"
+  expect reason("Pupil *p = malloc(8); p->name[4] = 1;")
+    == "reaches outside `name` in block #1, which has 4 bytes"
+}
+
+test "a struct's last array doesn't reach the spare room after it" {
+  expect reason("struct \{ int n; char text[1]; } *p = malloc(99); p->text[1] = 0;")
+    == "reaches outside `[0].text` in block #1, which has 1 byte"
+}
+
+test "an array that has no rows of its own goes by its field's name" {
+  expect reason("char *raw = malloc(12); ((Pupil *)raw)->name[4] = 1;")
+    == "reaches outside `name` in block #1, which has 4 bytes"
+  expect reason("int raw[3]; ((Pupil *)raw)->name[4] = 1;")
+    == "reaches outside `name` in `raw` in main, which has 4 bytes"
+}
+
+test "a cast back to the struct doesn't get a pointer out of its array" {
+  expect reason("Pupil s; ((Pupil *)s.name)->age = 1;")
+    == "reaches outside `s.name` in main, which has 4 bytes"
+}
+
+test "other pointers, free, comparison and subtraction go by the whole object" {
+  expect reason("Pupil s; (&s.age)[1] = 1; ((char *)&s)[5] = 1;") == ""
+  expect reason("Pupil *p = malloc(12); free(p->name);") == ""
+  expect reason("Class c; return 1 / (c.pupils[1].name - c.pupils[0].name == 12);") == ""
+  expect reason("Pupil s; return 1 / (s.name + 4 == (char *)&s.age);") == ""
+  expect reason("Pupil *p = NULL; free(p->name);") == ""
+}
+
+test "a pointer that has left its array keeps its block, and dangles when that's freed" {
+  text = runs.shown("""
+    struct P \{ int age; char name[4]; };
+    int main() \{
+      char *c = ((struct P *)malloc(8))->name - 4;
+      free(c);
+    }
+    """)
+  expect text.contains("! `c` in main points outside `name` in block #1.")
+  expect text.contains("✗ `c` in main is dangling") and not text.contains("Lost")
+}

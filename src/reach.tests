@@ -3,7 +3,7 @@ import ./block_types { BlockTypes }
 import ./compiler/compiler
 import ./machine { Machine }
 import ./memory { Memory, globals_start }
-import ./objects { Object, Role, Value }
+import ./objects { Object, Role, Value, pointer_into }
 import ./scripts
 import ./types
 
@@ -83,7 +83,7 @@ fn reachable(memory: Memory, roots: [ObjectId]) -> Set<ObjectId> {
     if not object.is_alive or found.has(id) { continue }
     found.add(id)
     for at in object.address..object.address + object.size {
-      if memory.peek(at, 1)?.origin is some(target) { pending.push(target) }
+      if memory.peek(at, 1)?.object() is some(target) { pending.push(target) }
     }
   }
 
@@ -95,7 +95,7 @@ const room = 8  // Each object in the next test has this many bytes.
 // Returns a pointer to any `size` bytes of one of these objects.
 fn any_pointer(memory: Memory, ids: [ObjectId], size: Int, edit rng: random.Rng) -> Value {
   id = ids[rng.below(ids.size)]
-  Value { bits: memory.objects.get(id).address + rng.below(room - size + 1), origin: id }
+  pointer_into(id, memory.objects.get(id).address + rng.below(room - size + 1))
 }
 
 // Makes one change, by pointers to the objects that are `usable`, and adds any new block to those.
@@ -106,7 +106,7 @@ fn scramble(edit memory: Memory, edit usable: List<ObjectId>, edit rng: random.R
   match rng.below(10) {
     0..=2 => {
       block = memory.allocate(types.char, room)
-      usable.push(block.origin else panic("there's room"))
+      usable.push(block.object() else panic("there's room"))
       memory.store(to, size, block)
     }
     3..=5 => memory.store(to, size, from)
@@ -114,7 +114,7 @@ fn scramble(edit memory: Memory, edit usable: List<ObjectId>, edit rng: random.R
     7 | 8 => memory.copy_bytes(to, from, size)
     else => if usable.size > 1 {
       id = usable.remove(1 + rng.below(usable.size - 1))
-      memory.free(Value { bits: memory.objects.get(id).address, origin: id })
+      memory.free(pointer_into(id, memory.objects.get(id).address))
     }
   }
 }

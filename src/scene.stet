@@ -4,7 +4,7 @@ part scene_proof
 
 import ./machine { Step, address_text }
 import ./memory { Event, Memory }
-import ./objects { Object, ObjectId, Value, has_died }
+import ./objects { ArrayField, Object, ObjectId, Value, has_died }
 import ./program { Program }
 import ./reach { Reach }
 import ./types { Cell, TypeId }
@@ -28,7 +28,7 @@ pub type Reading =
   | null
   | arrow(address: Int, ObjectId, Target)
   | dangling(address: Int, ObjectId)
-  | outside(address: Int, ObjectId)
+  | outside(address: Int, ObjectId, ArrayField?)
   | wild(address: Int)
 
 // What a step did to the scene.
@@ -246,7 +246,7 @@ fn Scene.close(edit self, id: ObjectId) -> Bool {
 }
 
 fn watched_object(reading: Reading) -> ObjectId? {
-  if reading is :arrow(_, id, _) | :outside(_, id) { id } else { none }
+  if reading is :arrow(_, id, _) | :outside(_, id, _) { id } else { none }
 }
 
 fn stop_watching(edit watchers: Map<ObjectId, Set<Spot>>, reading: Reading, spot: Spot) {
@@ -355,12 +355,16 @@ fn Scene.decode(self, example: Program, memory: Memory, spot: Spot) -> Reading {
     :null => :null
     :wild => :wild(value.bits)
     :dangling(id) => :dangling(value.bits, id)
-    :outside(id) if memory.objects.get(id).role is :nowhere => :outside(value.bits, id)
-    // Only an empty block's own address is outside it.
-    :outside(id) if value.bits != memory.objects.get(id).address => :outside(value.bits, id)
+    :outside(id) if not is_empty_block_at(memory.objects.get(id), value.bits) =>
+      :outside(value.bits, id, memory.objects.array_overrun(value, 1))
     :inside(id) | :outside(id) =>
       :arrow(value.bits, id, @target(example, memory, id, value.bits, pointee))
   }
+}
+
+// An empty block's own address is outside it, and yet isn't stray.
+fn is_empty_block_at(object: Object, address: Int) -> Bool {
+  object.role is :block(_) and object.size == 0 and object.address == address
 }
 
 // Reads a row that has no value as a whole, though some of its bytes may have been written.
@@ -405,7 +409,7 @@ pub fn Row.value_text(self) -> Text {
       "{code} '{Char(u8(code))}'"
     :number(number) => "{number}"
     :null => "NULL"
-    :arrow(address, _, _) | :dangling(address, _) | :outside(address, _) | :wild(address) =>
+    :arrow(address, _, _) | :dangling(address, _) | :outside(address, _, _) | :wild(address) =>
       address_text(address)
   }
 }

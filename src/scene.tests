@@ -19,7 +19,7 @@ fn Scene.describe(self, row: Row) -> Text {
     :arrow(_, _, Target { card, row: some(index) }) => "to {@cards[card].rows[index].cell.label}"
     :arrow(_, _, _) => "to block"
     :dangling(_, _) => "dangling {row.value_text()}"
-    :outside(_, _) => "outside"
+    :outside(_, _, _) => "outside"
     :wild(_) => "wild"
     :out_of_scope | :unset | :partly_set(_) | :number(_) | :null => row.value_text()
   }

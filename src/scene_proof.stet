@@ -21,7 +21,7 @@ spec fn reading_at(cards: Map<ObjectId, Card>, spot: Spot) -> Reading? {
 fn origin_in(example: Program, memory: Memory, card: ObjectId, cell: Cell) -> ObjectId? {
   _ = try example.types.pointee(cell.type_id)
   address = memory.objects.get(card).address + cell.offset
-  memory.peek(address, example.types.size(cell.type_id))?.origin
+  memory.peek(address, example.types.size(cell.type_id))?.object()
 }
 
 // The row shows a dangling pointer exactly if it's in scope, and its pointer's object has died.

@@ -134,17 +134,46 @@ pub fn Types.cells(self, whole: Cell) -> List<Cell> {
       :void => {}
       :integer | :pointer(_) => cells.push(part)
       :array(item, count) => for index in reverse 0..count {
-        offset = part.offset + index * @size(item)
-        pending.push(Cell { label: "{part.label}[{index}]", type_id: item, offset })
+        pending.push(@item_of(part, item, index))
       }
-      :record => for field in reverse description.fields {
-        label = if part.label.is_empty() { field.name } else { "{part.label}.{field.name}" }
-        pending.push(Cell { label, type_id: field.type_id, offset: part.offset + field.offset })
-      }
+      :record => for field in reverse description.fields { pending.push(field_of(part, field)) }
     }
   }
 
   cells
+}
+
+fn Types.item_of(self, array: Cell, item: TypeId, index: Int) -> Cell {
+  offset = array.offset + index * @size(item)
+  Cell { label: "{array.label}[{index}]", type_id: item, offset }
+}
+
+fn field_of(record: Cell, field: Field) -> Cell {
+  label = if record.label.is_empty() { field.name } else { "{record.label}.{field.name}" }
+  Cell { label, type_id: field.type_id, offset: record.offset + field.offset }
+}
+
+// Returns the label of the field with this type and offset, at any depth in a value.
+pub fn Types.field_label(self, whole: Cell, type_id: TypeId, offset: Int) -> Text? {
+  var part = copy whole
+  while part.offset <= offset < part.offset + @size(part.type_id) {
+    description = @get(part.type_id)
+    if description.shape is :array(item, _) {
+      part = @item_of(part, item, (offset - part.offset) / @size(item))
+    } else {
+      field = try description.fields.last_where(field => part.offset + field.offset <= offset)
+      part = field_of(part, field)
+      if part.type_id == type_id and part.offset == offset { return part.label }
+    }
+  }
+
+  none
+}
+
+// Returns one of the items of a heap block of this size.
+pub fn Types.block_item(self, item: TypeId, size: Int, index: Int) -> Cell {
+  label: Text = if size <= @size(item) { "" } else { "[{index}]" }
+  Cell { label, type_id: item, offset: index * @size(item) }
 }
 
 // Describes a heap block that's used as one or more items. Where the program asked for the wrong
@@ -154,10 +183,7 @@ pub fn Types.block_cells(self, item: TypeId, size: Int) -> List<Cell> {
 
   item_size = @size(item)
   var cells = List<Cell>()
-  for index in 0..size.ceil_div(item_size) {
-    label: Text = if size <= item_size { "" } else { "[{index}]" }
-    cells.append(@cells(Cell { label, type_id: item, offset: index * item_size }))
-  }
+  for index in 0..size.ceil_div(item_size) { cells.append(@cells(@block_item(item, size, index))) }
 
   cells.retain(cell => cell.offset + @size(cell.type_id) <= size)
   described = if cells.last() is some(last) { last.offset + @size(last.type_id) } else { 0 }

@@ -183,11 +183,13 @@ fn Compiler.postfix(edit self) -> Operand {
 
 fn Compiler.field(edit self, record: Operand) -> Operand {
   name = @name()
-  found = @output.types.get(record.type_id).fields.first_where(field => field.name == name)
-  types.Field { type_id, offset, .. } =
-    found else fail @error("{@type_name(record.type_id)} has no field `{name}`")
+  fields = @output.types.get(record.type_id).fields
+  index = fields.find_where(field => field.name == name)
+    else fail @error("{@type_name(record.type_id)} has no field `{name}`")
 
+  types.Field { type_id, offset, .. } = fields[index]
   @advance_by(offset)
+  if @output.types.get(type_id).shape is :array(_, _) { @emit(:confine(record.type_id, index)) }
   Operand { type_id, is_place: true }
 }
 
