@@ -31,6 +31,7 @@ more for the owner to decide.
 6. A step revisits only the objects that it affects.
 7. A mistake in my program is explained, with its line. It never crashes the command.
 8. No access through an array in a struct reaches anything outside that array.
+9. A byte that has no value never gains one by being copied.
 
 ## Other rules
 - A step is a declaration, a statement, a test, a call, a return, or the end of a scope that has
@@ -49,7 +50,9 @@ more for the owner to decide.
   that stays in the block.
 - `free`, comparison and subtraction take no notice of which array a pointer belongs to. A pointer
   that's put together from the bytes of two is wild, unless they share their object and array.
-- Reading padding that was never set stops the program.
+- A `char` with no value, padding included, may be assigned to a `char` or initialize one, if the
+  assignment's own value is dropped. The target then has no value, which is a change if it had one.
+  A cast, `?:` or comma on the way is a use, and so is passing or returning it.
 - Moving NULL, as in `&p->next` or `p + 1`, doesn't stop the program. Following the result counts as
   following NULL, however far it was moved.
 - A block isn't lost while an unfinished expression, an out-of-bounds pointer or even a part of a

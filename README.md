@@ -100,8 +100,9 @@ printed picture, and that the command doesn't crash.
 - Once a pointer is confined to an array, it reaches just what it could before that's also in the
   array, wherever it's moved.
 - A read gives back the value that was written there, if it fitted, and the object and array that a
-  pointer was made from. A struct copy carries them all. Neither a write nor a copy changes any
-  other bytes.
+  pointer was made from. A copy of a struct or a `char` carries them all, and each byte that it
+  writes has a value exactly if its source had one. Neither a write nor a copy changes any other
+  bytes.
 - A new block overlaps no living object, and has no values yet.
 - `free` succeeds exactly for NULL and for the start of a living block, and it ends no other
   object's life.
@@ -109,9 +110,10 @@ printed picture, and that the command doesn't crash.
   the pointer's own block alone, exactly when that's alive and has none yet.
 
 *Only tested:* that each use of a struct's array confines its pointer, that a pointer keeps its
-object and array as it passes through an expression, the reason that's given for a mistake, that
-variables don't overlap each other, that freed room is used again, and that every conversion is
-recorded and its type reaches the block's allocation.
+object and array as it passes through an expression, which assignments count as copies of a
+`char`, the reason that's given for a mistake, that variables don't overlap each other, that freed
+room is used again, and that every conversion is recorded and its type reaches the block's
+allocation.
 
 **Lost blocks** (reach.stet)
 - After each step, a block counts as lost exactly when no chain of pointers leads to it from a
@@ -165,8 +167,9 @@ the right values, arrows, and marks for changed, dangling and lost.
 - Some convert their blocks late, and have to give the same pictures as with each cast at its
   allocation.
 
-Other random tests copy pointers byte by byte, write single bytes, follow NULL and overwritten
-pointers, put calls in compound assignments, and reach past the ends of arrays in structs.
+Other random tests copy pointers byte by byte, write single bytes, copy bytes that have no value,
+follow NULL and overwritten pointers, put calls in compound assignments, and reach past the ends of
+arrays in structs.
 
 Lost blocks are also compared with a search of raw memory, under partial pointers and overlapping
 copies. The layout is tried on random lists, trees and frames. The compiler, the recognition of

@@ -145,6 +145,12 @@ fn Machine.execute(edit self, example: Program, op: Op) {
       @memory.copy_bytes(@operands[last - 1], @operands[last], size)
       _ = @pop()
     }
+    :copy_char(is_used) => {
+      value = if is_used { @memory.load(@top(), 1) } else { null }
+      @memory.copy_bytes(@operands[last - 1], @top(), 1)
+      _ = @pop()
+      @operands[last - 1] = value
+    }
     :advance(scale) => {
       count = @pop().bits
       @operands[last - 1] = @moved(@top(), count * scale)

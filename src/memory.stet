@@ -359,7 +359,7 @@ pub fn Memory.store(edit self, pointer: Value, size: Int, value: Value) {
   @journal.push(:wrote(id, pointer.bits, size))
 }
 
-// Copies a struct. Parts of it may have no value yet, and then the copy's don't either.
+// Copies a struct or a char. Its bytes may have no value yet, and then the copy's don't either.
 pub fn Memory.copy_bytes(edit self, to: Value, from: Value, size: Int) {
   claim succeeds
     == (can_write(old @objects.all, to, size) and can_reach(old @objects.all, from, size))

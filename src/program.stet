@@ -27,20 +27,21 @@ pub type Pause = statement | test
 
 // The machine works on a stack of values. Each comment gives the top of it, before and after.
 pub type Op =
-  | push(Int)                            // -> number
-  | local(index: Int)                    // -> address
-  | global(index: Int)                   // -> address
-  | load(size: Int)                      // address -> value
-  | load_under(size: Int)                // address right -> address value right
-  | store(size: Int)                     // address value -> value
-  | copy_record(size: Int)               // to from -> to
-  | advance(scale: Int)                  // pointer count -> pointer
+  | push(Int)  // -> number
+  | local(index: Int)  // -> address
+  | global(index: Int)  // -> address
+  | load(size: Int)  // address -> value
+  | load_under(size: Int)  // address right -> address value right
+  | store(size: Int)  // address value -> value
+  | copy_record(size: Int)  // to from -> to
+  | copy_char(is_used: Bool)  // to from -> the char, which needs a value only if it's used
+  | advance(scale: Int)  // pointer count -> pointer
   | confine(record: TypeId, field: Int)  // array's address -> the same, kept to that array
-  | distance(scale: Int)                 // pointer pointer -> count
-  | binary(Operator)                     // left right -> number
-  | narrow(size: Int)                    // number -> the same, as a number of that size
-  | as_number                            // pointer -> its address, which leads to no object
-  | convert(item: TypeId)                // pointer -> the same, as a pointer to that type
+  | distance(scale: Int)  // pointer pointer -> count
+  | binary(Operator)  // left right -> number
+  | narrow(size: Int)  // number -> the same, as a number of that size
+  | as_number  // pointer -> its address, which leads to no object
+  | convert(item: TypeId)  // pointer -> the same, as a pointer to that type
   | discard
   | exchange
   | jump(to: Int)

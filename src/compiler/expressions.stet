@@ -6,7 +6,8 @@ part of compiler
 type Operand {
   type_id: TypeId,
   is_place: Bool = false,
-  is_null: Bool = false,  // It's 0 or NULL, as written.
+  is_null: Bool = false,        // It's 0 or NULL, as written.
+  char_copies: List<Int> = [],  // The `copy_char` instructions that its value may come from.
 }
 
 const number = Operand { type_id: types.int }
@@ -72,6 +73,7 @@ fn Compiler.effect(edit self) {
 }
 
 fn Compiler.discard(edit self, operand: Operand) {
+  for at in operand.char_copies { @output.code[at].op = :copy_char(false) }
   if @value_of(operand).type_id != types.void { @emit(:discard) }
 }
 

@@ -39,9 +39,8 @@ fn Compiler.initializer(edit self, address: Op, offset: Int, type_id: TypeId) {
   if not @sees_items(type_id) {
     @emit(copy address)
     @advance_by(offset)
-    @assign(type_id)
-    @emit(:discard)
-    return
+    assigned = @assign(type_id)
+    return @discard(assigned)
   }
 
   if not @eat("\{") { return @string_initializer(address, offset, type_id) }

@@ -42,8 +42,7 @@ fn Compiler.assignment(edit self) -> Operand {
   left = @conditional()
   if @eat("=") {
     @check_assignable(left)
-    @assign(left.type_id)
-    return Operand { type_id: left.type_id }
+    return @assign(left.type_id)
   }
 
   symbol = @peek().text.strip_suffix("=") else return left
@@ -59,15 +58,21 @@ fn Compiler.check_assignable(self, operand: Operand) {
 }
 
 // Compiles a value, and stores it at the address that's on the stack.
-fn Compiler.assign(edit self, type_id: TypeId) {
+fn Compiler.assign(edit self, type_id: TypeId) -> Operand {
   if @output.types.get(type_id).shape is :array(_, _) {
     fail @error("an array can't be assigned to")
   }
 
   right = @assignment()
+  if type_id == types.char and right.type_id == types.char and right.is_place {
+    // It counts as used until `discard` finds otherwise.
+    return Operand { type_id, char_copies: [@emit(:copy_char(true))] }
+  }
+
   @convert(right, type_id)
   size = @output.types.size(type_id)
   @emit(if @output.types.is_record(type_id) { :copy_record(size) } else { :store(size) })
+  Operand { type_id }
 }
 
 fn Compiler.check_updatable(self, place: Operand) {
@@ -134,7 +139,7 @@ fn Compiler.conditional(edit self) -> Operand {
   @land(to_end)
 
   if @output.types.is_integer(first.type_id) and @output.types.is_integer(second.type_id) {
-    return number
+    return Operand { ..number, char_copies: first.char_copies + second.char_copies }
   }
 
   if second.is_null and @is_pointer(first) { return Operand { type_id: first.type_id } }
