@@ -10,6 +10,23 @@ pub fn shown(source: Str, from: Int = 1, to: Int? = none) -> Text {
   (text.cut_text("don't meet.\n").1 else panic("the key comes first")).trim()
 }
 
+// Returns each page that has a picture, of a program that has to run to its end or to a fault.
+pub fn drawn_pages(source: Str, width: Int) -> List<Text> {
+  var pages = List<Text>()
+  ending = lesson.present(compiler.compile(source), Settings { width, max_steps: 10_000 }, page => {
+    if page.contains("HEAP\n") { pages.push(page) }
+  })
+
+  expect ending is not :out_of_steps
+  pages
+}
+
+// Returns a page's picture, from its heading down.
+pub fn picture(page: Str) -> List<Str> {
+  lines = page.lines()[2..].filter(line => not line.ends_with("."))
+  lines[..=lines.find_last_where(line => not line.is_empty()) else panic("there's a heading")]
+}
+
 // Returns why the program stops, or none if it doesn't.
 pub fn fault(source: Str) -> Text? {
   settings = Settings { width: 100, max_steps: 1000, from: 1001 }

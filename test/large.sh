@@ -65,6 +65,33 @@ END
 show_last_step fan.c
 expect_count 11000 'is dangling'
 
+# A tree of at most 4 nodes stays short, though it has had 600.
+cat > churn.c <<'END'
+typedef struct T { int key; struct T *left, *right; } T;
+T *insert(T *t, int key) {
+  if (!t) { t = calloc(1, sizeof(T)); t->key = key; }
+  else if (key < t->key) t->left = insert(t->left, key);
+  else t->right = insert(t->right, key);
+  return t;
+}
+T *drop_least(T *t) {
+  if (!t->left) { T *rest = t->right; free(t); return rest; }
+  t->left = drop_least(t->left);
+  return t;
+}
+int main(void) {
+  T *root = NULL;
+  for (int i = 0; i < 600; i++) {
+    root = insert(root, i * 7 % 11 + i);
+    if (i >= 3) root = drop_least(root);
+  }
+  return 0;
+}
+END
+"$PROGRAM" churn.c --width 120 --max-steps 1000000 > out
+tallest=$(awk '/HEAP$/ { top = NR } /┘/ && NR - top >= most { most = NR - top + 1 } END { print most }' out)
+[ "$tallest" -le 80 ] || { echo "a picture has $tallest lines"; exit 1; }
+
 # Recursion without an end fills the stack.
 echo 'int f(int n, int *up) { return f(n + 1, &n); } int main() { f(0, NULL); }' > deep.c
 code=0
