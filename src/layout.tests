@@ -1,3 +1,4 @@
+import random
 import ./compiler/compiler
 import ./nested
 import ./scripts
@@ -147,4 +148,75 @@ test "lists that change, and what their nodes own, stay apart and fit the width"
 
 test "so do nested frames, and the blocks that they point to" (seed: Int, width: Width) {
   check_apart(nested.generate(seed, 100).source, width)
+}
+
+table Block | allocation: Str          | links: Int {
+  tree      | "(struct T *)malloc(8)"  | 2
+  list      | "(struct L *)malloc(4)"  | 1
+  owner     | "(struct O *)malloc(12)" | 3
+  array     | "(void **)malloc(8)"     | 2
+}
+
+// Replaces the blocks in a few variables, again and again. Each new block is linked from the last,
+// or from any other. The kinds of block take turns.
+fn replacements(seed: Int, kinds: [Block], most_alive: Int) -> Text {
+  var rng = random.new(seed), slots = List<Block?>.filled(most_alive, none), last = 0
+  var source = """
+    struct T \{ struct T *left, *right; };
+    struct L \{ struct L *next; };
+    struct O \{ struct T *tree; struct L *list; void *other; };
+    void *slots[{most_alive}];
+    int main() \{
+    """
+  for turn in 0..200 {
+    (slot, kind) = ((last + 1 + rng.below(most_alive - 1)) % most_alive, kinds[turn % kinds.size])
+    source.add("free(slots[{slot}]); slots[{slot}] = {kind.allocation};\n")
+    slots[slot] = kind
+    parent = if rng.chance(0.8) { last } else { rng.below(most_alive) }
+    if slots[parent] is some(holder) {
+      source.add("((void **)slots[{parent}])[{rng.below(holder.links)}] = slots[{slot}];\n")
+    }
+
+    last = slot
+  }
+
+  source + "}"
+}
+
+type FewBlocks = Int where 2 <= it <= 6
+
+test "the height goes by how many blocks are alive at once, whatever they make up" (
+  seed: Int,
+  kinds: [Block; 2],
+  most_alive: FewBlocks,
+  width: Width,
+) {
+  source = replacements(seed, kinds, most_alive)
+  check_apart(source, width)
+
+  // A block and the gap below it take 7 rows at most, and less than that is wasted above each.
+  expect plan_for(source, width).1.height <= 2 * edge + 2 * 7 * most_alive
+}
+
+test "a node that outlives its structure doesn't keep all of its rows" {
+  source = """
+    typedef struct T \{ struct T *left, *right; } T;
+    T *roots[10];
+    T *make(int depth) \{ T *t = calloc(1, 8); if (depth) t->left = make(depth - 1); return t; }
+    void drop(T *t) \{ if (t) \{ drop(t->left); free(t); } }
+    int main() \{ for (int i = 0; i < 10; i++) \{ roots[i] = make(10); drop(roots[i]->left); } }
+    """
+  expect plan_for(source, 120).1.height <= 2 * edge + 7 * 20
+}
+
+test "a tree keeps its shape if nothing is allocated after the first free" {
+  source = """
+    typedef struct T \{ struct T *left, *right; } T;
+    int main() \{
+      T *a = malloc(8), *b = a->left = malloc(8), *c = b->right = malloc(8);
+      c->left = malloc(8), free(a);
+      free(b);
+    }
+    """
+  expect blocks(source, each(40, 120)).map(block => block.y) == [3, 9, 15, 21]
 }
