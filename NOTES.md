@@ -67,6 +67,10 @@ more for the owner to decide.
   field that mostly answers another, as `prev` and `parent` do, isn't counted.
 - A list wraps at the width, and a tree that's too wide stacks its branches. A picture only exceeds
   the width if the stack, the room for its arrows and one block don't fit side by side.
+- A picture's height goes by how many blocks are alive at once. If a structure, or the whole heap,
+  would be taller than one column of its living blocks ever is, each block takes the highest rows
+  that are free, even above its parent. That never happens to a program that allocates nothing after
+  its first `free`.
 - An arrow may move to let in a new box or a link between neighbors. One that would span more than
   200 rows, or finds no path, is shown as `○` until its pointer changes.
 - A name of more than 40 characters loses its middle in a box.

@@ -1,7 +1,8 @@
 # memdraw
 
 Runs a small C program on an invented machine, and draws its stack and heap after each step. Lists
-are laid out in lines and trees from the top down, and no box ever moves.
+are laid out in lines and trees from the top down, and no box ever moves. Where blocks keep being
+replaced, a new one takes the rows of freed ones, even above its parent.
 
     stet build -o memdraw
     ./memdraw examples/list.c --from 26 --to 26
@@ -82,8 +83,8 @@ however large its block is.
 src/compiler turns the example into instructions for src/machine.stet, whose memory keeps a journal
 of each step. From that, scene.stet decodes only the rows that were affected, and reach.stet finds
 lost blocks. The example is run three times. The first run (block_types.stet) finds each block's
-type. The second (survey.stet) lets structures.stet and layout.stet give every box its place. In the
-third, diagram.stet patches one lasting canvas, and wires.stet routes the arrows.
+type. The second (survey.stet) lets structures.stet, layout.stet and packing.stet give every box its
+place. In the third, diagram.stet patches one lasting canvas, and wires.stet routes the arrows.
 
 ## What's proved and what's tested
 The proofs are about one part at a time, and about calls that return. It's only tested that the
@@ -172,6 +173,7 @@ follow NULL and overwritten pointers, put calls in compound assignments, and rea
 arrays in structs.
 
 Lost blocks are also compared with a search of raw memory, under partial pointers and overlapping
-copies. The layout is tried on random lists, trees and frames. The compiler, the recognition of
-lists and trees, and how far the search for lost blocks goes are tested by examples. Damaged
-programs, and ones that fill the memory, are tested not to crash the command.
+copies. The layout is tried on random lists, trees and frames, and its height on blocks that keep
+being replaced. The compiler, the recognition of lists and trees, and how far the search for lost
+blocks goes are tested by examples. Damaged programs, and ones that fill the memory, are tested not
+to crash the command.

@@ -13,9 +13,9 @@ pub data Position { structure: Int, x: Int, y: Int, width: Int }
 pub data Arranged { structures: List<Extent>, positions: List<Position?> }  // Frames have none.
 
 // These gaps leave room for arrows.
-const column_gap = 5
-const row_gap = 2
-const line_gap = 3
+pub const column_gap = 5
+pub const row_gap = 2
+pub const line_gap = 3
 pub const indent = 4
 const most_tracks = 10
 

@@ -1,7 +1,8 @@
 // Gives every box of a run its one place: frames in a column on the left, and each of the heap's
 // structures in a band of rows on the right. Boxes only share space if their lives don't overlap.
-import ./arrange { Extent }
+import ./arrange { Arranged, Extent }
 import ./objects { ObjectId }
+import ./packing
 import ./spans { Spans }
 import ./structures { Structures }
 import ./survey { Subject, Survey }
@@ -31,18 +32,17 @@ pub fn plan(found: Survey, shapes: Structures, width: Int) -> Plan {
 
   var rects = List<Rect>()
   arranged = arrange.arrange(found, shapes, width - heap_x - edge)
-  tops = choose_bands(arranged.structures)
   for index, subject in found.subjects {
     height = subject.height
     if arranged.positions[index] is some(position) {
-      (x, y) = (heap_x + position.x, tops[position.structure] + position.y)
-      rects.push(Rect { x, y, width: position.width, height })
+      rects.push(Rect { x: heap_x + position.x, y: position.y, width: position.width, height })
     } else {
       y = if subject.caller is some(caller) { rects[caller].y + rects[caller].height } else { 0 }
       rects.push(Rect { x: stack_x, y, width: frame_width, height })
     }
   }
 
+  choose_rows(edit rects, found.subjects, arranged)
   var places = Map<ObjectId, Rect>(), right = heap_x, bottom = 0
   for index, rect in rects {
     places[found.subjects[index].id] = rect
@@ -51,6 +51,29 @@ pub fn plan(found: Survey, shapes: Structures, width: Int) -> Plan {
   }
 
   Plan { places, stack_x, heap_x, width: right + edge, height: bottom + edge }
+}
+
+// Moves each block from its row in its structure to its row in the picture. Both a structure and
+// the whole heap are closed up, since a band is kept for as long as any of its blocks lives.
+fn choose_rows(edit rects: [Rect], subjects: [Subject], arranged: Arranged) {
+  var members = List.filled(arranged.structures.size, List<Int>()), blocks = List<Int>()
+  for index, position in arranged.positions {
+    members[position?.structure else continue].push(index)
+    blocks.push(index)
+  }
+
+  var extents = List<Extent>()
+  for structure, extent in arranged.structures {
+    packing.close_up(edit rects, subjects, members[structure])
+    extents.push(Extent { ..extent, height: packing.height_of(rects, members[structure]) })
+  }
+
+  for structure, top in choose_bands(extents) {
+    for index in members[structure] { rects[index].y += top }
+  }
+
+  packing.close_up(edit rects, subjects, blocks)
+  for index in blocks { rects[index].y += edge }
 }
 
 // Returns each structure's top row. The highest band that's free for its whole life is used.
@@ -63,7 +86,7 @@ fn choose_bands(extents: [Extent]) -> List<Int> {
   }
 
   changes.sort()
-  var rows = Spans.new(edge, Int.max_value()), tops = List.filled(extents.size, 0)
+  var rows = Spans.new(0, Int.max_value()), tops = List.filled(extents.size, 0)
   for (_, is_start, index) in changes {
     height = extents[index].height + band_gap
     if is_start {
