@@ -62,3 +62,53 @@ test "a few nodes that keep being replaced stay near the top, and keep their arr
 
   expect missing * 20 < arrows + missing
 }
+
+const class_list = """
+  typedef struct Student \{ int student_number; struct Student *next_in_class; } Student;
+  void enrol(Student **list, int number) \{
+    Student *first_student = *list;
+    *list = malloc(sizeof(Student));
+    (*list)->student_number = number;
+    (*list)->next_in_class = first_student;
+  }
+  int main(void) \{
+    Student *class_list = NULL;
+    enrol(&class_list, 1);
+    enrol(&class_list, 2);
+    return 0;
+  }
+  """
+
+fn widest_line(pages: [Text]) -> Int {
+  pages.flat_map(page => runs.picture(page).map(line => line.char_count())).max() else 0
+}
+
+test "a picture fits if its frames and blocks do, with 4 columns between them" {
+  width = each(52..=56)
+  expect widest_line(runs.drawn_pages(class_list, width)) <= width
+}
+
+test "a picture that has just enough room for its arrows keeps that room" {
+  page = runs.drawn_pages(class_list, 57).first_where(page => page.starts_with("Step 12,"))
+  expect (page else "").trim() == """
+    Step 12, line 4: *list = malloc(sizeof(Student));
+
+       STACK                         HEAP
+       ┌ main ────────────────┐
+     ┌►│*class_list    0x1008 ●────┐
+     │ └────────────── 0xfff4 ┘    │
+     │ ┌ enrol ───────────────┐    └►┌ #2 Student ──────────┐
+     └─● list          0xfff4 │      │ student_number     ? │
+       │ number             2 │      │ next_in_class      ? │
+       │ first_student 0x1000 ●────┐ └ new ───────── 0x1008 ┘
+       └────────────── 0xffe0 ┘    │
+                                   │
+                                   │
+                                   └►┌ #1 Student ──────────┐
+                                     │ student_number     1 │
+                                     │ next_in_class   NULL │
+                                     └────────────── 0x1000 ┘
+
+      Allocated block #2: 8 bytes at 0x1008.
+    """
+}
