@@ -1,6 +1,8 @@
 // Checks how tall and how wide the printed pictures are.
+import ./nested
 import ./pictures
 import ./runs
+import ./scripts
 
 const search_tree = """
   typedef struct T \{ int key; struct T *left, *right; } T;
@@ -111,4 +113,42 @@ test "a picture that has just enough room for its arrows keeps that room" {
 
       Allocated block #2: 8 bytes at 0x1008.
     """
+}
+
+// Returns the columns that the widest frame and the widest block need, as they're printed.
+fn columns_needed(source: Str) -> Int {
+  boxes = runs.drawn_pages(source, 200).flat_map(page => pictures.read_page(page) else [])
+  frame = boxes.filter(box => not box.name.starts_with("#")).map(box => box.width).max() else 0
+  block = boxes.filter(box => box.name.starts_with("#")).map(box => box.width).max()
+  if block is some(width) { frame + 4 + width } else { frame }
+}
+
+// Reading a page back checks that each arrow is still whole.
+fn check_fit(source: Str, spare: Int) {
+  width = columns_needed(source) + spare
+  pages = runs.drawn_pages(source, width)
+  expect widest_line(pages) <= width
+  for page in pages { expect pictures.read_page(page) is not none }
+}
+
+type Spare = Int where 0 <= it <= 12
+
+test "no line is too wide if the boxes fit, in a random program" (
+  seed: Int,
+  has_calls: Bool,
+  spare: Spare,
+) {
+  set_time_limit(120s)
+  source = if has_calls {
+    nested.generate(seed, 20).source
+  } else {
+    scripts.generate(seed, 20).source
+  }
+
+  check_fit(source, spare)
+}
+
+test "nor is one in a program with no blocks" {
+  source = `int main() { int a_number_whose_name_fills_much_of_a_line, *p, **q = &p, ***r = &q; }`
+  check_fit(source, each(0..=12))
 }
