@@ -65,8 +65,9 @@ more for the owner to decide.
 - `printf`'s `%s` converts its argument to `char *`.
 - A struct with one field that points on to its own kind is a list, and with more it's a tree. A
   field that mostly answers another, as `prev` and `parent` do, isn't counted.
-- A list wraps at the width, and a tree that's too wide stacks its branches. A picture only exceeds
-  the width if the stack, the room for its arrows and one block don't fit side by side.
+- A list wraps at the width, and a tree that's too wide stacks its branches. Every picture fits the
+  width whenever the run's widest frame and widest block do, with 4 columns between them. The room
+  for arrows shrinks as far as that needs, and an arrow that then has none is shown as `○`.
 - A picture's height goes by how many blocks are alive at once. If a structure, or the whole heap,
   would be taller than one column of its living blocks ever is, each block takes the highest rows
   that are free, even above its parent. That never happens to a program that allocates nothing after

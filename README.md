@@ -42,9 +42,10 @@ A pointer to freed memory stays marked, even when a new block has the same addre
     ./memdraw examples/tree.c --pause      # one step at a time, on a clear screen
     ./memdraw --width 100 < examples/roster.c
 
-`--max-steps` stops a program that runs on, after 10,000 steps by default. The exit code is 0 if the
-program ran to its end, 1 if it went wrong or was stopped, 2 if it or an option was refused, and 3
-if output was lost.
+Every picture fits `--width` if the run's widest frame and widest block do, with 4 columns between
+them. `--max-steps` stops a program that runs on, after 10,000 steps by default. The exit code is 0
+if the program ran to its end, 1 if it went wrong or was stopped, 2 if it or an option was refused,
+and 3 if output was lost.
 
 | Mark | Meaning |
 |-|-|
@@ -173,7 +174,7 @@ follow NULL and overwritten pointers, put calls in compound assignments, and rea
 arrays in structs.
 
 Lost blocks are also compared with a search of raw memory, under partial pointers and overlapping
-copies. The layout is tried on random lists, trees and frames, and its height on blocks that keep
-being replaced. The compiler, the recognition of lists and trees, and how far the search for lost
-blocks goes are tested by examples. Damaged programs, and ones that fill the memory, are tested not
-to crash the command.
+copies. The layout is tried on random lists, trees and frames, its height on blocks that keep being
+replaced, and the printed lines at widths that the boxes barely fit. The compiler, the recognition
+of lists and trees, and how far the search for lost blocks goes are tested by examples. Damaged
+programs, and ones that fill the memory, are tested not to crash the command.

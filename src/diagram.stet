@@ -37,7 +37,14 @@ pub fn Diagram.new(take plan: Plan) -> Diagram {
 }
 
 pub fn Diagram.text(edit self) -> Text {
-  heading = "{" ".repeat(@plan.stack_x)}STACK".pad_end(@plan.heap_x)
+  // With no blocks, the heap's column may be past the edge.
+  heap_x = if @plan.max_width is some(width) {
+    min(@plan.heap_x, width - "HEAP".size)
+  } else {
+    @plan.heap_x
+  }
+
+  heading = "{" ".repeat(@plan.stack_x)}STACK".pad_end(heap_x)
   "{heading}HEAP\n{@canvas.text()}"
 }
 

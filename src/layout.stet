@@ -15,20 +15,22 @@ pub data Plan {
   heap_x: Int,
   width: Int,  // These include the space around the boxes that arrows may use.
   height: Int,
+  max_width: Int? = none,  // Nothing may be drawn past this. It's none if the boxes can't fit.
 }
 
-const edge = 3  // The space for arrows above, below and to the right of the heap.
+const least_gap = 4     // Between the stack and the heap.
+const turning_room = 2  // An arrow needs this many columns to leave a box and come back.
+const edge = 3          // The space for arrows above, below and to the right of the heap.
 const band_gap = 2
 
-// `width` is the number of columns to aim for. Only a box that's too wide by itself goes past it.
+// `width` is the number of columns to fit in. The picture only goes past it if the widest frame and
+// block can't stand side by side there.
 pub fn plan(found: Survey, shapes: Structures, width: Int) -> Plan {
-  // The gutters beside the stack have a column for each arrow, up to a share of the width.
-  stack_x = if found.most_to_stack == 0 { 0 } else { 2 + min(found.most_to_stack, width / 10) }
-  frame_width = found.subjects
-      .filter_map(subject => if subject.is_block() { none } else { subject.width })
-      .max()
-    else 0
-  heap_x = stack_x + frame_width + 4 + min(found.most_to_heap, width / 8)
+  frame_width = widest(found, of_blocks: false) else 0
+  spare =
+    width - frame_width - (widest(found, of_blocks: true).map(block => least_gap + block) else 0)
+  (stack_x, gutter) = choose_gutters(found, width, spare)
+  heap_x = stack_x + frame_width + least_gap + gutter
 
   var rects = List<Rect>()
   arranged = arrange.arrange(found, shapes, width - heap_x - edge)
@@ -50,7 +52,31 @@ pub fn plan(found: Survey, shapes: Structures, width: Int) -> Plan {
     bottom = max(bottom, rect.y + rect.height)
   }
 
-  Plan { places, stack_x, heap_x, width: right + edge, height: bottom + edge }
+  max_width = if spare >= 0 { width } else { none }
+  Plan { places, stack_x, heap_x, width: right + edge, height: bottom + edge, max_width }
+}
+
+fn widest(found: Survey, of_blocks: Bool) -> Int? {
+  found.subjects
+    .filter_map(subject => if subject.is_block() == of_blocks { subject.width } else { none })
+    .max()
+}
+
+// Returns the columns for arrows to the left of the stack, and the extra ones to its right. There's
+// one for each arrow, up to a share of the width. If the boxes fit but that much doesn't, the two
+// gutters share what's spare.
+fn choose_gutters(found: Survey, width: Int, spare: Int) -> (Int, Int) {
+  left = if found.most_to_stack == 0 {
+    0
+  } else {
+    turning_room + min(found.most_to_stack, width / 10)
+  }
+
+  right = min(found.most_to_heap, width / 8)
+  if not 0 <= spare < left + right { return (left, right) }
+  if left == 0 or spare < turning_room { return (0, min(right, spare)) }
+  narrowed = max(spare * left / (left + right), turning_room)
+  (narrowed, min(right, spare - narrowed))
 }
 
 // Moves each block from its row in its structure to its row in the picture. Both a structure and

@@ -33,6 +33,7 @@ type Search {
   round: Int = 0,
   top: Int = 0,
   bottom: Int = 0,
+  right: Int = 0,
 }
 
 fn Search.new(width: Int, height: Int) -> Search {
@@ -93,9 +94,23 @@ fn Terminal.entrance(self, source: Terminal, x: Int, y: Int) -> (Direction, Int)
   none
 }
 
+// The width only comes into it if the best path goes past that. A narrower search can settle ties
+// another way, and so would move arrows that fit.
 fn Wires.find_path(edit self, source: Terminal, target: Terminal) -> List<Move>? {
   if (source.y - target.y).abs() > tallest_arrow { return none }
+  path = try @find_path_within(@width, source, target)
+  if path.all(move => move.x < @max_width) { return path }
+  @find_path_within(@max_width, source, target)
+}
+
+fn Wires.find_path_within(
+  edit self,
+  columns: Int,
+  source: Terminal,
+  target: Terminal,
+) -> List<Move>? {
   @search.round += 1
+  @search.right = columns
   @search.queue.clear()
   @search.top = max(min(source.y, target.y) - slack, 0)
   @search.bottom = min(max(source.y, target.y) + slack + 1, @height)
@@ -138,7 +153,7 @@ fn Wires.offer_starts(edit self, source: Terminal, target: Terminal) {
   ]
   for (x, direction, cost) in starts {
     // A pointer to itself needs one side for its arrowhead.
-    if x < 0
+    if not 0 <= x < @search.right
         or @cell(x, source.y).arms != 0
         or (direction is :left and target.entrance(source, x, source.y) is not none) {
       continue
@@ -158,7 +173,7 @@ fn Wires.offer_starts(edit self, source: Terminal, target: Terminal) {
 // barred.
 fn Wires.price(self, move: Move, source: Terminal, target: Terminal) -> (Int, Bool)? {
   Move { x, y, direction } = move
-  if not 0 <= x < @width or not @search.top <= y < @search.bottom { return none }
+  if not 0 <= x < @search.right or not @search.top <= y < @search.bottom { return none }
   if x == source.box.x + source.box.width and y == source.y { return none }  // Its own way out.
   cell = @cell(x, y)
   if target.entrance(source, x, y) is some((inward, cost)) and cell.arms == 0 {

@@ -39,7 +39,7 @@ pub data Terminal { box: Rect, y: Int, is_pointer: Bool = false }
 // An arrow that's been drawn. It leaves its box's wall in this direction, into the cell at x and y.
 pub data Wire { x: Int, y: Int, direction: Direction, net: u32 }
 
-pub type Wires { width: Int, height: Int, cells: List<Cell>, search: Search }
+pub type Wires { width: Int, height: Int, max_width: Int, cells: List<Cell>, search: Search }
 
 pub fn Wires.new(plan: Plan) -> Wires {
   var cells = List.filled(plan.width * plan.height, Cell {})
@@ -54,6 +54,7 @@ pub fn Wires.new(plan: Plan) -> Wires {
   Wires {
     width: plan.width,
     height: plan.height,
+    max_width: plan.max_width else plan.width,
     cells,
     search: Search.new(plan.width, plan.height),
   }
