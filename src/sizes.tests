@@ -152,3 +152,19 @@ test "nor is one in a program with no blocks" {
   source = `int main() { int a_number_whose_name_fills_much_of_a_line, *p, **q = &p, ***r = &q; }`
   check_fit(source, each(0..=12))
 }
+
+test "the heading is two words when main's frame is too large to be made" {
+  source = """
+    int main(void) \{
+      int a[5000];
+      return 0;
+    }
+    """
+  expect runs.shown(source) == """
+    Step 1, line 1: int main(void)
+
+    STACK HEAP
+
+      The program stops here: the stack is full.
+    """
+}
