@@ -25,11 +25,13 @@ fn Grid.text(self, from: Int, to: Int, y: Int) -> Text {
   text
 }
 
-// Returns a page's boxes, or none if it has no picture. It fails the test if a box is damaged, an
-// arrow is broken or forks, or there's any mark that isn't a part of a box or an arrow.
+// Returns a page's boxes, or none if it has no picture. It fails the test if the heading or a box
+// is damaged, an arrow is broken or forks, or there's any mark that isn't a part of a box or an
+// arrow.
 pub fn read_page(page: Str) -> List<Drawn>? {
   lines = page.lines()
   top = try lines.find_where(line => line.contains("STACK") and line.ends_with("HEAP"))
+  expect lines[top].words().list() == ["STACK", "HEAP"]
   grid = Grid {
     rows: lines[top + 1..].filter(line => not line.ends_with(".")).map(line => line.char_list()),
   }

@@ -168,3 +168,10 @@ test "the heading is two words when main's frame is too large to be made" {
       The program stops here: the stack is full.
     """
 }
+
+test "a picture can be read however few boxes it has, at any width" {
+  globals = each("", "int g;", "int g, *p = &g;")
+  body = each("", "int a[5000];", "int *q = malloc(4);")
+  pages = runs.drawn_pages("{globals} int main() \{ {body} }", each(40, 120, 1000))
+  expect pictures.read_page(pages[0]) is not none
+}
