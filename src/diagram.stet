@@ -44,7 +44,7 @@ pub fn Diagram.text(edit self) -> Text {
     @plan.heap_x
   }
 
-  heading = "{" ".repeat(@plan.stack_x)}STACK".pad_end(heap_x)
+  heading = "{" ".repeat(@plan.stack_x)}STACK ".pad_end(heap_x)
   "{heading}HEAP\n{@canvas.text()}"
 }
 
