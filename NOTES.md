@@ -1,24 +1,7 @@
 # Notes
 
 ## Open questions
-SPEC.md is a brief, so these were decided here. The owner may want otherwise, and REVIEWS.md has
-more for the owner to decide.
-- **What language are the examples in?** A small part of C, since that's where students meet
-  pointers. Its `struct` declarations are the supplied type descriptions.
-- **How can a box both keep its place and sit in a tidy list or tree,** when it's allocated before
-  it's linked? The example is run ahead to see each block's type and where it ends up, and again to
-  draw it. So a picture may have gaps where later boxes will go, and a list that's reversed keeps
-  its boxes and turns its arrows around.
-- **Is a block lost when `main` returns without freeing it?** Yes, unless a global leads to it.
-- **What type has a block whose pointer is set through a `void **`,** as by `get((void **)&head)`?
-  Nothing converts it, but rule 3 needs its fields. So following a pointer, by `*`, `->` or `[]`,
-  counts as a conversion to that pointer's type.
-- **What if the first pointer is to a struct that isn't defined?** If it's defined further down the
-  file, the block has that type. If it never is, the block stays as bytes.
-- **Does rule 6 cover the search for lost blocks?** A block that loses a pointer usually takes a
-  look or two. But if it was the way in to a ring, as when a list's only pointer moves one node
-  round, the search follows the whole ring to learn that nothing is lost. That was taken as allowed,
-  since any of those blocks might have been. They aren't decoded or drawn again.
+None.
 
 ## Rules that must always hold
 1. An object is drawn once, however many pointers reach it.
@@ -34,6 +17,8 @@ more for the owner to decide.
 9. A byte that has no value never gains one by being copied.
 
 ## Other rules
+- A box is placed for the list or tree that it will join later. So a picture may have gaps where
+  later boxes will go, and a list that's reversed keeps its boxes and turns its arrows around.
 - A step is a declaration, a statement, a test, a call, a return, or the end of a scope that has
   variables. One that changes nothing has no picture, unless it's the first shown, it goes wrong, or
   `--pause` is on.
@@ -59,6 +44,11 @@ more for the owner to decide.
   pointer still leads to it. A pointer that's copied byte by byte is as good as the original,
   whatever types the bytes pass through. But `(int)p`, or the result of any arithmetic on a byte,
   even `& 0xff`, is only a number.
+- A block that `main` returns without freeing is lost, unless a global leads to it.
+- Rule 6 doesn't cover the search for lost blocks, which may follow a whole ring to learn that
+  nothing is lost. Those blocks aren't decoded or drawn again.
+- If a block's first pointer is to a struct that's defined further down the file, the block has that
+  type. If the struct is never defined, the block stays as bytes.
 - A block's rows, marks, place and part in a list or tree are just as if the cast to its type had
   been written at the allocation, whatever `--from` and `--to` say. Converting a dangling pointer
   gives no block a type, and nor does a conversion that comes after a fault or `--max-steps`.
@@ -73,7 +63,7 @@ more for the owner to decide.
   that are free, even above its parent. That never happens to a program that allocates nothing after
   its first `free`.
 - An arrow may move to let in a new box or a link between neighbors. One that would span more than
-  200 rows, or finds no path, is shown as `○` until its pointer changes.
+  200 rows, or is hemmed in, is shown as `○` until its pointer changes.
 - A name of more than 40 characters loses its middle in a box.
 - `sizeof` gives an `int`.
 - `const` and `#include` are accepted and ignored, and so is `static` outside a function. Source

@@ -64,8 +64,9 @@ be in any later step or function, by a cast, an initializer, an assignment, an a
 and following a pointer counts too. The block is drawn with that type from the step that allocates
 it, so one helper that returns `void *` can serve several types.
 
-A block that's never converted is shown as bytes. One that's used as two types keeps the first, so a
-pointer that's stored in a `char` buffer is shown as bytes, with no arrow and no mark if it dangles.
+A block that's never converted is shown as bytes. One that's used as two types keeps the first, even
+if that's `char`. So a pointer that's stored in a `char` buffer is shown as bytes, with no arrow and
+no mark if it dangles.
 
 A pointer that comes from an array in a struct belongs to that array, through any move, copy, cast
 or call, so `s.name[4]` can't reach the next field. If such arrays nest, the innermost counts, and an

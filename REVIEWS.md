@@ -27,7 +27,8 @@ All four are fixed.
    `int x; char *c = (char *)&x; c[0] = 1;` the row should be marked as changed. It stayed `?`, with
    no mark, as it did for three of the four writes that copy an int or a pointer byte by byte.
 
-### For the owner to decide
+### Questions for the owner
+All are settled. 2, 3, 4, 6 and the heading are mended. 1, 5, 7 and `sizeof` stay as they are.
 1. **A helper that clears its block through a `char *` hides dangling pointers.** With
    `void *zalloc(int n) { char *p = malloc(n); … return p; }`, each node is drawn as `char[8]`, and
    `free(a->next)` marks nothing. That follows the owner's rule that a block keeps its first type,
