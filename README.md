@@ -2,7 +2,7 @@
 
 Runs a small C program on an invented machine, and draws its stack and heap after each step. Lists
 are laid out in lines and trees from the top down, and no box ever moves. Where blocks keep being
-replaced, a new one takes the rows of freed ones, even above its parent.
+replaced, a new one may take the rows of freed ones, even above its parent.
 
     stet build -o memdraw
     ./memdraw examples/list.c --from 26 --to 26
@@ -69,9 +69,9 @@ if that's `char`. So a pointer that's stored in a `char` buffer is shown as byte
 no mark if it dangles.
 
 A pointer that comes from an array in a struct belongs to that array, through any move, copy, cast
-or call, so `s.name[4]` can't reach the next field. If such arrays nest, the innermost counts, and an
-array of arrays counts as one. A struct's last array gets no exception: `char text[1]` has one byte,
-however large its block is.
+or call, so `s.name[4]` can't reach the next field. If such arrays nest, the innermost counts, and
+an array of arrays counts as one. A struct's last array gets no exception: `char text[1]` has one
+byte, however large its block is.
 
 - **It has** `char`, `short`, `int`, `void`, pointers, arrays, structs, globals, functions, C's
   operators, casts, `sizeof`, `if`, `while`, `do`, `for`, `break`, `continue`, initializer lists,
