@@ -1,7 +1,9 @@
 # Notes
 
 ## Open questions
-None.
+1. Should `realloc(p->name, n)` stop, if `name` is an array at the start of the block? Every call
+   keeps to its pointer's array, but `realloc` takes what `free` does, and C allows it. For now it
+   moves the whole block: the pointer only says which block is meant, so rule 8 doesn't apply.
 
 ## Rules that must always hold
 1. An object is drawn once, however many pointers reach it.
@@ -15,6 +17,9 @@ None.
 7. A mistake in my program is explained, with its line. It never crashes the command.
 8. No access through an array in a struct reaches anything outside that array.
 9. A byte that has no value never gains one by being copied.
+10. A library call that stops the program has written nothing, and has made or freed no block.
+11. Once `realloc` has moved a block, every pointer to the old one is dangling, even one inside the
+    new block.
 
 ## Other rules
 - A box is placed for the list or tree that it will join later. So a picture may have gaps where
@@ -28,13 +33,15 @@ None.
 - A freed block's box goes at once. `malloc` gives the lowest free address, a multiple of 8, or NULL.
 - The program stops at a NULL, dangling, stray or out-of-bounds access, a read of a value that was
   never set, a bad `free`, a write to a string literal, a full stack, arithmetic that overflows or
-  divides by zero, or a function other than `main` that ends without its result.
+  divides by zero, a function other than `main` that ends without its result, a negative count, a
+  copy between places that overlap, or a false `assert`.
 - An overrun's reason names the array as its rows do, or by its field if the object is drawn as
   another type. If the struct is dead or out of bounds, the reason names what the struct has left.
   But in a block that's too small for its struct, an array that fits is still named for an overrun
   that stays in the block.
-- `free`, comparison and subtraction take no notice of which array a pointer belongs to. A pointer
-  that's put together from the bytes of two is wild, unless they share their object and array.
+- `free`, `realloc`, comparison and subtraction take no notice of which array a pointer belongs to.
+  A pointer that's put together from the bytes of two is wild, unless they share their object and
+  array.
 - A `char` with no value, padding included, may be assigned to a `char` or initialize one, if the
   assignment's own value is dropped. The target then has no value, which is a change if it had one.
   A cast, `?:` or comma on the way is a use, and so is passing or returning it.
@@ -53,6 +60,23 @@ None.
   been written at the allocation, whatever `--from` and `--to` say. Converting a dangling pointer
   gives no block a type, and nor does a conversion that comes after a fault or `--max-steps`.
 - `printf`'s `%s` converts its argument to `char *`.
+- A library call's picture and notes are as if its allocation, writes and `free` were written out in
+  one statement.
+- If a library call has several reasons to stop, the order is count, source, target, overlap. Its
+  target is checked as one write, so one that overruns a string literal is blamed for the overrun.
+- `memcpy`, `strcpy`, `strncpy` and `strcat` overlap if the source bytes that they'd read, a final 0
+  included, meet those that they'd write, padding included.
+- The string routines read no further than they need. `strcmp` reads both strings in step, the left
+  one first, so it stops for the earliest byte that it can't read. It compares bytes as 0 to 255.
+- A string routine's copy keeps any bytes of a pointer, as `memcpy`'s does. What `memset` writes,
+  and `strncpy`'s padding, are only numbers.
+- `realloc`'s new block goes where `malloc` would put it while the old one still lives. With no room
+  or a negative size it gives NULL, with `malloc`'s note, and leaves the old block alone. A pointer
+  that `free` would refuse stops the program with `free`'s reason, whatever the size is.
+- `exit`'s note gives its number whole, even outside 0 to 255. `assert` has no note.
+- A library name that the program declares is its own, so a prototype still needs a body. Using
+  one above the program's own declaration is refused, except for `malloc`, `calloc`, `free`,
+  `printf` and `size_t`, which are the built-in ones until then.
 - A struct with one field that points on to its own kind is a list, and with more it's a tree. A
   field that mostly answers another, as `prev` and `parent` do, isn't counted.
 - A list wraps at the width, and a tree that's too wide stacks its branches. Every picture fits the
