@@ -8,7 +8,7 @@ import ../tokens { Token }
 import ../types { TypeId, Types }
 
 const keywords = "break char const continue do else for if int return short sizeof static struct typedef void while NULL"
-const unsupported = "auto bool case default double enum extern float goto long register signed size_t switch union unsigned volatile"
+const unsupported = "auto bool case default double enum extern float goto long register signed switch union unsigned volatile"
 
 type Meaning = alias(TypeId) | function(Int) | local(Int) | global(Int)
 

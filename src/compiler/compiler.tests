@@ -180,8 +180,20 @@ expect body_refusal(`char s[1] = "hi";`) == "this string doesn't fit in `char[1]
 expect printed(`printf("%d%% %x %c %s %p\n", -5, -1, 65, "é", malloc(1));`)
   == "-5% ffffffff A é 0x1000\n"
 
-expect body_refusal(`printf("%f", 1);`) == "printf only knows %d, %i, %x, %c, %s, %p and %%"
+test "printf refuses a conversion that it doesn't know" {
+  letters = each("f", "u", "z", "zd", "")
+  expect body_refusal("printf(\"%{letters}\", 1);")
+    == "printf only knows %d, %i, %zu, %x, %c, %s, %p and %%"
+}
+
 expect body_refusal(`printf("%d");`) == "expected `,`, but found `)`"
+
+expect printed(`size_t n = -1; printf("%zu %zuu", n, sizeof(size_t));`) == "-1 4u"
+expect body_outcome(`int n = 2; const size_t *p = &n; return (size_t)-1 < *p;`) == "1"
+expect layout("struct Row \{ size_t count; };") == "Row 4 count:int@0"
+expect outcome(`typedef short size_t; int main() { return sizeof(size_t); }`) == "2"
+expect outcome("#define size_t 3\nint main() \{ return (size_t); }") == "3"
+expect body_outcome(`int size_t = 3; size_t++; return size_t;`) == "4"
 
 table Place | text: Str {
   variable  | "n"

@@ -28,21 +28,22 @@ fn Compiler.allocation(edit self, is_zeroed: Bool) -> Operand {
   Operand { type_id: @output.types.pointer_to(types.void) }
 }
 
-table conversion(letter: u8) -> Piece? {
-  'd' or 'i' => :decimal
-  'x'        => :hex
-  'c'        => :letter
-  's'        => :string
-  'p'        => :address
-  '%'        => :text(['%'])
-  else       => none
+table conversion(letters: [u8]) -> Piece? {
+  "d" or "i" or "zu" => :decimal
+  "x"                => :hex
+  "c"                => :letter
+  "s"                => :string
+  "p"                => :address
+  "%"                => :text(['%'])
+  else               => none
 }
 
 fn Compiler.printf(edit self) -> Operand {
   @expect_symbol("(")
   :string(format) = copy @peek().kind else fail @unexpected("a format in quotes")
   @at += 1
-  pieces = parse_format(format) else fail @error("printf only knows %d, %i, %x, %c, %s, %p and %%")
+  pieces =
+    parse_format(format) else fail @error("printf only knows %d, %i, %zu, %x, %c, %s, %p and %%")
   for piece in pieces {
     wanted = match piece {
       :text(_) => continue
@@ -67,7 +68,8 @@ fn parse_format(format: [u8]) -> List<Piece>? {
     (text, after) = rest.cut('%')
     pieces.push(:text(text))
     remainder = after else return pieces
-    pieces.push(try conversion(try remainder.first()))
-    rest = remainder[1..]
+    size = if remainder.starts_with("z") { 2 } else { 1 }
+    pieces.push(try conversion(try remainder.slice(0, size)))
+    rest = remainder[size..]
   }
 }

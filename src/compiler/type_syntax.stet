@@ -18,7 +18,7 @@ table explain(problem: types.Problem) -> Str {
 }
 
 fn Compiler.sees_type(self) -> Bool {
-  @sees("struct") or @sees("const") or @named_type(@peek().text) is not none
+  @sees("struct") or @sees("const") or @named_type() is not none
 }
 
 fn Compiler.base_type(edit self) -> TypeId {
@@ -28,7 +28,7 @@ fn Compiler.base_type(edit self) -> TypeId {
   type_id = if @eat("struct") {
     @struct_type()
   } else {
-    named = @named_type(@peek().text) else fail @unexpected("a type")
+    named = @named_type() else fail @unexpected("a type")
     @at += 1
     named
   }
@@ -37,8 +37,14 @@ fn Compiler.base_type(edit self) -> TypeId {
   type_id
 }
 
-fn Compiler.named_type(self, word: Str) -> TypeId? {
-  if @look_up(word) is some(:alias(type_id)) { type_id } else { basic_type(word) }
+// Returns the type that the next token names. A program may have its own meaning for `size_t`.
+fn Compiler.named_type(self) -> TypeId? {
+  word = @peek().text
+  match @look_up(word) {
+    some(:alias(type_id)) => type_id
+    none if word == "size_t" and @sees_name() => types.int
+    else => basic_type(word)
+  }
 }
 
 fn Compiler.struct_type(edit self) -> TypeId {
