@@ -18,3 +18,4 @@ pub type Fault =
   | bad_shift
   | unrelated_pointers
   | no_result
+  | false_assertion

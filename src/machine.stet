@@ -13,6 +13,7 @@ pub type Remark =
   | tested(Bool)
   | printed(List<u8>)
   | out_of_memory
+  | exited(status: Int)
 
 pub data Step {
   number: Int,  // The first is 1.
@@ -37,7 +38,7 @@ pub type Machine {
   remarks: List<Remark> = [],
   next: Int = 0,
   site: Int = 0,
-  has_faulted: Bool = false,
+  has_stopped: Bool = false,  // By a fault, or by `exit`.
 }
 
 // `block_types` has what a rehearsal of the example found, or nothing if this is the rehearsal.
@@ -74,7 +75,7 @@ pub fn Machine.new(example: Program, take block_types: BlockTypes) -> Machine {
 }
 
 pub fn Machine.is_finished(self, example: Program) -> Bool {
-  @has_faulted or example.code[@next].op is :halt
+  @has_stopped or example.code[@next].op is :halt
 }
 
 // Runs one statement, test, call or return. Every loop has a test, so this always ends.
@@ -83,7 +84,7 @@ pub fn Machine.step(edit self, example: Program) -> Step {
 
   var fault: Fault? = none
   @run_to_pause(example) catch e { fault = e }
-  @has_faulted = fault is not none
+  if fault is not none { @has_stopped = true }
   @step_count += 1
   Step {
     number: @step_count,
@@ -101,7 +102,7 @@ fn Machine.run_to_pause(edit self, example: Program) {
     @site = instruction.site
     @next += 1
     @execute(example, instruction.op)
-    if instruction.op is :pause(_) | :call(_) | :leave(_) { return }
+    if instruction.op is :pause(_) | :call(_) | :leave(_) | :exit { return }
   }
 }
 
@@ -190,6 +191,11 @@ fn Machine.execute(edit self, example: Program, op: Op) {
       _ = @pop()
     }
     :print(pieces) => @print(pieces)
+    :assert => if @pop().bits == 0 { fail Fault.false_assertion }
+    :exit => {
+      @remarks.push(:exited(@top().bits))
+      @has_stopped = true
+    }
     :pause(:test) => @remarks.push(:tested(@top().bits != 0))
     :pause(:statement) => {}
     :halt => panic("main's return is the last step")

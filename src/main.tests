@@ -31,6 +31,13 @@ test "each way of stopping has its exit code" with scenarios {
     expect faulty.exit_code == 1
     expect faulty.stderr == "memdraw: line 1: the program stops: it divides by zero\n"
 
+    exited = run_command("", input: `int main() { exit(EXIT_FAILURE); }`)
+    expect exited.exit_code == 0 and exited.stderr == ""
+
+    asserted = run_command("", input: `int main() { assert(1 > 2); }`)
+    expect asserted.exit_code == 1
+    expect asserted.stderr == "memdraw: line 1: the program stops: its assertion is false\n"
+
     endless = run_command("--max-steps 3", input: `int main() { for (;;); }`)
     expect endless.exit_code == 1 and endless.stdout.count("Step ") == 3
     expect endless.stderr == "memdraw: stopped after 3 steps; --max-steps allows more\n"

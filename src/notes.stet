@@ -125,6 +125,7 @@ fn remark_text(sources: Sources, remark: Remark) -> Text? {
     :tested(is_true) => "The test is {is_true}."
     :printed(bytes) => "Prints \"{printf.replace_control_chars(bytes.utf8_lossy().replace("\n", `\n`).replace("\t", `\t`))}\"."
     :out_of_memory => "There's no room for the block, so the result is NULL."
+    :exited(status) => "The program exits with {status}."
   }
 }
 
@@ -190,5 +191,6 @@ pub fn fault_text(sources: Sources, fault: Fault) -> Text {
     :bad_shift => "it shifts by less than 0 or more than 31 bits"
     :unrelated_pointers => "it subtracts pointers to different objects"
     :no_result => "the function ends without returning a value"
+    :false_assertion => "its assertion is false"
   }
 }

@@ -53,6 +53,8 @@ pub type Op =
   | allocate(is_zeroed: Bool)             // count size -> pointer
   | free                                  // pointer ->
   | print(List<Piece>)                    // arguments ->
+  | assert                                // value ->
+  | exit                                  // Ends the run, with the number that's on top.
   | pause(Pause)
   | halt
 

@@ -230,7 +230,7 @@ fn Compiler.primary(edit self) -> Operand {
     some(:global(index)) => @variable(:global(index), program.globals, index)
     some(:function(function)) => @call(function)
     some(:alias(_)) => fail @error("`{name}` is a type, and not a value")
-    none => @library_call(name)
+    none => @library_name(name)
   }
 }
 

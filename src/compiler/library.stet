@@ -1,7 +1,7 @@
-// Compiles calls of the built-in functions: malloc, calloc, free and printf.
+// Compiles the built-in functions and constants, whose names a program may also take for its own.
 part of compiler
 
-fn Compiler.library_call(edit self, name: Str) -> Operand {
+fn Compiler.library_name(edit self, name: Str) -> Operand {
   match name {
     "malloc" => {
       @emit(:push(1))
@@ -19,6 +19,14 @@ fn Compiler.library_call(edit self, name: Str) -> Operand {
       Operand { type_id: types.void }
     }
     "printf" => @printf()
+    "assert" => @assertion()
+    "exit" => {
+      @arguments([types.int])
+      @emit(:exit)
+      Operand { type_id: types.void }
+    }
+    "EXIT_SUCCESS" => @constant(0)
+    "EXIT_FAILURE" => @constant(1)
     else => fail @error("`{name}` hasn't been declared")
   }
 }
@@ -26,6 +34,15 @@ fn Compiler.library_call(edit self, name: Str) -> Operand {
 fn Compiler.allocation(edit self, is_zeroed: Bool) -> Operand {
   @emit(:allocate(is_zeroed))
   Operand { type_id: @output.types.pointer_to(types.void) }
+}
+
+fn Compiler.assertion(edit self) -> Operand {
+  @expect_symbol("(")
+  operand = @assignment()
+  @expect_symbol(")")
+  _ = @with_constant(operand, :not_equal, 0)
+  @emit(:assert)
+  Operand { type_id: types.void }
 }
 
 table conversion(letters: [u8]) -> Piece? {
