@@ -19,3 +19,5 @@ pub type Fault =
   | unrelated_pointers
   | no_result
   | false_assertion
+  | negative_count
+  | overlap

@@ -4,6 +4,7 @@ import ./faults { Fault }
 import ./memory { Event, Memory, globals_start }
 import ./objects { Object, ObjectId, Origin, Value, pointer_into }
 import ./program { Op, Operator, Piece, Program }
+import ./routines
 import ./types
 
 // What a step did, apart from changing memory.
@@ -114,6 +115,11 @@ fn Machine.top(self) -> Value { @operands[@operands.size - 1] }
 
 fn Machine.push_number(edit self, bits: Int) { @operands.push(Value { bits }) }
 
+fn Machine.replace_arguments(edit self, count: Int, result: Value) {
+  @operands.truncate(@operands.size - count)
+  @operands.push(result)
+}
+
 fn Machine.push_address(edit self, variable: ObjectId?) {
   id = variable else panic("a variable is only named while it's in scope")
   @operands.push(pointer_into(id, @memory.objects.get(id).address))
@@ -190,6 +196,8 @@ fn Machine.execute(edit self, example: Program, op: Op) {
       @memory.free(@top())
       _ = @pop()
     }
+    :routine(routine, count) =>
+      @replace_arguments(count, routines.run(edit @memory, routine, @operands.last_items(count)))
     :print(pieces) => @print(pieces)
     :assert => if @pop().bits == 0 { fail Fault.false_assertion }
     :exit => {

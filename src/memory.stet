@@ -277,7 +277,7 @@ spec fn can_write(all: [Object], pointer: Value, size: Int) -> Bool {
   can_reach(all, pointer, size) and pointer.object() is some(id) and not all[Int(id)].is_read_only
 }
 
-fn Memory.check_write(self, pointer: Value, size: Int) -> ObjectId {
+pub fn Memory.check_write(self, pointer: Value, size: Int) -> ObjectId {
   id = @check(pointer, size)
   if @objects.get(id).is_read_only { fail Fault.read_only(id) }
   id
@@ -359,7 +359,7 @@ pub fn Memory.store(edit self, pointer: Value, size: Int, value: Value) {
   @journal.push(:wrote(id, pointer.bits, size))
 }
 
-// Copies a struct or a char. Its bytes may have no value yet, and then the copy's don't either.
+// The bytes may have no value yet, and then the copy's don't either. The two places may overlap.
 pub fn Memory.copy_bytes(edit self, to: Value, from: Value, size: Int) {
   claim succeeds
     == (can_write(old @objects.all, to, size) and can_reach(old @objects.all, from, size))
@@ -378,6 +378,15 @@ pub fn Memory.copy_bytes(edit self, to: Value, from: Value, size: Int) {
   @is_set.copy_items(from.bits, to.bits, size)
   for index, origin in origins { @set_origins(id, to.bits + index, 1, origin) }
 
+  @journal.push(:wrote(id, to.bits, size))
+}
+
+// Sets each byte to a plain number, which is no part of any pointer.
+pub fn Memory.fill(edit self, to: Value, size: Int, byte: u8) {
+  id = @check_write(to, size)
+  @bytes[to.bits..to.bits + size].fill(byte)
+  @is_set[to.bits..to.bits + size].fill(true)
+  @set_origins(id, to.bits, size, none)
   @journal.push(:wrote(id, to.bits, size))
 }
 

@@ -192,5 +192,7 @@ pub fn fault_text(sources: Sources, fault: Fault) -> Text {
     :unrelated_pointers => "it subtracts pointers to different objects"
     :no_result => "the function ends without returning a value"
     :false_assertion => "its assertion is false"
+    :negative_count => "its count is negative"
+    :overlap => "it copies between places that overlap"
   }
 }

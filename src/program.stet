@@ -22,6 +22,9 @@ pub type Operator =
 // A part of printf's format. Each but `text` prints one argument.
 pub type Piece = text(List<u8>) | decimal | hex | letter | string | address
 
+// The library's functions that only read and write memory. Each has its name in C.
+pub type Routine = memcpy | memmove | memset
+
 // A step that has just ended. Those that call or return end by themselves.
 pub type Pause = statement | test
 
@@ -52,6 +55,7 @@ pub type Op =
   | leave(has_result: Bool)               // The result stays on the stack.
   | allocate(is_zeroed: Bool)             // count size -> pointer
   | free                                  // pointer ->
+  | routine(Routine, count: Int)          // that many arguments -> result
   | print(List<Piece>)                    // arguments ->
   | assert                                // value ->
   | exit                                  // Ends the run, with the number that's on top.

@@ -3,7 +3,7 @@ part type_syntax, declarations, expressions, operators, statements, initializers
 
 import scan
 import ../memory
-import ../program { Function, Instruction, Op, Operator, Piece, Program, Site, Variable }
+import ../program { Function, Instruction, Op, Operator, Piece, Program, Routine, Site, Variable }
 import ../tokens { Token }
 import ../types { TypeId, Types }
 

@@ -27,7 +27,23 @@ fn Compiler.library_name(edit self, name: Str) -> Operand {
     }
     "EXIT_SUCCESS" => @constant(0)
     "EXIT_FAILURE" => @constant(1)
-    else => fail @error("`{name}` hasn't been declared")
+    else => @routine_call(Routine.from_name(name) else fail @error("`{name}` hasn't been declared"))
+  }
+}
+
+fn Compiler.routine_call(edit self, routine: Routine) -> Operand {
+  (result, parameters) = @signature(routine)
+  @arguments(parameters)
+  @emit(:routine(routine, parameters.size))
+  Operand { type_id: result }
+}
+
+// Returns the types of a routine's result and parameters.
+fn Compiler.signature(edit self, routine: Routine) -> (TypeId, List<TypeId>) {
+  any_pointer = @output.types.pointer_to(types.void)
+  match routine {
+    :memcpy | :memmove => (any_pointer, [any_pointer, any_pointer, types.int])
+    :memset => (any_pointer, [any_pointer, types.int, types.int])
   }
 }
 

@@ -1,0 +1,152 @@
+import ./runs
+
+test "memcpy copies pointers, and bytes that have no value" {
+  source = """
+    struct Cell \{ char tag; int *to; int spare; };
+    int main(void) \{
+      struct Cell a, b = \{ 0, NULL, 5 };
+      a.tag = 'x', a.to = calloc(1, sizeof(int));
+      memcpy(&b, &a, sizeof a);
+      free(a.to);
+    }
+    """
+  expect runs.shown(source, from: 4, to: 5) == """
+    Step 4, line 5: memcpy(&b, &a, sizeof a);
+
+    STACK                  HEAP
+    ┌ main ─────────┐
+    │ a.tag 120 'x' │
+    │ a.to   0x1000 ●────┐
+    │ a.spare     ? │    ├►┌ #1 int ──────┐
+    │*b.tag 120 'x' │    │ │            0 │
+    │*b.to   0x1000 ●────┘ └────── 0x1000 ┘
+    │*b.spare     ? │
+    └─────── 0xffe0 ┘
+
+    Step 5, line 6: free(a.to);
+
+    STACK                  HEAP
+    ┌ main ─────────┐
+    │ a.tag 120 'x' │
+    │*a.to   0x1000 ✗
+    │ a.spare     ? │
+    │ b.tag 120 'x' │
+    │*b.to   0x1000 ✗
+    │ b.spare     ? │
+    └─────── 0xffe0 ┘
+
+      Freed block #1.
+      ✗ `a.to` in main is dangling: it pointed to block #1, which was freed.
+      ✗ `b.to` in main is dangling: it pointed to block #1, which was freed.
+    """
+}
+
+test "memmove may overlap, and memcpy may not" {
+  source = """
+    int main(void) \{
+      int a[3] = \{ 1, 2, 3 };
+      memmove(a + 1, a, 2 * sizeof(int));
+      memcpy(a, a + 2, sizeof(int));
+      memcpy(a, a + 1, 2 * sizeof(int));
+    }
+    """
+  expect runs.shown(source, from: 3) == """
+    Step 3, line 3: memmove(a + 1, a, 2 * sizeof(int));
+
+    STACK               HEAP
+    ┌ main ────────┐
+    │ a[0]       1 │
+    │*a[1]       1 │
+    │*a[2]       2 │
+    └────── 0xffec ┘
+
+    Step 4, line 4: memcpy(a, a + 2, sizeof(int));
+
+    STACK               HEAP
+    ┌ main ────────┐
+    │*a[0]       2 │
+    │ a[1]       1 │
+    │ a[2]       2 │
+    └────── 0xffec ┘
+
+    Step 5, line 5: memcpy(a, a + 1, 2 * sizeof(int));
+
+    STACK               HEAP
+    ┌ main ────────┐
+    │ a[0]       2 │
+    │ a[1]       1 │
+    │ a[2]       2 │
+    └────── 0xffec ┘
+
+      The program stops here: it copies between places that overlap.
+    """
+}
+
+// Returns the last page before main returns, or that of the step that goes wrong.
+fn last_page(body: Str) -> Text {
+  shown = runs.shown("struct S \{ char name[4]; int age; }; int main() \{ {body} }")
+  shown.split_text("Step ").last_where(page => not page.contains("main returns"))
+    else panic("main is called")
+}
+
+// Returns why a call stops the program. It may name any of these pointers.
+fn reason(call: Str) -> Text {
+  source = """
+    struct \{ char name[4]; int age; } s = \{"Anna", 0};
+    int main() \{
+      char word[6] = "ab", blank[4], *freed = malloc(4), *wild;
+      free(freed);
+      *(int *)&wild = 4096;
+      {call};
+    }
+    """
+  runs.fault(source) else "it runs"
+}
+
+test reason {
+  "memcpy(NULL, freed, -1)"     => "its count is negative"
+  "memmove(word, word, -1)"     => "its count is negative"
+  "memset(NULL, 0, -1)"         => "its count is negative"
+  "memcpy(NULL, freed, 0)"      => "it runs"
+  "memmove(wild, word + 99, 0)" => "it runs"
+  `memset("ab", 0, 0)`          => "it runs"
+  "memcpy(NULL, freed, 1)"      => "it follows a dangling pointer to block #1, which was freed"
+  "memmove(NULL, wild, 1)"      => "it uses a wild pointer"
+  "memcpy(NULL, word, 1)"       => "it follows a NULL pointer"
+  "memcpy(word + 1, word, 6)"   => "it reaches outside `word` in main, which has 6 bytes"
+  "memcpy(word, s.name, 5)"     => "it reaches outside `s.name` in globals, which has 4 bytes"
+  "memset(s.name, 0, 5)"        => "it reaches outside `s.name` in globals, which has 4 bytes"
+  "memset(&s, 0, 2147483647)"   => "it reaches outside `s` in globals, which has 8 bytes"
+  `memset("ab", 0, 1)`          => "it writes to a string literal"
+  "memcpy(word, word, 1)"       => "it copies between places that overlap"
+  "memcpy(word + 2, word, 3)"   => "it copies between places that overlap"
+  "memcpy(word + 3, word, 3)"   => "it runs"
+  "memcpy(word, word + 3, 3)"   => "it runs"
+  "memcpy(word, blank, 4)"      => "it runs"
+}
+
+test "a pointer that's filled with zeros is NULL, and its block is lost" {
+  page = last_page("int *p = malloc(4); memset(&p, 256, sizeof p);")
+  expect page.contains("│*p       NULL │") and page.contains("Lost block #1")
+}
+
+test "memset writes a plain number, even from a byte of a pointer" {
+  page = last_page("int *p = malloc(4), *q; memset(&q, ((char *)&p)[1], 4), p = NULL;")
+  expect page.contains("`q` in main is wild") and page.contains("Lost block #1")
+}
+
+test "a pointer that's copied keeps its array, and stays stray" {
+  page = last_page("struct S s; char *p = s.name + 4, *q; {each("memcpy", "memmove")}(&q, &p, 4);")
+  expect page.contains("! `q` in main points just past the end of `s.name` in main.")
+}
+
+test "the memory routines give no block a type, and return their target" {
+  call = each("memcpy(v, &n, 4)", "memmove(v, &n, 4)", "memset(v, 1, 4)", "memset(v, 1, 0)")
+  expect last_page("int n = 1; void *v = malloc(4); int *p = {call};").contains("►┌ #1 int ")
+  expect last_page("int n = 1; void *v = malloc(4), *w = {call};").contains("►┌ #1 char[4] ")
+}
+
+test "a call that stops the program loses none of its arguments' blocks" {
+  page = last_page("memcpy(malloc(1), malloc(2), 2);")
+  expect page.contains("it reaches outside block #1") and not page.contains("Lost")
+}
