@@ -192,6 +192,10 @@ fn Machine.execute(edit self, example: Program, op: Op) {
     :call(function) => @call(example, function)
     :leave(has_result) => @leave(example, has_result)
     :allocate(is_zeroed) => @allocate(example, is_zeroed)
+    :duplicate => {
+      @operands[last] = routines.duplicate(edit @memory, @top())
+      if @top() == null { @remarks.push(:out_of_memory) }
+    }
     :free => {
       @memory.free(@top())
       _ = @pop()
@@ -309,7 +313,7 @@ fn Machine.print(edit self, pieces: [Piece]) {
 fn Machine.read_string(self, start: Value) -> List<u8> {
   var bytes = List<u8>()
   loop {
-    byte = u8.wrap(@memory.load(Value { ..start, bits: start.bits + bytes.size }, 1).bits)
+    byte = routines.byte_at(@memory, start, bytes.size)
     if byte == 0 { return bytes }
     bytes.push(byte)
   }

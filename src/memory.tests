@@ -1,5 +1,3 @@
-fn Value.plus(self, offset: Int) -> Value { Value { ..self, bits: @bits + offset } }
-
 test "a number reads back, and its low byte comes first" (number: i32) {
   var memory = Memory.new()
   block = memory.allocate(types.int, 4)

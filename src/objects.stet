@@ -42,6 +42,8 @@ pub data Value { bits: Int, origin: Origin? = none }
 
 pub fn Value.object(self) -> ObjectId? { @origin?.object }
 
+pub fn Value.plus(self, offset: Int) -> Value { Value { ..self, bits: @bits + offset } }
+
 // Returns a pointer that may reach all of an object.
 pub fn pointer_into(object: ObjectId, address: Int) -> Value {
   Value { bits: address, origin: Origin { object } }

@@ -23,7 +23,7 @@ pub type Operator =
 pub type Piece = text(List<u8>) | decimal | hex | letter | string | address
 
 // The library's functions that only read and write memory. Each has its name in C.
-pub type Routine = memcpy | memmove | memset
+pub type Routine = memcpy | memmove | memset | strlen | strcmp | strcpy | strncpy | strcat
 
 // A step that has just ended. Those that call or return end by themselves.
 pub type Pause = statement | test
@@ -54,6 +54,7 @@ pub type Op =
   | call(function: Int)                   // arguments ->
   | leave(has_result: Bool)               // The result stays on the stack.
   | allocate(is_zeroed: Bool)             // count size -> pointer
+  | duplicate                             // string -> pointer
   | free                                  // pointer ->
   | routine(Routine, count: Int)          // that many arguments -> result
   | print(List<Piece>)                    // arguments ->

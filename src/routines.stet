@@ -6,24 +6,82 @@ import ./faults { Fault }
 import ./memory { Memory }
 import ./objects { Value }
 import ./program { Routine }
+import ./types
 
 // The arguments and the result are C's.
 pub fn run(edit memory: Memory, routine: Routine, arguments: [Value]) -> Value {
-  if arguments[2].bits < 0 { fail Fault.negative_count }
-  if arguments[2].bits == 0 { return arguments[0] }
+  if routine is :memcpy | :memmove | :memset | :strncpy {
+    if arguments[2].bits < 0 { fail Fault.negative_count }
+    if arguments[2].bits == 0 { return arguments[0] }
+  }
 
   match routine {
     :memcpy => copy_apart(edit memory, arguments[0], arguments[1], arguments[2].bits)
     :memmove => memory.copy_bytes(arguments[0], arguments[1], arguments[2].bits)
     :memset => memory.fill(arguments[0], arguments[2].bits, u8.wrap(arguments[1].bits))
+    :strlen => return Value { bits: string_size(memory, arguments[0]) - 1 }
+    :strcmp => return Value { bits: compare(memory, arguments[0], arguments[1]) }
+    :strcpy => copy_string(edit memory, arguments[0], arguments[1])
+    :strncpy => copy_padded(edit memory, arguments[0], arguments[1], arguments[2].bits)
+    :strcat => append(edit memory, arguments[0], arguments[1])
   }
 
   arguments[0]
 }
 
-fn copy_apart(edit memory: Memory, to: Value, from: Value, size: Int) {
+// Returns a new block that has a copy of a string, or null if there's no room.
+pub fn duplicate(edit memory: Memory, string: Value) -> Value {
+  size = string_size(memory, string)
+  block = memory.allocate(types.char, size)
+  if block.origin is not none { memory.copy_bytes(block, string, size) }
+  block
+}
+
+pub fn byte_at(memory: Memory, string: Value, index: Int) -> u8 {
+  u8.wrap(memory.load(string.plus(index), 1).bits)
+}
+
+// Counts a string's bytes, with its final 0, but reads no more than `limit`.
+fn string_size(memory: Memory, string: Value, limit: Int? = none) -> Int {
+  var size = 1
+  while byte_at(memory, string, size - 1) != 0 and size != limit { size += 1 }
+  size
+}
+
+fn compare(memory: Memory, left: Value, right: Value) -> Int {
+  var index = 0
+  loop {
+    (first, second) = (byte_at(memory, left, index), byte_at(memory, right, index))
+    if first != second or first == 0 { return (Int(first) - Int(second)).sign() }
+    index += 1
+  }
+}
+
+fn check_copy(memory: Memory, to: Value, written: Int, from: Value, size: Int) {
   _ = memory.check(from, size)
-  _ = memory.check_write(to, size)
-  if from.bits < to.bits + size and to.bits < from.bits + size { fail Fault.overlap }
+  _ = memory.check_write(to, written)
+  if from.bits < to.bits + written and to.bits < from.bits + size { fail Fault.overlap }
+}
+
+fn copy_apart(edit memory: Memory, to: Value, from: Value, size: Int) {
+  check_copy(memory, to, size, from, size)
   memory.copy_bytes(to, from, size)
+}
+
+fn copy_string(edit memory: Memory, to: Value, from: Value) {
+  size = string_size(memory, from)
+  copy_apart(edit memory, to, from, size)
+}
+
+fn copy_padded(edit memory: Memory, to: Value, from: Value, count: Int) {
+  size = string_size(memory, from, limit: count)
+  check_copy(memory, to, count, from, size)
+  memory.copy_bytes(to, from, size)
+  if size < count { memory.fill(to.plus(size), count - size, 0) }
+}
+
+fn append(edit memory: Memory, to: Value, from: Value) {
+  size = string_size(memory, from)
+  end = to.plus(string_size(memory, to) - 1)
+  copy_apart(edit memory, end, from, size)
 }

@@ -150,3 +150,203 @@ test "a call that stops the program loses none of its arguments' blocks" {
   page = last_page("memcpy(malloc(1), malloc(2), 2);")
   expect page.contains("it reaches outside block #1") and not page.contains("Lost")
 }
+
+test "strcpy keeps to a struct's array, and writes nothing if it can't" {
+  source = """
+    struct Pupil \{ char name[4]; int age; };
+    int main(void) \{
+      struct Pupil *p = malloc(sizeof *p);
+      memset(p, 0, sizeof *p);
+      strcpy(p->name, "Anna");
+    }
+    """
+  expect runs.shown(source, from: 3) == """
+    Step 3, line 4: memset(p, 0, sizeof *p);
+
+    STACK                      HEAP
+    ┌ globals ───────────┐
+    │ string1[0]  65 'A' │
+    │ string1[1] 110 'n' │
+    │ string1[2] 110 'n' │   ┌►┌ #1 Pupil ────┐
+    │ string1[3]  97 'a' │   │ │*name[0]    0 │
+    │ string1[4]       0 │   │ │*name[1]    0 │
+    └──────────── 0x0100 ┘   │ │*name[2]    0 │
+    ┌ main ──────────────┐   │ │*name[3]    0 │
+    │ p           0x1000 ●───┘ │*age        0 │
+    └──────────── 0xfff4 ┘     └────── 0x1000 ┘
+
+    Step 4, line 5: strcpy(p->name, "Anna");
+
+    STACK                      HEAP
+    ┌ globals ───────────┐
+    │ string1[0]  65 'A' │
+    │ string1[1] 110 'n' │
+    │ string1[2] 110 'n' │   ┌►┌ #1 Pupil ────┐
+    │ string1[3]  97 'a' │   │ │ name[0]    0 │
+    │ string1[4]       0 │   │ │ name[1]    0 │
+    └──────────── 0x0100 ┘   │ │ name[2]    0 │
+    ┌ main ──────────────┐   │ │ name[3]    0 │
+    │ p           0x1000 ●───┘ │ age        0 │
+    └──────────── 0xfff4 ┘     └────── 0x1000 ┘
+
+      The program stops here: it reaches outside `name` in block #1, which has 4 bytes.
+    """
+}
+
+test "strings are copied, padded, joined, measured and compared" {
+  source = """
+    int main(void) \{
+      char word[5];
+      char *copy = strdup("ab");
+      strncpy(word, copy, 4);
+      size_t n = strlen(strcat(word, copy + 1));
+      printf("%zu %d %d", n, strcmp(word, copy), strcmp(copy, copy + 1));
+      strncpy(copy, word, 3);
+      n = strlen(copy);
+    }
+    """
+  expect runs.shown(source, from: 3) == """
+    Step 3, line 3: char *copy = strdup("ab");
+
+    STACK                     HEAP
+    ┌ globals ──────────┐
+    │ string1[0] 97 'a' │
+    │ string1[1] 98 'b' │
+    │ string1[2]      0 │     ┌ #1 char[3] ──┐
+    └─────────── 0x0100 ┘   ┌►│ [0]   97 'a' │
+    ┌ main ─────────────┐   │ │ [1]   98 'b' │
+    │ word[0]         ? │   │ │ [2]        0 │
+    │ word[1]         ? │   │ └ new ─ 0x1000 ┘
+    │ word[2]         ? │   │
+    │ word[3]         ? │   │
+    │ word[4]         ? │   │
+    │*copy       0x1000 ●───┘
+    │                   │
+    └─────────── 0xffe8 ┘
+
+      Allocated block #1: 3 bytes at 0x1000.
+
+    Step 4, line 4: strncpy(word, copy, 4);
+
+    STACK                     HEAP
+    ┌ globals ──────────┐
+    │ string1[0] 97 'a' │
+    │ string1[1] 98 'b' │
+    │ string1[2]      0 │     ┌ #1 char[3] ──┐
+    └─────────── 0x0100 ┘   ┌►│ [0]   97 'a' │
+    ┌ main ─────────────┐   │ │ [1]   98 'b' │
+    │*word[0]    97 'a' │   │ │ [2]        0 │
+    │*word[1]    98 'b' │   │ └────── 0x1000 ┘
+    │*word[2]         0 │   │
+    │*word[3]         0 │   │
+    │ word[4]         ? │   │
+    │ copy       0x1000 ●───┘
+    │                   │
+    └─────────── 0xffe8 ┘
+
+    Step 5, line 5: size_t n = strlen(strcat(word, copy + 1));
+
+    STACK                     HEAP
+    ┌ globals ──────────┐
+    │ string1[0] 97 'a' │
+    │ string1[1] 98 'b' │
+    │ string1[2]      0 │     ┌ #1 char[3] ──┐
+    └─────────── 0x0100 ┘   ┌►│ [0]   97 'a' │
+    ┌ main ─────────────┐   │ │ [1]   98 'b' │
+    │ word[0]    97 'a' │   │ │ [2]        0 │
+    │ word[1]    98 'b' │   │ └────── 0x1000 ┘
+    │*word[2]    98 'b' │   │
+    │ word[3]         0 │   │
+    │ word[4]         ? │   │
+    │ copy       0x1000 ●───┘
+    │*n               3 │
+    └─────────── 0xffe8 ┘
+
+    Step 6, line 6: printf("%zu %d %d", n, strcmp(word, copy), strcmp(copy, copy + 1));
+      Prints "3 1 -1".
+
+    Step 7, line 7: strncpy(copy, word, 3);
+
+    STACK                     HEAP
+    ┌ globals ──────────┐
+    │ string1[0] 97 'a' │
+    │ string1[1] 98 'b' │
+    │ string1[2]      0 │     ┌ #1 char[3] ──┐
+    └─────────── 0x0100 ┘   ┌►│ [0]   97 'a' │
+    ┌ main ─────────────┐   │ │ [1]   98 'b' │
+    │ word[0]    97 'a' │   │ │*[2]   98 'b' │
+    │ word[1]    98 'b' │   │ └────── 0x1000 ┘
+    │ word[2]    98 'b' │   │
+    │ word[3]         0 │   │
+    │ word[4]         ? │   │
+    │ copy       0x1000 ●───┘
+    │ n               3 │
+    └─────────── 0xffe8 ┘
+
+    Step 8, line 8: n = strlen(copy);
+
+    STACK                     HEAP
+    ┌ globals ──────────┐
+    │ string1[0] 97 'a' │
+    │ string1[1] 98 'b' │
+    │ string1[2]      0 │     ┌ #1 char[3] ──┐
+    └─────────── 0x0100 ┘   ┌►│ [0]   97 'a' │
+    ┌ main ─────────────┐   │ │ [1]   98 'b' │
+    │ word[0]    97 'a' │   │ │ [2]   98 'b' │
+    │ word[1]    98 'b' │   │ └────── 0x1000 ┘
+    │ word[2]    98 'b' │   │
+    │ word[3]         0 │   │
+    │ word[4]         ? │   │
+    │ copy       0x1000 ●───┘
+    │ n               3 │
+    └─────────── 0xffe8 ┘
+
+      The program stops here: it reaches outside block #1, which has 3 bytes.
+    """
+}
+
+test reason {
+  "strlen(s.name)"                 => "it reaches outside `s.name` in globals, which has 4 bytes"
+  "strlen(blank)"                  => "it reads a value that was never set, from `blank` in main"
+  "strdup(s.name)"                 => "it reaches outside `s.name` in globals, which has 4 bytes"
+  "strdup(NULL)"                   => "it follows a NULL pointer"
+  "strcmp(wild, NULL)"             => "it uses a wild pointer"
+  "strcmp(s.name, NULL)"           => "it follows a NULL pointer"
+  `strcmp(s.name, "Annb")`         => "it runs"
+  `strcmp("Anna", s.name)`         => "it reaches outside `s.name` in globals, which has 4 bytes"
+  "strcpy(NULL, blank)"            => "it reads a value that was never set, from `blank` in main"
+  `strcpy(blank, "abc")`           => "it runs"
+  `strcpy("ab", "c")`              => "it writes to a string literal"
+  `strcpy("ab", "cde")`            => "it reaches outside `string1` in globals, which has 3 bytes"
+  "strcpy(word + 2, word)"         => "it copies between places that overlap"
+  "strcpy(word + 3, word)"         => "it runs"
+  "strncpy(NULL, NULL, -1)"        => "its count is negative"
+  "strncpy(NULL, freed, 0)"        => "it runs"
+  "strncpy(word, s.name, 4)"       => "it runs"
+  "strncpy(word, s.name, 5)"       => "it reaches outside `s.name` in globals, which has 4 bytes"
+  "strncpy(blank, word, 5)"        => "it reaches outside `blank` in main, which has 4 bytes"
+  "strncpy(word, word + 4, 5)"     => "it copies between places that overlap"
+  "strncpy(word + 1, word, 1)"     => "it runs"
+  "strncpy(word + 3, word + 2, 3)" => "it runs"
+  "strcat(blank, wild)"            => "it uses a wild pointer"
+  "strcat(blank, word)"            => "it reads a value that was never set, from `blank` in main"
+  `strcat(word, "cde")`            => "it runs"
+  `strcat(word, "cdef")`           => "it reaches outside `word` in main, which has 6 bytes"
+  "strcat(word, word)"             => "it copies between places that overlap"
+  "strcat(word + 3, word)"         => "it runs"
+}
+
+test "strcmp compares bytes as 0 to 255, and gives -1, 0 or 1" {
+  calls = `strcmp("é", "z"), strcmp("a", "é"), strcmp("ab", "ab"), strcmp("a", "az")`
+  expect last_page("printf(\"%d %d %d %d\", {calls});").contains(`Prints "1 -1 0 -1".`)
+}
+
+test "strdup gives NULL if there's no room" {
+  page = last_page(`int *all = calloc(1, 45056); free(strdup("a")), free(all);`)
+  expect page.contains("There's no room for the block, so the result is NULL.")
+}
+
+test "a string's block is char, whatever it's converted to later" {
+  start = each(`strdup("abc")`, `strcpy(malloc(4), "abc")`, "strncpy(malloc(4), NULL, 0)")
+  expect last_page("void *v = {start}; int *p = v;").contains("┌ #1 char[4] ")
+}

@@ -186,6 +186,7 @@ test "printf refuses a conversion that it doesn't know" {
     == "printf only knows %d, %i, %zu, %x, %c, %s, %p and %%"
 }
 
+expect body_refusal("int n; strlen(&n);") == "expected `char*`, but this is `int*`"
 expect body_refusal(`printf("%d");`) == "expected `,`, but found `)`"
 
 expect printed(`size_t n = -1; printf("%zu %zuu", n, sizeof(size_t));`) == "-1 4u"

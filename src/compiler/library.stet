@@ -18,6 +18,13 @@ fn Compiler.library_name(edit self, name: Str) -> Operand {
       @emit(:free)
       Operand { type_id: types.void }
     }
+    "strdup" => {
+      string = @output.types.pointer_to(types.char)
+      @arguments([string])
+      @emit(:duplicate)
+      @emit(:convert(types.char))
+      Operand { type_id: string }
+    }
     "printf" => @printf()
     "assert" => @assertion()
     "exit" => {
@@ -41,9 +48,14 @@ fn Compiler.routine_call(edit self, routine: Routine) -> Operand {
 // Returns the types of a routine's result and parameters.
 fn Compiler.signature(edit self, routine: Routine) -> (TypeId, List<TypeId>) {
   any_pointer = @output.types.pointer_to(types.void)
+  string = @output.types.pointer_to(types.char)
   match routine {
     :memcpy | :memmove => (any_pointer, [any_pointer, any_pointer, types.int])
     :memset => (any_pointer, [any_pointer, types.int, types.int])
+    :strlen => (types.int, [string])
+    :strcmp => (types.int, [string, string])
+    :strcpy | :strcat => (string, [string, string])
+    :strncpy => (string, [string, string, types.int])
   }
 }
 
