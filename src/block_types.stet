@@ -1,5 +1,5 @@
 // The type that each heap block is drawn with: that of the first pointer, other than `void *`, that
-// its address is converted to while it lives.
+// its address is converted to while it lives. One from `realloc` begins with the old block's.
 //
 // That may come long after the block's box is first drawn. So an example is rehearsed to find the
 // types, and the runs that follow begin with them. What a program does never depends on them.
@@ -44,6 +44,12 @@ pub fn BlockTypes.convert(edit self, objects: Objects, pointer: Value, item: Typ
   if object.is_alive and object.role is :block(number) and not @items.has(number) {
     @items[number] = item
   }
+}
+
+// Returns the type that a pointer's block has been given, even if it has since been freed.
+pub fn BlockTypes.given_to(self, objects: Objects, pointer: Value) -> TypeId? {
+  :block(number) = objects.get(try pointer.object()).role else return none
+  @items.get(number)
 }
 
 // A block is plain bytes if it has no type, or if that's a struct that's never defined.

@@ -192,6 +192,7 @@ fn Machine.execute(edit self, example: Program, op: Op) {
     :call(function) => @call(example, function)
     :leave(has_result) => @leave(example, has_result)
     :allocate(is_zeroed) => @allocate(example, is_zeroed)
+    :reallocate => @reallocate(example)
     :duplicate => {
       @operands[last] = routines.duplicate(edit @memory, @top())
       if @top() == null { @remarks.push(:out_of_memory) }
@@ -273,13 +274,18 @@ fn Machine.leave(edit self, example: Program, has_result: Bool) {
   @next = return_to
 }
 
+// Returns the type that the next block will be drawn with.
+fn Machine.next_item(self, example: Program) -> types.TypeId {
+  @block_types.item(example.types, @memory.block_count + 1)
+}
+
 fn Machine.allocate(edit self, example: Program, is_zeroed: Bool) {
   size = @pop().bits
   count = @pop().bits
   block = if size < 0 or count < 0 {
     null
   } else {
-    @memory.allocate(@block_types.item(example.types, @memory.block_count + 1), count * size)
+    @memory.allocate(@next_item(example), count * size)
   }
 
   match block.object() {
@@ -288,6 +294,18 @@ fn Machine.allocate(edit self, example: Program, is_zeroed: Bool) {
   }
 
   @operands.push(block)
+}
+
+fn Machine.reallocate(edit self, example: Program) {
+  (pointer, size) = (@operands[@operands.size - 2], @top().bits)
+  moved = routines.reallocate(edit @memory, @next_item(example), pointer, size)
+  if @block_types.given_to(@memory.objects, pointer) is some(item) {
+    @block_types.convert(@memory.objects, moved, item)
+  }
+
+  only_frees = size == 0 and pointer != null
+  if moved == null and not only_frees { @remarks.push(:out_of_memory) }
+  @replace_arguments(2, moved)
 }
 
 fn Machine.print(edit self, pieces: [Piece]) {

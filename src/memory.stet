@@ -246,8 +246,16 @@ pub fn Memory.free(edit self, pointer: Value) {
     @only_differs_in(old self, pointer.bits, @objects.get(id).size)
   }
 
+  id = @check_free(pointer) else return
+  block = @objects.get(id)
+  @destroy(id)
+  @heap.release(block.address, room_for(block.size))
+}
+
+// Returns the block that freeing a pointer would end, or none if it's null.
+pub fn Memory.check_free(self, pointer: Value) -> ObjectId? {
   id = pointer.object() else {
-    if pointer.bits == 0 { return }
+    if pointer.bits == 0 { return none }
     fail Fault.wild_pointer
   }
 
@@ -255,8 +263,7 @@ pub fn Memory.free(edit self, pointer: Value) {
   if block.role is not :block(_) { fail Fault.not_on_heap(id) }
   if not block.is_alive { fail Fault.double_free(id) }
   if pointer.bits != block.address { fail Fault.not_at_start(id) }
-  @destroy(id)
-  @heap.release(block.address, room_for(block.size))
+  id
 }
 
 // Returns the object that holds the bytes, if the pointer may be used to reach them.

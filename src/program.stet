@@ -54,6 +54,7 @@ pub type Op =
   | call(function: Int)                   // arguments ->
   | leave(has_result: Bool)               // The result stays on the stack.
   | allocate(is_zeroed: Bool)             // count size -> pointer
+  | reallocate                            // pointer size -> pointer
   | duplicate                             // string -> pointer
   | free                                  // pointer ->
   | routine(Routine, count: Int)          // that many arguments -> result

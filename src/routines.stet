@@ -4,9 +4,9 @@
 // call that stops the program has changed nothing.
 import ./faults { Fault }
 import ./memory { Memory }
-import ./objects { Value }
+import ./objects { Value, pointer_into }
 import ./program { Routine }
-import ./types
+import ./types { TypeId }
 
 // The arguments and the result are C's.
 pub fn run(edit memory: Memory, routine: Routine, arguments: [Value]) -> Value {
@@ -27,6 +27,24 @@ pub fn run(edit memory: Memory, routine: Routine, arguments: [Value]) -> Value {
   }
 
   arguments[0]
+}
+
+// Moves a block to a new one of `item`s, even to shrink it, so that a stale pointer always shows.
+// Returns null if there's no room, or if a size of 0 has only freed it.
+pub fn reallocate(edit memory: Memory, item: TypeId, pointer: Value, size: Int) -> Value {
+  id = memory.check_free(pointer) else return memory.allocate(item, size)
+  if size == 0 {
+    memory.free(pointer)
+    return Value { bits: 0 }
+  }
+
+  moved = memory.allocate(item, size)
+  if moved.origin is none { return moved }
+
+  // The whole block moves, even if the pointer came from an array at its start.
+  memory.copy_bytes(moved, pointer_into(id, pointer.bits), min(size, memory.objects.get(id).size))
+  memory.free(pointer)
+  moved
 }
 
 // Returns a new block that has a copy of a string, or null if there's no room.

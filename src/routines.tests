@@ -82,11 +82,8 @@ test "memmove may overlap, and memcpy may not" {
     """
 }
 
-// Returns the last page before main returns, or that of the step that goes wrong.
 fn last_page(body: Str) -> Text {
-  shown = runs.shown("struct S \{ char name[4]; int age; }; int main() \{ {body} }")
-  shown.split_text("Step ").last_where(page => not page.contains("main returns"))
-    else panic("main is called")
+  runs.last_page("struct S \{ char name[4]; int age; };", body)
 }
 
 // Returns why a call stops the program. It may name any of these pointers.

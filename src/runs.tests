@@ -10,6 +10,13 @@ pub fn shown(source: Str, from: Int = 1, to: Int? = none) -> Text {
   (text.cut_text("don't meet.\n").1 else panic("the key comes first")).trim()
 }
 
+// Returns the last page before main returns, or that of the step that goes wrong.
+pub fn last_page(declarations: Str, body: Str) -> Text {
+  text = shown("{declarations} int main() \{ {body} }")
+  text.split_text("Step ").last_where(page => not page.contains("main returns"))
+    else panic("main is called")
+}
+
 // Returns each page that has a picture, of a program that has to run to its end or to a fault.
 pub fn drawn_pages(source: Str, width: Int) -> List<Text> {
   var pages = List<Text>()

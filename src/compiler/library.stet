@@ -18,11 +18,17 @@ fn Compiler.library_name(edit self, name: Str) -> Operand {
       @emit(:free)
       Operand { type_id: types.void }
     }
+    "realloc" => {
+      any_pointer = @output.types.pointer_to(types.void)
+      @arguments([any_pointer, types.int])
+      @emit(:reallocate)
+      Operand { type_id: any_pointer }
+    }
     "strdup" => {
       string = @output.types.pointer_to(types.char)
       @arguments([string])
       @emit(:duplicate)
-      @emit(:convert(types.char))
+      @emit(:convert(types.char))  // The block has its type before any cast can give it another.
       Operand { type_id: string }
     }
     "printf" => @printf()
