@@ -28,6 +28,7 @@ type Compiler {
   loops: List<Loop> = [],
   parameter_types: Map<Int, List<TypeId>> = Map(),  // By function.
   first_calls: Map<Int, Int> = Map(),  // The token at which each function is first called.
+  library_uses: Map<Text, Int> = Map(),  // The same for each of the library's names.
   function: Int = program.globals,  // The one that's being compiled.
   site: Int = 0,
   literal_count: Int = 0,

@@ -245,3 +245,23 @@ expect outcome(
 
 expect outcome(`int set(int *n) { return *n = 2; } int main() { int n; return n *= set(&n); }`)
   == "4"
+
+test "a program's own meaning for a library name is the one that counts" {
+  name = each("realloc", "memset", "strlen", "strdup", "exit", "assert", "EXIT_FAILURE", "size_t")
+  source = each(
+    `int $N(int n) { return n + 1; } int main() { return $N(6); }`,
+    `int $N(int); int main() { return $N(6); } int $N(int n) { return n + 1; }`,
+    `int $N = 7; int main() { return $N; }`,
+    `int f(int $N) { return $N; } int main() { return f(7); }`,
+    `typedef short $N; int main() { $N n = 7; return n; }`,
+    "#define $N 7\nint main() \{ return $N; }",
+  )
+  expect outcome(source.replace("$N", name)) == "7"
+}
+
+expect refusal(`int main() { strlen("a"); } int strlen(char *s) { return 7; }`)
+  == "1:14: `strlen` hasn't been declared"
+
+expect refusal(`void exit(int); int main() { exit(1); }`) == "1:30: `exit` has no body"
+expect outcome(`int main() { free(NULL); return 7; } void free(void *p) { 1 / 0; }`) == "7"
+expect outcome(`int f(int strlen) { return strlen; } int main() { return f(strlen("ab")); }`) == "2"

@@ -8,6 +8,7 @@ fn Compiler.whole_file(edit self) {
     if @eat("typedef") { @typedef() } else { @top_level_declaration() }
   }
 
+  @check_library_uses()
   for function, token in @first_calls {
     Function { name, entry, .. } = @output.functions[function]
     if entry is none { fail @error_at(token, "`{name}` has no body") }

@@ -1,7 +1,20 @@
 // Compiles the built-in functions and constants, whose names a program may also take for its own.
 part of compiler
 
+// These may be used above a program's own declaration of them, and are built in until then.
+const core_functions = "malloc calloc free printf"
+
+// Refuses a use of the library's name where the program's own, further down, was surely meant.
+fn Compiler.check_library_uses(self) {
+  for name, token in @library_uses {
+    if @look_up(name) is not none and not core_functions.words().has(name) {
+      fail @error_at(token, "`{name}` hasn't been declared")
+    }
+  }
+}
+
 fn Compiler.library_name(edit self, name: Str) -> Operand {
+  _ = @library_uses.get_or_insert(name, @at - 1)
   match name {
     "malloc" => {
       @emit(:push(1))
