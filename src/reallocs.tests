@@ -196,3 +196,9 @@ test titles {
   "int *p = malloc(0); void *v = realloc(p, 4);"                     => "int[0] int"
   "int *p = malloc(4); realloc(p, -1); void *v = malloc(4);"         => "int char[4]"
 }
+
+test "a block that's made and moved in one step is noted, and never drawn" {
+  page = last_page(`char *s = realloc(realloc(strdup("a"), 9), 1);`)
+  expect page.count("┌ #") == 1 and page.contains("┌ #3 char ") and page.contains(" 97 'a' │")
+  expect page.count("Allocated") == 3 and page.count("Freed") == 2 and not page.contains("Lost")
+}

@@ -92,6 +92,35 @@ END
 tallest=$(awk '/HEAP$/ { top = NR } /┘/ && NR - top >= most { most = NR - top + 1 } END { print most }' out)
 [ "$tallest" -le 80 ] || { echo "a picture has $tallest lines"; exit 1; }
 
+# The largest strings go through every routine.
+cat > strings.c <<'END'
+int main() {
+  char *a = malloc(22528), *b;
+  memset(a, 'x', 22527), a[22527] = 0;
+  b = strdup(a);
+  strcat(strncpy(b, "y", 22528), a + 1);
+  memmove(b + 1, b, 22526);
+  strcpy(a, b), memcpy(b, a, 22528);
+  assert(strlen(b) == 22527 && strcmp(a, b) == 0);
+  free(b), b = realloc(a, 22528), exit(0);
+}
+END
+show_last_step strings.c
+expect_count 3 "121 'y'"  # One is the literal's.
+expect_count 22525 "120 'x'"
+
+# The largest block that can move is full of pointers to itself.
+cat > moved.c <<'END'
+void **all;
+int main() {
+  all = malloc(22528);
+  for (int i = 0; i < 5632; i++) all[i] = all + i;
+  all = realloc(all, 22528);
+}
+END
+show_last_step moved.c
+expect_count 5632 'is dangling'
+
 # Recursion without an end fills the stack.
 echo 'int f(int n, int *up) { return f(n + 1, &n); } int main() { f(0, NULL); }' > deep.c
 code=0
