@@ -78,6 +78,7 @@ const swaps: List<List<Text>> = [
   [";", "; break;", "; continue;", "; return 0;", "; \{ int z; }", ""],
   ["next", "value", "prev", "name", "left", "right", "key", "first", "last"],
   ["head", "node", "link", "rest", "done", "tree", "root", "pupil", "old", "new", "size", "i", "p"],
+  ["malloc", "free", "strlen", "strdup", "exit", "assert"],
   ["(", "( (void *)", "( (char *)", "( &", "( sizeof", "( 1 ? 0 :", ")", "[", "\{"],
 ]
 
