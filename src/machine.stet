@@ -297,6 +297,8 @@ fn Machine.allocate(edit self, example: Program, is_zeroed: Bool) {
 }
 
 fn Machine.reallocate(edit self, example: Program) {
+  claim if fails { identical(self, old self) }
+
   (pointer, size) = (@operands[@operands.size - 2], @top().bits)
   moved = routines.reallocate(edit @memory, @next_item(example), pointer, size)
   if @block_types.given_to(@memory.objects, pointer) is some(item) {

@@ -69,11 +69,11 @@ spec fn is_in_its_area(object: Object, heap: Spans) -> Bool {
 }
 
 // All that's known about one byte.
-spec fn Memory.byte(self, at: Int) -> (u8, Bool, Origin?)? {
+pub spec fn Memory.byte(self, at: Int) -> (u8, Bool, Origin?)? {
   if 0 <= at < memory_size { (@bytes[at], @is_set[at], @origins[at]) } else { none }
 }
 
-spec fn Memory.only_differs_in(self, earlier: Memory, address: Int, size: Int) -> Bool {
+pub spec fn Memory.only_differs_in(self, earlier: Memory, address: Int, size: Int) -> Bool {
   every at in 0..memory_size {
     address <= at < address + size or @byte(at) == earlier.byte(at)
   }
@@ -189,6 +189,10 @@ pub fn Memory.pop_frame(edit self, frame: ObjectId) {
 
 fn room_for(size: Int) -> Int { max(size, 1).round_up(block_align) }
 
+pub spec fn Memory.has_room(self, size: Int) -> Bool {
+  0 <= size <= memory_size and @heap.has_room((max(size, 1) + 7) / 8 * 8)
+}
+
 // Returns null if there's no room. The lowest free address is used, so a student soon sees reuse.
 pub fn Memory.allocate(edit self, item: TypeId, size: Int) -> Value {
   // The result is null, or points to the start of a new block of that size.
@@ -202,8 +206,7 @@ pub fn Memory.allocate(edit self, item: TypeId, size: Int) -> Value {
   }
 
   // It's only null if there's no room.
-  claim (result.origin is not none)
-    == (0 <= size <= memory_size and (old @heap).has_room(room_for(size)))
+  claim (result.origin is not none) == (old self).has_room(size)
 
   // The block overlaps no object that's alive.
   claim every other in old @objects.all {
@@ -214,7 +217,7 @@ pub fn Memory.allocate(edit self, item: TypeId, size: Int) -> Value {
 
   // It has no values yet, and no other byte changes.
   claim if result.origin is not none {
-    every at in result.bits..result.bits + size { not @has_values(at, 1) }
+    every at in result.bits..result.bits + size { @byte(at) is some((_, false, _)) }
   }
 
   claim @only_differs_in(old self, result.bits, if result.origin is none { 0 } else { size })
@@ -280,7 +283,7 @@ pub fn Memory.check(self, pointer: Value, size: Int) -> ObjectId {
   }
 }
 
-spec fn can_write(all: [Object], pointer: Value, size: Int) -> Bool {
+pub spec fn can_write(all: [Object], pointer: Value, size: Int) -> Bool {
   can_reach(all, pointer, size) and pointer.object() is some(id) and not all[Int(id)].is_read_only
 }
 
@@ -390,6 +393,16 @@ pub fn Memory.copy_bytes(edit self, to: Value, from: Value, size: Int) {
 
 // Sets each byte to a plain number, which is no part of any pointer.
 pub fn Memory.fill(edit self, to: Value, size: Int, byte: u8) {
+  require size >= 0
+  claim succeeds == can_write(old @objects.all, to, size)
+  claim if fails { identical(self, old self) }
+  claim @only_differs_in(old self, to.bits, size) and @objects.all == old @objects.all
+  claim if to.object() is some(id) { @has_noted_links(old self, id) }
+  claim if succeeds and to.object() is some(id) { @journal.last() == :wrote(id, to.bits, size) }
+  claim if succeeds {
+    every at in to.bits..to.bits + size { @byte(at) == (byte, true, none) }
+  }
+
   id = @check_write(to, size)
   @bytes[to.bits..to.bits + size].fill(byte)
   @is_set[to.bits..to.bits + size].fill(true)
