@@ -37,6 +37,27 @@ A pointer to freed memory stays marked, even when a new block has the same addre
       Allocated block #2: 4 bytes at 0x1000.
       ✗ `old` in main is dangling: it pointed to block #1, which was freed.
 
+An array that grows by `realloc` moves, and leaves any pointer to its old block dangling:
+
+    ./memdraw examples/grow.c --from 17 --to 17
+
+    Step 17, line 12: int *bigger = realloc(items, room * sizeof(int));
+
+    STACK                  HEAP
+    ┌ main ─────────┐
+    │ room        4 │
+    │*items  0x1000 ✗
+    │ n           2 │      ┌ #2 int[4] ───┐
+    │*bigger 0x1008 ●─────►│ [0]       10 │
+    └─────── 0xffe8 ┘      │ [1]       20 │
+                           │ [2]        ? │
+                           │ [3]        ? │
+                           └ new ─ 0x1008 ┘
+
+      Allocated block #2: 16 bytes at 0x1008.
+      Freed block #1.
+      ✗ `items` in main is dangling: it pointed to block #1, which was freed.
+
 ## Running it
     ./memdraw examples/tree.c              # every step
     ./memdraw examples/tree.c --pause      # one step at a time, on a clear screen
@@ -44,8 +65,8 @@ A pointer to freed memory stays marked, even when a new block has the same addre
 
 Every picture fits `--width` if the run's widest frame and widest block do, with 4 columns between
 them. `--max-steps` stops a program that runs on, after 10,000 steps by default. The exit code is 0
-if the program ran to its end, 1 if it went wrong or was stopped, 2 if it or an option was refused,
-and 3 if output was lost.
+if the program ran to its end or called `exit`, 1 if it went wrong or was stopped, 2 if it or an
+option was refused, and 3 if output was lost.
 
 | Mark | Meaning |
 |-|-|
@@ -75,11 +96,31 @@ byte, however large its block is.
 
 - **It has** `char`, `short`, `int`, `void`, pointers, arrays, structs, globals, functions, C's
   operators, casts, `sizeof`, `if`, `while`, `do`, `for`, `break`, `continue`, initializer lists,
-  strings, `#define NAME NUMBER`, `malloc`, `calloc`, `free` and a simple `printf`.
+  strings, `#define NAME NUMBER`, and the library below.
 - **It lacks** other number types, unions, enums, `switch`, `goto`, function pointers, returning a
   struct, casting a number to a pointer, and the rest of the library.
 - **The machine** is little-endian, with 4-byte ints and pointers. Its 64 KiB hold globals from
   0x0100, the heap from 0x1000, and a 16 KiB stack that grows down from the top.
+
+### The library
+These have C's arguments and results. A call is a part of its statement's step, with no frame. It
+keeps to its pointer's object or array, and if it stops the program, it has changed nothing. A
+program that defines one of these names gets its own.
+
+| Name | On this machine |
+|-|-|
+| `malloc`, `calloc`, `free` | With no room, the result is NULL. |
+| `realloc` | It always moves the block, even to shrink it, so a stale pointer always shows. **A real `realloc` may not move it.** The new block has the old one's type, if that had one, and any added bytes have no value. `realloc(NULL, n)` is `malloc(n)`, and otherwise a size of 0 frees the block and gives NULL. |
+| `memcpy`, `memmove`, `memset` | A copy, `realloc`'s too, is like a struct assignment: a pointer stays good, stray or dangling, and a byte with no value stays without one. A pointer that's filled with zeros is NULL. They give no block a type. |
+| `strlen`, `strcpy`, `strncpy`, `strcat`, `strcmp`, `strdup` | They convert their strings to `char *`. A missing final 0, or a byte with no value, stops the program. `strcmp` gives -1, 0 or 1. `strncpy` pads with zeros, but adds no final 0 of its own. `strdup`'s block is `char`. |
+| `printf` | It knows `%d`, `%i`, `%zu`, `%x`, `%c`, `%s`, `%p` and `%%`. |
+| `exit`, `EXIT_SUCCESS`, `EXIT_FAILURE` | The run ends with its frames in place, so that loses no block. The constants are 0 and 1. |
+| `assert` | It stops the program if its test is false. |
+| `size_t` | It's another name for `int`, so **it's signed,** unlike C's. `%zu` prints as `%d` does. |
+
+In a memory routine or `strncpy`, a count of 0 touches nothing, whatever the pointers are, and a
+negative one stops the program. So does a `memcpy`, `strcpy`, `strncpy` or `strcat` between places
+that overlap.
 
 ## How it works
 src/compiler turns the example into instructions for src/machine.stet, whose memory keeps a journal
@@ -118,11 +159,27 @@ object and array as it passes through an expression, which assignments count as 
 room is used again, and that every conversion is recorded and its type reaches the block's
 allocation.
 
+**The library** (routines.stet)
+- A `realloc`, or a memory or string routine, that stops the program has written nothing, and has
+  made or freed no block.
+- `realloc` stops exactly for a pointer that `free` refuses. It makes a new block whenever one is
+  asked for and there's room, and then the old one dies, so every pointer to it dangles. The new one
+  has the bytes that fit, just as they were, and the rest have no value. No other object dies, and
+  with no room, nothing changes.
+- `memcpy`, `memmove`, `memset`, `strcpy`, `strncpy` and `strcat` change no byte that the program
+  couldn't write through their first argument. `strlen` and `strcmp` change none.
+- `memcpy` and `memmove` stop exactly if their count is negative, or if it's positive and they can't
+  read the source or write the target, or `memcpy`'s two places overlap. Otherwise they copy each
+  byte as it was.
+
+*Only tested:* what `memset` and the string routines read, write and give, and when they stop; which
+reason is given; the types of the blocks from `realloc` and `strdup`; and `exit` and `assert`.
+
 **Lost blocks** (reach.stet)
 - After each step, a block counts as lost exactly when no chain of pointers leads to it from a
   variable or an unfinished expression. A step marks just the blocks that it loses.
-- The search learns of pointers from memory's journal. A write, a copy or the end of an object
-  records there just the pointers that it makes and ends.
+- The search learns of pointers from memory's journal. A write, a copy, a fill or the end of an
+  object records there just the pointers that it makes and ends.
 
 *Only tested:* that every `malloc` and `free` reaches the journal, that the search reads all of it,
 and that an unfinished expression's pointers are known.
@@ -169,6 +226,9 @@ the right values, arrows, and marks for changed, dangling and lost.
   so loops and recursion are tested by examples.
 - Some convert their blocks late, and have to give the same pictures as with each cast at its
   allocation.
+- Some call the library, and have to give the same pictures as with each call written out.
+- Some call the memory and string routines with any offsets and counts, and their bytes, results
+  and reasons for stopping are checked.
 
 Other random tests copy pointers byte by byte, write single bytes, copy bytes that have no value,
 follow NULL and overwritten pointers, put calls in compound assignments, and reach past the ends of
