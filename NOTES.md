@@ -1,9 +1,15 @@
 # Notes
 
 ## Open questions
-1. Should `realloc(p->name, n)` stop, if `name` is an array at the start of the block? Every call
-   keeps to its pointer's array, but `realloc` takes what `free` does, and C allows it. For now it
-   moves the whole block: the pointer only says which block is meant, so rule 8 doesn't apply.
+The ticket for `--fold` clashes with rules 2 and 5 in three places. In each, the rule is kept.
+1. May a box change its size as its stretches split and join? The ticket lays a box out with only
+   the rows that are shown, but rule 2 fixes its size. For now an array has as many rows as it ever
+   shows at once, and the spare ones are blank. Folding only the items that stay equal all their
+   life would leave no blanks, but an array that's cleared by a loop would then never fold.
+2. May an arrow end at a stretch that only contains its item? For now that item has its own row,
+   unless it's the array's first, since `[0..99]` doesn't say where the pointer points (rule 5).
+3. May a stretch have `*` if only some of its items changed? For now the changed items are folded
+   apart from the others for that step, so that the mark says which they are (rule 5).
 
 ## Rules that must always hold
 1. An object is drawn once, however many pointers reach it.
@@ -20,6 +26,8 @@
 10. A library call that stops the program has written nothing, and has made or freed no block.
 11. Once `realloc` has moved a block, every pointer to the old one is dangling, even one inside the
     new block.
+12. With `--fold`, each item of an array is in exactly one row.
+13. Folding changes nothing in a run without `--fold`.
 
 ## Other rules
 - A box is placed for the list or tree that it will join later. So a picture may have gaps where
@@ -39,9 +47,9 @@
   another type. If the struct is dead or out of bounds, the reason names what the struct has left.
   But in a block that's too small for its struct, an array that fits is still named for an overrun
   that stays in the block.
-- `free`, `realloc`, comparison and subtraction take no notice of which array a pointer belongs to.
-  A pointer that's put together from the bytes of two is wild, unless they share their object and
-  array.
+- `free`, `realloc`, comparison and subtraction take no notice of which array a pointer belongs to,
+  so `realloc(p->name, n)` moves the whole block if `name` is at its start. A pointer that's put
+  together from the bytes of two is wild, unless they share their object and array.
 - A `char` with no value, padding included, may be assigned to a `char` or initialize one, if the
   assignment's own value is dropped. The target then has no value, which is a change if it had one.
   A cast, `?:` or comma on the way is a use, and so is passing or returning it.
@@ -87,7 +95,13 @@
   that are free, even above its parent. That never happens to a program that allocates nothing after
   its first `free`.
 - An arrow may move to let in a new box or a link between neighbors. One that would span more than
-  200 rows, or is hemmed in, is shown as `○` until its pointer changes.
+  200 rows, or is hemmed in, is shown as `○` until its pointer changes, or folding moves either end.
+- With `--fold`, only the rows inside an array ever move. Its spare rows come at its end, and an
+  array of arrays or of structs shares them among its items. A row isn't marked just for moving.
+- Items that have the same few bytes set, such as `0x??????01`, fold as `?` does. A dangling or stray
+  pointer holds an address, so it doesn't fold. Nor do a block's spare bytes, which aren't an array.
+- A folded array that's out of scope keeps its rows, blank. One that never comes into scope has as
+  many as if its items were all equal.
 - A name of more than 40 characters loses its middle in a box.
 - `sizeof` gives an `int`.
 - `const` and `#include` are accepted and ignored, and so is `static` outside a function. Source
