@@ -25,7 +25,13 @@ pub data Description {
 }
 
 // One number or pointer inside a value. It's drawn as a row of a box.
-pub data Cell { label: Text, type_id: TypeId, offset: Int }
+pub data Cell {
+  label: Text,
+  type_id: TypeId,
+  offset: Int,
+  index: Int? = none,  // Its index, if it's an array's item itself, and not just a field of one.
+  array: Int? = none,  // The offset of the outermost array that it's inside.
+}
 
 pub type Problem = too_large | no_size
 
@@ -145,12 +151,13 @@ pub fn Types.cells(self, whole: Cell) -> List<Cell> {
 
 fn Types.item_of(self, array: Cell, item: TypeId, index: Int) -> Cell {
   offset = array.offset + index * @size(item)
-  Cell { label: "{array.label}[{index}]", type_id: item, offset }
+  outermost = array.array else array.offset
+  Cell { label: "{array.label}[{index}]", type_id: item, offset, index, array: outermost }
 }
 
 fn field_of(record: Cell, field: Field) -> Cell {
   label = if record.label.is_empty() { field.name } else { "{record.label}.{field.name}" }
-  Cell { label, type_id: field.type_id, offset: record.offset + field.offset }
+  Cell { label, type_id: field.type_id, offset: record.offset + field.offset, array: record.array }
 }
 
 // Returns the label of the field with this type and offset, at any depth in a value.
@@ -172,8 +179,9 @@ pub fn Types.field_label(self, whole: Cell, type_id: TypeId, offset: Int) -> Tex
 
 // Returns one of the items of a heap block of this size.
 pub fn Types.block_item(self, item: TypeId, size: Int, index: Int) -> Cell {
-  label: Text = if size <= @size(item) { "" } else { "[{index}]" }
-  Cell { label, type_id: item, offset: index * @size(item) }
+  offset = index * @size(item)
+  if size <= @size(item) { return Cell { label: "", type_id: item, offset } }
+  Cell { label: "[{index}]", type_id: item, offset, index, array: 0 }
 }
 
 // Describes a heap block that's used as one or more items. Where the program asked for the wrong

@@ -30,6 +30,19 @@ test "a block of the wrong size shows only what it holds" {
   expect types.block_cells(int, 0).is_empty()
 }
 
+test "a cell knows its index, and the outermost array that it's in" {
+  var types = Types.new()
+  row = types.array_of(int, 2)
+  grid = types.array_of(row, 2)
+  board = types.record("Board", [("turn", int), ("grid", grid)])
+  expect types.block_cells(board, 20).map(cell => (cell.index, cell.array))
+    == [(none, none), (0, 4), (1, 4), (0, 4), (1, 4)]
+  expect types.block_cells(board, 40)[5..7].map(cell => (cell.index, cell.array))
+    == [(none, 0), (0, 0)]
+  expect types.block_cells(int, 9).map(cell => (cell.index, cell.array))
+    == [(0, 0), (1, 0), (none, none)]
+}
+
 test "a type has one id and a readable name" {
   var types = Types.new()
   text = types.pointer_to(char)
