@@ -27,7 +27,12 @@ fn block_type(example: Program, block: Object) -> Text {
   "{name}, {block.size.with_noun("byte", "bytes")}"
 }
 
-pub fn label(row: Row) -> Text { shorten(row.cell.label) }
+// A row that's out of scope is blank, so its box needs no room for a range.
+pub fn label(row: Row) -> Text {
+  if row.item_count == 1 or not row.is_in_scope { return shorten(row.cell.label) }
+  index = row.cell.index else panic("only an array's items are folded")
+  shorten("{row.cell.label.trim_suffix("]")}..{index + row.item_count - 1}]")
+}
 
 // Returns the width of a box that fits a title, with its corners and an address along the bottom.
 pub fn title_width(text: Str) -> Int { max(text.size + 4, "+ LOST  0x0000 +".size) }

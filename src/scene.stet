@@ -13,7 +13,12 @@ import ./types { Cell, TypeId }
 pub data Card { rows: List<Row>, is_lost: Bool = false }
 
 // The cell's offset is from the start of the card's object.
-pub data Row { cell: Cell, is_in_scope: Bool, reading: Reading = :out_of_scope }
+pub data Row {
+  cell: Cell,
+  is_in_scope: Bool,
+  reading: Reading = :out_of_scope,
+  item_count: Int = 1,  // A folded row stands for the items after its own too.
+}
 
 pub data Spot { card: ObjectId, row: Int }
 
