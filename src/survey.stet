@@ -1,12 +1,15 @@
 // Runs an example without drawing it, to learn each box's type, size, life and links. A box can't
 // move, so its place has to suit the list or tree that it will join later.
 import ./block_types { BlockTypes }
+import ./folds { Folds }
 import ./labels
 import ./machine { Machine }
 import ./memory { Memory }
 import ./objects { Object, ObjectId }
 import ./program { Program }
 import ./scene { Scene, Spot, Update }
+
+const borders = 2  // The lines of a box that has no rows.
 
 // The steps from `start` up to, but not including, `end`.
 pub data Period { start: Int, end: Int }
@@ -25,6 +28,7 @@ pub data Subject {
   object: Object,
   width: Int,
   height: Int,
+  row_count: Int,  // Before any folding.
   life: Period,
   caller: Int?,  // The frame above this one, if this is a frame.
 }
@@ -42,6 +46,8 @@ pub data Survey {
   links: List<Link> = [],        // If the same link is made many times, only the fullest is kept.
   most_to_stack: Int = 0,        // The most arrows from frames to frames at one time.
   most_to_heap: Int = 0,         // The same, from frames to blocks.
+  // If arrays are folded, the most lines that each section of each card ever has.
+  rooms: Map<ObjectId, List<Int>> = Map(),
 }
 
 type Arrow { to: Int, start: Int }
@@ -59,16 +65,22 @@ type Surveyor {
   peaks: List<Census> = [],  // The steps that no later step has been fuller than.
 }
 
-pub fn survey(example: Program, max_steps: Int) -> Survey {
+pub fn survey(example: Program, max_steps: Int, is_folded: Bool = false) -> Survey {
   var surveyor = Surveyor {
     found: Survey { block_types: block_types.rehearse(example, max_steps) },
   }
 
   var machine = Machine.new(example, surveyor.found.block_types), scene = Scene.new()
+  var folds = Folds.new()
   while not machine.is_finished(example) and machine.step_count < max_steps {
     step = machine.step(example)
     update = scene.update(example, machine.memory, step)
     surveyor.follow(example, machine.memory, scene, update, step.number)
+    if is_folded {
+      surveyor.fit_lines(scene, update, edit folds)
+    } else {
+      surveyor.fit_rows(scene, update)
+    }
   }
 
   for id, _ in scene.cards { surveyor.close(id, machine.step_count + 1) }
@@ -97,6 +109,35 @@ fn Surveyor.follow(
   @peaks.push(Census { step, fullness })
 }
 
+// Makes each box large enough for its rows.
+fn Surveyor.fit_rows(edit self, scene: Scene, update: Update) {
+  for id in update.opened {
+    edit subject = @found.subjects[@indexes[id]]
+    subject.height += subject.row_count
+    for row in scene.cards[id].rows { subject.widen(row) }
+  }
+
+  for spot in update.changed { @found.subjects[@indexes[spot.card]].widen(scene.row(spot)) }
+}
+
+// Makes each box large enough for its folded rows. It can't change its size later, so a section has
+// room for the most that it ever shows.
+fn Surveyor.fit_lines(edit self, scene: Scene, update: Update, edit folds: Folds) {
+  lines = folds.update(scene, update)
+  for id in update.opened { @found.rooms[id] = List.filled(folds.section_count(id), 0) }
+  for line in lines {
+    row = folds.row(scene, line) else continue
+    edit subject = @found.subjects[@indexes[line.card]]
+    edit room = @found.rooms[line.card][line.section]
+    added = max(line.index + 1 - room, 0)
+    room += added
+    subject.height += added
+    subject.widen(row)
+  }
+}
+
+fn Subject.widen(edit self, row: scene.Row) { @width = max(@width, labels.row_width(row)) }
+
 pub fn Subject.is_block(self) -> Bool { @object.role is :block(_) }
 
 fn Surveyor.open(
@@ -107,13 +148,20 @@ fn Surveyor.open(
   card: scene.Card,
   step: Int,
 ) {
-  var width = labels.title_width(labels.title(example, object))
-  for row in card.rows { width = max(width, labels.row_width(row)) }
-
+  width = labels.title_width(labels.title(example, object))
   index = @found.subjects.size
   caller = if object.role is :frame(_) { @frames.last() } else { none }
   life = Period { start: step, end: step }
-  @found.subjects.push(Subject { id, object, width, height: card.rows.size + 2, life, caller })
+  @found.subjects.push(Subject {
+    id,
+    object,
+    width,
+    height: borders,
+    row_count: card.rows.size,
+    life,
+    caller,
+  })
+
   @indexes[id] = index
   if object.role is :frame(_) { @frames.push(index) } else { @blocks += 1 }
 }
@@ -121,14 +169,13 @@ fn Surveyor.open(
 fn Surveyor.close(edit self, id: ObjectId, step: Int) {
   index = @indexes.swap_remove(id) else panic("a card is opened before it's closed")
   @found.subjects[index].life.end = step
-  for row in 0..@found.subjects[index].height - 2 { @end_arrow(index, row, step) }
+  for row in 0..@found.subjects[index].row_count { @end_arrow(index, row, step) }
   if @found.subjects[index].is_block() { @blocks -= 1 } else { _ = @frames.pop() }
 }
 
 fn Surveyor.change(edit self, scene: Scene, spot: Spot, step: Int) {
   index = @indexes[spot.card]
   row = scene.row(spot)
-  @found.subjects[index].width = max(@found.subjects[index].width, labels.row_width(row))
   @end_arrow(index, spot.row, step)
   if row.reading is :arrow(_, _, target) {
     to = @indexes[target.card]

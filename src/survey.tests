@@ -48,3 +48,20 @@ test "it stops at the last step that's allowed" {
   found = survey(compiler.compile(`int main() { for (;;) malloc(1); }`), 7)
   expect found.subjects.map(subject => subject.life.end) == [8, 8, 8, 8]
 }
+
+test "a folded box has room for the most rows that each array shows, and for the widest" {
+  folding = `int main() { int numbers[100] = {0}, n; numbers[50] = 1; numbers[50] = 0; }`
+  found = survey(compiler.compile(folding), 100, is_folded: true)
+  main = found.subjects[0]
+  expect found.rooms[main.id] == [3, 1] and main.height == 6
+  expect main.width == "| numbers[51..99] 0 |".size
+}
+
+test "folding leaves the links as they are" {
+  example = compiler.compile("""
+    struct N \{ char name[32]; struct N *next; };
+    int main() \{ struct N *n = malloc(sizeof *n); n->next = n; free(n); }
+    """)
+  links = survey(example, 100, is_folded: true).links
+  expect links.size == 1 and links == survey(example, 100).links
+}
