@@ -8,7 +8,7 @@ import ./layout { Plan, Rect }
 import ./machine { address_text }
 import ./objects { ObjectId, Objects }
 import ./program { Program }
-import ./scene { Scene, Spot, Update }
+import ./scene { Card, Row, Spot, Update }
 import ./wires { Terminal, Wire, Wires }
 
 // A link that's longer than this has to wind anyway, and takes the paths that are left.
@@ -29,8 +29,10 @@ pub type Diagram {
   claim every card, box in @canvas.boxes { @plan.places.get(card) == box }
   claim every method { identical(@plan, old @plan) }
 
-// What the diagram reads in order to draw.
-pub data Sources { example: read Program, objects: read Objects, scene: read Scene }
+// What the diagram reads in order to draw. Each row of a card is a line of its box.
+pub data Sources { example: read Program, objects: read Objects, cards: read Map<ObjectId, Card> }
+
+pub fn Sources.row(self, spot: Spot) -> read Row { @cards[spot.card].rows[spot.row] }
 
 pub fn Diagram.new(take plan: Plan) -> Diagram {
   Diagram { canvas: Canvas.new(plan.width, plan.height), wires: Wires.new(plan), plan }
@@ -59,7 +61,7 @@ pub fn Diagram.apply(edit self, sources: Sources, update: Update) {
       or update.opened.has(spot.card)
       or update.lost.has(spot.card)
       or (old @marked).has(spot)
-      or may_move(old @nets, sources.scene, update, spot)
+      or may_move(old @nets, sources.cards, update, spot)
   }
 
   claim before Diagram.draw_borders(_, _, card) {
@@ -68,8 +70,7 @@ pub fn Diagram.apply(edit self, sources: Sources, update: Update) {
 
   // Every row that has changed or has a mark to lose is drawn, if its box is still there.
   claim every spot: Spot {
-    if sources.scene.cards.has(spot.card)
-        and (update.changed.has(spot) or (old @marked).has(spot)) {
+    if sources.cards.has(spot.card) and (update.changed.has(spot) or (old @marked).has(spot)) {
       any Diagram.draw_row(_, _, drawn) returned _ { drawn == spot }
     }
   }
@@ -87,7 +88,7 @@ pub fn Diagram.apply(edit self, sources: Sources, update: Update) {
     invariant every spot in old @marked { rows.has(spot) }
 
     borders.add(card)
-    add_rows(edit rows, card, sources.scene.cards[card].rows.size)
+    add_rows(edit rows, card, sources.cards[card].rows.size)
   }
 
   // So far there are only the rows of whole boxes, and those with a mark to lose.
@@ -103,17 +104,17 @@ pub fn Diagram.apply(edit self, sources: Sources, update: Update) {
   }
 
   for card in borders {
-    if sources.scene.cards.has(card) { @draw_borders(sources, card) }
+    if sources.cards.has(card) { @draw_borders(sources, card) }
   }
 
   for spot in rows {
     invariant every other in rows {
-      if sources.scene.cards.has(other.card) and not _rest.has(other) {
+      if sources.cards.has(other.card) and not _rest.has(other) {
         any Diagram.draw_row(_, _, drawn) returned _ { drawn == other }
       }
     }
 
-    if sources.scene.cards.has(spot.card) { @draw_row(sources.scene, spot) }
+    if sources.cards.has(spot.card) { @draw_row(sources, spot) }
   }
 }
 
@@ -131,7 +132,7 @@ fn Diagram.clear_the_way(edit self, sources: Sources, update: Update) -> Set<Spo
   claim @has_marks_of(old self) and @has_boxes_after(old self, update.opened, update.closed)
   claim every spot in update.changed { result.has(spot) }
   claim every spot in result {
-    update.changed.has(spot) or may_move(old @nets, sources.scene, update, spot)
+    update.changed.has(spot) or may_move(old @nets, sources.cards, update, spot)
   }
 
   var pointers = Set.of(update.changed)
@@ -151,7 +152,7 @@ fn Diagram.clear_the_way(edit self, sources: Sources, update: Update) -> Set<Spo
     // Any row that's added had an arrow before the step.
     invariant only_shrank(@nets, old @nets)
     invariant every spot in pointers {
-      update.changed.has(spot) or may_move(old @nets, sources.scene, update, spot)
+      update.changed.has(spot) or may_move(old @nets, sources.cards, update, spot)
     }
 
     pointers.add_all(@make_way(card))
@@ -163,7 +164,7 @@ fn Diagram.clear_the_way(edit self, sources: Sources, update: Update) -> Set<Spo
 
     // The same goes for these.
     invariant every other in pointers {
-      update.changed.has(other) or may_move(old @nets, sources.scene, update, other)
+      update.changed.has(other) or may_move(old @nets, sources.cards, update, other)
     }
 
     pointers.add_all(@claim_right_of_way(sources, spot))
@@ -211,7 +212,7 @@ fn Diagram.precedence(self, sources: Sources, spot: Spot) -> (Bool, Int) {
 fn Diagram.claim_right_of_way(edit self, sources: Sources, spot: Spot) -> Set<Spot> {
   claim only_shrank(@nets, old @nets)
   claim every other in result {
-    is_in_a_net(old @nets, other) and shows_arrow(sources.scene, spot)
+    is_in_a_net(old @nets, other) and shows_arrow(sources.cards, spot)
   }
 
   var displaced = Set<Spot>()
@@ -243,21 +244,21 @@ fn Diagram.connect(edit self, sources: Sources, spot: Spot) {
       and @wires.connect(edit @canvas, from, to) is some(wire) {
     @arrows[spot] = wire
     @nets.get_or_insert(wire.net, Set()).add(spot)
-  } else if sign_for(sources.scene.row(spot).reading, has_arrow: false) is not none {
+  } else if sign_for(sources.row(spot).reading, has_arrow: false) is not none {
     @flagged.add(spot)
   }
 }
 
 // Returns where a row's arrow starts and ends, if it has one.
 fn Diagram.ends(self, sources: Sources, spot: Spot) -> (Terminal, Terminal)? {
-  :arrow(_, _, target) = sources.scene.row(spot).reading else return none
+  :arrow(_, _, target) = sources.row(spot).reading else return none
   (@terminal(sources, spot.card, spot.row), @terminal(sources, target.card, target.row))
 }
 
 fn Diagram.terminal(self, sources: Sources, card: ObjectId, which: Int?) -> Terminal {
   box = @plan.places[card]
   row = which else return Terminal { box, y: box.y }
-  type_id = sources.scene.row(Spot { card, row }).cell.type_id
+  type_id = sources.row(Spot { card, row }).cell.type_id
   Terminal {
     box,
     y: box.y + 1 + row,
@@ -274,7 +275,7 @@ fn border(width: Int, left: Str, right: Str, is_lost: Bool) -> Text {
 fn Diagram.draw_borders(edit self, sources: Sources, card: ObjectId) {
   Rect { width, height, .. } = @plan.places[card]
   object = sources.objects.get(card)
-  is_lost = sources.scene.cards[card].is_lost
+  is_lost = sources.cards[card].is_lost
   tag = if is_lost { " LOST " } else if @fresh.has(card) { " new " } else { "" }
   @canvas.write(card, 0, border(width, "┌ {labels.title(sources.example, object)} ", "┐", is_lost))
   @canvas.write(
@@ -284,10 +285,10 @@ fn Diagram.draw_borders(edit self, sources: Sources, card: ObjectId) {
   )
 }
 
-fn Diagram.draw_row(edit self, scene: Scene, spot: Spot) {
+fn Diagram.draw_row(edit self, sources: Sources, spot: Spot) {
   box = @plan.places[spot.card]
-  row = scene.row(spot)
-  wall: Char = if scene.cards[spot.card].is_lost { '╎' } else { '│' }
+  row = sources.row(spot)
+  wall: Char = if sources.cards[spot.card].is_lost { '╎' } else { '│' }
   sign = sign_for(row.reading, @arrows.has(spot)) else wall
   (left, right) = if @arrows.get(spot)?.direction == :left { (sign, wall) } else { (wall, sign) }
   mark = if @marked.has(spot) { "*" } else { " " }

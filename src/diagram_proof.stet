@@ -11,15 +11,19 @@ spec fn only_shrank(nets: Map<u32, Set<Spot>>, earlier: Map<u32, Set<Spot>>) -> 
   }
 }
 
-spec fn shows_arrow(scene: Scene, spot: Spot) -> Bool {
-  scene.cards.get(spot.card) is some(card)
-    and card.rows.get(spot.row)?.reading is some(:arrow(_, _, _))
+spec fn shows_arrow(cards: Map<ObjectId, Card>, spot: Spot) -> Bool {
+  cards.get(spot.card) is some(card) and card.rows.get(spot.row)?.reading is some(:arrow(_, _, _))
 }
 
 // The row has an arrow, and the step brings a box or an arrow that may need its place.
-spec fn may_move(nets: Map<u32, Set<Spot>>, scene: Scene, update: Update, spot: Spot) -> Bool {
+spec fn may_move(
+  nets: Map<u32, Set<Spot>>,
+  cards: Map<ObjectId, Card>,
+  update: Update,
+  spot: Spot,
+) -> Bool {
   is_in_a_net(nets, spot)
-    and (update.opened.size > 0 or any changed in update.changed { shows_arrow(scene, changed) })
+    and (update.opened.size > 0 or any changed in update.changed { shows_arrow(cards, changed) })
 }
 
 spec fn Diagram.has_marks_of(self, earlier: Diagram) -> Bool {

@@ -30,7 +30,7 @@ pub fn present<E>(example: Program, settings: Settings, show: fn(Str) fails E) -
     if machine.step_count == settings.max_steps { return :out_of_steps }
     step = machine.step(example)
     update = scene.update(example, machine.memory, step)
-    sources = Sources { example, objects: machine.memory.objects, scene }
+    sources = Sources { example, objects: machine.memory.objects, cards: scene.cards }
     diagram.apply(sources, update)
     if step.number >= settings.from {
       // A step that changes nothing can usually do without a picture.

@@ -141,7 +141,7 @@ fn result_text(value: Value, is_number: Bool) -> Text {
 
 // Explains a pointer that has a sign in place of an arrow.
 pub fn flag(sources: Sources, spot: Spot) -> Text {
-  reading = sources.scene.row(spot).reading
+  reading = sources.row(spot).reading
   explanation = match reading {
     :dangling(_, id) => "is dangling: it pointed to {obituary(sources, id)}"
     :outside(_, id, _) if sources.objects.get(id).role is :nowhere =>
@@ -163,7 +163,7 @@ pub fn flag(sources: Sources, spot: Spot) -> Text {
 
 fn row_name(sources: Sources, card: ObjectId, which: Int?) -> Text {
   row = which else return name(sources, card)
-  label = sources.scene.row(Spot { card, row }).cell.label
+  label = sources.row(Spot { card, row }).cell.label
   if label.is_empty() {
     "the value in {name(sources, card)}"
   } else {
