@@ -50,7 +50,8 @@ pub fn Diagram.text(edit self) -> Text {
   "{heading}HEAP\n{@canvas.text()}"
 }
 
-pub fn Diagram.apply(edit self, sources: Sources, update: Update) {
+// `moved` has the changed rows that get no mark, since it's only folding that changed them.
+pub fn Diagram.apply(edit self, sources: Sources, update: Update, moved: Set<Spot> = Set()) {
   // The boxes in the picture are those that have been opened and not closed.
   claim @has_boxes_after(old self, update.opened, update.closed)
 
@@ -75,15 +76,16 @@ pub fn Diagram.apply(edit self, sources: Sources, update: Update) {
     }
   }
 
-  // The marks are on just the rows that changed, except in a new box.
+  // The marks are on just the rows that changed, except in a new box or by moving.
   claim every spot: Spot {
-    @marked.has(spot) == (update.changed.has(spot) and not update.opened.has(spot.card))
+    @marked.has(spot)
+      == (update.changed.has(spot) and not update.opened.has(spot.card) and not moved.has(spot))
   }
 
   claim every card: ObjectId { @fresh.has(card) == update.opened.has(card) }
 
   var rows = replace(edit @marked, Set()), borders = replace(edit @fresh, Set.of(update.opened))
-  @marked.extend(update.changed.filter(spot => not @fresh.has(spot.card)))
+  @marked.extend(update.changed.filter(spot => not @fresh.has(spot.card) and not moved.has(spot)))
   for card in update.opened + update.lost {
     invariant every spot in old @marked { rows.has(spot) }
 

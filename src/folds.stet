@@ -15,9 +15,9 @@ pub data Line { card: ObjectId, section: Int, index: Int }
 
 pub type Folds {
   cards: Map<ObjectId, Folding> = Map(),
-  changed: Set<Spot> = Set(),                           // By the last step.
-  targets: Map<Spot, Spot> = Map(),                     // The row that each arrow ends at.
-  pub readonly pointers: Map<Spot, Set<Spot>> = Map(),  // The same, the other way around.
+  changed: Set<Spot> = Set(),              // By the last step.
+  targets: Map<Spot, Spot> = Map(),        // The row that each arrow ends at.
+  pointers: Map<Spot, Set<Spot>> = Map(),  // The same, the other way around.
 }
 
 pub fn Folds.new() -> Folds { Folds {} }
@@ -136,4 +136,11 @@ pub fn Folds.stretch(self, line: Line) -> Stretch? {
 pub fn Folds.row(self, scene: Scene, line: Line) -> Row? {
   Stretch { first, end } = try @stretch(line)
   Row { ..scene.row(Spot { card: line.card, row: first }), item_count: end - first }
+}
+
+// Returns the lines whose arrows end at this one.
+pub fn Folds.pointers_to(self, line: Line) -> List<Line> {
+  stretch = @stretch(line) else return []
+  spots = @pointers.get(Spot { card: line.card, row: stretch.first }) else return []
+  spots.keys().map(spot => @line_of(spot))
 }

@@ -6,6 +6,7 @@ import ./machine { Machine, Step }
 import ./notes
 import ./program { Program }
 import ./scene { Scene, Update }
+import ./sheet { Sheet }
 import ./structures
 import ./survey
 
@@ -16,22 +17,26 @@ pub data Settings {
   from: Int = 1,
   to: Int? = none,
   draws_every_step: Bool = false,
+  is_folded: Bool = false,
 }
 
 pub type Ending = finished | faulted(line: Int, reason: Text) | out_of_steps | too_short(steps: Int)
 
 pub fn present<E>(example: Program, settings: Settings, show: fn(Str) fails E) -> Ending {
-  found = survey.survey(example, settings.max_steps)
+  found = survey.survey(example, settings.max_steps, settings.is_folded)
   shapes = structures.recognize(example.types, found)
   var diagram = Diagram.new(layout.plan(found, shapes, settings.width))
   var machine = Machine.new(example, found.block_types), scene = Scene.new()
+  var sheet = Sheet.new(found.rooms)
   show(notes.introduction(example, shapes))
   while not machine.is_finished(example) and machine.step_count != settings.to {
     if machine.step_count == settings.max_steps { return :out_of_steps }
     step = machine.step(example)
     update = scene.update(example, machine.memory, step)
-    sources = Sources { example, objects: machine.memory.objects, cards: scene.cards }
-    diagram.apply(sources, update)
+    folded = if settings.is_folded { sheet.update(scene, update) } else { none }
+    cards = if settings.is_folded { sheet.cards } else { scene.cards }
+    sources = Sources { example, objects: machine.memory.objects, cards }
+    diagram.apply(sources, folded else update, sheet.moved)
     if step.number >= settings.from {
       // A step that changes nothing can usually do without a picture.
       is_drawn = not update.is_empty()

@@ -20,6 +20,7 @@ type StepNumber = Int where it >= 1
 data Options {
   file: cli.File?,
   pause: Bool,                     // show one step at a time, and wait for Enter
+  fold: Bool,                      // draw four or more equal neighbors in an array as one row
   from: StepNumber = 1,            // the first step to show
   to: StepNumber?,                 // the last step to show
   width: Width?,                   // the columns to fit in (default: the terminal's, or else 120)
@@ -57,9 +58,9 @@ fn main() -> u8 {
     return report(2, "line {e.line}, column {e.column}: {e.message}")
   }
 
-  Options { pause, from, to, max_steps, .. } = options
+  Options { pause, fold, from, to, max_steps, .. } = options
   width = options.width else screen_width()
-  settings = Settings { width, max_steps, from, to, draws_every_step: pause }
+  settings = Settings { width, max_steps, from, to, draws_every_step: pause, is_folded: fold }
   ending = lesson.present(example, settings, page => {
     if pause { show_and_wait(page) } else { io.write_stdout(page) }
   }) catch e {

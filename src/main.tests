@@ -67,6 +67,15 @@ test "--pause shows each page on a clear screen" with scenarios {
   })
 }
 
+test "--fold draws an array's repeated items as one row" with scenarios {
+  with_tool(() => {
+    source = `int main() { int a[9]; }`
+    expect run_command("--fold", input: source).stdout.contains("│*a[0..8]    ? │")
+    expect run_command("", input: source).stdout.contains("│*a[8]       ? │")
+    expect run_command("--help").stdout.contains("--fold")
+  })
+}
+
 test "a reader that goes away ends the tool with 141" with scenarios {
   with_tool(() => {
     process = start_command("tiny.c")
