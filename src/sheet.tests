@@ -205,3 +205,77 @@ test "a folded block is named in a fault as any other is" {
       The program stops here: it reads a value that was never set, from block #1.
     """
 }
+
+test "a box keeps its size, and a variable its row, as a stretch splits and joins" {
+  source = """
+    int main(void) \{
+      int a[20] = \{0}, n = 1;
+      a[9] = 1;
+      a[9] = 0;
+      n = 2;
+    }
+    """
+  expect folded(source, from: 3, to: 5) == """
+    Step 3, line 3: a[9] = 1;
+
+    STACK               HEAP
+    ┌ main ────────┐
+    │ a[0..8]    0 │
+    │*a[9]       1 │
+    │ a[10..19]  0 │
+    │ n          1 │
+    └────── 0xffa4 ┘
+
+    Step 4, line 4: a[9] = 0;
+
+    STACK               HEAP
+    ┌ main ────────┐
+    │ a[0..8]    0 │
+    │*a[9]       0 │
+    │ a[10..19]  0 │
+    │ n          1 │
+    └────── 0xffa4 ┘
+
+    Step 5, line 5: n = 2;
+
+    STACK               HEAP
+    ┌ main ────────┐
+    │ a[0..19]   0 │
+    │              │
+    │              │
+    │*n          2 │
+    └────── 0xffa4 ┘
+    """
+}
+
+test "an arrow into a stretch ends at its own item" {
+  source = `int a[20], *p = a + 9; int main(void) {}`
+  text = folded(source, to: 1)
+  expect ["│ a[0..8]    0 │", "┌►│ a[9]       0 │", "│ a[10..19]  0 │"].all(
+    row => text.contains(row)
+  )
+}
+
+test "each row of an array is marked as it leaves its scope" {
+  source = `int main(void) { { char s[80] = "Al"; } }`
+  expect folded(source, from: 3, to: 3).count("│*             │") == 3
+}
+
+test "a note names a single item, though its row is folded" {
+  source = """
+    int main(void) \{
+      int m[2][300];
+      for (int i = 0; i < 300; i++) m[0][i] = i;
+      int *p = m[0], **far = malloc(4);
+      *far = m[1];
+    }
+    """
+  text = folded(source, from: 905)
+  expect text.contains("│ m[1][0..299] ")
+  expect text.contains("○ the value in block #1 points to `m[1][0]` in main, but")
+}
+
+test "a long name loses its middle, and keeps its range" {
+  expect folded("int {"x".repeat(50)}[100]; int main(void) \{}")
+    .contains("x..xxxxxxxxxxxx[0..99] 0 │")
+}

@@ -9,8 +9,8 @@ expect_count() {
 
 # Shows only the last step, which the command itself reports when it's asked for a later one.
 show_last_step() {
-  last=$("$PROGRAM" "$1" --max-steps 1000000 --from 1000000 2>&1 | sed -n 's/.*ends at step //p')
-  "$PROGRAM" "$1" --max-steps 1000000 --from "$last" > page
+  last=$("$PROGRAM" "$@" --max-steps 1000000 --from 1000000 2>&1 | sed -n 's/.*ends at step //p')
+  "$PROGRAM" "$@" --max-steps 1000000 --from "$last" > page
   sed -n '/^Step/,$p' page > out  # This leaves out the key.
 }
 
@@ -127,3 +127,21 @@ code=0
 "$PROGRAM" deep.c --from 1024 > out 2> err || code=$?
 [ "$code" -eq 1 ]
 grep -qF 'the stack is full' err
+
+# With --fold, the largest block is a few rows, even while a loop fills it and a pointer walks on.
+cat > folded.c <<'END'
+char *all;
+int main() {
+  all = malloc(45056);
+  for (char *p = all; p < all + 45056; p++) *p = 'x';
+}
+END
+show_last_step folded.c --fold
+expect_count 1 "[0..45055] 120 'x'"
+[ "$(wc -l < out)" -le 20 ] || { echo "the folded picture has $(wc -l < out) lines"; exit 1; }
+
+# Pointers that hold an address all keep their rows.
+show_last_step fan.c --fold
+expect_count 11000 'is dangling'
+show_last_step strings.c --fold
+expect_count 1 "[2..22526] 120 'x'"
