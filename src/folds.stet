@@ -49,9 +49,23 @@ pub fn Folds.update(edit self, scene: Scene, update: Update) -> Set<Line> {
   Set.of(update.changed.map(spot => @line_of(spot)) + reshaped)
 }
 
+spec fn covers_once(sections: [Section], end: Int) -> Bool {
+  every row: Int {
+    sections.count(section => section.first <= row < section.end)
+      == if 0 <= row < end { 1 } else { 0 }
+  }
+}
+
 fn sections_of(rows: [Row]) -> List<Section> {
+  // Each row is in exactly one section.
+  claim covers_once(result, rows.size)
+
   var sections = List<Section>(), first = 0
-  for end in 1..=rows.size {
+  for last in 0..rows.size {
+    invariant 0 <= first <= last and covers_once(sections, first)
+    invariant last < rows.size or first == last
+
+    end = last + 1
     array = rows[first].cell.array
     if array is none or rows.get(end)?.cell.array != array {
       sections.push(Section { first, end })

@@ -6,9 +6,32 @@ const shortest_fold = 4
 // The rows of a card from `first` up to, but not including, `end`. They're drawn as one.
 pub data Stretch { first: Int, end: Int }
 
+spec fn Stretch.has(self, row: Int) -> Bool { @first <= row < @end }
+
+// It's a single row, or four or more that all join.
+spec fn is_sound(stretch: Stretch, joins: [Bool]) -> Bool {
+  stretch.end == stretch.first + 1
+    or (stretch.end >= stretch.first + 4
+      and every row in stretch.first + 1..stretch.end { joins.get(row) == true })
+}
+
+// This row and the next three all join.
+spec fn starts_four(joins: [Bool], row: Int, end: Int) -> Bool {
+  row + 4 <= end
+    and joins.get(row + 1) == true
+    and joins.get(row + 2) == true
+    and joins.get(row + 3) == true
+}
+
 // Says whether a row is the next item of the same array as the one above, and may be folded with
 // it.
 pub fn repeats(above: Row, row: Row) -> Bool {
+  // Folding hides no value, and no arrow or warning sign.
+  claim if result { row.reading == above.reading }
+  claim if row.reading is :arrow(_, _, _) | :dangling(_, _) | :outside(_, _, _) | :wild(_) {
+    not result
+  }
+
   row.cell.index is some(index)
     and index > 0
     and row.reading is :out_of_scope | :unset | :partly_set(_) | :number(_) | :null
@@ -19,6 +42,23 @@ pub fn repeats(above: Row, row: Row) -> Bool {
 // the one above.
 pub fn fold(joins: [Bool], first: Int, end: Int) -> List<Stretch> {
   require 0 <= first <= end <= joins.size
+
+  // Each row is in exactly one stretch, and they're in order.
+  claim every row: Int {
+    result.count(stretch => stretch.has(row)) == if first <= row < end { 1 } else { 0 }
+  }
+
+  claim every at in 1..result.size { result[at - 1].end == result[at].first }
+
+  // Only four or more rows that join are folded, and any four that join are in one stretch.
+  claim every stretch in result { is_sound(stretch, joins) }
+  claim every row in first..end {
+    if starts_four(joins, row, end) {
+      every stretch in result {
+        if stretch.has(row) { stretch.has(row + 3) }
+      }
+    }
+  }
 
   var stretches = List<Stretch>(), start = first
   while start < end {
