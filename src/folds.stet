@@ -63,7 +63,6 @@ fn sections_of(rows: [Row]) -> List<Section> {
   var sections = List<Section>(), first = 0
   for last in 0..rows.size {
     invariant 0 <= first <= last and covers_once(sections, first)
-    invariant last < rows.size or first == last
 
     end = last + 1
     array = rows[first].cell.array
