@@ -100,12 +100,14 @@ test "a damaged example is refused or drawn, and never crashes the command" (see
   set_time_limit(120s)
   for variant in 0..8 {
     example = compiler.compile(damaged(seed *% 8 +% variant)) catch _ { continue }
-    var last = ""
-    _ = present(example, Settings { width: 80, max_steps: 150 }, page => {
-      if page.contains("HEAP") { last = page }
-    })
+    for is_folded in [false, true] {
+      var last = ""
+      _ = present(example, Settings { width: 80, max_steps: 150, is_folded }, page => {
+        if page.contains("HEAP") { last = page }
+      })
 
-    _ = pictures.read_page(last)
+      _ = pictures.read_page(last)
+    }
   }
 }
 
