@@ -58,9 +58,33 @@ An array that grows by `realloc` moves, and leaves any pointer to its old block 
       Freed block #1.
       ✗ `items` in main is dangling: it pointed to block #1, which was freed.
 
+With `--fold`, an array's repeated items take one row. Without it, these globals take 99:
+
+    ./memdraw examples/pupils.c --fold --from 3 --to 3
+
+    Step 3, line 12: last->grade = 85;
+
+       STACK                            HEAP
+       ┌ globals ──────────────────┐
+       │ pupils[0].name[0]  65 'A' │
+       │ pupils[0].name[1] 108 'l' │
+       │ pupils[0].name[2..31]   0 │
+       │ pupils[0].grade        90 │
+       │ pupils[1].name[0]  66 'B' │
+       │ pupils[1].name[1] 111 'o' │
+       │ pupils[1].name[2..31]   0 │
+       │ pupils[1].grade        75 │
+     ┌►│ pupils[2].name[0..31]   0 │
+     │ │*pupils[2].grade        85 │
+     │ └─────────────────── 0x0100 ┘
+     │ ┌ main ─────────────────────┐
+     └─● last               0x0148 │
+       └─────────────────── 0xfff4 ┘
+
 ## Running it
     ./memdraw examples/tree.c              # every step
     ./memdraw examples/tree.c --pause      # one step at a time, on a clear screen
+    ./memdraw examples/pupils.c --fold     # one row for an array's repeated items
     ./memdraw --width 100 < examples/roster.c
 
 Every picture fits `--width` if the run's widest frame and widest block do, with 4 columns between
@@ -77,6 +101,19 @@ option was refused, and 3 if output was lost.
 | `!` | A stray pointer, which has left its object or array, was made from NULL, or had its bytes overwritten. |
 | `○` | A good pointer whose arrow has no room. A note names its target. |
 | `LOST`, dashed walls | The program can no longer reach this block to free it. |
+
+### Folding
+`--fold` draws four or more neighboring items that show the same value as one row, in frames,
+globals and blocks alike. Its label has their range, with both ends included, as in `m[1][0..3]`.
+Numbers, characters, `NULL` and `?` fold, and a pointer that holds an address doesn't. A stretch
+stays within one innermost array, and notes still name single items.
+
+A stretch is as long as it can be, except where a mark or an arrow would be unclear:
+- The items that a step changed are folded apart from the others, so `*` is true of a whole row.
+- An item that an arrow ends at has its own row, unless it's the first of its array.
+
+A box never changes its size. So an array has as many rows as it ever shows at once, and those that
+it doesn't need at a step are blank.
 
 ## Writing an example
 The program's own `struct` and `typedef` declarations describe its types. A heap block has the type
@@ -128,6 +165,8 @@ of each step. From that, scene.stet decodes only the rows that were affected, an
 lost blocks. The example is run three times. The first run (block_types.stet) finds each block's
 type. The second (survey.stet) lets structures.stet, layout.stet and packing.stet give every box its
 place. In the third, diagram.stet patches one lasting canvas, and wires.stet routes the arrows.
+With `--fold`, folds.stet follows each array's stretches in the last two runs, and sheet.stet gives
+the diagram those rows in place of the scene's.
 
 ## What's proved and what's tested
 The proofs are about one part at a time, and about calls that return. It's only tested that the
@@ -195,12 +234,25 @@ and that an unfinished expression's pointers are known.
 *Only tested:* that a row is decoded to the value that memory holds, that a write has just its own
 rows decoded and marked, and the row that an arrow aims at.
 
+**Folding** (stretches.stet, folds.stet)
+- A box's rows are divided into sections, which are folded one at a time, and each row is in exactly
+  one. Folding a section puts each of its rows in exactly one stretch, in order.
+- Given which rows may join the one above, a stretch is one row, or four or more that join. Any four
+  that join are in one stretch.
+- A row only counts as a repeat if it reads the same as the one above, and isn't a pointer that
+  holds an address.
+
+*Only tested:* that just the repeats within one array join, that marks and arrows break a stretch,
+that a section is folded again whenever it has to be, that each stretch reaches the picture with
+the right label, and that a run without `--fold` is drawn as it was before.
+
 **Boxes** (diagram.stet, canvas.stet)
 - Each box is drawn at its place in the plan, and no step changes the plan. The picture has one box
   for each that the scene has opened and not closed.
 - A step draws each row that changed or has a mark to lose. Beyond those, it only draws the rows of
   boxes that are new or newly lost. But a step that adds a box or an arrow may draw any row that has
-  an arrow.
+  an arrow. With `--fold`, a row that shows something else because folding moved it counts as
+  changed here, but gets no mark.
 
 *Only tested:* that the arrows that move are those in the way, and that each is whole and ends at
 its target.
@@ -210,6 +262,7 @@ If one of these ever failed, the command would stop with exit code 101 and not p
 - **No two boxes in a picture overlap, each line fits its box, and no arrow is drawn over a box.**
   It's proved that no drawing gets past these checks. That the layout and the routing always pass
   them is only tested.
+- With `--fold`, an array's rows fit the room that was kept for them.
 - The proofs about memory rely on checks that frames and variables lie outside the heap, and that no
   room is given back twice.
 - The proof about lost blocks relies on checks that no block is born twice, that its pointers end
@@ -229,6 +282,8 @@ the right values, arrows, and marks for changed, dangling and lost.
 - Some call the library, and have to give the same pictures as with each call written out.
 - Some call the memory and string routines with any offsets and counts, and their bytes, results
   and reasons for stopping are checked.
+- Some write to arrays and point into them. Their pictures with `--fold` have to show what the plain
+  ones do once those are folded by hand, in boxes that keep their place and size.
 
 Other random tests copy pointers byte by byte, write single bytes, copy bytes that have no value,
 follow NULL and overwritten pointers, put calls in compound assignments, and reach past the ends of
