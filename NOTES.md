@@ -99,7 +99,7 @@ The ticket for `--fold` clashes with rules 2 and 5 in three places. In each, the
 - With `--fold`, only the rows inside an array ever move. Its spare rows come at its end, and an
   array of arrays or of structs shares them among its items. A row isn't marked just for moving.
 - Items that have the same few bytes set, such as `0x??????01`, fold as `?` does. A dangling or
-  stray pointer holds an address, so it doesn't fold. Nor do a block's spare bytes, such as `byte 8`.
+  stray pointer holds an address, so it doesn't fold. Nor do a block's spare bytes, like `byte 8`.
 - A folded array that's out of scope keeps its rows, blank. One that never comes into scope has as
   many as if its items were all equal.
 - A name of more than 40 characters loses its middle in a box.
