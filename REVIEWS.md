@@ -1,5 +1,63 @@
 # Reviews
 
+## Second review, 2027-01-07: the library and `--fold`
+**Tried,** with nothing found beyond what's below:
+- 2,000 random programs that write to arrays, point into them and call the library, each with and
+  without `--fold`. A separate reader unfolded the rows, and compared the values, marks, notes and
+  950,000 arrows' targets. It checked the boxes' places too, and in 500 programs the width.
+- The output of 400 of those, and of 45 small programs of awkward C, compared with gcc's.
+- Hash tables, rosters, growing arrays, a sieve, and endless loops over large buffers, for speed.
+- README.md's pictures, `--pause` with `--fold`, a full disk, and the command's own output.
+
+### Bugs, worst first
+1. **With `--fold`, one step of a class roster takes over a minute to show.**
+
+       typedef struct { char name[32]; int *marks; } Pupil;
+       int main(void) {
+         Pupil *roster = malloc(60 * sizeof(Pupil));
+         for (int i = 0; i < 60; i++) roster[i].marks = calloc(10, sizeof(int));
+         for (int i = 0; i < 60; i++)
+           for (int j = 0; j < 32; j++) roster[i].name[j] = 0;
+         return 0;
+       }
+
+   `--fold --from 6000 --to 6000` should take a second or so. The run is within the default limit,
+   a step writes at most one byte of a name (rule 6), and rosters are what the option is for. It
+   took 76 s, against 0.2 s without `--fold`. With 30 pupils, step 3000 took 6 s, and with 90, step
+   9000 took 103 s. Walking a pointer along a hash table of 1,009 buckets and 100 keys took 16 s,
+   against 0.3 s.
+2. **A block of arrays has its dimensions swapped in its title.**
+
+       typedef int Row[5];
+       int main(void) { Row *m = calloc(2, sizeof(Row)); free(m); }
+
+   The block is two rows of five, so its title should be `int[2][5]`: the ticket for `--fold` says
+   that a title gives the full type. At step 2 it's `#1 int[5][2]`, with or without `--fold`, above
+   rows that read `[0][0..4]` and `[1][0..4]`. Three `char[16]` names are titled `char[16][3]`.
+
+### Questions for the owner
+README.md or NOTES.md gives each of these as a limit, but each could mislead a student.
+1. **A struct that's copied into a `void *` block hides its dangling pointers.** After
+   `void *copy = malloc(sizeof it); memcpy(copy, &it, sizeof it); free(it.p);`, the copy is drawn as
+   `char[4]`, and only `it.p` is marked. That's how a generic container stores its items, and it's
+   the harm that rule 3 forbids. Should a copy give its type to a block that has none?
+2. **A signed `size_t` takes another branch than C does, with no warning.** For an empty string,
+   `strlen(s) - 1 > 0` is false here and true in C, so that classic mistake seems to work. And the
+   usual string hash, `size_t h = 5381; … h = h * 33 + *s++;`, stops with an overflow on "apple".
+3. **Different rows can have the same label,** since a long one loses its middle. With `--fold`,
+   `university.departments[0].courses[0].title` and the same in `departments[1]` are both
+   `university.departme..ses[0].title[0..31]`. Their plain labels clash too. Should indexes be kept?
+4. **`--fold` doesn't shorten an array that's later filled with distinct values** (NOTES.md's first
+   open question). A new `int[100]` is then one row of `?` and 99 blank ones.
+
+Too small to list above:
+- `int m[2][2] = {1, 2, 3, 4};` is refused as "an array can't be assigned to", and
+  `char s[] = {"abc"};` is refused too. README.md doesn't list either as lacking.
+- A `/* */` comment that starts on an `#include` line and ends on the next is refused.
+- `printf("a\0b")` prints past the 0.
+- An array of strings that grows by one `realloc` for each takes 10 s to reach 300, and 46 s to
+  reach 1,000, with or without `--fold`.
+
 ## Independent review, 2027-01-07
 **Tried,** with nothing found beyond what's below:
 - 1,000 random programs with loops and recursion, over lists, trees and blocks that own others, at
