@@ -189,8 +189,9 @@ printed picture, and that the command doesn't crash.
 - A new block overlaps no living object, and has no values yet.
 - `free` succeeds exactly for NULL and for the start of a living block, and it ends no other
   object's life.
-- No object's address, size or type changes once it's made. Recording a conversion gives a type to
-  the pointer's own block alone, exactly when that's alive and has none yet.
+- No object's address, size or type changes once it's made.
+- When a pointer's conversion is recorded, its block gets that type exactly if it's alive and has
+  none yet. No other block's type changes.
 
 *Only tested:* that each use of a struct's array confines its pointer, that a pointer keeps its
 object and array as it passes through an expression, which assignments count as copies of a
@@ -211,8 +212,10 @@ allocation.
   read the source or write the target, or `memcpy`'s two places overlap. Otherwise they copy each
   byte as it was.
 
-*Only tested:* what `memset` and the string routines read, write and give, and when they stop; which
-reason is given; the types of the blocks from `realloc` and `strdup`; and `exit` and `assert`.
+*Only tested:* that `memcpy` and `memmove` write no more than their count; that a `realloc` that
+moves a block changes no other object's bytes; what `memset` and the string routines read, write and
+give, and when they stop; which reason is given; the types of the blocks from `realloc` and
+`strdup`; and `exit` and `assert`.
 
 **Lost blocks** (reach.stet)
 - After each step, a block counts as lost exactly when no chain of pointers leads to it from a
@@ -227,7 +230,8 @@ and that an unfinished expression's pointers are known.
 - A step only decodes a row if something in its box was made, written or ended, or if the object
   that it pointed to died.
 - When the journal says that an object died, each row that pointed to it is decoded. It then counts
-  as dangling exactly if it's in scope and holds a pointer to a dead object.
+  as dangling exactly if it's in scope and holds a pointer to a dead object. This covers only rows
+  whose type is a pointer, so not a pointer that's kept in a block that's shown as bytes.
 - In the boxes that were there before a step, a row counts as changed exactly when it's decoded to
   something new.
 
@@ -235,27 +239,28 @@ and that an unfinished expression's pointers are known.
 rows decoded and marked, and the row that an arrow aims at.
 
 **Folding** (stretches.stet, folds.stet)
-- A box's rows are divided into sections, which are folded one at a time, and each row is in exactly
-  one. Folding a section puts each of its rows in exactly one stretch, in order.
-- Given which rows may join the one above, a stretch is one row, or four or more that join. Any four
-  that join are in one stretch.
-- A row only counts as a repeat if it reads the same as the one above, and isn't a pointer that
-  holds an address.
+- When an array is folded, each of its items goes into exactly one stretch, in order. A stretch is
+  what's drawn as one row.
+- Given which neighbors may be folded together, each run of four or more of them becomes one
+  stretch, and every other item stays alone.
+- Two neighbors only count as equal if they have the same value, and aren't pointers that hold an
+  address.
 
-*Only tested:* that just the repeats within one array join, that marks and arrows break a stretch,
-that a section is folded again whenever it has to be, that each stretch reaches the picture with
-the right label, and that a run without `--fold` is drawn as it was before.
+*Only tested:* which neighbors may be folded together at each step. That is, that equal items of one
+array are folded unless a mark or an arrow parts them, and that no others are. It's also only tested
+that each stretch reaches the picture with the right label and mark, and that a run without `--fold`
+isn't affected.
 
 **Boxes** (diagram.stet, canvas.stet)
-- Each box is drawn at its place in the plan, and no step changes the plan. The picture has one box
-  for each that the scene has opened and not closed.
+- Each box is drawn at the place that was planned for it, and no step changes that place. The
+  picture has one box for each frame or block that it's been told is alive, and no others.
 - A step draws each row that changed or has a mark to lose. Beyond those, it only draws the rows of
   boxes that are new or newly lost. But a step that adds a box or an arrow may draw any row that has
-  an arrow. With `--fold`, a row that shows something else because folding moved it counts as
-  changed here, but gets no mark.
+  an arrow. With `--fold`, it also draws each row that folding has moved, which may be all the rest
+  of an array. Those get no mark.
 
-*Only tested:* that the arrows that move are those in the way, and that each is whole and ends at
-its target.
+*Only tested:* which rows folding has moved, that the arrows that move are those in the way, and
+that each is whole and ends at its target.
 
 ### Checked on every call
 If one of these ever failed, the command would stop with exit code 101 and not print that picture.
