@@ -1,5 +1,93 @@
 # Reviews
 
+## Third review, 2027-01-07: lists and trees, source text and the terminal
+The second review's two bugs haven't been fixed yet, and aren't repeated here.
+
+**Tried,** with nothing found beyond what's below:
+- About 35 textbook lists and trees, each with 60 or more sets of keys, to see what they're
+  recognized as. For 14 of them, a separate reader checked that the finished list runs left to
+  right, or that each child is below its parent and on its own side. Sorted lists, queues, and
+  plain, AVL and red-black trees were right every time.
+- 4,600 runs of such programs with a student's slips put in, at widths from 40 to 200, some with
+  `--fold`. None crashed, moved a block or drew one twice, and `--from` and `--to` gave the same
+  pictures as the whole run.
+- 35 small programs of odd C and odd text, compared with gcc, and each example cut at every byte.
+- Terminals of 0 to 2,000 columns, `--pause` with odd keys and a replaced file, and odd options.
+- Tries, union-find, grids, graphs, sentinels and deep recursion, for speed.
+
+### Bugs, worst first
+1. **A search tree with parent pointers is called a list, and drawn as one.**
+
+       typedef struct Node { int key; struct Node *left, *right, *parent; } Node;
+       Node *root;
+       void insert(int key) {
+         Node *n = calloc(1, sizeof(Node)), **link = &root;
+         n->key = key;
+         while (*link) {
+           n->parent = *link;
+           link = key < n->parent->key ? &n->parent->left : &n->parent->right;
+         }
+         *link = n;
+       }
+       int main(void) { insert(1); insert(4); insert(2); insert(5); insert(3); }
+
+   It should be "a tree, along `left`, `right`", with the root on top: SPEC.md says that trees are
+   recognized, and NOTES.md that `parent` isn't counted. The command says "Node is drawn as a list,
+   along `parent`". At step 61 the keys 3, 2, 4 and 5 stand in one line, with the root beneath them.
+   Of the 720 orders of six keys, 358 are called a list, and 2 a tree along `parent` and one side.
+
+   A tree that rotates each new key up to its root, as a splay tree does, was a list along `parent`
+   for every order of 3, 5 and 6 keys. This one needs only `insert(1); insert(3); insert(2);`:
+
+       void rotate(Node *x) {
+         Node *p = x->parent, *g = p->parent, *inner;
+         if (x == p->left) { inner = p->left = x->right; x->right = p; }
+         else { inner = p->right = x->left; x->left = p; }
+         if (inner) inner->parent = p;
+         p->parent = x; x->parent = g;
+         if (!g) root = x; else if (g->left == p) g->left = x; else g->right = x;
+       }
+       void insert(int key) {
+         Node *n = calloc(1, sizeof(Node)), *p = NULL, **link = &root;
+         while (*link) { p = *link; link = key < p->key ? &p->left : &p->right; }
+         n->key = key; n->parent = p; *link = n;
+         while (n->parent) rotate(n);
+       }
+
+   So were 3 of 80 treaps. With no `parent` field, 14 of 60 search trees were a list along `left`
+   from their first step, when the program went on to walk them by Morris's method.
+2. **A correct program that's saved as Latin-1 or Windows-1252 is blamed for an overrun.** Make it
+   with the shell's `printf`, so that its "é" is the one byte 0xE9:
+
+       printf 'int main(void) { char *s = malloc(5); strcpy(s, "Jos\351"); free(s); }' > name.c
+
+   The string takes 5 bytes, and gcc runs this cleanly under its address sanitizer. The command
+   should run it too, or else refuse the file for its encoding. It shows the "é" as three bytes that
+   aren't in the file (-17, -65, -67), and stops with "it reaches outside block #1, which has 5
+   bytes". `strlen` of that string gives 6, not 4, with no warning.
+
+### Questions for the owner
+Each follows a rule in README.md or NOTES.md, but could mislead a student.
+1. **A tree whose children are in a block of their own is called a list.** With
+   `struct Node { struct Node *parent; int n; struct Node **kids; }`, it's "a list, along `parent`",
+   and the root comes last. Should pointers in a block that a node owns count as its branches?
+2. **A doubly linked list is called a tree if its `prev` is never set,** and runs down the page as a
+   staircase. That's a usual beginner's slip. Should a `prev` that's never used count as a branch?
+3. **A search tree that's mirrored later is drawn back to front while it's built.** After inserting
+   2, 1 and 3, the `left` child is on the right. A list that's reversed keeps the order that it was
+   built in. Should a tree?
+4. **An overrun of a row isn't stopped.** With `int m[2][3]`, `m[0][3] = 7` changes `m[1][0]` with
+   no warning, though C forbids it, and the same slip in a struct's array is caught.
+
+Too small to list above:
+- `char s[N + 1]`, `int (*p)[2]`, `{.x = 1}`, `"a" "b"` and a `typedef` inside a function are
+  refused, and README.md doesn't list them as lacking.
+- A `//` comment that ends in `\` doesn't take in the next line, which C's does.
+- `int x; (void)x;` stops as a read of a value that was never set.
+- A run that `--to` ends early exits with 0, which README.md gives only for one that ran to its end.
+- Appending 70 nodes by recursion takes 4 s to reach step 10,000, and 16 s at `--width 300`. Making
+  and freeing a 40,000-byte buffer 1,000 times takes 28 s, with no picture printed.
+
 ## Second review, 2027-01-07: the library and `--fold`
 **Tried,** with nothing found beyond what's below:
 - 2,000 random programs that write to arrays, point into them and call the library, each with and
