@@ -2,10 +2,10 @@
 import ./compiler/compiler
 import ./lesson { Settings }
 
-// Returns what `--width 100` prints after the key.
-pub fn shown(source: Str, from: Int = 1, to: Int? = none) -> Text {
+// Returns what's printed after the key.
+pub fn shown(source: Str, from: Int = 1, to: Int? = none, width: Int = 100) -> Text {
   var text = ""
-  settings = Settings { width: 100, max_steps: 1000, from, to }
+  settings = Settings { width, max_steps: 1000, from, to }
   _ = lesson.present(compiler.compile(source), settings, page => text.add(page))
   (text.cut_text("don't meet.\n").1 else panic("the key comes first")).trim()
 }
