@@ -86,8 +86,20 @@ pub fn recognize(descriptions: Types, found: Survey) -> Structures {
   structures
 }
 
+spec fn says_back(label: Str) -> Bool {
+  name = label.lower_ascii()
+  name.contains("prev") or name.contains("parent") or name.contains("back")
+}
+
 // A field points back if most of its links are answered by a link in a forward field.
 fn forward_fields(descriptions: Types, type_id: TypeId, links: [Link]) -> List<Branch> {
+  // A field that's named as pointing back is never a branch, unless all the struct's links are.
+  claim if result.any(branch => says_back(branch.label)) {
+    every cell in descriptions.cells(Cell { label: "", type_id, offset: 0 }) {
+      if descriptions.pointee(cell.type_id) == type_id { says_back(cell.label) }
+    }
+  }
+
   var forward = Map<Int, Branch>()
   for row, cell in descriptions.cells(Cell { label: "", type_id, offset: 0 }) {
     if descriptions.pointee(cell.type_id) == type_id {

@@ -65,6 +65,59 @@ test "a tree's parent pointers aren't branches" {
     == "tree(l r) 2>1 2>3"
 }
 
+table Field | declared: Str | place: Str   | is_named_back: Bool {
+  next      | "next"        | "next"       | false
+  left      | "left"        | "left"       | false
+  up        | "up"          | "up"         | false
+  prev      | "prev"        | "prev"       | true
+  previous  | "pPrevious"   | "pPrevious"  | true
+  parent    | "PARENT"      | "PARENT"     | true
+  back      | "go_back[1]"  | "go_back[0]" | true
+}
+
+type Node = a | b | c
+
+// Each write is of one node's field, and may be answered by a field of the node that it points to.
+data Write { from: Node, field: u8, to: Node?, answer: u8? }
+
+fn statements(fields: [Field], writes: [Write]) -> Text {
+  var body = ""
+  for Write { from, field, to, answer } in writes {
+    body.add("{from.name}->{fields[Int(field) % fields.size].place} = {to?.name else "NULL"};")
+    if to is some(node) and answer is some(other) {
+      body.add("{node.name}->{fields[Int(other) % fields.size].place} = {from.name};")
+    }
+  }
+
+  body
+}
+
+// A `void *` can't be a branch, and has no say in which other fields are.
+test "whatever a run does, fields that are named as pointing back count only if all are" (
+  drawn: [Field; 4],
+  writes: [Write; 8],
+) {
+  fields = Set.of(drawn).keys()
+  body = statements(fields, writes)
+  shape = recognized(fields.map(field => "struct N *{field.declared};").join(" "), body)
+  if fields.all(field => field.is_named_back) {
+    expect not shape.starts_with("single")
+    return
+  }
+
+  untyped = fields.map(
+    field => "{if field.is_named_back { "void" } else { "struct N" }} *{field.declared};"
+  )
+  expect shape == recognized(untyped.join(" "), body)
+}
+
+test "a struct whose links are all named as pointing back is judged by the run" {
+  expect recognized("struct N *parent;", "a->parent = b;") == "list(parent) 1>2"
+  expect recognized("struct N *back, *prev;", "a->back = b; b->prev = a;") == "list(back) 1>2"
+  expect recognized("struct N *back, *prev;", "a->back = b; a->prev = c;")
+    == "tree(back prev) 1>2 1>3"
+}
+
 test "a rotated tree is still a tree, with the shape that lasted" {
   expect recognized("struct N *l, *r;", "a->r = b; b->r = c; b->l = a; a->r = NULL;")
     == "tree(l r) 2>3 2>1"
