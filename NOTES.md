@@ -28,6 +28,8 @@ The ticket for `--fold` clashes with rules 2 and 5 in three places. In each, the
     new block.
 12. With `--fold`, each item of an array is in exactly one row.
 13. Folding changes nothing in a run without `--fold`.
+14. A field that's named as pointing back is never a branch, if its struct has another link to its
+    own kind that isn't so named.
 
 ## Other rules
 - A box is placed for the list or tree that it will join later. So a picture may have gaps where
@@ -85,8 +87,8 @@ The ticket for `--fold` clashes with rules 2 and 5 in three places. In each, the
 - A library name that the program declares is its own, so a prototype still needs a body. Using
   one above the program's own declaration is refused, except for `malloc`, `calloc`, `free`,
   `printf` and `size_t`, which are the built-in ones until then.
-- A struct with one field that points on to its own kind is a list, and with more it's a tree. A
-  field that mostly answers another, as `prev` and `parent` do, isn't counted.
+- In recognizing lists and trees, a field's name is its whole label, so `parent.node` and
+  `feedback[0]` are both named as pointing back.
 - A list wraps at the width, and a tree that's too wide stacks its branches. Every picture fits the
   width whenever the run's widest frame and widest block do, with 4 columns between them. The room
   for arrows shrinks as far as that needs, and an arrow that then has none is shown as `○`.

@@ -115,6 +115,16 @@ A stretch is as long as it can be, except where a mark or an arrow would be uncl
 A box never changes its size. So an array has as many rows as it ever shows at once, and those that
 it doesn't need at a step are blank.
 
+### Lists and trees
+A struct's links are its fields that point to its own kind. If some have `prev`, `parent` or `back`
+in their names, in capitals or not, and some don't, the former are never branches, whatever the run
+does. The rest are judged among themselves: one that mostly answers another, by pointing back along
+it, isn't a branch either. One branch makes a list, and more make a tree.
+
+This is a guess, and **other shapes can be misjudged.** A tree with a `parent` and a `Node **kids` is
+called a list, and so may one whose back pointer is named `up`. That only affects where the boxes go,
+and never a value or what an arrow points to.
+
 ## Writing an example
 The program's own `struct` and `typedef` declarations describe its types. A heap block has the type
 of the first pointer, other than `void *`, that its address is converted to while it lives. That may
@@ -250,6 +260,12 @@ rows decoded and marked, and the row that an arrow aims at.
 array are folded unless a mark or an arrow parts them, and that no others are. It's also only tested
 that each stretch reaches the picture with the right label and mark, and that a run without `--fold`
 isn't affected.
+
+**Lists and trees** (structures.stet)
+- A field that's named as pointing back is never among a struct's branches, if the struct has another
+  link that isn't so named.
+
+*Only tested:* which of the other links are branches, and that the boxes are laid out along them.
 
 **Boxes** (diagram.stet, canvas.stet)
 - Each box is drawn at the place that was planned for it, and no step changes that place. The

@@ -1,14 +1,14 @@
 // Recognizes lists and trees, and picks for each block the one block that it's drawn after or
 // under.
 //
-// A struct's own description says which of its fields can link it to its kind, and the run shows
-// which of those only point back, as `prev` and `parent` do. One forward field makes a list, and
-// more make a tree.
+// A struct's own description says which of its fields can link it to its kind. Their names, and
+// then the run, show which of those only point back, as `prev` and `parent` do. One forward field
+// makes a list, and more make a tree.
 import graph
 import ./survey { Link, Subject, Survey }
 import ./types { Cell, TypeId, Types }
 
-// When two fields mirror each other, these names settle which of them points back.
+// A field with one of these in its name is taken to point back.
 const backward_names = ["prev", "parent", "back"]
 
 // A block that's drawn with its owner has that space for as long as the owner's structure lives, so
@@ -91,7 +91,8 @@ spec fn says_back(label: Str) -> Bool {
   name.contains("prev") or name.contains("parent") or name.contains("back")
 }
 
-// A field points back if most of its links are answered by a link in a forward field.
+// Whatever its name, a field points back if most of its links are answered by a link in a forward
+// field.
 fn forward_fields(descriptions: Types, type_id: TypeId, links: [Link]) -> List<Branch> {
   // A field that's named as pointing back is never a branch, unless all the struct's links are.
   claim if result.any(branch => says_back(branch.label)) {
@@ -100,25 +101,12 @@ fn forward_fields(descriptions: Types, type_id: TypeId, links: [Link]) -> List<B
     }
   }
 
-  var forward = Map<Int, Branch>()
-  for row, cell in descriptions.cells(Cell { label: "", type_id, offset: 0 }) {
-    if descriptions.pointee(cell.type_id) == type_id {
-      forward[row] = Branch { row, label: cell.label }
-    }
-  }
-
+  possible = possible_branches(descriptions, type_id)
+  var forward = Set.of(possible.map(branch => branch.row))
   by_ends = links.group_by(link => (link.from, link.to))
   by_row = links.group_by(link => link.row)
-  candidates = forward.values()
-    .filter(branch => by_row.has(branch.row))
-    .sorted_by(
-      branch => (
-        not backward_names.any(name => branch.label.lower_ascii().contains(name)),
-        -by_row[branch.row].size,
-        -branch.row,
-      )
-    )
-  for Branch { row, .. } in candidates {
+  candidates = forward.keys().filter(row => by_row.has(row))
+  for row in candidates.sorted_by(row => (-by_row[row].size, -row)) {
     answered = by_row[row].count(link => {
       answers = by_ends.get((link.to, link.from)) else return false
       answers.any(
@@ -129,7 +117,33 @@ fn forward_fields(descriptions: Types, type_id: TypeId, links: [Link]) -> List<B
     if answered * 2 > by_row[row].size { _ = forward.swap_remove(row) }
   }
 
-  forward.values().sorted_by(branch => branch.row)
+  possible.filter(branch => forward.has(branch.row))
+}
+
+// Returns the fields that point to a struct's own kind, without those that are named as pointing
+// back, unless they all are.
+fn possible_branches(descriptions: Types, type_id: TypeId) -> List<Branch> {
+  var onward = List<Branch>(), backward = List<Branch>()
+  cells = descriptions.cells(Cell { label: "", type_id, offset: 0 })
+  for row, cell in cells {
+    invariant every branch in onward { not says_back(branch.label) }
+    invariant if onward.is_empty() {
+      every done in cells[..row] {
+        if descriptions.pointee(done.type_id) == type_id { says_back(done.label) }
+      }
+    }
+
+    if descriptions.pointee(cell.type_id) != type_id { continue }
+    branch = Branch { row, label: cell.label }
+    name = cell.label.lower_ascii()
+    if backward_names.any(word => name.contains(word)) {
+      backward.push(branch)
+    } else {
+      onward.push(branch)
+    }
+  }
+
+  if onward.is_empty() { backward } else { onward }
 }
 
 // A rotation makes two nodes point at each other too, but only for a moment.
