@@ -1,5 +1,5 @@
 // These tests run the real main on a simulated machine.
-import server/scenarios { CommandResult, run_command, start_command }
+import server/scenarios { CommandResult, run_command, start_command, write_file }
 
 const tiny = "int main() \{\n  int *p = malloc(4);\n  *p = 7;\n}\n"
 
@@ -41,6 +41,22 @@ test "each way of stopping has its exit code" with scenarios {
     endless = run_command("--max-steps 3", input: `int main() { for (;;); }`)
     expect endless.exit_code == 1 and endless.stdout.count("Step ") == 3
     expect endless.stderr == "memdraw: stopped after 3 steps; --max-steps allows more\n"
+  })
+}
+
+test "a string that's saved as Latin-1 is refused, from a file or from standard input"
+    with scenarios {
+  with_tool(() => {
+    source =
+      concat([`int main(void) { char *s = malloc(5); strcpy(s, "Jos`, [0xe9], `"); free(s); }`])
+    refused = CommandResult {
+      exit_code: 2,
+      stderr: "memdraw: line 1, column 53: this character isn't UTF-8, so save the file as UTF-8\n",
+    }
+
+    write_file("name.c", source)
+    expect run_command("name.c") == refused
+    expect run_command("", input: source) == refused
   })
 }
 
