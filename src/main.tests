@@ -1,5 +1,6 @@
 // These tests run the real main on a simulated machine.
 import server/scenarios { CommandResult, run_command, start_command, write_file }
+import ./pictures
 
 const tiny = "int main() \{\n  int *p = malloc(4);\n  *p = 7;\n}\n"
 
@@ -57,6 +58,64 @@ test "a string that's saved as Latin-1 is refused, from a file or from standard 
     write_file("name.c", source)
     expect run_command("name.c") == refused
     expect run_command("", input: source) == refused
+  })
+}
+
+// Whole characters, parts of them, and bytes that are never UTF-8.
+table Piece   | bytes: List<u8> {
+  plain       | ['a']
+  accent      | [0xc3, 0xa9]
+  replacement | [0xef, 0xbf, 0xbd]
+  emoji       | [0xf0, 0x9f, 0x98, 0x80]
+  latin1      | [0xe9]
+  start       | [0xef, 0xbf]
+  rest        | [0xbd]
+  surrogate   | [0xed, 0xa0, 0x80]
+  overlong    | [0xc0, 0xaf]
+}
+
+const utf8_refusal = ": this character isn't UTF-8, so save the file as UTF-8\n"
+
+test "a string holds just the bytes in the file and a 0, or is refused, whatever the comments hold" (
+  in_string: [Piece; 2],
+  in_comment: [Piece; 3],
+) with scenarios {
+  (string, comment) =
+    (in_string.flat_map(piece => piece.bytes), in_comment.flat_map(piece => piece.bytes))
+  with_tool(() => {
+    for start in ["char s[] = ", "char *s = "] {
+      source = concat([
+        "//",
+        comment,
+        "\n/*",
+        comment,
+        "*/{start}\"",
+        string,
+        "\";//",
+        comment,
+        "\nint main() \{}",
+      ])
+      run = run_command("--to 1", input: source)
+      if string.utf8() is none {
+        expect run.exit_code == 2 and run.stdout == ""
+        expect run.stderr.starts_with("memdraw: line 2,") and run.stderr.ends_with(utf8_refusal)
+        continue
+      }
+
+      boxes = pictures.read_page(run.stdout) else panic("the first step has a picture")
+      items = boxes[0].rows.filter(row => row.label != "s")
+      expect items.map(row => row.value.cut(' ').0.to_int())
+        == (string + [0]).map(byte => some(Int(i8.wrap(byte))))
+    }
+  })
+}
+
+test "other constants that aren't UTF-8 are refused for the same reason" with scenarios {
+  (before, after) = each(("'", "'"), ("'\\", "'"), ("\"\\", "\""), ("printf(\"", "\")"))
+  with_tool(() => {
+    run = run_command("", input: concat(["int main() \{\n\n{before}", [0xe9], "{after}; }"]))
+    expect run.exit_code == 2 and run.stdout == ""
+    expect run.stderr.starts_with("memdraw: line 3,") and run.stderr.ends_with(utf8_refusal)
   })
 }
 
