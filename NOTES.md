@@ -30,6 +30,7 @@ The ticket for `--fold` clashes with rules 2 and 5 in three places. In each, the
 13. Folding changes nothing in a run without `--fold`.
 14. A field that's named as pointing back is never a branch, if its struct has another link to its
     own kind that isn't so named.
+15. A string holds only the bytes that I wrote, and its final 0.
 
 ## Other rules
 - A box is placed for the list or tree that it will join later. So a picture may have gaps where

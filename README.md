@@ -146,6 +146,8 @@ byte, however large its block is.
   strings, `#define NAME NUMBER`, and the library below.
 - **It lacks** other number types, unions, enums, `switch`, `goto`, function pointers, returning a
   struct, casting a number to a pointer, and the rest of the library.
+- **Save it as UTF-8.** A string or character constant that isn't UTF-8 is refused. A comment may
+  hold any bytes.
 - **The machine** is little-endian, with 4-byte ints and pointers. Its 64 KiB hold globals from
   0x0100, the heap from 0x1000, and a 16 KiB stack that grows down from the top.
 

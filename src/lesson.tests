@@ -84,7 +84,8 @@ const swaps: List<List<Text>> = [
 
 fn damaged(seed: Int) -> Text {
   var rng = random.new(seed)
-  var words = tokens.split(examples[rng.below(examples.size)].1).map(token => token.text)
+  var words =
+    tokens.split(tokens.decode(examples[rng.below(examples.size)].1)).map(token => token.text)
   var left = 1 + rng.below(3)
   while left > 0 {
     at = rng.below(words.size)

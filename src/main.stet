@@ -35,9 +35,9 @@ fn report(exit_code: u8, message: Str) -> u8 {
   io.report(exit_code, "memdraw: {system.unquoted_line(message)}")
 }
 
-fn read_source(file: cli.File?) -> Text {
+fn read_source(file: cli.File?) -> List<u8> {
   input = io.reader_or_stdin(file?.path())
-  input.read_all().utf8_lossy()
+  input.read_all()
 }
 
 fn screen_width() -> Int {

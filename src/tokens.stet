@@ -6,6 +6,10 @@ pub type Kind = word | symbol | number(Int) | string(List<u8>) | end
 // `text` is how the token is spelled, and `start` is its offset in the source.
 pub data Token { kind: Kind, text: Text, start: Size }
 
+// A file as text. Bytes that aren't UTF-8 have become U+FFFD, and `damage` has the offset in the
+// text of each run of them, since the file may have a U+FFFD of its own.
+pub data Source { text: Text = "", damage: Set<Size> = Set() }
+
 const word_bytes = ascii_set_where(c => c is 'a'..='z' | 'A'..='Z' | '0'..='9' | '_')
 const blanks = ascii_set(" \t")
 
@@ -13,9 +17,27 @@ const blanks = ascii_set(" \t")
 const symbols = "<<= >>= -> ++ -- << >> <= >= == != && || += -= *= /= %= &= |= ^="
 const single_symbols = ascii_set(`+-*/%&|^~!<>=?:;,.()[]{}`)
 
+pub fn decode(file: [u8]) -> Source {
+  var source = Source {}, at = 0
+  while at < file.size {
+    if file.decode_char(at) is some((letter, size)) {
+      source.text.push_char(letter)
+      at += size
+      continue
+    }
+
+    start = at
+    while at < file.size and file.decode_char(at) is none { at += 1 }
+    source.damage.add(source.text.size)
+    source.text.add(file[start..at].utf8_lossy())
+  }
+
+  source
+}
+
 // The last token is always `:end`.
-pub fn split(source: Str) -> List<Token> {
-  var input = scan.new(source, scan.Comments { line: "//", open: "/*", close: "*/" })
+pub fn split(source: Source) -> List<Token> {
+  var input = scan.new(source.text, scan.Comments { line: "//", open: "/*", close: "*/" })
   var tokens = List<Token>(), constants = Map<Text, Int>()
   _ = input.eat("\u{feff}")
   while input.skip_to_token() is some(first) {
@@ -25,23 +47,24 @@ pub fn split(source: Str) -> List<Token> {
       continue
     }
 
-    var kind = read_token(edit input, first)
+    var kind = read_token(edit input, first, source.damage)
     text = input.text_since(start)
     if constants.get(text) is some(value) { kind = :number(value) }
     tokens.push(Token { kind, text, start })
   }
 
-  tokens.push(Token { kind: :end, text: "", start: source.size })
+  tokens.push(Token { kind: :end, text: "", start: source.text.size })
   tokens
 }
 
-fn read_token(edit input: Scanner, first: u8) -> Kind {
+fn read_token(edit input: Scanner, first: u8, damage: Set<Size>) -> Kind {
   if first.is_digit() { return :number(read_number(edit input)) }
   if not input.eat_while(word_bytes).is_empty() { return :word }
-  if first == '"' { return :string(read_quoted(edit input, "\"")) }
+  if first == '"' { return :string(read_quoted(edit input, "\"", damage)) }
   if first == '\'' {
     start = input.offset()
-    [byte] = read_quoted(edit input, "'") else fail input.error_at(start, "expected one character")
+    [byte] =
+      read_quoted(edit input, "'", damage) else fail input.error_at(start, "expected one character")
     return :number(Int(i8.wrap(byte)))
   }
 
@@ -82,16 +105,17 @@ table unescape(letter: Char) -> u8? {
   else => none
 }
 
-fn read_quoted(edit input: Scanner, quote: Str) -> List<u8> {
+fn read_quoted(edit input: Scanner, quote: Str, damage: Set<Size>) -> List<u8> {
   start = input.offset()
   _ = input.eat(quote)
   var bytes = List<u8>()
   while not input.eat(quote) {
     at = input.offset()
-    match input.next() {
+    match next_letter(edit input, damage) {
       none | some('\n') => fail input.error_at(start, "this quote is never closed")
       some('\\') => {
-        byte = unescape(input.next() else ' ') else fail input.error_at(at, "unknown escape")
+        byte = unescape(next_letter(edit input, damage) else ' ')
+          else fail input.error_at(at, "unknown escape")
 
         // In C, the digits after \0 would be a part of it.
         if byte == 0 and input.peek() is some('0'..='7') {
@@ -105,6 +129,14 @@ fn read_quoted(edit input: Scanner, quote: Str) -> List<u8> {
   }
 
   bytes
+}
+
+fn next_letter(edit input: Scanner, damage: Set<Size>) -> Char? {
+  if damage.has(input.offset()) {
+    fail input.error("this character isn't UTF-8, so save the file as UTF-8")
+  }
+
+  input.next()
 }
 
 // An #include is skipped, since the few library functions are built in.

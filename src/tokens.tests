@@ -1,9 +1,9 @@
-fn spellings(source: Str) -> Text { split(source).map(token => token.text).join(" ") }
+fn spellings(source: Str) -> Text { split(decode(source)).map(token => token.text).join(" ") }
 
-fn first_kind(source: Str) -> Kind { split(source)[0].kind }
+fn first_kind(source: Str) -> Kind { split(decode(source))[0].kind }
 
 fn refusal(source: Str) -> Text {
-  _ = split(source) catch e { return "{e.line}:{e.column}: {e.message}" }
+  _ = split(decode(source)) catch e { return "{e.line}:{e.column}: {e.message}" }
   "accepted"
 }
 
@@ -27,3 +27,9 @@ expect refusal("a @") == "1:3: this character can't be used here"
 expect refusal("#define N 1 + 2") == "1:1: only #include and #define NAME NUMBER are understood"
 
 test "any text is split or refused" (source: Text) { _ = refusal(source) }
+
+test "a file is damaged exactly if it isn't UTF-8" (file: List<u8>) {
+  source = decode(file)
+  expect source.text == file.utf8_lossy()
+  expect source.damage.is_empty() == (file.utf8() is not none)
+}

@@ -34,12 +34,13 @@ type Compiler {
   literal_count: Int = 0,
 }
 
-pub fn compile(source: Str) -> Program fails scan.ParseError {
+pub fn compile(file: [u8]) -> Program fails scan.ParseError {
+  source = tokens.decode(file)
   globals = Function { name: "globals", result: types.void }
   output = Program { types: Types.new(), functions: [globals] }
   var compiler = Compiler {
-    source,
-    lines: scan.LineIndex.new(source),
+    source: source.text,
+    lines: scan.LineIndex.new(source.text),
     tokens: tokens.split(source),
     output,
   }
