@@ -23,7 +23,10 @@ fn block_type(example: Program, block: Object) -> Text {
   name = example.types.name(block.type_id)
   item_size = example.types.size(block.type_id)
   if block.size == item_size { return name }
-  if block.size % item_size == 0 { return "{name}[{block.size / item_size}]" }
+  if block.size % item_size == 0 {
+    return example.types.name(block.type_id, block.size / item_size)
+  }
+
   "{name}, {block.size.with_noun("byte", "bytes")}"
 }
 

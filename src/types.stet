@@ -111,9 +111,10 @@ pub fn Types.define_record(edit self, id: TypeId, members: [(Text, TypeId)]) {
   record.align = align
 }
 
-// Returns a name such as "Node", "char*" or "int[2][3]".
-pub fn Types.name(self, id: TypeId) -> Text {
-  var base = id, suffix = "", counts = ""
+// Returns a name such as "Node", "char*" or "int[2][3]". Given `outer_count`, it names an array of
+// that many.
+pub fn Types.name(self, id: TypeId, outer_count: Int? = none) -> Text {
+  var base = id, suffix = "", counts = outer_count.map(count => "[{count}]") else ""
   loop {
     match @get(base).shape {
       :array(item, count) => {
