@@ -1,4 +1,5 @@
 // Tests how arrays' sizes and pointers to arrays are written.
+import random
 import ./compiler/compiler
 import ./runs { shown }
 
@@ -54,4 +55,55 @@ test "a size that uses a variable's value is refused, with its line" {
     """
   expect refusal(source)
     == (3, "expected a number, a defined name or `sizeof` in this size, but found `n`")
+}
+
+const terms: List<Text> = [
+  "0", "1", "2", "7", "'a'", "N", "LOW", "2147483647", "sizeof(short)", "sizeof n",
+  "sizeof(m[n++])",
+]
+
+fn arithmetic(edit rng: random.Rng, depth: Int) -> Text {
+  if depth == 0 { return terms[rng.below(terms.size)] }
+  left = arithmetic(edit rng, rng.below(depth))
+  match rng.below(8) {
+    0 => "({left})"
+    1 => "{["-", "+"][rng.below(2)]} {left}"
+    else => {
+      symbol = ["+", "-", "*", "/", "%"][rng.below(5)]
+      both = "{left} {symbol} {arithmetic(edit rng, depth - 1)}"
+      if rng.below(2) == 0 { both } else { "({both})" }
+    }
+  }
+}
+
+// Returns what main returns, or none if the program goes wrong.
+fn returned(source: Str) -> Int? {
+  (_, rest) = shown(source).cut_text("main returns ")
+  (try rest).cut('.').0.to_int()
+}
+
+// Each has an array of $S chars on its second line.
+const sized_arrays: List<Text> = [
+  "\ntypedef char T[$S]; int main() \{ return sizeof(T); }",
+  "typedef char T[\n$S][1]; int main() \{ return sizeof(T); }",
+  "struct R \{\nchar a[1][$S]; }; int main() \{ return sizeof(struct R); }",
+  "int f(\nchar a[][$S]) \{ return sizeof *a; } int main() \{ return f(NULL); }",
+]
+
+test "a size is what the machine would work out, and is refused unless that's positive" (
+  seed: Int,
+) {
+  set_time_limit(120s)
+  var rng = random.new(seed)
+  opening = "#define N 5\n#define LOW -3\nint n, m[2][3];"
+  size = arithmetic(edit rng, 3)
+  value = returned("{opening} int main() \{ return {size}; }")
+  for text in sized_arrays {
+    source = opening + text.replace("$S", size)
+    if value is some(count) and 0 < count <= 0x10000 {
+      expect returned(source) == count
+    } else {
+      expect refusal(source)?.0 == 4
+    }
+  }
 }
