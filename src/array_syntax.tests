@@ -107,3 +107,22 @@ test "a size is what the machine would work out, and is refused unless that's po
     }
   }
 }
+
+fn size_refusal(size: Str) -> Text? { refusal("int n; char a[{size}];")?.1 }
+
+expect size_refusal("2 - 2") == "an array's size has to be positive, but this is 0"
+expect size_refusal("1 % 0") == "this size divides by zero"
+expect size_refusal("65536 * 65536 / 65536") == "this size overflows an int"
+expect size_refusal("1 + 0 * n")?.ends_with("but found `n`") == true
+expect size_refusal("1 << 2") == "expected `]`, but found `<<`"
+
+test "a size can't nest without end" {
+  expect size_refusal(each("(", "- ", "sizeof ").repeat(5000)) == "this is nested too deeply"
+}
+
+test "a parameter's size may ask for that of an earlier one, but not for its value" {
+  source =
+    `char n; int f(short n, char a[][$S]) { return sizeof *a; } int main() { return f(1, NULL); }`
+  expect returned(source.replace("$S", "sizeof n")) == 2
+  expect refusal(source.replace("$S", "n")) is not none
+}

@@ -353,7 +353,7 @@ fn narrow(bits: Int, size: Int) -> Int {
 }
 
 // Both numbers fit in an int. Where C leaves the result undefined, this fails.
-fn compute(operator: Operator, left: Int, right: Int) -> Int {
+pub fn compute(operator: Operator, left: Int, right: Int) -> Int {
   if operator is :divide | :remainder and right == 0 { fail Fault.division_by_zero }
   if operator is :shift_left | :shift_right and not 0 <= right < 32 { fail Fault.bad_shift }
   fit(match operator {

@@ -1,7 +1,15 @@
 // Compiles an example, written in a small part of C, in one pass.
-part type_syntax, declarations, expressions, operators, statements, initializers, library
+part type_syntax
+part array_sizes
+part declarations
+part expressions
+part operators
+part statements
+part initializers
+part library
 
 import scan
+import ../machine
 import ../memory
 import ../program { Function, Instruction, Op, Operator, Piece, Program, Routine, Site, Variable }
 import ../tokens { Token }
@@ -10,7 +18,8 @@ import ../types { TypeId, Types }
 const keywords = "break char const continue do else for if int return short sizeof static struct typedef void while NULL"
 const unsupported = "auto bool case default double enum extern float goto long register signed switch union unsigned volatile"
 
-type Meaning = alias(TypeId) | function(Int) | local(Int) | global(Int)
+// A name is a `parameter` only in the rest of its list, where `sizeof` may ask for its size.
+type Meaning = alias(TypeId) | function(Int) | local(Int) | global(Int) | parameter(TypeId)
 
 type Scope { names: Map<Text, Meaning> = Map() }
 

@@ -94,7 +94,12 @@ fn Compiler.parameters(edit self) -> List<Declarator> {
     base = @base_type()
     item = @stars(base)
     name: Text = if @sees_name() { @name() } else { "" }
+    @scopes.push(Scope {
+      names: Map.of(parameters, earlier => (earlier.name, Meaning.parameter(earlier.type_id))),
+    })
+
     declared = @brackets(name, item)
+    _ = @scopes.pop()
     type_id = if declared.is_open_array {
       @output.types.pointer_to(declared.type_id)
     } else {

@@ -81,7 +81,12 @@ fn Compiler.unary(edit self) -> Operand {
   max_depth 200
 
   symbol = @peek().text
-  if @eat("sizeof") { return @size_of() }
+  if @eat("sizeof") {
+    size = @size_of()
+    @emit(:push(size))
+    return number
+  }
+
   if @parenthesized_type() is some(to) { return @cast(to) }
   if not "* & ++ -- - + ! ~".words().has(symbol) { return @postfix() }
 
@@ -115,12 +120,11 @@ fn Compiler.parenthesized_type(edit self) -> TypeId? {
   type_id
 }
 
-fn Compiler.size_of(edit self) -> Operand {
+fn Compiler.size_of(edit self) -> Int {
   start = @output.code.size
   type_id = @parenthesized_type() else @unary().type_id
   @output.code.truncate(start)  // The operand isn't run.
-  @emit(:push(@known_size(type_id)))
-  number
+  @known_size(type_id)
 }
 
 fn Compiler.known_size(self, type_id: TypeId) -> Int {
@@ -228,6 +232,7 @@ fn Compiler.primary(edit self) -> Operand {
   match @look_up(name) {
     some(:local(index)) => @variable(:local(index), @function, index)
     some(:global(index)) => @variable(:global(index), program.globals, index)
+    some(:parameter(type_id)) => Operand { type_id, is_place: true }
     some(:function(function)) => @call(function)
     some(:alias(_)) => fail @error("`{name}` is a type, and not a value")
     none => @library_name(name)

@@ -99,9 +99,7 @@ fn Compiler.brackets(edit self, name: Str, item: TypeId) -> Declarator {
 
   var counts = List<Int>(), type_id = item
   while @eat("[") {
-    :number(count) = @peek().kind else fail @unexpected("a number")
-    counts.push(count)
-    @at += 1
+    counts.push(@array_size())
     @expect_symbol("]")
   }
 
