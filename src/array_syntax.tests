@@ -126,3 +126,102 @@ test "a parameter's size may ask for that of an earlier one, but not for its val
   expect returned(source.replace("$S", "sizeof n")) == 2
   expect refusal(source.replace("$S", "n")) is not none
 }
+
+test "a pointer to an array may be a variable, a parameter or a cast" {
+  source = """
+    // Pointers to rows
+    void set(int (*r)[3]) \{ (*r)[2] = 9; }
+    int main(void) \{
+      int m[2][3] = \{\{1, 2, 3}, \{4, 5, 6}};
+      int (*row)[3] = m;
+      row = (int (*)[3])m + 1;
+      set(row);
+      return sizeof *row + m[1][2];
+    }
+    """
+  expect shown(source, from: 3, to: 9, width: 120) == """
+    Step 3, line 5: int (*row)[3] = m;
+
+        STACK               HEAP
+        ┌ main ────────┐
+      ┌►│ m[0][0]    1 │
+      │ │ m[0][1]    2 │
+      │ │ m[0][2]    3 │
+      │ │ m[1][0]    4 │
+      │ │ m[1][1]    5 │
+      │ │ m[1][2]    6 │
+      └─●*row   0xffdc │
+        └────── 0xffdc ┘
+
+    Step 4, line 6: row = (int (*)[3])m + 1;
+
+        STACK               HEAP
+        ┌ main ────────┐
+        │ m[0][0]    1 │
+        │ m[0][1]    2 │
+        │ m[0][2]    3 │
+      ┌►│ m[1][0]    4 │
+      │ │ m[1][1]    5 │
+      │ │ m[1][2]    6 │
+      └─●*row   0xffe8 │
+        └────── 0xffdc ┘
+
+    Step 5, line 2: void set(int (*r)[3])
+
+        STACK               HEAP
+        ┌ main ────────┐
+        │ m[0][0]    1 │
+        │ m[0][1]    2 │
+        │ m[0][2]    3 │
+      ┌►│ m[1][0]    4 │
+      │ │ m[1][1]    5 │
+      │ │ m[1][2]    6 │
+      ├─● row   0xffe8 │
+      │ └────── 0xffdc ┘
+      │ ┌ set ─────────┐
+      └─● r     0xffe8 │
+        └ new ─ 0xffd0 ┘
+
+      Called from line 7.
+
+    Step 6, line 2: (*r)[2] = 9;
+
+        STACK               HEAP
+        ┌ main ────────┐
+        │ m[0][0]    1 │
+        │ m[0][1]    2 │
+        │ m[0][2]    3 │
+      ┌►│ m[1][0]    4 │
+      │ │ m[1][1]    5 │
+      │ │*m[1][2]    9 │
+      ├─● row   0xffe8 │
+      │ └────── 0xffdc ┘
+      │ ┌ set ─────────┐
+      └─● r     0xffe8 │
+        └────── 0xffd0 ┘
+
+    Step 7, line 2: }
+
+        STACK               HEAP
+        ┌ main ────────┐
+        │ m[0][0]    1 │
+        │ m[0][1]    2 │
+        │ m[0][2]    3 │
+      ┌►│ m[1][0]    4 │
+      │ │ m[1][1]    5 │
+      │ │ m[1][2]    9 │
+      └─● row   0xffe8 │
+        └────── 0xffdc ┘
+
+      set returns.
+
+    Step 8, line 7: set(row);
+      Nothing changes.
+
+    Step 9, line 8: return sizeof *row + m[1][2];
+
+        STACK               HEAP
+
+      main returns 21.
+    """
+}
