@@ -225,3 +225,54 @@ test "a pointer to an array may be a variable, a parameter or a cast" {
       main returns 21.
     """
 }
+
+table Layer | text: Str {
+  pointer   | "*$"
+  fixed     | "*const $"
+  pair      | "$[2]"
+  triple    | "$[1 + 2]"
+}
+
+// Writes what C would around a name, which may be empty. The layer that's nearest to it comes
+// first.
+fn declarator(layers: [Layer], name: Str) -> Text {
+  var text = Text(name)
+  for layer in layers {
+    if layer is :pair | :triple and text.starts_with("*") { text = "({text})" }
+    text = layer.text.replace("$", text)
+  }
+
+  text
+}
+
+// Each `$` is the declarator of the type T around `inside`. Only that very type fits what's beside
+// it.
+table Place | inside: Str | text: Str {
+  local     | "x"         | `int main() { short n, $, m; T *same = &x; short *other = &m; }`
+  global    | "x"         | `short $; int main() { T *same = &x; }`
+  open      | "*x[]"      | `int main() { short $ = {NULL, NULL}; T **same = x; assert(sizeof x == 8); }`
+  field     | "x"         | `struct R { short $; } r; int main() { T *same = &r.x; }`
+  alias     | "U"         | `typedef short $; int main() { U x; T *same = &x; }`
+  parameter | "x"         | `void f(T); void f(short $) {} int main() {}`
+  prototype | ""          | `void f(int, int, short $); void f(int a, int b, T x) {} int main() {}`
+  result    | "*f(int n)" | `T *f(int); short $; static short $ { return NULL; } int main() { f(1); }`
+  cast      | "*"         | `int main() { T *same = (short $)malloc(1); }`
+  size      | ""          | `int main() { assert(sizeof(short $) == sizeof(T)); }`
+}
+
+test "a type that's written out is the one that typedefs make, wherever it's written" (
+  layers: [Layer; 4],
+) {
+  set_time_limit(120s)
+  for depth in 1..=layers.size {
+    var typedefs = "typedef short T{depth};"
+    for at in reverse 0..depth {
+      typedefs.add("typedef T{at + 1} {layers[at].text.replace("$", "T{at}")};")
+    }
+
+    for place in Place.all {
+      program = place.text.replace("$", declarator(layers[..depth], place.inside))
+      expect runs.fault("{typedefs} typedef T0 T; {program}") is none
+    }
+  }
+}
