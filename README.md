@@ -146,6 +146,8 @@ byte, however large its block is.
   strings, `#define NAME NUMBER`, and the library below.
 - **An array's size** may be made of numbers, defined names, `sizeof`, parentheses and `+ - * / %`.
   One that isn't positive, overflows, divides by zero or uses a variable's value is refused.
+- **A pointer to an array,** as in `int (*row)[3]`, works wherever a type is written. A title or a
+  message gives its type as `int[3]*`.
 - **It lacks** other number types, unions, enums, `switch`, `goto`, function pointers, returning a
   struct, casting a number to a pointer, and the rest of the library.
 - **Save it as UTF-8.** A string or character constant that isn't UTF-8 is refused. A comment may

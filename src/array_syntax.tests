@@ -276,3 +276,19 @@ test "a type that's written out is the one that typedefs make, wherever it's wri
     }
   }
 }
+
+test "parentheses make no type that a typedef couldn't" {
+  (source, reason) = each(
+    ("int (*p)[];", "this needs a type whose size is known, and isn't zero"),
+    ("int n = sizeof(int[]);", "this needs a type whose size is known, and isn't zero"),
+    ("int m[2][] = \{\{1}};", "this needs a type whose size is known, and isn't zero"),
+    ("void (*p)[2];", "this needs a type whose size is known, and isn't zero"),
+    ("int (*f)(int);", "a pointer to a function isn't part of this machine's C"),
+    ("int f(void)[2];", "a function can only return a number, a pointer or void"),
+    ("int f(void)[];", "a function can only return a number, a pointer or void"),
+    ("int m[2], *p = (int[2])m;", "`int*` can't be cast to `int[2]`"),
+    ("int m[2][3], (*p)[2] = m;", "expected `int[2]*`, but this is `int[3]*`"),
+    ("int {"(*".repeat(5000)}", "this is nested too deeply"),
+  )
+  expect refusal(source) == (1, reason)
+}

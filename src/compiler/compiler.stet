@@ -72,10 +72,13 @@ fn Compiler.expect_symbol(edit self, text: Str) {
   if not @eat(text) { fail @unexpected("`{text}`") }
 }
 
-fn Compiler.sees_name(self) -> Bool {
-  word = @peek().text
-  @peek().kind is :word and not keywords.words().has(word) and not unsupported.words().has(word)
+fn is_name(token: Token) -> Bool {
+  token.kind is :word
+    and not keywords.words().has(token.text)
+    and not unsupported.words().has(token.text)
 }
+
+fn Compiler.sees_name(self) -> Bool { is_name(@peek()) }
 
 fn Compiler.name(edit self) -> Text {
   if not @sees_name() { fail @unexpected("a name") }

@@ -26,22 +26,25 @@ fn Compiler.top_level_declaration(edit self) {
   first = @begin_site()
   _ = @eat("static")
   base = @base_type()
-  after_base = @at
-  result = @stars(base)
-  if @sees_name() and @tokens[@at + 1].text == "(" { return @function_declaration(first, result) }
+  if @function_name() is some(name) { return @function_declaration(first, base, name) }
 
-  @at = after_base
   @variables(base)
   @end_site(first)
 }
 
-fn Compiler.function_declaration(edit self, first: Int, result: TypeId) {
-  name = @name()
-  if result != types.void and not @output.types.is_scalar(result) {
-    fail @error("a function can only return a number, a pointer or void")
+// Looks ahead, and returns the token of the name that's being declared, if it's a function's.
+fn Compiler.function_name(self) -> Int? {
+  var at = @at
+  while @tokens[at].text is "*" | "const" | "(" { at += 1 }
+  if is_name(@tokens[at]) and @tokens[at + 1].text == "(" { at } else { none }
+}
+
+fn Compiler.function_declaration(edit self, first: Int, base: TypeId, name_token: Int) {
+  Declarator { name, type_id: result, is_open_array, parameters } = @declarator(base, :function)
+  if is_open_array or (result != types.void and not @output.types.is_scalar(result)) {
+    fail @error_at(name_token, "a function can only return a number, a pointer or void")
   }
 
-  parameters = @parameters()
   function = @declare_function(name, result, parameters.map(parameter => parameter.type_id))
   if @eat(";") { return }
   if @output.functions[function].entry is not none { fail @error("`{name}` already has a body") }
@@ -92,13 +95,11 @@ fn Compiler.parameters(edit self) -> List<Declarator> {
   while not @eat(")") {
     if not parameters.is_empty() and not @eat(",") { fail @unexpected("`,` or `)`") }
     base = @base_type()
-    item = @stars(base)
-    name: Text = if @sees_name() { @name() } else { "" }
     @scopes.push(Scope {
       names: Map.of(parameters, earlier => (earlier.name, Meaning.parameter(earlier.type_id))),
     })
 
-    declared = @brackets(name, item)
+    declared = @declarator(base, :optional_name)
     _ = @scopes.pop()
     type_id = if declared.is_open_array {
       @output.types.pointer_to(declared.type_id)
@@ -107,7 +108,7 @@ fn Compiler.parameters(edit self) -> List<Declarator> {
     }
 
     if @output.types.size(type_id) == 0 { fail @error(explain(:no_size)) }
-    parameters.push(Declarator { name, type_id, is_open_array: false })
+    parameters.push(Declarator { name: declared.name, type_id })
   }
 
   parameters

@@ -115,7 +115,8 @@ fn Compiler.parenthesized_type(edit self) -> TypeId? {
   }
 
   base = @base_type()
-  type_id = @stars(base)
+  Declarator { type_id, is_open_array, .. } = @declarator(base, :nothing)
+  if is_open_array { fail @error(explain(:no_size)) }
   @expect_symbol(")")
   type_id
 }

@@ -1,8 +1,20 @@
-// Reads type descriptions: structs, typedefs, and the stars and brackets around a name.
+// Reads type descriptions: structs, typedefs, and the stars, parentheses and brackets around a
+// name.
 part of compiler
 
 // If the first brackets are empty, as in `int a[]`, then `type_id` is the type of an item.
-type Declarator { name: Text, type_id: TypeId, is_open_array: Bool }
+type Declarator {
+  name: Text = "",
+  type_id: TypeId,  // For a function, this is its result.
+  is_open_array: Bool = false,
+  parameters: List<Declarator> = [],
+}
+
+// What stands in the middle of a declarator. A cast has nothing, and a function has its name and
+// parameters.
+type Middle = name | optional_name | nothing | function
+
+type Layer = pointer | array(count: Int) | open_array
 
 table basic_type(word: Str) -> TypeId? {
   "void"  => types.void
@@ -55,7 +67,7 @@ fn Compiler.struct_type(edit self) -> TypeId {
   while not @eat("}") {
     base = @base_type()
     loop {
-      Declarator { name, type_id, is_open_array } = @declarator(base)
+      Declarator { name, type_id, is_open_array, .. } = @declarator(base)
       if is_open_array or @output.types.size(type_id) == 0 { fail @error(explain(:no_size)) }
       if members.has(name) { fail @error("`{name}` is already declared") }
       members[name] = type_id
@@ -77,34 +89,49 @@ fn Compiler.tagged_struct(edit self) -> TypeId {
   @tags[tag]
 }
 
-fn Compiler.stars(edit self, base: TypeId) -> TypeId {
-  var type_id = base
+fn Compiler.declarator(edit self, base: TypeId, middle: Middle = :name) -> Declarator {
+  var declared = Declarator { type_id: base }
+  for layer in @layers(middle, edit declared) {
+    if declared.is_open_array { fail @error(explain(:no_size)) }
+    match layer {
+      :pointer => declared.type_id = @output.types.pointer_to(declared.type_id)
+      :array(count) => declared.type_id = @array_of(declared.type_id, count)
+      :open_array => declared.is_open_array = true
+    }
+  }
+
+  declared
+}
+
+// Reads a declarator, and returns its layers from the base type outward. So `int *(*p)[3]` gives a
+// pointer, an array and a pointer. What's in the middle goes in `declared`.
+fn Compiler.layers(edit self, middle: Middle, edit declared: Declarator) -> List<Layer> {
+  max_depth 200
+
+  var stars = List<Layer>(), enclosed = List<Layer>(), brackets = List<Layer>()
   while @eat("*") {
-    type_id = @output.types.pointer_to(type_id)
+    stars.push(:pointer)
     _ = @eat("const")
   }
 
-  type_id
-}
+  if @sees("(") and @tokens[@at + 1].text == "*" {
+    @at += 1
+    enclosed = @layers(middle, edit declared)
+    @expect_symbol(")")
+    if @sees("(") {
+      fail @error_at(@at, "a pointer to a function isn't part of this machine's C")
+    }
+  } else if middle is :name | :function or (middle is :optional_name and @sees_name()) {
+    declared.name = @name()
+    if middle is :function { declared.parameters = @parameters() }
+  }
 
-fn Compiler.declarator(edit self, base: TypeId) -> Declarator {
-  item = @stars(base)
-  name = @name()
-  @brackets(name, item)
-}
-
-fn Compiler.brackets(edit self, name: Str, item: TypeId) -> Declarator {
-  is_open_array = @sees("[") and @tokens[@at + 1].text == "]"
-  if is_open_array { @at += 2 }
-
-  var counts = List<Int>(), type_id = item
   while @eat("[") {
-    counts.push(@array_size())
+    brackets.push(if @sees("]") { :open_array } else { :array(@array_size()) })
     @expect_symbol("]")
   }
 
-  for count in reverse counts { type_id = @array_of(type_id, count) }
-  Declarator { name, type_id, is_open_array }
+  stars + brackets.reversed() + enclosed
 }
 
 fn Compiler.array_of(edit self, item: TypeId, count: Int) -> TypeId {
@@ -114,7 +141,7 @@ fn Compiler.array_of(edit self, item: TypeId, count: Int) -> TypeId {
 fn Compiler.typedef(edit self) {
   base = @base_type()
   loop {
-    Declarator { name, type_id, is_open_array } = @declarator(base)
+    Declarator { name, type_id, is_open_array, .. } = @declarator(base)
     if is_open_array { fail @error(explain(:no_size)) }
     @define(name, :alias(type_id))
     if @output.types.get(type_id).name == "struct" { @output.types.rename(type_id, name) }
