@@ -55,6 +55,9 @@ pub fn Diagram.apply(edit self, sources: Sources, update: Update, moved: Set<Spo
   // The boxes in the picture are those that have been opened and not closed.
   claim @has_boxes_after(old self, update.opened, update.closed)
 
+  // A step may never be shown, so it draws no row yet.
+  claim Diagram.draw_row never called
+
   // A row is only drawn again if it or its box has changed, it has a mark to lose, or its arrow may
   // have to make way for a new box or a new arrow.
   claim before Diagram.draw_row(_, _, spot) {

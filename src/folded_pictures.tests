@@ -4,10 +4,11 @@ import ./compiler/compiler
 import ./lesson { Settings }
 import ./nested
 import ./pictures { Drawn, Row }
+import ./scripts
 
-fn pages(source: Str, width: Int, is_folded: Bool) -> List<Text> {
+fn pages(source: Str, width: Int, is_folded: Bool, from: Int = 1) -> List<Text> {
   var shown = List<Text>()
-  settings = Settings { width, max_steps: 200, draws_every_step: true, is_folded }
+  settings = Settings { width, max_steps: 200, from, draws_every_step: true, is_folded }
   _ = lesson.present(compiler.compile(source), settings, page => shown.push(page))
   shown.filter(page => page.starts_with("Step"))
 }
@@ -204,6 +205,25 @@ test "with no long arrays, folding changes nothing" (seed: Int, width: Width) {
   set_time_limit(120s)
   source = nested.generate(seed, 20).source
   expect pages(source, width, true) == pages(source, width, false)
+}
+
+// Arrows wait to be drawn while steps aren't shown, which must never change where they go.
+test "a run that starts to show at any step has the whole run's pictures" (
+  seed: Int,
+  width: Width,
+  is_folded: Bool,
+) {
+  set_time_limit(120s)
+  for source in [
+    generate(seed),
+    scripts.generate(seed, 20).source,
+    nested.generate(seed, 10).source,
+  ] {
+    whole = pages(source, width, is_folded)
+    for from in [whole.size / 2, whole.size - 3] {
+      expect pages(source, width, is_folded, from) == whole[from - 1..]
+    }
+  }
 }
 
 // The first test would show little if the programs stopped doing these things.

@@ -60,6 +60,8 @@ pub fn Wires.new(plan: Plan) -> Wires {
   }
 }
 
+pub fn Wires.search_count(self) -> Int { @search.round }
+
 fn Wires.cell(self, x: Int, y: Int) -> edit Cell { @cells[y * @width + x] }
 
 fn Wires.net_of(self, target: Terminal) -> u32 { u32(target.y * @width + target.box.x + 1) }
