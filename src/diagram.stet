@@ -1,5 +1,5 @@
 // Keeps the picture up to date, by drawing again only the boxes, rows and arrows that a step
-// changed.
+// changed. A step only notes which rows those are, and they're drawn when a picture is wanted.
 part diagram_proof
 
 import ./canvas { Canvas }
@@ -22,6 +22,8 @@ pub type Diagram {
   nets: Map<u32, Set<Spot>> = Map(),
   marked: Set<Spot> = Set(),  // The rows and boxes that are marked as changed by the last step.
   fresh: Set<ObjectId> = Set(),
+  stale_rows: Set<Spot> = Set(),  // The rows and borders to draw for the next picture.
+  stale_borders: Set<ObjectId> = Set(),
   // The pointers that have a sign in place of an arrow, which a note has to explain.
   pub readonly flagged: Set<Spot> = Set(),
 }
@@ -38,7 +40,9 @@ pub fn Diagram.new(take plan: Plan) -> Diagram {
   Diagram { canvas: Canvas.new(plan.width, plan.height), wires: Wires.new(plan), plan }
 }
 
-pub fn Diagram.text(edit self) -> Text {
+pub fn Diagram.text(edit self, sources: Sources) -> Text {
+  @draw_stale(sources)
+
   // With no blocks, the heap's column may be past the edge.
   heap_x = if @plan.max_width is some(width) {
     min(@plan.heap_x, width - "HEAP".size)
@@ -58,24 +62,30 @@ pub fn Diagram.apply(edit self, sources: Sources, update: Update, moved: Set<Spo
   // A step may never be shown, so it draws no row yet.
   claim Diagram.draw_row never called
 
-  // A row is only drawn again if it or its box has changed, it has a mark to lose, or its arrow may
-  // have to make way for a new box or a new arrow.
-  claim before Diagram.draw_row(_, _, spot) {
-    update.changed.has(spot)
+  // A row is only to be drawn again if it or its box has changed, it has a mark to lose, or its
+  // arrow may have to make way for a new box or a new arrow.
+  claim every spot in @stale_rows {
+    (old @stale_rows).has(spot)
+      or update.changed.has(spot)
       or update.opened.has(spot.card)
       or update.lost.has(spot.card)
       or (old @marked).has(spot)
       or may_move(old @nets, sources.cards, update, spot)
   }
 
-  claim before Diagram.draw_borders(_, _, card) {
-    update.opened.has(card) or update.lost.has(card) or (old @fresh).has(card)
+  claim every card in @stale_borders {
+    (old @stale_borders).has(card)
+      or update.opened.has(card)
+      or update.lost.has(card)
+      or (old @fresh).has(card)
   }
 
-  // Every row that has changed or has a mark to lose is drawn, if its box is still there.
+  // Every row that has changed or has a mark to lose is to be drawn, for as long as its box is
+  // there.
   claim every spot: Spot {
-    if sources.cards.has(spot.card) and (update.changed.has(spot) or (old @marked).has(spot)) {
-      any Diagram.draw_row(_, _, drawn) returned _ { drawn == spot }
+    if not update.closed.has(spot.card)
+        and (update.changed.has(spot) or (old @marked).has(spot) or (old @stale_rows).has(spot)) {
+      @stale_rows.has(spot)
     }
   }
 
@@ -87,40 +97,23 @@ pub fn Diagram.apply(edit self, sources: Sources, update: Update, moved: Set<Spo
 
   claim every card: ObjectId { @fresh.has(card) == update.opened.has(card) }
 
-  var rows = replace(edit @marked, Set()), borders = replace(edit @fresh, Set.of(update.opened))
+  @stale_rows.add_all(replace(edit @marked, Set()))
+  @stale_borders.add_all(replace(edit @fresh, Set.of(update.opened)))
+  @stale_rows.extend(update.changed)
   @marked.extend(update.changed.filter(spot => not @fresh.has(spot.card) and not moved.has(spot)))
   for card in update.opened + update.lost {
-    invariant every spot in old @marked { rows.has(spot) }
-
-    borders.add(card)
-    add_rows(edit rows, card, sources.cards[card].rows.size)
+    @stale_borders.add(card)
+    add_rows(edit @stale_rows, card, sources.cards[card].rows.size)
   }
 
-  // So far there are only the rows of whole boxes, and those with a mark to lose.
-  prove every spot in rows {
-    update.opened.has(spot.card) or update.lost.has(spot.card) or (old @marked).has(spot)
+  for card in update.closed {
+    _ = @stale_borders.swap_remove(card)
+    remove_rows(edit @stale_rows, card, @plan.places[card].height - 2)
   }
 
   pointers = @clear_the_way(sources, update)
   @connect_all(sources, pointers)
-  rows.add_all(pointers)
-  prove every spot: Spot {
-    if update.changed.has(spot) or (old @marked).has(spot) { rows.has(spot) }
-  }
-
-  for card in borders {
-    if sources.cards.has(card) { @draw_borders(sources, card) }
-  }
-
-  for spot in rows {
-    invariant every other in rows {
-      if sources.cards.has(other.card) and not _rest.has(other) {
-        any Diagram.draw_row(_, _, drawn) returned _ { drawn == other }
-      }
-    }
-
-    if sources.cards.has(spot.card) { @draw_row(sources, spot) }
-  }
+  @stale_rows.add_all(pointers)
 }
 
 fn add_rows(edit rows: Set<Spot>, card: ObjectId, count: Int) {
@@ -129,6 +122,37 @@ fn add_rows(edit rows: Set<Spot>, card: ObjectId, count: Int) {
   }
 
   for row in 0..count { rows.add(Spot { card, row }) }
+}
+
+fn remove_rows(edit rows: Set<Spot>, card: ObjectId, count: Int) {
+  claim every spot: Spot {
+    rows.has(spot) == ((old rows).has(spot) and not (spot.card == card and 0 <= spot.row < count))
+  }
+
+  for row in 0..count { _ = rows.swap_remove(Spot { card, row }) }
+}
+
+fn Diagram.draw_stale(edit self, sources: Sources) {
+  // Just the stale rows are drawn, and only stale borders.
+  claim before Diagram.draw_row(_, _, spot) { (old @stale_rows).has(spot) }
+  claim before Diagram.draw_borders(_, _, card) { (old @stale_borders).has(card) }
+  claim every spot in old @stale_rows {
+    any Diagram.draw_row(_, _, drawn) returned _ { drawn == spot }
+  }
+
+  claim @stale_rows.is_empty() and @stale_borders.is_empty()
+
+  for card in replace(edit @stale_borders, Set()) { @draw_borders(sources, card) }
+  rows = replace(edit @stale_rows, Set())
+  for spot in rows {
+    invariant every other in rows {
+      if not _rest.has(other) {
+        any Diagram.draw_row(_, _, drawn) returned _ { drawn == other }
+      }
+    }
+
+    @draw_row(sources, spot)
+  }
 }
 
 // Removes and adds boxes, and erases the arrows that are out of date or in the way. Returns the

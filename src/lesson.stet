@@ -69,7 +69,7 @@ fn page(
   }
 
   if is_drawn {
-    text.add("\n{diagram.text()}\n")
+    text.add("\n{diagram.text(sources)}\n")
     for spot in diagram.flagged.keys().sorted_by(spot => (spot.card, spot.row)) {
       lines.push(notes.flag(sources, spot))
     }
