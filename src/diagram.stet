@@ -1,7 +1,8 @@
 // Keeps the picture up to date, by drawing again only the boxes, rows and arrows that a step
-// changed. A step only notes which rows those are, and they're drawn when a picture is wanted.
+// changed. A step only notes which those are, and they're drawn when they're needed.
 part diagram_proof
 
+import ./backlog { Backlog, Job }
 import ./canvas { Canvas }
 import ./labels
 import ./layout { Plan, Rect }
@@ -14,17 +15,23 @@ import ./wires { Terminal, Wire, Wires }
 // A link that's longer than this has to wind anyway, and takes the paths that are left.
 const neighbor_distance = 50
 
+// This only bounds the memory that's used. It's more than all the pointers that the machine can
+// hold.
+const longest_backlog = 50_000
+
 pub type Diagram {
   plan: Plan,
   canvas: Canvas,
   wires: Wires,
   arrows: Map<Spot, Wire> = Map(),
   nets: Map<u32, Set<Spot>> = Map(),
+  backlog: Backlog = Backlog.new(),  // The wires, arrows and nets lag behind by this.
   marked: Set<Spot> = Set(),  // The rows and boxes that are marked as changed by the last step.
   fresh: Set<ObjectId> = Set(),
   stale_rows: Set<Spot> = Set(),  // The rows and borders to draw for the next picture.
   stale_borders: Set<ObjectId> = Set(),
-  // The pointers that have a sign in place of an arrow, which a note has to explain.
+  // The pointers that have a sign in place of an arrow in the last picture, which a note has to
+  // explain.
   pub readonly flagged: Set<Spot> = Set(),
 }
   // A box is only ever drawn at its place in the plan, and no step changes that.
@@ -41,6 +48,7 @@ pub fn Diagram.new(take plan: Plan) -> Diagram {
 }
 
 pub fn Diagram.text(edit self, sources: Sources) -> Text {
+  @catch_up()
   @draw_stale(sources)
 
   // With no blocks, the heap's column may be past the edge.
@@ -142,6 +150,7 @@ fn Diagram.draw_stale(edit self, sources: Sources) {
 
   claim @stale_rows.is_empty() and @stale_borders.is_empty()
 
+  @flagged.retain(spot => sources.cards.has(spot.card))
   for card in replace(edit @stale_borders, Set()) { @draw_borders(sources, card) }
   rows = replace(edit @stale_rows, Set())
   for spot in rows {
@@ -168,7 +177,7 @@ fn Diagram.clear_the_way(edit self, sources: Sources, update: Update) -> Set<Spo
   for spot in update.changed {
     invariant only_shrank(@nets, old @nets)
 
-    @disconnect(spot)
+    @backlog.erase(spot)
   }
 
   for at, card in update.closed {
@@ -206,15 +215,18 @@ fn Diagram.connect_all(edit self, sources: Sources, pointers: Set<Spot>) {
   claim @has_marks_of(old self) and identical(@canvas.boxes, old @canvas.boxes)
 
   for spot in pointers.keys().sorted_by(spot => @precedence(sources, spot)) {
-    @connect(sources, spot)
+    if @ends(sources, spot) is some((from, to)) { @backlog.draw(spot, from, to) }
   }
+
+  if @backlog.jobs.size > longest_backlog { @catch_up() }
 }
 
 fn Diagram.erase_box(edit self, card: ObjectId) {
   claim only_shrank(@nets, old @nets)
 
   box = @plan.places[card]
-  for row in 0..box.height - 2 { @disconnect(Spot { card, row }) }
+  for row in 0..box.height - 2 { @backlog.erase(Spot { card, row }) }
+  @catch_up()
   @wires.vacate(box)
   @canvas.remove_box(card)
 }
@@ -223,9 +235,11 @@ fn Diagram.erase_box(edit self, card: ObjectId) {
 fn Diagram.make_way(edit self, card: ObjectId) -> Set<Spot> {
   claim only_shrank(@nets, old @nets) and every spot in result { is_in_a_net(old @nets, spot) }
 
+  @catch_up()
   var displaced = Set<Spot>()
   for net in @wires.occupy(@plan.places[card]) { displaced.add_all(@nets[net]) }
-  for spot in displaced { @disconnect(spot) }
+  for spot in displaced { @backlog.erase(spot) }
+  @catch_up()
   displaced
 }
 
@@ -249,33 +263,40 @@ fn Diagram.claim_right_of_way(edit self, sources: Sources, spot: Spot) -> Set<Sp
   precedence = @precedence(sources, spot)
   if precedence > (false, neighbor_distance) { return displaced }
 
+  @catch_up()
   for net in @wires.rivals(from, to) {
     members = @nets.get(net) else continue
     displaced.extend(members.filter(other => @precedence(sources, other) > precedence).keys())
   }
 
-  for other in displaced { @disconnect(other) }
+  for other in displaced { @backlog.erase(other) }
   displaced
+}
+
+// Works through the backlog. This has to come before any look at the wires, or any change to a box.
+fn Diagram.catch_up(edit self) {
+  (jobs, erased) = @backlog.clear()
+  for job in jobs {
+    for spot in job.erased { @disconnect(spot) }
+    @connect(job)
+  }
+
+  for spot in erased { @disconnect(spot) }
 }
 
 fn Diagram.disconnect(edit self, spot: Spot) {
   claim only_shrank(@nets, old @nets) and identical(@canvas.boxes, old @canvas.boxes)
 
-  _ = @flagged.swap_remove(spot)
   wire = @arrows.swap_remove(spot) else return
   @wires.erase(edit @canvas, wire)
   _ = @nets[wire.net].swap_remove(spot)
   if @nets[wire.net].is_empty() { _ = @nets.swap_remove(wire.net) }
 }
 
-fn Diagram.connect(edit self, sources: Sources, spot: Spot) {
-  if @ends(sources, spot) is some((from, to))
-      and @wires.connect(edit @canvas, from, to) is some(wire) {
-    @arrows[spot] = wire
-    @nets.get_or_insert(wire.net, Set()).add(spot)
-  } else if sign_for(sources.row(spot).reading, has_arrow: false) is not none {
-    @flagged.add(spot)
-  }
+fn Diagram.connect(edit self, job: Job) {
+  wire = @wires.connect(edit @canvas, job.from, job.to) else return
+  @arrows[job.spot] = wire
+  @nets.get_or_insert(wire.net, Set()).add(job.spot)
 }
 
 // Returns where a row's arrow starts and ends, if it has one.
@@ -319,6 +340,12 @@ fn Diagram.draw_row(edit self, sources: Sources, spot: Spot) {
   row = sources.row(spot)
   wall: Char = if sources.cards[spot.card].is_lost { '╎' } else { '│' }
   sign = sign_for(row.reading, @arrows.has(spot)) else wall
+  if sign == wall or @arrows.has(spot) {
+    _ = @flagged.swap_remove(spot)
+  } else {
+    @flagged.add(spot)
+  }
+
   (left, right) = if @arrows.get(spot)?.direction == :left { (sign, wall) } else { (wall, sign) }
   mark = if @marked.has(spot) { "*" } else { " " }
   value = row.value_text()
