@@ -168,12 +168,16 @@ fn Diagram.draw_stale(edit self, sources: Sources) {
 // rows that may need an arrow.
 fn Diagram.clear_the_way(edit self, sources: Sources, update: Update) -> Set<Spot> {
   claim @has_marks_of(old self) and @has_boxes_after(old self, update.opened, update.closed)
-  claim every spot in update.changed { result.has(spot) }
+  claim every spot in update.changed {
+    if shows_arrow(sources.cards, spot) { result.has(spot) }
+  }
+
   claim every spot in result {
     update.changed.has(spot) or may_move(old @nets, sources.cards, update, spot)
   }
 
-  var pointers = Set.of(update.changed)
+  renewed = update.changed.filter(spot => sources.row(spot).reading is :arrow(_, _, _))
+  var pointers = Set.of(renewed)
   for spot in update.changed {
     invariant only_shrank(@nets, old @nets)
 
@@ -197,7 +201,7 @@ fn Diagram.clear_the_way(edit self, sources: Sources, update: Update) -> Set<Spo
     @canvas.add_box(card, @plan.places[card])
   }
 
-  for spot in update.changed {
+  for spot in renewed {
     invariant only_shrank(@nets, old @nets)
 
     // The same goes for these.

@@ -23,7 +23,13 @@ pub type Folds {
 pub fn Folds.new() -> Folds { Folds {} }
 
 // Returns the lines whose items have changed, and then the others that have a different stretch.
-pub fn Folds.update(edit self, scene: Scene, update: Update) -> Set<Line> {
+// `skips_slid` leaves out those that a stretch has only slid to, apart from a section's last.
+pub fn Folds.update(
+  edit self,
+  scene: Scene,
+  update: Update,
+  skips_slid: Bool = false,
+) -> Set<Line> {
   var touched = replace(edit @changed, Set.of(update.changed)), stale = Set<(ObjectId, Int)>()
   touched.extend(update.changed)
   for card in update.closed {
@@ -45,7 +51,7 @@ pub fn Folds.update(edit self, scene: Scene, update: Update) -> Set<Line> {
   }
 
   var reshaped = List<Line>()
-  for (card, section) in stale { reshaped.append(@refold(card, section)) }
+  for (card, section) in stale { reshaped.append(@refold(card, section, skips_slid)) }
   Set.of(update.changed.map(spot => @line_of(spot)) + reshaped)
 }
 
@@ -111,7 +117,7 @@ fn Folds.may_join(self, scene: Scene, spot: Spot) -> Bool {
 }
 
 // Returns the lines that now have a different stretch.
-fn Folds.refold(edit self, card: ObjectId, section: Int) -> List<Line> {
+fn Folds.refold(edit self, card: ObjectId, section: Int, skips_slid: Bool) -> List<Line> {
   edit folding = @cards[card]
   Section { first, end, .. } = folding.sections[section]
   earlier =
@@ -119,7 +125,10 @@ fn Folds.refold(edit self, card: ObjectId, section: Int) -> List<Line> {
   now = folding.sections[section].stretches
   var lines = List<Line>()
   for index in 0..max(earlier.size, now.size) {
-    if earlier.get(index) != now.get(index) { lines.push(Line { card, section, index }) }
+    has_slid = index < now.size - 1 and earlier.get(index + earlier.size - now.size) == now[index]
+    if earlier.get(index) != now.get(index) and not (skips_slid and has_slid) {
+      lines.push(Line { card, section, index })
+    }
   }
 
   lines

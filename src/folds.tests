@@ -5,7 +5,7 @@ import ./machine { Machine }
 
 // Runs an example up to main's return, and returns the labels of the lines that the last step
 // affected. A blank one is a dash.
-fn affected(body: Str) -> Text {
+fn affected(body: Str, skips_slid: Bool = false) -> Text {
   example = compiler.compile("int main() \{ {body} }")
   var machine = Machine.new(example, block_types.rehearse(example, 1000))
   var scene = Scene.new(), folds = Folds.new(), lines = Set<Line>()
@@ -14,7 +14,7 @@ fn affected(body: Str) -> Text {
     expect step.fault is none
     if machine.is_finished(example) { break }
     update = scene.update(example, machine.memory, step)
-    lines = folds.update(scene, update)
+    lines = folds.update(scene, update, skips_slid)
   }
 
   lines.keys()
@@ -38,3 +38,9 @@ expect affected(`int a[9], *p; p = a + 4;`) == "a[0..3] a[4] a[5..8] p"
 expect affected(`int a[9], *p = a + 4, *q = p; p = NULL;`) == "p"
 expect affected(`int a[9], *p = a + 4; p = NULL;`) == "a[0..8] - - p"
 expect affected(`int a[9], **p = malloc(4); *p = a + 4; free(p);`) == "a[0..8] - - p"
+
+// A stretch that's split pushes the later ones down.
+const split = `int a[8] = {0, 0, 0, 0, 0, 1, 2, 3}; if (1) {} a[4] = 9;`
+
+expect affected(split) == "a[0..3] a[4] a[5] a[6] a[7]"
+expect affected(split, skips_slid: true) == "a[0..3] a[4] a[7]"

@@ -123,7 +123,7 @@ fn Surveyor.fit_rows(edit self, scene: Scene, update: Update) {
 // Makes each box large enough for its folded rows. It can't change its size later, so a section has
 // room for the most that it ever shows.
 fn Surveyor.fit_lines(edit self, scene: Scene, update: Update, edit folds: Folds) {
-  lines = folds.update(scene, update)
+  lines = folds.update(scene, update, skips_slid: true)  // Those have been measured already.
   for id in update.opened { @found.rooms[id] = List.filled(folds.section_count(id), 0) }
   for line in lines {
     row = folds.row(scene, line) else continue
