@@ -18,12 +18,28 @@ const wrong_side_cost = 40
 // A step of a path, into the cell at x and y.
 data Move { x: Int, y: Int, direction: Direction }
 
-// The best way found to make a move. It's left over from an earlier search unless `round` is this
-// one.
-type Mark { round: Int = 0, cost: Int = 0, previous: Move? = none }
+// The least cost found for a move, and the direction of the move before it. It's left over from an
+// earlier search unless `round` is this one. A search is mostly moving these and candidates around,
+// so both are kept small.
+type Mark { round: Int = 0, cost: i32 = 0, previous: Direction? = none }
 
-// `estimate` is the least that a path through this move can cost.
-type Candidate { estimate: Int, cost: Int, move: Move, is_last: Bool }
+// The lowest rank goes first.
+type Candidate { rank: Int, cost: i32, x: i32, y: i32, direction: Direction, is_last: Bool }
+
+// `rest` is the least that a path can cost after this move. Of two candidates whose totals tie, the
+// one that has come further goes first, so a line turns as late as it can.
+fn Candidate.new(move: Move, cost: Int, rest: Int, is_last: Bool) -> Candidate {
+  Candidate {
+    rank: ((cost + rest) << 32) - cost,
+    cost: i32(cost),
+    x: i32(move.x),
+    y: i32(move.y),
+    direction: move.direction,
+    is_last,
+  }
+}
+
+fn Candidate.move(self) -> Move { Move { x: @x, y: @y, direction: @direction } }
 
 // This is kept between searches, so that each one only touches what it explores.
 type Search {
@@ -45,22 +61,23 @@ fn Search.mark(self, move: Move) -> edit Mark {
   @marks[((move.y - @top) * @width + move.x) * 4 + Int(move.direction)]
 }
 
-// Of two that tie, the one that has come further goes first, so a line turns as late as it can.
-fn is_sooner(a: Candidate, b: Candidate) -> Bool {
-  a.estimate < b.estimate or (a.estimate == b.estimate and a.cost > b.cost)
-}
+fn is_sooner(a: Candidate, b: Candidate) -> Bool { a.rank < b.rank }
 
-fn Search.offer(edit self, previous: Move?, candidate: Candidate) {
+fn Search.offer(edit self, previous: Direction?, candidate: Candidate) {
   round = @round
-  edit mark = @mark(candidate.move)
+  edit mark = @mark(candidate.move())
   if mark.round == round and mark.cost <= candidate.cost { return }
   mark = Mark { round, cost: candidate.cost, previous }
   @queue.push(candidate, is_sooner)
 }
 
 fn Search.path_to(self, last: Move) -> List<Move> {
-  var path: List<Move> = [last]
-  while @mark(path[path.size - 1]).previous is some(previous) { path.push(previous) }
+  var path: List<Move> = [last], move = last
+  while @mark(move).previous is some(direction) {
+    move = Move { x: move.x - move.direction.dx, y: move.y - move.direction.dy, direction }
+    path.push(move)
+  }
+
   path.reverse()
   path
 }
@@ -117,26 +134,21 @@ fn Wires.find_path_within(
   @offer_starts(source, target)
 
   while @search.queue.pop(is_sooner) is some(best) {
-    if best.cost > @search.mark(best.move).cost { continue }
-    if best.is_last { return @search.path_to(best.move) }
-    here = @cell(best.move.x, best.move.y)
+    if best.cost > @search.mark(best.move()).cost { continue }
+    if best.is_last { return @search.path_to(best.move()) }
+    here = @cell(best.x, best.y)
     may_turn = here.arms == 0 and here.ground is :open
     for direction in Direction.all {
-      is_turn = direction != best.move.direction
-      if is_turn and (not may_turn or direction.arm == best.move.direction.back_arm) { continue }
-      move = Move { x: best.move.x + direction.dx, y: best.move.y + direction.dy, direction }
+      is_turn = direction != best.direction
+      if is_turn and (not may_turn or direction.arm == best.direction.back_arm) { continue }
+      move = Move { x: Int(best.x) + direction.dx, y: Int(best.y) + direction.dy, direction }
 
       (extra, is_last) = @price(move, source, target) else continue
-      cost = best.cost
+      cost = Int(best.cost)
         + extra
         + (if direction.dy == 0 { level_cost } else { upright_cost })
         + Int(is_turn) * bend_cost
-      @search.offer(best.move, Candidate {
-        estimate: cost + target.distance(move.x, move.y),
-        cost,
-        move,
-        is_last,
-      })
+      @search.offer(best.direction, Candidate(move, cost, target.distance(move.x, move.y), is_last))
     }
   }
 
@@ -160,12 +172,7 @@ fn Wires.offer_starts(edit self, source: Terminal, target: Terminal) {
     }
 
     move = Move { x, y: source.y, direction }
-    @search.offer(none, Candidate {
-      estimate: cost + target.distance(x, source.y),
-      cost,
-      move,
-      is_last: false,
-    })
+    @search.offer(none, Candidate(move, cost, target.distance(x, source.y), is_last: false))
   }
 }
 
