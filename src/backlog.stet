@@ -24,6 +24,10 @@ pub fn Backlog.draw(edit self, spot: Spot, from: Terminal, to: Terminal) {
 
 // Does nothing if the row has no arrow.
 pub fn Backlog.erase(edit self, spot: Spot) {
+  claim every job in @jobs {
+    any earlier in old @jobs { earlier.spot == job.spot }
+  }
+
   if not @pointers.swap_remove(spot) { return }
   @erased.add(spot)
   while @jobs.last() is some(last) and @erased.swap_remove(last.spot) {

@@ -78,7 +78,7 @@ pub fn Diagram.apply(edit self, sources: Sources, update: Update, moved: Set<Spo
       or update.opened.has(spot.card)
       or update.lost.has(spot.card)
       or (old @marked).has(spot)
-      or may_move(old @nets, sources.cards, update, spot)
+      or (old self).may_move(sources.cards, update, spot)
   }
 
   claim every card in @stale_borders {
@@ -173,28 +173,28 @@ fn Diagram.clear_the_way(edit self, sources: Sources, update: Update) -> Set<Spo
   }
 
   claim every spot in result {
-    update.changed.has(spot) or may_move(old @nets, sources.cards, update, spot)
+    update.changed.has(spot) or (old self).may_move(sources.cards, update, spot)
   }
 
   renewed = update.changed.filter(spot => sources.row(spot).reading is :arrow(_, _, _))
   var pointers = Set.of(renewed)
   for spot in update.changed {
-    invariant only_shrank(@nets, old @nets)
+    invariant @has_no_new_arrow(old self)
 
     @backlog.erase(spot)
   }
 
   for at, card in update.closed {
-    invariant only_shrank(@nets, old @nets) and @has_boxes_after(old self, [], update.closed[..at])
+    invariant @has_no_new_arrow(old self) and @has_boxes_after(old self, [], update.closed[..at])
 
     @erase_box(card)
   }
 
   for card in update.opened {
     // Any row that's added had an arrow before the step.
-    invariant only_shrank(@nets, old @nets)
+    invariant @has_no_new_arrow(old self)
     invariant every spot in pointers {
-      update.changed.has(spot) or may_move(old @nets, sources.cards, update, spot)
+      update.changed.has(spot) or (old self).may_move(sources.cards, update, spot)
     }
 
     pointers.add_all(@make_way(card))
@@ -202,11 +202,11 @@ fn Diagram.clear_the_way(edit self, sources: Sources, update: Update) -> Set<Spo
   }
 
   for spot in renewed {
-    invariant only_shrank(@nets, old @nets)
+    invariant @has_no_new_arrow(old self)
 
     // The same goes for these.
     invariant every other in pointers {
-      update.changed.has(other) or may_move(old @nets, sources.cards, update, other)
+      update.changed.has(other) or (old self).may_move(sources.cards, update, other)
     }
 
     pointers.add_all(@claim_right_of_way(sources, spot))
@@ -226,7 +226,7 @@ fn Diagram.connect_all(edit self, sources: Sources, pointers: Set<Spot>) {
 }
 
 fn Diagram.erase_box(edit self, card: ObjectId) {
-  claim only_shrank(@nets, old @nets)
+  claim @has_no_new_arrow(old self)
 
   box = @plan.places[card]
   for row in 0..box.height - 2 { @backlog.erase(Spot { card, row }) }
@@ -237,7 +237,8 @@ fn Diagram.erase_box(edit self, card: ObjectId) {
 
 // Erases the arrows that cross a new box's place, and returns their pointers.
 fn Diagram.make_way(edit self, card: ObjectId) -> Set<Spot> {
-  claim only_shrank(@nets, old @nets) and every spot in result { is_in_a_net(old @nets, spot) }
+  claim @has_no_new_arrow(old self)
+    and every spot in result { has_arrow(old @nets, old @backlog.jobs, spot) }
 
   @catch_up()
   var displaced = Set<Spot>()
@@ -257,9 +258,9 @@ fn Diagram.precedence(self, sources: Sources, spot: Spot) -> (Bool, Int) {
 // Erases the lesser arrows that are in the way of a new link between neighbors, and returns their
 // pointers.
 fn Diagram.claim_right_of_way(edit self, sources: Sources, spot: Spot) -> Set<Spot> {
-  claim only_shrank(@nets, old @nets)
+  claim @has_no_new_arrow(old self)
   claim every other in result {
-    is_in_a_net(old @nets, other) and shows_arrow(sources.cards, spot)
+    has_arrow(old @nets, old @backlog.jobs, other) and shows_arrow(sources.cards, spot)
   }
 
   var displaced = Set<Spot>()
@@ -279,6 +280,8 @@ fn Diagram.claim_right_of_way(edit self, sources: Sources, spot: Spot) -> Set<Sp
 
 // Works through the backlog. This has to come before any look at the wires, or any change to a box.
 fn Diagram.catch_up(edit self) {
+  claim @has_no_new_arrow(old self) and identical(@canvas.boxes, old @canvas.boxes)
+
   (jobs, erased) = @backlog.clear()
   for job in jobs {
     for spot in job.erased { @disconnect(spot) }
@@ -298,6 +301,11 @@ fn Diagram.disconnect(edit self, spot: Spot) {
 }
 
 fn Diagram.connect(edit self, job: Job) {
+  claim identical(@canvas.boxes, old @canvas.boxes)
+  claim every spot: Spot {
+    if is_in_a_net(@nets, spot) { is_in_a_net(old @nets, spot) or spot == job.spot }
+  }
+
   wire = @wires.connect(edit @canvas, job.from, job.to) else return
   @arrows[job.spot] = wire
   @nets.get_or_insert(wire.net, Set()).add(job.spot)

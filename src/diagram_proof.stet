@@ -5,6 +5,17 @@ spec fn is_in_a_net(nets: Map<u32, Set<Spot>>, spot: Spot) -> Bool {
   any net: u32 { nets.get(net) is some(members) and members.has(spot) }
 }
 
+// The row's arrow is drawn, or is waiting to be.
+spec fn has_arrow(nets: Map<u32, Set<Spot>>, jobs: [Job], spot: Spot) -> Bool {
+  is_in_a_net(nets, spot) or any job in jobs { job.spot == spot }
+}
+
+spec fn Diagram.has_no_new_arrow(self, earlier: Diagram) -> Bool {
+  every spot: Spot {
+    if has_arrow(@nets, @backlog.jobs, spot) { has_arrow(earlier.nets, earlier.backlog.jobs, spot) }
+  }
+}
+
 spec fn only_shrank(nets: Map<u32, Set<Spot>>, earlier: Map<u32, Set<Spot>>) -> Bool {
   every spot: Spot {
     if is_in_a_net(nets, spot) { is_in_a_net(earlier, spot) }
@@ -16,18 +27,16 @@ spec fn shows_arrow(cards: Map<ObjectId, Card>, spot: Spot) -> Bool {
 }
 
 // The row has an arrow, and the step brings a box or an arrow that may need its place.
-spec fn may_move(
-  nets: Map<u32, Set<Spot>>,
-  cards: Map<ObjectId, Card>,
-  update: Update,
-  spot: Spot,
-) -> Bool {
-  is_in_a_net(nets, spot)
+spec fn Diagram.may_move(self, cards: Map<ObjectId, Card>, update: Update, spot: Spot) -> Bool {
+  has_arrow(@nets, @backlog.jobs, spot)
     and (update.opened.size > 0 or any changed in update.changed { shows_arrow(cards, changed) })
 }
 
 spec fn Diagram.has_marks_of(self, earlier: Diagram) -> Bool {
-  identical(@marked, earlier.marked) and identical(@fresh, earlier.fresh)
+  identical(@marked, earlier.marked)
+    and identical(@fresh, earlier.fresh)
+    and identical(@stale_rows, earlier.stale_rows)
+    and identical(@stale_borders, earlier.stale_borders)
 }
 
 spec fn Diagram.has_boxes_after(
