@@ -1,15 +1,7 @@
 # Notes
 
 ## Open questions
-The ticket for `--fold` clashes with rules 2 and 5 in three places. In each, the rule is kept.
-1. May a box change its size as its stretches split and join? The ticket lays a box out with only
-   the rows that are shown, but rule 2 fixes its size. For now an array has as many rows as it ever
-   shows at once, and the spare ones are blank. Folding only the items that stay equal all their
-   life would leave no blanks, but an array that's cleared by a loop would then never fold.
-2. May an arrow end at a stretch that only contains its item? For now that item has its own row,
-   unless it's the array's first, since `[0..99]` doesn't say where the pointer points (rule 5).
-3. May a stretch have `*` if only some of its items changed? For now the changed items are folded
-   apart from the others for that step, so that the mark says which they are (rule 5).
+None.
 
 ## Rules that must always hold
 1. An object is drawn once, however many pointers reach it.
@@ -31,6 +23,8 @@ The ticket for `--fold` clashes with rules 2 and 5 in three places. In each, the
 14. A field that's named as pointing back is never a branch, if its struct has another link to its
     own kind that isn't so named.
 15. A string holds only the bytes that I wrote, and its final 0.
+16. `--from` and `--to` show the same pictures as the whole run does at those steps, with or without
+    `--fold`.
 
 ## Other rules
 - A box is placed for the list or tree that it will join later. So a picture may have gaps where
@@ -41,7 +35,8 @@ The ticket for `--fold` clashes with rules 2 and 5 in three places. In each, the
 - A frame has a row for each of its function's variables, which is blank while that's out of scope.
 - Writing the value that's already there isn't a change. Nor is writing to a struct's padding, which
   isn't drawn.
-- A freed block's box goes at once. `malloc` gives the lowest free address, a multiple of 8, or NULL.
+- A freed block's box goes at once. `malloc` gives the lowest free address, a multiple of 8, or
+  NULL.
 - The program stops at a NULL, dangling, stray or out-of-bounds access, a read of a value that was
   never set, a bad `free`, a write to a string literal, a full stack, arithmetic that overflows or
   divides by zero, a function other than `main` that ends without its result, a negative count, a
@@ -106,6 +101,8 @@ The ticket for `--fold` clashes with rules 2 and 5 in three places. In each, the
 - A folded array that's out of scope keeps its rows, blank. One that never comes into scope has as
   many as if its items were all equal.
 - A name of more than 40 characters loses its middle in a box.
-- `sizeof` gives an `int`.
+- An array's size is worked out in `int`s, as the machine would. It may have a sign or a character
+  constant, but no cast or other operator outside a `sizeof`.
+- A title gives a block's own count first, as in `int[2][5]`, and none if it has just one item.
 - `const` and `#include` are accepted and ignored, and so is `static` outside a function. Source
   that's nested more than about 200 deep is refused.

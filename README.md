@@ -89,8 +89,8 @@ With `--fold`, an array's repeated items take one row. Without it, these globals
 
 Every picture fits `--width` if the run's widest frame and widest block do, with 4 columns between
 them. `--max-steps` stops a program that runs on, after 10,000 steps by default. The exit code is 0
-if the program ran to its end or called `exit`, 1 if it went wrong or was stopped, 2 if it or an
-option was refused, and 3 if output was lost.
+if the program ran to its end or called `exit`, or if `--to` ended the run. It's 1 if the program
+went wrong or `--max-steps` stopped it, 2 if it or an option was refused, and 3 if output was lost.
 
 | Mark | Meaning |
 |-|-|
@@ -115,15 +115,19 @@ A stretch is as long as it can be, except where a mark or an arrow would be uncl
 A box never changes its size. So an array has as many rows as it ever shows at once, and those that
 it doesn't need at a step are blank.
 
+The arrows that folding moves have to find new paths, which is slow if there are dozens. `--from`
+skips most of that work, but not where a loop that moves them also calls a function, allocates or
+walks a second pointer.
+
 ### Lists and trees
 A struct's links are its fields that point to its own kind. If some have `prev`, `parent` or `back`
 in their names, in capitals or not, and some don't, the former are never branches, whatever the run
 does. The rest are judged among themselves: one that mostly answers another, by pointing back along
 it, isn't a branch either. One branch makes a list, and more make a tree.
 
-This is a guess, and **other shapes can be misjudged.** A tree with a `parent` and a `Node **kids` is
-called a list, and so may one whose back pointer is named `up`. That only affects where the boxes go,
-and never a value or what an arrow points to.
+This is a guess, and **other shapes can be misjudged.** A tree with a `parent` and a `Node **kids`
+is called a list, and so may one whose back pointer is named `up`. That only affects where the boxes
+go, and never a value or what an arrow points to.
 
 ## Writing an example
 The program's own `struct` and `typedef` declarations describe its types. A heap block has the type
@@ -150,6 +154,19 @@ byte, however large its block is.
   message gives its type as `int[3]*`.
 - **It lacks** other number types, unions, enums, `switch`, `goto`, function pointers, returning a
   struct, casting a number to a pointer, and the rest of the library.
+- **It also refuses**
+  - a designated initializer, as in `{.x = 1}`
+  - an initializer without its inner braces, as in `int m[2][2] = {1, 2, 3, 4};`
+  - a string in braces, as in `char s[] = {"abc"};`
+  - strings side by side, as in `"a" "b"`
+  - a `typedef` inside a function
+  - a `/* */` comment that starts on an `#include` line and ends on a later one.
+- **It differs from C** in these ways:
+  - `sizeof` gives an `int`, and `size_t` is one, so `-1 < sizeof(int)` is true.
+  - A `//` comment that ends in `\` doesn't take in the next line.
+  - `int x; (void)x;` stops the program, as a read of a value that was never set.
+  - `printf("a\0b")` prints past the 0.
+  - With `int m[2][3]`, `m[0][3]` is `m[1][0]`, with no warning.
 - **Save it as UTF-8.** A string or character constant that isn't UTF-8 is refused. A comment may
   hold any bytes.
 - **The machine** is little-endian, with 4-byte ints and pointers. Its 64 KiB hold globals from
@@ -182,7 +199,8 @@ lost blocks. The example is run three times. The first run (block_types.stet) fi
 type. The second (survey.stet) lets structures.stet, layout.stet and packing.stet give every box its
 place. In the third, diagram.stet patches one lasting canvas, and wires.stet routes the arrows.
 With `--fold`, folds.stet follows each array's stretches in the last two runs, and sheet.stet gives
-the diagram those rows in place of the scene's.
+the diagram those rows in place of the scene's. A row isn't drawn until a picture is wanted, and an
+arrow waits in backlog.stet until that or another path depends on it.
 
 ## What's proved and what's tested
 The proofs are about one part at a time, and about calls that return. It's only tested that the
@@ -268,21 +286,22 @@ that each stretch reaches the picture with the right label and mark, and that a 
 isn't affected.
 
 **Lists and trees** (structures.stet)
-- A field that's named as pointing back is never among a struct's branches, if the struct has another
-  link that isn't so named.
+- A field that's named as pointing back is never among a struct's branches, if the struct has
+  another link that isn't so named.
 
 *Only tested:* which of the other links are branches, and that the boxes are laid out along them.
 
 **Boxes** (diagram.stet, canvas.stet)
 - Each box is drawn at the place that was planned for it, and no step changes that place. The
   picture has one box for each frame or block that it's been told is alive, and no others.
-- A step draws each row that changed or has a mark to lose. Beyond those, it only draws the rows of
-  boxes that are new or newly lost. But a step that adds a box or an arrow may draw any row that has
-  an arrow. With `--fold`, it also draws each row that folding has moved, which may be all the rest
-  of an array. Those get no mark.
+- Each row that has changed or lost a mark since the last picture is drawn for the next, if its box
+  is still there. Beyond those, only the rows of boxes that are new or newly lost are. But after a
+  step that adds a box or an arrow, so may be any row that has an arrow or is waiting for one. With
+  `--fold`, so is each row that folding has moved, which may be all the rest of an array. Those get
+  no mark. Following a step draws no row by itself.
 
-*Only tested:* which rows folding has moved, that the arrows that move are those in the way, and
-that each is whole and ends at its target.
+*Only tested:* which rows folding has moved, that the arrows that move are those in the way, that
+each is whole and ends at its target, and that `--from` and `--to` show the whole run's pictures.
 
 ### Checked on every call
 If one of these ever failed, the command would stop with exit code 101 and not print that picture.
@@ -311,13 +330,16 @@ the right values, arrows, and marks for changed, dangling and lost.
   and reasons for stopping are checked.
 - Some write to arrays and point into them. Their pictures with `--fold` have to show what the plain
   ones do once those are folded by hand, in boxes that keep their place and size.
+- Some are shown from a later step, and have to give the same pictures as their whole run.
 
 Other random tests copy pointers byte by byte, write single bytes, copy bytes that have no value,
 follow NULL and overwritten pointers, put calls in compound assignments, and reach past the ends of
-arrays in structs.
+arrays in structs. More try arrays' sizes against the machine's arithmetic, types that are written
+out against typedefs, titles against their rows, strings against the file's bytes, and back links
+under any writes.
 
 Lost blocks are also compared with a search of raw memory, under partial pointers and overlapping
 copies. The layout is tried on random lists, trees and frames, its height on blocks that keep being
-replaced, and the printed lines at widths that the boxes barely fit. The compiler, the recognition
-of lists and trees, and how far the search for lost blocks goes are tested by examples. Damaged
-programs, and ones that fill the memory, are tested not to crash the command.
+replaced, and the printed lines at widths that the boxes barely fit. The rest of the compiler and
+of recognizing lists and trees, and how far the search for lost blocks goes are tested by examples.
+Damaged programs, and ones that fill the memory, are tested not to crash the command.

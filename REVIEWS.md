@@ -1,8 +1,6 @@
 # Reviews
 
 ## Third review, 2027-01-07: lists and trees, source text and the terminal
-The second review's two bugs haven't been fixed yet, and aren't repeated here.
-
 **Tried,** with nothing found beyond what's below:
 - About 35 textbook lists and trees, each with 60 or more sets of keys, to see what they're
   recognized as. For 14 of them, a separate reader checked that the finished list runs left to
@@ -16,6 +14,8 @@ The second review's two bugs haven't been fixed yet, and aren't repeated here.
 - Tries, union-find, grids, graphs, sentinels and deep recursion, for speed.
 
 ### Bugs, worst first
+Both are fixed, the first by going by the fields' names. A tree that's walked by Morris's method may
+still be misjudged.
 1. **A search tree with parent pointers is called a list, and drawn as one.**
 
        typedef struct Node { int key; struct Node *left, *right, *parent; } Node;
@@ -67,7 +67,8 @@ The second review's two bugs haven't been fixed yet, and aren't repeated here.
    bytes". `strlen` of that string gives 6, not 4, with no warning.
 
 ### Questions for the owner
-Each follows a rule in README.md or NOTES.md, but could mislead a student.
+All are settled. 2 is mended, and so are `char s[N + 1]` and `int (*p)[2]`. The rest stay as they
+are, and README.md lists the C that's refused or differs.
 1. **A tree whose children are in a block of their own is called a list.** With
    `struct Node { struct Node *parent; int n; struct Node **kids; }`, it's "a list, along `parent`",
    and the root comes last. Should pointers in a block that a node owns count as its branches?
@@ -98,6 +99,7 @@ Too small to list above:
 - README.md's pictures, `--pause` with `--fold`, a full disk, and the command's own output.
 
 ### Bugs, worst first
+Both are fixed.
 1. **With `--fold`, one step of a class roster takes over a minute to show.**
 
        typedef struct { char name[32]; int *marks; } Pupil;
@@ -124,7 +126,7 @@ Too small to list above:
    rows that read `[0][0..4]` and `[1][0..4]`. Three `char[16]` names are titled `char[16][3]`.
 
 ### Questions for the owner
-README.md or NOTES.md gives each of these as a limit, but each could mislead a student.
+All are settled, and stay as they are. README.md lists the C that's refused or differs.
 1. **A struct that's copied into a `void *` block hides its dangling pointers.** After
    `void *copy = malloc(sizeof it); memcpy(copy, &it, sizeof it); free(it.p);`, the copy is drawn as
    `char[4]`, and only `it.p` is marked. That's how a generic container stores its items, and it's
@@ -191,8 +193,8 @@ All are settled. 2, 3, 4, 6 and the heading are mended. 1, 5, 7 and `sizeof` sta
    copied as such, and only stop the program when it's used.
 5. **A small picture can lack an arrow.** In a doubly linked queue whose nodes each own a name, with
    at most 7 blocks, 112 of 2,000 steps have a `○`, where other arrows hem a row in.
-6. **The room for arrows can push a picture past `--width`.** A frame of 24 columns and a block of 31
-   took 68 at `--width 60`. Less room would fit, but would turn some arrows into `○`.
+6. **The room for arrows can push a picture past `--width`.** A frame of 24 columns and a block of
+   31 took 68 at `--width 60`. Less room would fit, but would turn some arrows into `○`.
 7. **The search for lost blocks walks a whole ring** (NOTES.md). It changes no picture.
 
 Too small to list above: `sizeof` is an `int`, so `-1 < sizeof(int)` is true, and the heading reads
