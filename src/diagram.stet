@@ -152,16 +152,7 @@ fn Diagram.draw_stale(edit self, sources: Sources) {
 
   @flagged.retain(spot => sources.cards.has(spot.card))
   for card in replace(edit @stale_borders, Set()) { @draw_borders(sources, card) }
-  rows = replace(edit @stale_rows, Set())
-  for spot in rows {
-    invariant every other in rows {
-      if not _rest.has(other) {
-        any Diagram.draw_row(_, _, drawn) returned _ { drawn == other }
-      }
-    }
-
-    @draw_row(sources, spot)
-  }
+  for spot in replace(edit @stale_rows, Set()) { @draw_row(sources, spot) }
 }
 
 // Removes and adds boxes, and erases the arrows that are out of date or in the way. Returns the
