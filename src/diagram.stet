@@ -48,6 +48,9 @@ pub fn Diagram.new(take plan: Plan) -> Diagram {
 }
 
 pub fn Diagram.text(edit self, sources: Sources) -> Text {
+  // No picture is read before its stale rows are drawn.
+  claim before Canvas.text(_) { Diagram.draw_stale returned _ }
+
   @catch_up()
   @draw_stale(sources)
 
@@ -218,6 +221,9 @@ fn Diagram.connect_all(edit self, sources: Sources, pointers: Set<Spot>) {
 
 fn Diagram.erase_box(edit self, card: ObjectId) {
   claim @has_no_new_arrow(old self)
+  claim every other: ObjectId {
+    @canvas.boxes.has(other) == (other != card and (old @canvas.boxes).has(other))
+  }
 
   box = @plan.places[card]
   for row in 0..box.height - 2 { @backlog.erase(Spot { card, row }) }
