@@ -3,13 +3,13 @@
 part diagram_proof
 
 import ./backlog { Backlog, Job }
+import ./box_text
 import ./canvas { Canvas }
 import ./labels
 import ./layout { Plan, Rect }
-import ./machine { address_text }
-import ./objects { ObjectId, Objects }
-import ./program { Program }
-import ./scene { Card, Row, Spot, Update }
+import ./objects { ObjectId }
+import ./scene { Card, Spot, Update }
+import ./sources { Sources }
 import ./wires { Terminal, Wire, Wires }
 
 // A link that's longer than this has to wind anyway, and takes the paths that are left.
@@ -37,11 +37,6 @@ pub type Diagram {
   // A box is only ever drawn at its place in the plan, and no step changes that.
   claim every card, box in @canvas.boxes { @plan.places.get(card) == box }
   claim every method { identical(@plan, old @plan) }
-
-// What the diagram reads in order to draw. Each row of a card is a line of its box.
-pub data Sources { example: read Program, objects: read Objects, cards: read Map<ObjectId, Card> }
-
-pub fn Sources.row(self, spot: Spot) -> read Row { @cards[spot.card].rows[spot.row] }
 
 pub fn Diagram.new(take plan: Plan) -> Diagram {
   Diagram { canvas: Canvas.new(plan.width, plan.height), wires: Wires.new(plan), plan }
@@ -119,7 +114,7 @@ pub fn Diagram.apply(edit self, sources: Sources, update: Update, moved: Set<Spo
 
   for card in update.closed {
     _ = @stale_borders.swap_remove(card)
-    remove_rows(edit @stale_rows, card, @plan.places[card].height - 2)
+    remove_rows(edit @stale_rows, card, box_text.row_count(@plan.places[card]))
   }
 
   pointers = @clear_the_way(sources, update)
@@ -226,7 +221,7 @@ fn Diagram.erase_box(edit self, card: ObjectId) {
   }
 
   box = @plan.places[card]
-  for row in 0..box.height - 2 { @backlog.erase(Spot { card, row }) }
+  for row in 0..box_text.row_count(box) { @backlog.erase(Spot { card, row }) }
   @catch_up()
   @wires.vacate(box)
   @canvas.remove_box(card)
@@ -325,50 +320,24 @@ fn Diagram.terminal(self, sources: Sources, card: ObjectId, which: Int?) -> Term
   }
 }
 
-// Returns a top or bottom border, which has `left` and `right` written in it.
-fn border(width: Int, left: Str, right: Str, is_lost: Bool) -> Text {
-  line = if is_lost { "╌" } else { "─" }
-  "{left}{line.repeat(width - left.char_count() - right.char_count())}{right}"
-}
-
 fn Diagram.draw_borders(edit self, sources: Sources, card: ObjectId) {
   Rect { width, height, .. } = @plan.places[card]
   object = sources.objects.get(card)
   is_lost = sources.cards[card].is_lost
-  tag = if is_lost { " LOST " } else if @fresh.has(card) { " new " } else { "" }
-  @canvas.write(card, 0, border(width, "┌ {labels.title(sources.example, object)} ", "┐", is_lost))
-  @canvas.write(
-    card,
-    height - 1,
-    border(width, "└{tag}", " {address_text(object.address)} ┘", is_lost),
-  )
+  @canvas.write(card, 0, box_text.top(width, labels.title(sources.example, object), is_lost))
+  @canvas.write(card, height - 1, box_text.bottom(width, object.address, is_lost, @fresh.has(card)))
 }
 
 fn Diagram.draw_row(edit self, sources: Sources, spot: Spot) {
-  box = @plan.places[spot.card]
   row = sources.row(spot)
-  wall: Char = if sources.cards[spot.card].is_lost { '╎' } else { '│' }
-  sign = sign_for(row.reading, @arrows.has(spot)) else wall
-  if sign == wall or @arrows.has(spot) {
-    _ = @flagged.swap_remove(spot)
-  } else {
+  arrow = @arrows.get(spot)?.direction
+  if arrow is none and box_text.sign_for(row.reading, has_arrow: false) is not none {
     @flagged.add(spot)
+  } else {
+    _ = @flagged.swap_remove(spot)
   }
 
-  (left, right) = if @arrows.get(spot)?.direction == :left { (sign, wall) } else { (wall, sign) }
-  mark = if @marked.has(spot) { "*" } else { " " }
-  value = row.value_text()
-  label: Text = if row.is_in_scope { labels.label(row) } else { "" }
-  text = "{left}{mark}{label.pad_end(box.width - 4 - value.size)}{value} {right}"
+  (width, is_lost) = (@plan.places[spot.card].width, sources.cards[spot.card].is_lost)
+  text = box_text.line(width, row, arrow, is_lost, is_marked: @marked.has(spot))
   @canvas.write(spot.card, 1 + spot.row, text)
-}
-
-// Returns what's drawn in the wall beside a pointer.
-pub fn sign_for(reading: scene.Reading, has_arrow: Bool) -> Char? {
-  match reading {
-    :arrow(_, _, _) => if has_arrow { '●' } else { '○' }
-    :dangling(_, _) => '✗'
-    :outside(_, _, _) | :wild(_) => '!'
-    :out_of_scope | :unset | :partly_set(_) | :number(_) | :null => none
-  }
 }

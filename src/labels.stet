@@ -37,11 +37,5 @@ pub fn label(row: Row) -> Text {
   shorten("{row.cell.label.trim_suffix("]")}..{index + row.item_count - 1}]")
 }
 
-// Returns the width of a box that fits a title, with its corners and an address along the bottom.
-pub fn title_width(text: Str) -> Int { max(text.size + 4, "+ LOST  0x0000 +".size) }
-
-// Returns the width of a box that fits a row, with its walls and a column for the change mark.
-pub fn row_width(row: Row) -> Int { label(row).size + row.value_text().size + 5 }
-
 expect shorten("a".repeat(40)).size == 40
 expect shorten("start{"x".repeat(99)}[7]") == "startxxxxxxxxxxxxxx..xxxxxxxxxxxxxxxx[7]"

@@ -1,12 +1,13 @@
 // Turns an example into its sequence of diagrams. This uses no ports: it passes on the text.
 import printf
-import ./diagram { Diagram, Sources }
+import ./diagram { Diagram }
 import ./layout
 import ./machine { Machine, Step }
 import ./notes
 import ./program { Program }
 import ./scene { Scene, Update }
 import ./sheet { Sheet }
+import ./sources { Sources }
 import ./structures
 import ./survey
 

@@ -1,11 +1,12 @@
 // The sentences under a diagram: what the step did, and what each warning sign means.
 import printf
-import ./diagram { Sources, sign_for }
+import ./box_text { sign_for }
 import ./faults { Fault }
 import ./machine { Remark, Step, address_text }
 import ./objects { ArrayField, ObjectId, Value }
 import ./program { Program }
 import ./scene { Spot, Update }
+import ./sources { Sources }
 import ./structures { Structures }
 import ./types { Cell }
 

@@ -1,6 +1,7 @@
 // Runs an example without drawing it, to learn each box's type, size, life and links. A box can't
 // move, so its place has to suit the list or tree that it will join later.
 import ./block_types { BlockTypes }
+import ./box_text
 import ./folds { Folds }
 import ./labels
 import ./machine { Machine }
@@ -8,8 +9,6 @@ import ./memory { Memory }
 import ./objects { Object, ObjectId }
 import ./program { Program }
 import ./scene { Scene, Spot, Update }
-
-const borders = 2  // The lines of a box that has no rows.
 
 // The steps from `start` up to, but not including, `end`.
 pub data Period { start: Int, end: Int }
@@ -136,7 +135,7 @@ fn Surveyor.fit_lines(edit self, scene: Scene, update: Update, edit folds: Folds
   }
 }
 
-fn Subject.widen(edit self, row: scene.Row) { @width = max(@width, labels.row_width(row)) }
+fn Subject.widen(edit self, row: scene.Row) { @width = max(@width, box_text.row_width(row)) }
 
 pub fn Subject.is_block(self) -> Bool { @object.role is :block(_) }
 
@@ -148,7 +147,7 @@ fn Surveyor.open(
   card: scene.Card,
   step: Int,
 ) {
-  width = labels.title_width(labels.title(example, object))
+  width = box_text.title_width(labels.title(example, object))
   index = @found.subjects.size
   caller = if object.role is :frame(_) { @frames.last() } else { none }
   life = Period { start: step, end: step }
@@ -156,7 +155,7 @@ fn Surveyor.open(
     id,
     object,
     width,
-    height: borders,
+    height: box_text.borders,
     row_count: card.rows.size,
     life,
     caller,
