@@ -60,8 +60,7 @@ pub fn Diagram.text(edit self, sources: Sources) -> Text {
   "{heading}HEAP\n{@canvas.text()}"
 }
 
-// `moved` has the changed rows that get no mark, since it's only folding that changed them.
-pub fn Diagram.apply(edit self, sources: Sources, update: Update, moved: Set<Spot> = Set()) {
+pub fn Diagram.apply(edit self, sources: Sources, update: Update) {
   // The boxes in the picture are those that have been opened and not closed.
   claim @has_boxes_after(old self, update.opened, update.closed)
 
@@ -98,7 +97,9 @@ pub fn Diagram.apply(edit self, sources: Sources, update: Update, moved: Set<Spo
   // The marks are on just the rows that changed, except in a new box or by moving.
   claim every spot: Spot {
     @marked.has(spot)
-      == (update.changed.has(spot) and not update.opened.has(spot.card) and not moved.has(spot))
+      == (update.changed.has(spot)
+        and not update.opened.has(spot.card)
+        and not update.moved.has(spot))
   }
 
   claim every card: ObjectId { @fresh.has(card) == update.opened.has(card) }
@@ -106,7 +107,9 @@ pub fn Diagram.apply(edit self, sources: Sources, update: Update, moved: Set<Spo
   @stale_rows.add_all(replace(edit @marked, Set()))
   @stale_borders.add_all(replace(edit @fresh, Set.of(update.opened)))
   @stale_rows.extend(update.changed)
-  @marked.extend(update.changed.filter(spot => not @fresh.has(spot.card) and not moved.has(spot)))
+  @marked.extend(
+    update.changed.filter(spot => not @fresh.has(spot.card) and not update.moved.has(spot))
+  )
   for card in update.opened + update.lost {
     @stale_borders.add(card)
     add_rows(edit @stale_rows, card, sources.cards[card].rows.size)

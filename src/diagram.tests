@@ -168,7 +168,7 @@ fn hidden_searches(source: Str) -> Int {
     update = scene.update(example, machine.memory, step)
     folded = sheet.update(scene, update)
     sources = Sources { example, objects: machine.memory.objects, cards: sheet.cards }
-    diagram.apply(sources, folded, sheet.moved)
+    diagram.apply(sources, folded)
   }
 
   diagram.wires.search_count()

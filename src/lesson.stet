@@ -37,7 +37,7 @@ pub fn present<E>(example: Program, settings: Settings, show: fn(Str) fails E) -
     folded = if settings.is_folded { sheet.update(scene, update) } else { none }
     cards = if settings.is_folded { sheet.cards } else { scene.cards }
     sources = Sources { example, objects: machine.memory.objects, cards }
-    diagram.apply(sources, folded else update, sheet.moved)
+    diagram.apply(sources, folded else update)
     if step.number >= settings.from {
       // A step that changes nothing can usually do without a picture.
       is_drawn = not update.is_empty()

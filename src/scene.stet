@@ -36,11 +36,12 @@ pub type Reading =
   | outside(address: Int, ObjectId, ArrayField?)
   | wild(address: Int)
 
-// What a step did to the scene.
+// What a step did to the cards.
 pub data Update {
   opened: List<ObjectId> = [],
   closed: List<ObjectId> = [],
   changed: List<Spot> = [],
+  moved: Set<Spot> = Set(),  // The changed rows that get no mark, as only folding changed them.
   lost: List<ObjectId> = [],
 }
 

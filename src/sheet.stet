@@ -9,8 +9,6 @@ const blank = Row { cell: Cell { label: "", type_id: types.void, offset: 0 }, is
 
 pub type Sheet {
   pub readonly cards: Map<ObjectId, Card> = Map(),
-  // The rows that the last step gave something else to show, without changing its items.
-  pub readonly moved: Set<Spot> = Set(),
   rooms: Map<ObjectId, List<Int>>,
   tops: Map<ObjectId, List<Int>> = Map(),  // Each section's first row.
   folds: Folds = Folds.new(),
@@ -28,8 +26,7 @@ pub fn Sheet.update(edit self, scene: Scene, update: Update) -> Update {
   for card in update.lost { @cards[card].is_lost = true }
 
   marked = Set.of(update.changed.map(spot => @folds.line_of(spot)))
-  var changed = List<Spot>()
-  @moved.clear()
+  var changed = List<Spot>(), moved = Set<Spot>()
   for line in lines {
     spot = @place(line)
     row = @row(scene, line)
@@ -37,10 +34,10 @@ pub fn Sheet.update(edit self, scene: Scene, update: Update) -> Update {
     if not is_marked and row == @cards[spot.card].rows[spot.row] { continue }
     @cards[spot.card].rows[spot.row] = row
     changed.push(spot)
-    if not is_marked { @moved.add(spot) }
+    if not is_marked { moved.add(spot) }
   }
 
-  Update { ..update, changed }
+  Update { ..update, changed, moved }
 }
 
 fn Sheet.open(edit self, card: ObjectId) {
