@@ -13,6 +13,9 @@ type Folding { joins: List<Bool>, sections: List<Section> }
 // The place of one of a section's stretches. It's blank while the section has fewer.
 pub data Line { card: ObjectId, section: Int, index: Int }
 
+// A section that a step has folded again, and the stretches that it had before.
+pub type Refolded { pub readonly card: ObjectId, pub readonly section: Int, earlier: List<Stretch> }
+
 pub type Folds {
   cards: Map<ObjectId, Folding> = Map(),
   changed: Set<Spot> = Set(),              // By the last step.
@@ -22,14 +25,8 @@ pub type Folds {
 
 pub fn Folds.new() -> Folds { Folds {} }
 
-// Returns the lines whose items have changed, and then the others that have a different stretch.
-// `skips_slid` leaves out those that a stretch has only slid to, apart from a section's last.
-pub fn Folds.update(
-  edit self,
-  scene: Scene,
-  update: Update,
-  skips_slid: Bool = false,
-) -> Set<Line> {
+// Returns the sections that it has folded again.
+pub fn Folds.update(edit self, scene: Scene, update: Update) -> List<Refolded> {
   var touched = replace(edit @changed, Set.of(update.changed)), stale = Set<(ObjectId, Int)>()
   touched.extend(update.changed)
   for card in update.closed {
@@ -50,9 +47,9 @@ pub fn Folds.update(
     @rejoin(scene, Spot { ..spot, row: spot.row + 1 }, edit stale)
   }
 
-  var reshaped = List<Line>()
-  for (card, section) in stale { reshaped.append(@refold(card, section, skips_slid)) }
-  Set.of(update.changed.map(spot => @line_of(spot)) + reshaped)
+  var refolded = List<Refolded>()
+  for (card, section) in stale { refolded.push(@refold(card, section)) }
+  refolded
 }
 
 spec fn covers_once(sections: [Section], end: Int) -> Bool {
@@ -116,22 +113,45 @@ fn Folds.may_join(self, scene: Scene, spot: Spot) -> Bool {
     and (not @pointers.has(above) or scene.row(above).cell.index == 0)
 }
 
-// Returns the lines that now have a different stretch.
-fn Folds.refold(edit self, card: ObjectId, section: Int, skips_slid: Bool) -> List<Line> {
+fn Folds.refold(edit self, card: ObjectId, section: Int) -> Refolded {
   edit folding = @cards[card]
   Section { first, end, .. } = folding.sections[section]
-  earlier =
-    replace(edit folding.sections[section].stretches, stretches.fold(folding.joins, first, end))
-  now = folding.sections[section].stretches
-  var lines = List<Line>()
-  for index in 0..max(earlier.size, now.size) {
-    has_slid = index < now.size - 1 and earlier.get(index + earlier.size - now.size) == now[index]
-    if earlier.get(index) != now.get(index) and not (skips_slid and has_slid) {
-      lines.push(Line { card, section, index })
+  now = stretches.fold(folding.joins, first, end)
+  Refolded { card, section, earlier: replace(edit folding.sections[section].stretches, now) }
+}
+
+// Returns the lines whose items the last step changed, and then the others that it gave a different
+// stretch, or left blank.
+pub fn Folds.changed_lines(self, refolded: [Refolded]) -> Set<Line> {
+  var lines = @marked_lines()
+  for Refolded { card, section, earlier } in refolded {
+    now = @stretches(card, section)
+    for index in 0..max(earlier.size, now.size) {
+      if earlier.get(index) != now.get(index) { lines.add(Line { card, section, index }) }
     }
   }
 
   lines
+}
+
+// Returns the lines that show something that no line did before the last step. A stretch that
+// splits pushes all the later ones down, so these may be far fewer than those that changed.
+pub fn Folds.new_lines(self, refolded: [Refolded]) -> Set<Line> {
+  var lines = @marked_lines()
+  for Refolded { card, section, earlier } in refolded {
+    for index in stretches.find_new(earlier, @stretches(card, section)) {
+      lines.add(Line { card, section, index })
+    }
+  }
+
+  lines
+}
+
+// Returns the lines whose items the last step changed.
+pub fn Folds.marked_lines(self) -> Set<Line> { Set.of(@changed.map(spot => @line_of(spot))) }
+
+pub fn Folds.stretches(self, card: ObjectId, section: Int) -> [Stretch] {
+  @cards[card].sections[section].stretches
 }
 
 pub fn Folds.section_count(self, card: ObjectId) -> Int { @cards[card].sections.size }
@@ -142,7 +162,7 @@ fn Folds.section_of(self, spot: Spot) -> Int {
 
 pub fn Folds.line_of(self, spot: Spot) -> Line {
   section = @section_of(spot)
-  folded = @cards[spot.card].sections[section].stretches
+  folded = @stretches(spot.card, section)
   Line {
     card: spot.card,
     section,
@@ -151,7 +171,7 @@ pub fn Folds.line_of(self, spot: Spot) -> Line {
 }
 
 pub fn Folds.stretch(self, line: Line) -> Stretch? {
-  @cards[line.card].sections[line.section].stretches.get(line.index)
+  @stretches(line.card, line.section).get(line.index)
 }
 
 // Returns what a line shows, or none if it's blank.

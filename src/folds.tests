@@ -4,8 +4,8 @@ import ./labels
 import ./machine { Machine }
 
 // Runs an example up to main's return, and returns the labels of the lines that the last step
-// affected. A blank one is a dash.
-fn affected(body: Str, skips_slid: Bool = false) -> Text {
+// changed, or of just the new ones. A blank one is a dash.
+fn affected(body: Str, only_new: Bool = false) -> Text {
   example = compiler.compile("int main() \{ {body} }")
   var machine = Machine.new(example, block_types.rehearse(example, 1000))
   var scene = Scene.new(), folds = Folds.new(), lines = Set<Line>()
@@ -14,7 +14,8 @@ fn affected(body: Str, skips_slid: Bool = false) -> Text {
     expect step.fault is none
     if machine.is_finished(example) { break }
     update = scene.update(example, machine.memory, step)
-    lines = folds.update(scene, update, skips_slid)
+    refolded = folds.update(scene, update)
+    lines = if only_new { folds.new_lines(refolded) } else { folds.changed_lines(refolded) }
   }
 
   lines.keys()
@@ -43,4 +44,4 @@ expect affected(`int a[9], **p = malloc(4); *p = a + 4; free(p);`) == "a[0..8] -
 const split = `int a[8] = {0, 0, 0, 0, 0, 1, 2, 3}; if (1) {} a[4] = 9;`
 
 expect affected(split) == "a[0..3] a[4] a[5] a[6] a[7]"
-expect affected(split, skips_slid: true) == "a[0..3] a[4] a[7]"
+expect affected(split, only_new: true) == "a[0..3] a[4]"

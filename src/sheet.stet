@@ -19,13 +19,14 @@ pub fn Sheet.new(take rooms: Map<ObjectId, List<Int>>) -> Sheet { Sheet { rooms 
 
 // Follows a step of the scene, and returns what it did to these cards.
 pub fn Sheet.update(edit self, scene: Scene, update: Update) -> Update {
-  var lines = @folds.update(scene, update)
+  refolded = @folds.update(scene, update)
+  var lines = @folds.changed_lines(refolded)
   lines.extend(lines.keys().flat_map(line => @folds.pointers_to(line)))
   for card in update.closed { @close(card) }
   for card in update.opened { @open(card) }
   for card in update.lost { @cards[card].is_lost = true }
 
-  marked = Set.of(update.changed.map(spot => @folds.line_of(spot)))
+  marked = @folds.marked_lines()
   var changed = List<Spot>(), moved = Set<Spot>()
   for line in lines {
     spot = @place(line)

@@ -74,3 +74,14 @@ pub fn fold(joins: [Bool], first: Int, end: Int) -> List<Stretch> {
 
   stretches
 }
+
+// Returns the indexes of the stretches in `now` that aren't in `earlier`. Both have to be in order.
+pub fn find_new(earlier: [Stretch], now: [Stretch]) -> List<Int> {
+  var found = List<Int>(), at = 0
+  for index, stretch in now {
+    while at < earlier.size and earlier[at].first < stretch.first { at += 1 }
+    if earlier.get(at) != stretch { found.push(index) }
+  }
+
+  found
+}

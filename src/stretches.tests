@@ -36,3 +36,12 @@ test "a pointer that holds an address never repeats" {
   )
   expect not repeats(item(0, reading), item(1, reading))
 }
+
+test "the new stretches are those that weren't there before" (
+  before: [Bool; 16],
+  after: [Bool; 16],
+) {
+  (earlier, now) = (fold(before, 0, 16), fold(after, 0, 16))
+  expect find_new(earlier, now).map(index => now[index])
+    == now.filter(stretch => not earlier.has(stretch))
+}

@@ -2,7 +2,7 @@
 // move, so its place has to suit the list or tree that it will join later.
 import ./block_types { BlockTypes }
 import ./box_text
-import ./folds { Folds }
+import ./folds { Folds, Refolded }
 import ./labels
 import ./machine { Machine }
 import ./memory { Memory }
@@ -122,16 +122,18 @@ fn Surveyor.fit_rows(edit self, scene: Scene, update: Update) {
 // Makes each box large enough for its folded rows. It can't change its size later, so a section has
 // room for the most that it ever shows.
 fn Surveyor.fit_lines(edit self, scene: Scene, update: Update, edit folds: Folds) {
-  lines = folds.update(scene, update, skips_slid: true)  // Those have been measured already.
+  refolded = folds.update(scene, update)
   for id in update.opened { @found.rooms[id] = List.filled(folds.section_count(id), 0) }
-  for line in lines {
-    row = folds.row(scene, line) else continue
-    edit subject = @found.subjects[@indexes[line.card]]
-    edit room = @found.rooms[line.card][line.section]
-    added = max(line.index + 1 - room, 0)
+  for Refolded { card, section, .. } in refolded {
+    edit room = @found.rooms[card][section]
+    added = max(folds.stretches(card, section).size - room, 0)
     room += added
-    subject.height += added
-    subject.widen(row)
+    @found.subjects[@indexes[card]].height += added
+  }
+
+  for line in folds.new_lines(refolded) {
+    row = folds.row(scene, line) else panic("a new line has a stretch")
+    @found.subjects[@indexes[line.card]].widen(row)
   }
 }
 

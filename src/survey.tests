@@ -65,3 +65,9 @@ test "folding leaves the links as they are" {
   links = survey(example, 100, is_folded: true).links
   expect links.size == 1 and links == survey(example, 100).links
 }
+
+test "a folded box has room for the stretches that a split pushes down" {
+  split = `int main() { int a[8] = {0, 0, 0, 0, 0, 1, 2, 3}; if (1) {} a[4] = 9; }`
+  found = survey(compiler.compile(split), 100, is_folded: true)
+  expect found.rooms[found.subjects[0].id] == [5]
+}
