@@ -42,6 +42,9 @@ pub fn Diagram.new(take plan: Plan) -> Diagram {
   Diagram { canvas: Canvas.new(plan.width, plan.height), wires: Wires.new(plan), plan }
 }
 
+// Tests use this to see how much work has been done.
+pub fn Diagram.search_count(self) -> Int { @wires.search_count() }
+
 pub fn Diagram.text(edit self, sources: Sources) -> Text {
   // No picture is read before its stale rows are drawn.
   claim before Canvas.text(_) { Diagram.draw_stale returned _ }

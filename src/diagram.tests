@@ -1,13 +1,8 @@
 // Checks the rules in NOTES.md on the printed diagrams.
 import ./compiler/compiler
 import ./lesson { Settings }
-import ./machine { Machine }
 import ./pictures { Drawn }
-import ./scene { Scene }
 import ./scripts { World }
-import ./sheet { Sheet }
-import ./structures
-import ./survey
 
 fn pages(source: Str, width: Int) -> List<Text> {
   var shown = List<Text>()
@@ -154,48 +149,4 @@ test "a list's links run straight, whatever pointed at its nodes first" {
   shown = pages(source, 90)
   last = shown[shown.size - 1]
   expect last.count("┌►┌") == 3 and last.count("●───┘") == 3
-}
-
-// Counts the searches for paths in a folded run that shows no picture.
-fn hidden_searches(source: Str) -> Int {
-  example = compiler.compile(source)
-  found = survey.survey(example, 10_000, is_folded: true)
-  var diagram = Diagram.new(layout.plan(found, structures.recognize(example.types, found), 120))
-  var machine = Machine.new(example, found.block_types), scene = Scene.new()
-  var sheet = Sheet.new(found.rooms)
-  while not machine.is_finished(example) {
-    step = machine.step(example)
-    update = scene.update(example, machine.memory, step)
-    folded = sheet.update(scene, update)
-    sources = Sources { example, objects: machine.memory.objects, cards: sheet.cards }
-    diagram.apply(sources, folded)
-  }
-
-  diagram.wires.search_count()
-}
-
-// Each splits and joins the stretches of `s`, which has $N items, over and over.
-table Sweep | text: Str {
-  forward   | `for (int j = 0; j < $N; j++) s[j] = 0;`
-  backward  | `for (int j = $N - 1; j >= 0; j--) s[j] = 0;`
-  distinct  | `for (int j = 0; j < $N; j++) s[j] = j;`
-}
-
-type PupilCount = Int where 2 <= it <= 6
-
-test "until a picture is shown, moving the same arrows more often takes no more searches" (
-  count: PupilCount,
-  sweep: Sweep,
-  is_on_heap: Bool,
-) {
-  set_time_limit(120s)
-  source = """
-    struct Pupil \{ char name[$N]; int *marks; };
-    int main() \{
-      struct Pupil {if is_on_heap { "*all = malloc({count} * sizeof *all)" } else { "all[{count}]" }};
-      for (int i = 0; i < {count}; i++) all[i].marks = malloc(4);
-      for (int i = 0; i < {count}; i++) {sweep.text.replace("s[", "all[i].name[")}
-    }
-    """
-  expect hidden_searches(source.replace("$N", "40")) <= hidden_searches(source.replace("$N", "20"))
 }

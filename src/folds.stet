@@ -127,11 +127,11 @@ pub fn Folds.changed_lines(self, refolded: [Refolded]) -> Set<Line> {
   for Refolded { card, section, earlier } in refolded {
     now = @stretches(card, section)
     for index in 0..max(earlier.size, now.size) {
-      if earlier.get(index) != now.get(index) { lines.add(Line { card, section, index }) }
+      if earlier.get(index) != now.get(index) { lines.push(Line { card, section, index }) }
     }
   }
 
-  lines
+  Set.of(lines)
 }
 
 // Returns the lines that show something that no line did before the last step. A stretch that
@@ -140,15 +140,15 @@ pub fn Folds.new_lines(self, refolded: [Refolded]) -> Set<Line> {
   var lines = @marked_lines()
   for Refolded { card, section, earlier } in refolded {
     for index in stretches.find_new(earlier, @stretches(card, section)) {
-      lines.add(Line { card, section, index })
+      lines.push(Line { card, section, index })
     }
   }
 
-  lines
+  Set.of(lines)
 }
 
 // Returns the lines whose items the last step changed.
-pub fn Folds.marked_lines(self) -> Set<Line> { Set.of(@changed.map(spot => @line_of(spot))) }
+pub fn Folds.marked_lines(self) -> List<Line> { @changed.map(spot => @line_of(spot)) }
 
 pub fn Folds.stretches(self, card: ObjectId, section: Int) -> [Stretch] {
   @cards[card].sections[section].stretches

@@ -6,10 +6,10 @@ import ./machine { Machine, Step }
 import ./notes
 import ./program { Program }
 import ./scene { Scene, Update }
-import ./sheet { Sheet }
 import ./sources { Sources }
-import ./structures
+import ./structures { Structures }
 import ./survey
+import ./view { View }
 
 pub data Settings {
   width: Int,
@@ -23,36 +23,61 @@ pub data Settings {
 
 pub type Ending = finished | faulted(line: Int, reason: Text) | out_of_steps | too_short(steps: Int)
 
+// An example that has been surveyed and laid out, and the picture of it so far.
+type Lesson {
+  example: read Program,
+  shapes: Structures,
+  machine: Machine,
+  scene: Scene,
+  view: View,
+  diagram: Diagram,
+}
+
 pub fn present<E>(example: Program, settings: Settings, show: fn(Str) fails E) -> Ending {
+  var lesson = Lesson.new(example, settings)
+  lesson.play(settings, show)
+}
+
+fn Lesson.new(example: Program, settings: Settings) -> Lesson {
+  from example
+
   found = survey.survey(example, settings.max_steps, settings.is_folded)
   shapes = structures.recognize(example.types, found)
-  var diagram = Diagram.new(layout.plan(found, shapes, settings.width))
-  var machine = Machine.new(example, found.block_types), scene = Scene.new()
-  var sheet = Sheet.new(found.rooms)
-  show(notes.introduction(example, shapes))
-  while not machine.is_finished(example) and machine.step_count != settings.to {
-    if machine.step_count == settings.max_steps { return :out_of_steps }
-    step = machine.step(example)
-    update = scene.update(example, machine.memory, step)
-    folded = if settings.is_folded { sheet.update(scene, update) } else { none }
-    cards = if settings.is_folded { sheet.cards } else { scene.cards }
-    sources = Sources { example, objects: machine.memory.objects, cards }
-    diagram.apply(sources, folded else update)
+  Lesson {
+    example,
+    diagram: Diagram.new(layout.plan(found, shapes, settings.width)),
+    shapes,
+    machine: Machine.new(example, found.block_types),
+    scene: Scene.new(),
+    view: found.view,
+  }
+}
+
+fn Lesson.play<E>(edit self, settings: Settings, show: fn(Str) fails E) -> Ending {
+  show(notes.introduction(@example, @shapes))
+  while not @machine.is_finished(@example) and @machine.step_count != settings.to {
+    if @machine.step_count == settings.max_steps { return :out_of_steps }
+    step = @machine.step(@example)
+    decoded = @scene.update(@example, @machine.memory, step)
+    update = @view.follow(@scene, decoded)
+    cards = @view.cards(@scene)
+    sources = Sources { example: @example, objects: @machine.memory.objects, cards }
+    @diagram.apply(sources, update)
     if step.number >= settings.from {
       // A step that changes nothing can usually do without a picture.
-      is_drawn = not update.is_empty()
+      is_drawn = update.has_changes()
         or step.fault is not none
         or step.number == settings.from
         or settings.draws_every_step
-      show(page(sources, edit diagram, step, update, is_drawn))
+      show(page(sources, edit @diagram, step, update, is_drawn))
     }
 
     if step.fault is some(fault) {
-      return :faulted(example.sites[step.site].line, notes.fault_text(sources, fault))
+      return :faulted(@example.sites[step.site].line, notes.fault_text(sources, fault))
     }
   }
 
-  if machine.step_count < settings.from { :too_short(machine.step_count) } else { :finished }
+  if @machine.step_count < settings.from { :too_short(@machine.step_count) } else { :finished }
 }
 
 fn page(
@@ -65,7 +90,7 @@ fn page(
   site = sources.example.sites[step.site]
   var text = "Step {step.number}, line {site.line}: {printf.replace_control_chars(site.text)}\n"
   var lines = notes.happenings(sources, step, update)
-  if update.is_empty() and lines.is_empty() and step.fault is none {
+  if not update.has_changes() and lines.is_empty() and step.fault is none {
     lines.push("Nothing changes.")
   }
 

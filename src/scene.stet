@@ -57,7 +57,10 @@ pub fn Scene.new() -> Scene { Scene {} }
 
 pub fn Scene.row(self, spot: Spot) -> read Row { @cards[spot.card].rows[spot.row] }
 
-pub fn Update.is_empty(self) -> Bool { self == Update {} }
+// Rows that have only moved don't count.
+pub fn Update.has_changes(self) -> Bool {
+  @changed.size > @moved.size or @opened.size > 0 or @closed.size > 0 or @lost.size > 0
+}
 
 pub fn Scene.update(edit self, example: Program, memory: Memory, step: Step) -> Update {
   // A row is only read again if the step affected it.

@@ -7,15 +7,17 @@ import ./types { Cell }
 
 const blank = Row { cell: Cell { label: "", type_id: types.void, offset: 0 }, is_in_scope: false }
 
+// The number of lines that each card's box keeps for each of its sections.
+pub type Rooms = Map<ObjectId, List<Int>>
+
 pub type Sheet {
   pub readonly cards: Map<ObjectId, Card> = Map(),
-  rooms: Map<ObjectId, List<Int>>,
+  pub readonly rooms: Rooms,
   tops: Map<ObjectId, List<Int>> = Map(),  // Each section's first row.
   folds: Folds = Folds.new(),
 }
 
-// `rooms` is the survey's.
-pub fn Sheet.new(take rooms: Map<ObjectId, List<Int>>) -> Sheet { Sheet { rooms } }
+pub fn Sheet.new(take rooms: Rooms) -> Sheet { Sheet { rooms } }
 
 // Follows a step of the scene, and returns what it did to these cards.
 pub fn Sheet.update(edit self, scene: Scene, update: Update) -> Update {
@@ -26,7 +28,7 @@ pub fn Sheet.update(edit self, scene: Scene, update: Update) -> Update {
   for card in update.opened { @open(card) }
   for card in update.lost { @cards[card].is_lost = true }
 
-  marked = @folds.marked_lines()
+  marked = Set.of(@folds.marked_lines())
   var changed = List<Spot>(), moved = Set<Spot>()
   for line in lines {
     spot = @place(line)

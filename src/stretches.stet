@@ -79,8 +79,12 @@ pub fn fold(joins: [Bool], first: Int, end: Int) -> List<Stretch> {
 pub fn find_new(earlier: [Stretch], now: [Stretch]) -> List<Int> {
   var found = List<Int>(), at = 0
   for index, stretch in now {
-    while at < earlier.size and earlier[at].first < stretch.first { at += 1 }
-    if earlier.get(at) != stretch { found.push(index) }
+    // Skip those that have gone.
+    while at < earlier.size and earlier[at] != stretch and earlier[at].first <= stretch.first {
+      at += 1
+    }
+
+    if at < earlier.size and earlier[at] == stretch { at += 1 } else { found.push(index) }
   }
 
   found

@@ -2,13 +2,13 @@
 // move, so its place has to suit the list or tree that it will join later.
 import ./block_types { BlockTypes }
 import ./box_text
-import ./folds { Folds, Refolded }
 import ./labels
 import ./machine { Machine }
 import ./memory { Memory }
 import ./objects { Object, ObjectId }
 import ./program { Program }
 import ./scene { Scene, Spot, Update }
+import ./view { Gauge, Need, View }
 
 // The steps from `start` up to, but not including, `end`.
 pub data Period { start: Int, end: Int }
@@ -45,8 +45,7 @@ pub data Survey {
   links: List<Link> = [],        // If the same link is made many times, only the fullest is kept.
   most_to_stack: Int = 0,        // The most arrows from frames to frames at one time.
   most_to_heap: Int = 0,         // The same, from frames to blocks.
-  // If arrays are folded, the most lines that each section of each card ever has.
-  rooms: Map<ObjectId, List<Int>> = Map(),
+  view: View = :plain,           // What the subjects' sizes were measured for.
 }
 
 type Arrow { to: Int, start: Int }
@@ -70,19 +69,16 @@ pub fn survey(example: Program, max_steps: Int, is_folded: Bool = false) -> Surv
   }
 
   var machine = Machine.new(example, surveyor.found.block_types), scene = Scene.new()
-  var folds = Folds.new()
+  var gauge = Gauge.new(is_folded)
   while not machine.is_finished(example) and machine.step_count < max_steps {
     step = machine.step(example)
     update = scene.update(example, machine.memory, step)
     surveyor.follow(example, machine.memory, scene, update, step.number)
-    if is_folded {
-      surveyor.fit_lines(scene, update, edit folds)
-    } else {
-      surveyor.fit_rows(scene, update)
-    }
+    gauge.measure(scene, update, need => surveyor.enlarge(need))
   }
 
   for id, _ in scene.cards { surveyor.close(id, machine.step_count + 1) }
+  surveyor.found.view = gauge.into_view()
   take surveyor.found
 }
 
@@ -108,36 +104,11 @@ fn Surveyor.follow(
   @peaks.push(Census { step, fullness })
 }
 
-// Makes each box large enough for its rows.
-fn Surveyor.fit_rows(edit self, scene: Scene, update: Update) {
-  for id in update.opened {
-    edit subject = @found.subjects[@indexes[id]]
-    subject.height += subject.row_count
-    for row in scene.cards[id].rows { subject.widen(row) }
-  }
-
-  for spot in update.changed { @found.subjects[@indexes[spot.card]].widen(scene.row(spot)) }
+fn Surveyor.enlarge(edit self, need: Need) {
+  edit subject = @found.subjects[@indexes[need.card]]
+  subject.width = max(subject.width, need.width)
+  subject.height += need.added_lines
 }
-
-// Makes each box large enough for its folded rows. It can't change its size later, so a section has
-// room for the most that it ever shows.
-fn Surveyor.fit_lines(edit self, scene: Scene, update: Update, edit folds: Folds) {
-  refolded = folds.update(scene, update)
-  for id in update.opened { @found.rooms[id] = List.filled(folds.section_count(id), 0) }
-  for Refolded { card, section, .. } in refolded {
-    edit room = @found.rooms[card][section]
-    added = max(folds.stretches(card, section).size - room, 0)
-    room += added
-    @found.subjects[@indexes[card]].height += added
-  }
-
-  for line in folds.new_lines(refolded) {
-    row = folds.row(scene, line) else panic("a new line has a stretch")
-    @found.subjects[@indexes[line.card]].widen(row)
-  }
-}
-
-fn Subject.widen(edit self, row: scene.Row) { @width = max(@width, box_text.row_width(row)) }
 
 pub fn Subject.is_block(self) -> Bool { @object.role is :block(_) }
 

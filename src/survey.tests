@@ -1,4 +1,5 @@
 import ./compiler/compiler
+import ./sheet
 
 const source = """
   struct Node \{ int value; struct Node *next; };
@@ -49,11 +50,16 @@ test "it stops at the last step that's allowed" {
   expect found.subjects.map(subject => subject.life.end) == [8, 8, 8, 8]
 }
 
+fn rooms(found: Survey) -> sheet.Rooms {
+  :folded(folded) = found.view else panic("the survey was for `--fold`")
+  folded.rooms
+}
+
 test "a folded box has room for the most rows that each array shows, and for the widest" {
   folding = `int main() { int numbers[100] = {0}, n; numbers[50] = 1; numbers[50] = 0; }`
   found = survey(compiler.compile(folding), 100, is_folded: true)
   main = found.subjects[0]
-  expect found.rooms[main.id] == [3, 1] and main.height == 6
+  expect rooms(found)[main.id] == [3, 1] and main.height == 6
   expect main.width == "| numbers[51..99] 0 |".size
 }
 
@@ -69,5 +75,5 @@ test "folding leaves the links as they are" {
 test "a folded box has room for the stretches that a split pushes down" {
   split = `int main() { int a[8] = {0, 0, 0, 0, 0, 1, 2, 3}; if (1) {} a[4] = 9; }`
   found = survey(compiler.compile(split), 100, is_folded: true)
-  expect found.rooms[found.subjects[0].id] == [5]
+  expect rooms(found)[found.subjects[0].id] == [5]
 }
