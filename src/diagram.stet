@@ -7,9 +7,11 @@ import ./box_text
 import ./canvas { Canvas }
 import ./labels
 import ./layout { Plan, Rect }
+import ./marks { Marks }
 import ./objects { ObjectId }
 import ./scene { Card, Spot, Update }
 import ./sources { Sources }
+import ./stale { Stale }
 import ./wires { Terminal, Wire, Wires }
 
 // A link that's longer than this has to wind anyway, and takes the paths that are left.
@@ -26,10 +28,8 @@ pub type Diagram {
   arrows: Map<Spot, Wire> = Map(),
   nets: Map<u32, Set<Spot>> = Map(),
   backlog: Backlog = Backlog.new(),  // The wires, arrows and nets lag behind by this.
-  marked: Set<Spot> = Set(),  // The rows and boxes that are marked as changed by the last step.
-  fresh: Set<ObjectId> = Set(),
-  stale_rows: Set<Spot> = Set(),  // The rows and borders to draw for the next picture.
-  stale_borders: Set<ObjectId> = Set(),
+  marks: Marks = Marks {},
+  stale: Stale = Stale {},
   // The pointers that have a sign in place of an arrow in the last picture, which a note has to
   // explain.
   pub readonly flagged: Set<Spot> = Set(),
@@ -72,97 +72,70 @@ pub fn Diagram.apply(edit self, sources: Sources, update: Update) {
 
   // A row is only to be drawn again if it or its box has changed, it has a mark to lose, or its
   // arrow may have to make way for a new box or a new arrow.
-  claim every spot in @stale_rows {
-    (old @stale_rows).has(spot)
+  claim every spot in @stale.rows {
+    (old @stale.rows).has(spot)
       or update.changed.has(spot)
       or update.opened.has(spot.card)
       or update.lost.has(spot.card)
-      or (old @marked).has(spot)
+      or (old @marks.changed_rows).has(spot)
       or (old self).may_move(sources.cards, update, spot)
   }
 
-  claim every card in @stale_borders {
-    (old @stale_borders).has(card)
+  claim every card in @stale.borders {
+    (old @stale.borders).has(card)
       or update.opened.has(card)
       or update.lost.has(card)
-      or (old @fresh).has(card)
+      or (old @marks.new_boxes).has(card)
   }
 
   // Every row that has changed or has a mark to lose is to be drawn, for as long as its box is
   // there.
   claim every spot: Spot {
     if not update.closed.has(spot.card)
-        and (update.changed.has(spot) or (old @marked).has(spot) or (old @stale_rows).has(spot)) {
-      @stale_rows.has(spot)
+        and (update.changed.has(spot)
+          or (old @marks.changed_rows).has(spot)
+          or (old @stale.rows).has(spot)) {
+      @stale.rows.has(spot)
     }
   }
 
   // The marks are on just the rows that changed, except in a new box or by moving.
   claim every spot: Spot {
-    @marked.has(spot)
+    @marks.changed_rows.has(spot)
       == (update.changed.has(spot)
         and not update.opened.has(spot.card)
         and not update.moved.has(spot))
   }
 
-  claim every card: ObjectId { @fresh.has(card) == update.opened.has(card) }
+  claim every card: ObjectId { @marks.new_boxes.has(card) == update.opened.has(card) }
 
-  @stale_rows.add_all(replace(edit @marked, Set()))
-  @stale_borders.add_all(replace(edit @fresh, Set.of(update.opened)))
-  @stale_rows.extend(update.changed)
-  @marked.extend(
-    update.changed.filter(spot => not @fresh.has(spot.card) and not update.moved.has(spot))
-  )
-  for card in update.opened + update.lost {
-    @stale_borders.add(card)
-    add_rows(edit @stale_rows, card, sources.cards[card].rows.size)
-  }
-
-  for card in update.closed {
-    _ = @stale_borders.swap_remove(card)
-    remove_rows(edit @stale_rows, card, box_text.row_count(@plan.places[card]))
-  }
-
+  faded = replace(edit @marks, Marks.of(update))
+  @stale.follow(@plan, sources.cards, update, faded)
   pointers = @clear_the_way(sources, update)
   @connect_all(sources, pointers)
-  @stale_rows.add_all(pointers)
-}
-
-fn add_rows(edit rows: Set<Spot>, card: ObjectId, count: Int) {
-  claim every spot: Spot {
-    rows.has(spot) == ((old rows).has(spot) or (spot.card == card and 0 <= spot.row < count))
-  }
-
-  for row in 0..count { rows.add(Spot { card, row }) }
-}
-
-fn remove_rows(edit rows: Set<Spot>, card: ObjectId, count: Int) {
-  claim every spot: Spot {
-    rows.has(spot) == ((old rows).has(spot) and not (spot.card == card and 0 <= spot.row < count))
-  }
-
-  for row in 0..count { _ = rows.swap_remove(Spot { card, row }) }
+  @stale.rows.add_all(pointers)
 }
 
 fn Diagram.draw_stale(edit self, sources: Sources) {
   // Just the stale rows are drawn, and only stale borders.
-  claim before Diagram.draw_row(_, _, spot) { (old @stale_rows).has(spot) }
-  claim before Diagram.draw_borders(_, _, card) { (old @stale_borders).has(card) }
-  claim every spot in old @stale_rows {
+  claim before Diagram.draw_row(_, _, spot) { (old @stale.rows).has(spot) }
+  claim before Diagram.draw_borders(_, _, card) { (old @stale.borders).has(card) }
+  claim every spot in old @stale.rows {
     any Diagram.draw_row(_, _, drawn) returned _ { drawn == spot }
   }
 
-  claim @stale_rows.is_empty() and @stale_borders.is_empty()
+  claim @stale.rows.is_empty() and @stale.borders.is_empty()
 
   @flagged.retain(spot => sources.cards.has(spot.card))
-  for card in replace(edit @stale_borders, Set()) { @draw_borders(sources, card) }
-  for spot in replace(edit @stale_rows, Set()) { @draw_row(sources, spot) }
+  for card in replace(edit @stale.borders, Set()) { @draw_borders(sources, card) }
+  for spot in replace(edit @stale.rows, Set()) { @draw_row(sources, spot) }
 }
 
 // Removes and adds boxes, and erases the arrows that are out of date or in the way. Returns the
 // rows that may need an arrow.
 fn Diagram.clear_the_way(edit self, sources: Sources, update: Update) -> Set<Spot> {
-  claim @has_marks_of(old self) and @has_boxes_after(old self, update.opened, update.closed)
+  claim identical(@marks, old @marks) and identical(@stale, old @stale)
+  claim @has_boxes_after(old self, update.opened, update.closed)
   claim every spot in update.changed {
     if shows_arrow(sources.cards, spot) { result.has(spot) }
   }
@@ -211,7 +184,8 @@ fn Diagram.clear_the_way(edit self, sources: Sources, update: Update) -> Set<Spo
 }
 
 fn Diagram.connect_all(edit self, sources: Sources, pointers: Set<Spot>) {
-  claim @has_marks_of(old self) and identical(@canvas.boxes, old @canvas.boxes)
+  claim identical(@marks, old @marks) and identical(@stale, old @stale)
+  claim identical(@canvas.boxes, old @canvas.boxes)
 
   for spot in pointers.keys().sorted_by(spot => @precedence(sources, spot)) {
     if @ends(sources, spot) is some((from, to)) { @backlog.draw(spot, from, to) }
@@ -331,7 +305,11 @@ fn Diagram.draw_borders(edit self, sources: Sources, card: ObjectId) {
   object = sources.objects.get(card)
   is_lost = sources.cards[card].is_lost
   @canvas.write(card, 0, box_text.top(width, labels.title(sources.example, object), is_lost))
-  @canvas.write(card, height - 1, box_text.bottom(width, object.address, is_lost, @fresh.has(card)))
+  @canvas.write(
+    card,
+    height - 1,
+    box_text.bottom(width, object.address, is_lost, @marks.new_boxes.has(card)),
+  )
 }
 
 fn Diagram.draw_row(edit self, sources: Sources, spot: Spot) {
@@ -344,6 +322,6 @@ fn Diagram.draw_row(edit self, sources: Sources, spot: Spot) {
   }
 
   (width, is_lost) = (@plan.places[spot.card].width, sources.cards[spot.card].is_lost)
-  text = box_text.line(width, row, arrow, is_lost, is_marked: @marked.has(spot))
+  text = box_text.line(width, row, arrow, is_lost, is_marked: @marks.changed_rows.has(spot))
   @canvas.write(spot.card, 1 + spot.row, text)
 }

@@ -32,13 +32,6 @@ spec fn Diagram.may_move(self, cards: Map<ObjectId, Card>, update: Update, spot:
     and (update.opened.size > 0 or any changed in update.changed { shows_arrow(cards, changed) })
 }
 
-spec fn Diagram.has_marks_of(self, earlier: Diagram) -> Bool {
-  identical(@marked, earlier.marked)
-    and identical(@fresh, earlier.fresh)
-    and identical(@stale_rows, earlier.stale_rows)
-    and identical(@stale_borders, earlier.stale_borders)
-}
-
 spec fn Diagram.has_boxes_after(
   self,
   earlier: Diagram,
