@@ -3,19 +3,43 @@
 //
 // A path depends on the arrows that are there when it's found. So the work keeps its order, and an
 // arrow is only dropped if it would be erased before any other is drawn. That changes no picture.
+import ./drawing { Drawing }
+import ./layout { Rect }
+import ./objects { ObjectId }
 import ./scene { Spot }
 import ./wires { Terminal }
 
+// This only bounds the memory that's used. It's more than all the pointers that the machine can
+// hold.
+const most_jobs = 50_000
+
 // An arrow to draw, once those in `erased` have gone.
-pub data Job { erased: Set<Spot>, spot: Spot, from: Terminal, to: Terminal }
+type Job { erased: Set<Spot>, spot: Spot, from: Terminal, to: Terminal }
 
 pub type Backlog {
-  pub readonly jobs: List<Job> = [],
+  drawing: Drawing,  // This lags behind, so it's private, and only `catch_up` gives it out.
+  jobs: List<Job> = [],
   erased: Set<Spot> = Set(),    // These go after the last job.
   pointers: Set<Spot> = Set(),  // The rows that have asked for an arrow, and still want it.
 }
 
-pub fn Backlog.new() -> Backlog { Backlog {} }
+pub spec fn Backlog.boxes(self) -> Map<ObjectId, Rect> { @drawing.canvas.boxes }
+
+// The row's arrow is drawn, or is waiting to be.
+pub spec fn Backlog.has_arrow(self, spot: Spot) -> Bool {
+  @drawing.has_arrow(spot) or any job in @jobs { job.spot == spot }
+}
+
+pub spec fn Backlog.has_no_new_arrow(self, earlier: Backlog) -> Bool {
+  every spot: Spot {
+    if @has_arrow(spot) { earlier.has_arrow(spot) }
+  }
+}
+
+pub fn Backlog.new(take drawing: Drawing) -> Backlog { Backlog { drawing } }
+
+// Counts the searches for paths that have been made so far.
+pub fn Backlog.search_count(self) -> Int { @drawing.search_count() }
 
 pub fn Backlog.draw(edit self, spot: Spot, from: Terminal, to: Terminal) {
   @pointers.add(spot)
@@ -37,7 +61,23 @@ pub fn Backlog.erase(edit self, spot: Spot) {
   }
 }
 
-// Hands over the jobs, and the arrows to erase after them.
-pub fn Backlog.clear(edit self) -> (List<Job>, Set<Spot>) {
-  (replace(edit @jobs, []), replace(edit @erased, Set()))
+// Does the work that's waiting, and returns the drawing, which is then up to date.
+pub fn Backlog.catch_up(edit self) -> edit Drawing {
+  if not @jobs.is_empty() or not @erased.is_empty() { @work() }
+  @drawing
+}
+
+pub fn Backlog.catch_up_if_full(edit self) {
+  if @jobs.size > most_jobs { @work() }
+}
+
+fn Backlog.work(edit self) {
+  claim @has_no_new_arrow(old self) and identical(@boxes(), (old self).boxes())
+
+  for job in replace(edit @jobs, []) {
+    for spot in job.erased { @drawing.disconnect(spot) }
+    @drawing.connect(job.spot, job.from, job.to)
+  }
+
+  for spot in replace(edit @erased, Set()) { @drawing.disconnect(spot) }
 }

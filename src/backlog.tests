@@ -1,10 +1,10 @@
-import ./layout { Rect }
-import ./objects { ObjectId }
+import ./layout { Plan }
 
 // Each digit asks for that row's arrow, or erases it if it's after a minus. Returns the work that's
 // left, in the same form.
 fn work(requests: Str) -> Text {
-  var backlog = Backlog.new(), left = List<Text>()
+  plan = Plan { places: Map(), stack_x: 0, heap_x: 0, width: 1, height: 1 }
+  var backlog = Backlog.new(Drawing.new(plan)), left = List<Text>()
   end = Terminal { box: Rect { x: 0, y: 0, width: 1, height: 1 }, y: 0 }
   for word in requests.words() {
     row = word.to_int() else panic("it's a number")
@@ -12,13 +12,12 @@ fn work(requests: Str) -> Text {
     if row < 0 { backlog.erase(spot) } else { backlog.draw(spot, end, end) }
   }
 
-  (jobs, erased) = backlog.clear()
-  for job in jobs {
+  for job in backlog.jobs {
     left.append(job.erased.map(spot => "-{spot.row}"))
     left.push("{job.spot.row}")
   }
 
-  (left + erased.map(spot => "-{spot.row}")).join(" ")
+  (left + backlog.erased.map(spot => "-{spot.row}")).join(" ")
 }
 
 expect work("1 2 3 -2 -3") == "1"

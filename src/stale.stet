@@ -16,6 +16,15 @@ pub fn Stale.follow(
   update: Update,
   faded: Marks,
 ) {
+  claim every spot: Spot {
+    is_due = (old @rows).has(spot) or faded.changed_rows.has(spot) or update.changed.has(spot)
+    if is_due {
+      @rows.has(spot) or update.closed.has(spot.card)
+    } else {
+      not @rows.has(spot) or update.opened.has(spot.card) or update.lost.has(spot.card)
+    }
+  }
+
   @rows.add_all(faded.changed_rows)
   @borders.add_all(faded.new_boxes)
   @rows.extend(update.changed)
