@@ -2,7 +2,7 @@
 import ./block_types { BlockTypes }
 import ./faults { Fault }
 import ./memory { Event, Memory, globals_start }
-import ./objects { Object, ObjectId, Origin, Value, pointer_into }
+import ./objects { Object, ObjectId, Origin, Value, null, pointer_into }
 import ./program { Op, Operator, Piece, Program }
 import ./routines
 import ./types
@@ -25,7 +25,8 @@ pub data Step {
   fault: Fault?,
 }
 
-const null = Value { bits: 0 }
+// Stands in for a result that the next instruction drops.
+const unused = Value { bits: 0 }
 
 type Call { frame: ObjectId, function: Int, return_to: Int, variables: List<ObjectId?> }
 
@@ -153,7 +154,7 @@ fn Machine.execute(edit self, example: Program, op: Op) {
       _ = @pop()
     }
     :copy_char(is_used) => {
-      value = if is_used { @memory.load(@top(), 1) } else { null }
+      value = if is_used { @memory.load(@top(), 1) } else { unused }
       @memory.copy_bytes(@operands[last - 1], @top(), 1)
       _ = @pop()
       @operands[last - 1] = value
@@ -191,12 +192,10 @@ fn Machine.execute(edit self, example: Program, op: Op) {
     :retire(index) => @retire(index)
     :call(function) => @call(example, function)
     :leave(has_result) => @leave(example, has_result)
-    :allocate(is_zeroed) => @allocate(example, is_zeroed)
+    :allocate => @allocate(example)
+    :allocate_zeroed => @allocate_zeroed(example)
     :reallocate => @reallocate(example)
-    :duplicate => {
-      @operands[last] = routines.duplicate(edit @memory, @top())
-      if @top() == null { @remarks.push(:out_of_memory) }
-    }
+    :duplicate => @duplicate()
     :free => {
       @memory.free(@top())
       _ = @pop()
@@ -279,21 +278,27 @@ fn Machine.next_item(self, example: Program) -> types.TypeId {
   @block_types.item(example.types, @memory.block_count + 1)
 }
 
-fn Machine.allocate(edit self, example: Program, is_zeroed: Bool) {
-  size = @pop().bits
-  count = @pop().bits
-  block = if size < 0 or count < 0 {
+// Ends a call that asked for a new block. It's null only if there was no room.
+fn Machine.give_block(edit self, argument_count: Int, block: Value) {
+  if block == null { @remarks.push(:out_of_memory) }
+  @replace_arguments(argument_count, block)
+}
+
+fn Machine.allocate(edit self, example: Program) {
+  block = @memory.allocate(@next_item(example), @top().bits)
+  @give_block(1, block)
+}
+
+fn Machine.allocate_zeroed(edit self, example: Program) {
+  (count, size) = (@operands[@operands.size - 2].bits, @top().bits)
+  block = if count < 0 or size < 0 {
     null
   } else {
     @memory.allocate(@next_item(example), count * size)
   }
 
-  match block.object() {
-    some(id) => if is_zeroed { @memory.initialize(id, []) }
-    none => @remarks.push(:out_of_memory)
-  }
-
-  @operands.push(block)
+  if block.object() is some(id) { @memory.initialize(id, []) }
+  @give_block(2, block)
 }
 
 fn Machine.reallocate(edit self, example: Program) {
@@ -306,8 +311,15 @@ fn Machine.reallocate(edit self, example: Program) {
   }
 
   only_frees = size == 0 and pointer != null
-  if moved == null and not only_frees { @remarks.push(:out_of_memory) }
-  @replace_arguments(2, moved)
+  if only_frees { @replace_arguments(2, null) } else { @give_block(2, moved) }
+}
+
+fn Machine.duplicate(edit self) {
+  block = routines.duplicate(edit @memory, @top())
+
+  // Before a cast can give it another type.
+  @block_types.convert(@memory.objects, block, types.char)
+  @give_block(1, block)
 }
 
 fn Machine.print(edit self, pieces: [Piece]) {
@@ -320,7 +332,7 @@ fn Machine.print(edit self, pieces: [Piece]) {
       :hex => output.extend(Int(u32.wrap(@operands[at].bits)).hex(1))
       :address => output.extend(address_text(@operands[at].bits))
       :letter => output.push(u8.wrap(@operands[at].bits))
-      :string => output.append(@read_string(@operands[at]))
+      :string => output.extend(routines.string_bytes(@memory, @operands[at]))
     }
 
     if piece is not :text(_) { at += 1 }
@@ -328,15 +340,6 @@ fn Machine.print(edit self, pieces: [Piece]) {
 
   @operands.truncate(first)
   @remarks.push(:printed(output))
-}
-
-fn Machine.read_string(self, start: Value) -> List<u8> {
-  var bytes = List<u8>()
-  loop {
-    byte = routines.byte_at(@memory, start, bytes.size)
-    if byte == 0 { return bytes }
-    bytes.push(byte)
-  }
 }
 
 pub fn address_text(bits: Int) -> Text { "0x{Int(u32.wrap(bits)).hex(4)}" }

@@ -41,7 +41,7 @@ test "a fault is the last step" {
 }
 
 test "a block that's being returned is held" {
-  steps = run_body([:push(1), :push(4), :allocate(false), :leave(true)])
+  steps = run_body([:push(4), :allocate, :leave(true)])
   expect steps[1].held == [ObjectId(3)]
 }
 

@@ -4,7 +4,9 @@
 // part of. It also keeps a journal, so that the picture can follow a step without searching for
 // what changed.
 import ./faults { Fault }
-import ./objects { Object, ObjectId, Objects, Origin, Value, can_reach, has_died, keeps_history }
+import ./objects {
+  Object, ObjectId, Objects, Origin, Value, can_reach, has_died, keeps_history, null,
+}
 import ./spans { Spans }
 import ./types { TypeId }
 
@@ -222,8 +224,8 @@ pub fn Memory.allocate(edit self, item: TypeId, size: Int) -> Value {
 
   claim @only_differs_in(old self, result.bits, if result.origin is none { 0 } else { size })
 
-  if not 0 <= size <= memory_size { return Value { bits: 0 } }
-  address = @heap.acquire(room_for(size)) else return Value { bits: 0 }
+  if not 0 <= size <= memory_size { return null }
+  address = @heap.acquire(room_for(size)) else return null
   @block_count += 1
   id = @begin_life(Object { role: :block(@block_count), address, size, type_id: item })
   objects.pointer_into(id, address)
@@ -326,6 +328,9 @@ pub fn Memory.peek(self, address: Int, size: Int) -> Value? {
 
   Value { bits, origin }
 }
+
+// This checks nothing, so it's only for bytes that `load` has already read.
+pub fn Memory.raw_bytes(self, address: Int, size: Int) -> [u8] { @bytes[address..address + size] }
 
 pub fn Memory.load(self, pointer: Value, size: Int) -> Value {
   claim succeeds == (can_reach(@objects.all, pointer, size) and @has_values(pointer.bits, size))

@@ -33,7 +33,7 @@ test "freeing NULL does nothing, and a wild pointer can't be freed or followed" 
   var memory = Memory.new()
   block = memory.allocate(types.int, 4)
   wild = Value { bits: block.bits }
-  expect memory.free(Value { bits: 0 }) succeeds
+  expect memory.free(null) succeeds
   expect memory.free(wild) fails :wild_pointer
   expect memory.load(wild, 4) fails :wild_pointer
   expect memory.check(block, 4) == block.object()
@@ -74,7 +74,7 @@ test "the journal has each birth, write, link and death" {
 
 test "the heap and the stack run out" {
   var memory = Memory.new()
-  expect memory.allocate(types.char, each(-1, 0xb001, Int.max_value())) == Value { bits: 0 }
+  expect memory.allocate(types.char, each(-1, 0xb001, Int.max_value())) == null
   expect memory.allocate(types.char, 0xb000).bits == heap_start
   expect memory.push_frame(1, 0x4000) fails :stack_overflow
 }

@@ -40,6 +40,9 @@ pub data Origin { object: ObjectId, fence: Fence? = none }
 // A number, or a pointer along with what it was made from.
 pub data Value { bits: Int, origin: Origin? = none }
 
+// The pointer that the program writes as NULL.
+pub const null = Value { bits: 0 }
+
 pub fn Value.object(self) -> ObjectId? { @origin?.object }
 
 pub fn Value.plus(self, offset: Int) -> Value { Value { ..self, bits: @bits + offset } }

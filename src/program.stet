@@ -53,7 +53,8 @@ pub type Op =
   | retire(index: Int)                    // Ends it.
   | call(function: Int)                   // arguments ->
   | leave(has_result: Bool)               // The result stays on the stack.
-  | allocate(is_zeroed: Bool)             // count size -> pointer
+  | allocate                              // size -> pointer
+  | allocate_zeroed                       // count size -> pointer
   | reallocate                            // pointer size -> pointer
   | duplicate                             // string -> pointer
   | free                                  // pointer ->

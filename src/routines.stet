@@ -4,7 +4,7 @@
 // call that stops the program has changed nothing.
 import ./faults { Fault }
 import ./memory { Memory, can_write }
-import ./objects { Object, ObjectId, Value, can_reach, pointer_into }
+import ./objects { Object, ObjectId, Value, can_reach, null, pointer_into }
 import ./program { Routine }
 import ./types { TypeId }
 
@@ -96,7 +96,7 @@ pub fn reallocate(edit memory: Memory, item: TypeId, pointer: Value, size: Int) 
   id = memory.check_free(pointer) else return memory.allocate(item, size)
   if size == 0 {
     memory.free(pointer)
-    return Value { bits: 0 }
+    return null
   }
 
   moved = memory.allocate(item, size)
@@ -118,7 +118,14 @@ pub fn duplicate(edit memory: Memory, string: Value) -> Value {
   block
 }
 
-pub fn byte_at(memory: Memory, string: Value, index: Int) -> u8 {
+// Returns a string without its final 0.
+pub fn string_bytes(memory: Memory, string: Value) -> [u8] {
+  from memory
+
+  memory.raw_bytes(string.bits, string_size(memory, string) - 1)
+}
+
+fn byte_at(memory: Memory, string: Value, index: Int) -> u8 {
   u8.wrap(memory.load(string.plus(index), 1).bits)
 }
 

@@ -11,7 +11,7 @@ part library
 import scan
 import ../machine
 import ../memory
-import ../program { Function, Instruction, Op, Operator, Piece, Program, Routine, Site, Variable }
+import ../program { Function, Instruction, Op, Operator, Piece, Program, Site, Variable }
 import ../tokens { Token }
 import ../types { TypeId, Types }
 

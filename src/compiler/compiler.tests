@@ -265,3 +265,9 @@ expect refusal(`int main() { strlen("a"); } int strlen(char *s) { return 7; }`)
 expect refusal(`void exit(int); int main() { exit(1); }`) == "1:30: `exit` has no body"
 expect outcome(`int main() { free(NULL); return 7; } void free(void *p) { 1 / 0; }`) == "7"
 expect outcome(`int f(int strlen) { return strlen; } int main() { return f(strlen("ab")); }`) == "2"
+
+test "a routine's instruction has the name and the number of arguments of its function" {
+  function = each(Builtin.all)
+  :routine(routine, count) = function.op else return
+  expect routine.name == function.name and count == function.parameters.size
+}

@@ -1,6 +1,27 @@
 // Compiles the built-in functions and constants, whose names a program may also take for its own.
 part of compiler
 
+// A `pointer` is a `void *`, and a `string` is a `char *`.
+type BuiltinType = void | int | pointer | string
+
+// All the library's functions but `printf` and `assert`, whose arguments have no fixed types.
+table Builtin | result: BuiltinType | parameters: List<BuiltinType> | op: Op {
+  malloc      | :pointer            | [:int]                        | :allocate
+  calloc      | :pointer            | [:int, :int]                  | :allocate_zeroed
+  realloc     | :pointer            | [:pointer, :int]              | :reallocate
+  strdup      | :string             | [:string]                     | :duplicate
+  free        | :void               | [:pointer]                    | :free
+  memcpy      | :pointer            | [:pointer, :pointer, :int]    | :routine(:memcpy, 3)
+  memmove     | :pointer            | [:pointer, :pointer, :int]    | :routine(:memmove, 3)
+  memset      | :pointer            | [:pointer, :int, :int]        | :routine(:memset, 3)
+  strlen      | :int                | [:string]                     | :routine(:strlen, 1)
+  strcmp      | :int                | [:string, :string]            | :routine(:strcmp, 2)
+  strcpy      | :string             | [:string, :string]            | :routine(:strcpy, 2)
+  strncpy     | :string             | [:string, :string, :int]      | :routine(:strncpy, 3)
+  strcat      | :string             | [:string, :string]            | :routine(:strcat, 2)
+  exit        | :void               | [:int]                        | :exit
+}
+
 // These may be used above a program's own declaration of them, and are built in until then.
 const core_functions = "malloc calloc free printf"
 
@@ -16,71 +37,29 @@ fn Compiler.check_library_uses(self) {
 fn Compiler.library_name(edit self, name: Str) -> Operand {
   _ = @library_uses.get_or_insert(name, @at - 1)
   match name {
-    "malloc" => {
-      @emit(:push(1))
-      @arguments([types.int])
-      @allocation(is_zeroed: false)
-    }
-    "calloc" => {
-      @arguments([types.int, types.int])
-      @allocation(is_zeroed: true)
-    }
-    "free" => {
-      any_pointer = @output.types.pointer_to(types.void)
-      @arguments([any_pointer])
-      @emit(:free)
-      Operand { type_id: types.void }
-    }
-    "realloc" => {
-      any_pointer = @output.types.pointer_to(types.void)
-      @arguments([any_pointer, types.int])
-      @emit(:reallocate)
-      Operand { type_id: any_pointer }
-    }
-    "strdup" => {
-      string = @output.types.pointer_to(types.char)
-      @arguments([string])
-      @emit(:duplicate)
-      @emit(:convert(types.char))  // The block has its type before any cast can give it another.
-      Operand { type_id: string }
-    }
     "printf" => @printf()
     "assert" => @assertion()
-    "exit" => {
-      @arguments([types.int])
-      @emit(:exit)
-      Operand { type_id: types.void }
-    }
     "EXIT_SUCCESS" => @constant(0)
     "EXIT_FAILURE" => @constant(1)
-    else => @routine_call(Routine.from_name(name) else fail @error("`{name}` hasn't been declared"))
+    else => @builtin_call(Builtin.from_name(name) else fail @error("`{name}` hasn't been declared"))
   }
 }
 
-fn Compiler.routine_call(edit self, routine: Routine) -> Operand {
-  (result, parameters) = @signature(routine)
+fn Compiler.builtin_call(edit self, function: Builtin) -> Operand {
+  var parameters = List<TypeId>()
+  for parameter in function.parameters { parameters.push(@type_of(parameter)) }
   @arguments(parameters)
-  @emit(:routine(routine, parameters.size))
-  Operand { type_id: result }
+  @emit(function.op)
+  Operand { type_id: @type_of(function.result) }
 }
 
-// Returns the types of a routine's result and parameters.
-fn Compiler.signature(edit self, routine: Routine) -> (TypeId, List<TypeId>) {
-  any_pointer = @output.types.pointer_to(types.void)
-  string = @output.types.pointer_to(types.char)
-  match routine {
-    :memcpy | :memmove => (any_pointer, [any_pointer, any_pointer, types.int])
-    :memset => (any_pointer, [any_pointer, types.int, types.int])
-    :strlen => (types.int, [string])
-    :strcmp => (types.int, [string, string])
-    :strcpy | :strcat => (string, [string, string])
-    :strncpy => (string, [string, string, types.int])
+fn Compiler.type_of(edit self, kind: BuiltinType) -> TypeId {
+  match kind {
+    :void => types.void
+    :int => types.int
+    :pointer => @output.types.pointer_to(types.void)
+    :string => @output.types.pointer_to(types.char)
   }
-}
-
-fn Compiler.allocation(edit self, is_zeroed: Bool) -> Operand {
-  @emit(:allocate(is_zeroed))
-  Operand { type_id: @output.types.pointer_to(types.void) }
 }
 
 fn Compiler.assertion(edit self) -> Operand {
