@@ -1,7 +1,8 @@
 // Arranges the blocks of each structure: a list from left to right, a tree from the top down, and
 // whatever else a block owns beside it or below it.
+import ./periods { Period }
 import ./structures { Structures }
-import ./survey { Period, Survey }
+import ./survey { Survey }
 import ./types { TypeId }
 
 // The space that some boxes take together, and the steps for which they need it.

@@ -3,6 +3,7 @@
 import ./arrange { Arranged, Extent }
 import ./objects { ObjectId }
 import ./packing
+import ./periods
 import ./spans { Spans }
 import ./structures { Structures }
 import ./survey { Subject, Survey }
@@ -104,21 +105,14 @@ fn choose_rows(edit rects: [Rect], subjects: [Subject], arranged: Arranged) {
 
 // Returns each structure's top row. The highest band that's free for its whole life is used.
 fn choose_bands(extents: [Extent]) -> List<Int> {
-  // At each step, those that end come before those that start.
-  var changes = List<(Int, Bool, Int)>()
-  for index, extent in extents {
-    changes.push((extent.life.start, true, index))
-    changes.push((extent.life.end, false, index))
-  }
-
-  changes.sort()
+  // A band that's given up in a step can be taken in that same step.
+  lives = extents.map(extent => extent.life)
   var rows = Spans.new(0, Int.max_value()), tops = List.filled(extents.size, 0)
-  for (_, is_start, index) in changes {
-    height = extents[index].height + band_gap
-    if is_start {
-      tops[index] = rows.acquire(height) else panic("the rows never run out")
-    } else {
-      rows.release(tops[index], height)
+  for change in periods.timeline(lives, first: :end) {
+    height = extents[change.index].height + band_gap
+    match change.edge {
+      :start => tops[change.index] = rows.acquire(height) else panic("the rows never run out")
+      :end => rows.release(tops[change.index], height)
     }
   }
 

@@ -4,6 +4,7 @@
 // blocks would drift down the page.
 import ./arrange { column_gap, line_gap, row_gap }
 import ./layout { Rect }
+import ./periods { Change }
 import ./survey { Subject }
 
 // Returns the number of rows that these blocks take. `rects` has a place for each subject.
@@ -25,17 +26,11 @@ pub fn close_up(edit rects: [Rect], subjects: [Subject], blocks: [Int]) {
 // arrangement is taller than that, unless it has a block that came after another was freed.
 fn tallest_column(subjects: [Subject], blocks: [Int]) -> Int {
   // A step may allocate before it frees, so those that start come before those that end.
-  var changes = List<(Int, Bool, Int)>()
-  for index in blocks {
-    Subject { life, height, .. } = subjects[index]
-    changes.push((life.start, false, height + line_gap))
-    changes.push((life.end, true, height + line_gap))
-  }
-
-  changes.sort()
+  lives = blocks.map(index => subjects[index].life)
   var rows = 0, most = 0
-  for (_, is_end, height) in changes {
-    rows += if is_end { -height } else { height }
+  for Change { index, edge } in periods.timeline(lives, first: :start) {
+    height = subjects[blocks[index]].height + line_gap
+    rows += if edge is :start { height } else { -height }
     most = max(most, rows)
   }
 

@@ -1,4 +1,4 @@
-// Finds a short and plain path for an arrow, by an A* search over cells and directions.
+// Finds a short and plain path for an arrow, by an A* search over tiles and directions.
 part of wires
 
 // Nobody can follow a line that's several screens tall, so the target is named instead.
@@ -15,22 +15,31 @@ const side_entry_cost = 12  // From above, an arrow looks best at the middle of 
 const off_center_cost = 3
 const wrong_side_cost = 40
 
-// A step of a path, into the cell at x and y.
+// A step of a path, into the tile at x and y.
 data Move { x: Int, y: Int, direction: Direction }
 
 // The least cost found for a move, and the direction of the move before it. It's left over from an
 // earlier search unless `round` is this one. A search is mostly moving these and candidates around,
 // so both are kept small.
-type Mark { round: Int = 0, cost: i32 = 0, previous: Direction? = none }
+type Visit { round: Int = 0, cost: i32 = 0, previous: Direction? = none }
 
 // The lowest rank goes first.
 type Candidate { rank: Int, cost: i32, x: i32, y: i32, direction: Direction, is_last: Bool }
 
-// `rest` is the least that a path can cost after this move. Of two candidates whose totals tie, the
-// one that has come further goes first, so a line turns as late as it can.
+// Orders paths by the least that they can cost in all. If that ties, the one that has come further
+// goes first, so a line turns as late as it can.
+//
+// It's one number because comparing pairs makes a search about a tenth slower. The total's weight
+// is more than any cost, which is an i32, so the cost only ever settles a tie.
+fn rank_of(total: Int, cost_so_far: Int) -> Int {
+  total_weight = 1 << 32
+  total * total_weight - cost_so_far
+}
+
+// `rest` is the least that a path can cost after this move.
 fn Candidate.new(move: Move, cost: Int, rest: Int, is_last: Bool) -> Candidate {
   Candidate {
-    rank: ((cost + rest) << 32) - cost,
+    rank: rank_of(cost + rest, cost),
     cost: i32(cost),
     x: i32(move.x),
     y: i32(move.y),
@@ -44,7 +53,7 @@ fn Candidate.move(self) -> Move { Move { x: @x, y: @y, direction: @direction } }
 // This is kept between searches, so that each one only touches what it explores.
 type Search {
   width: Int,
-  marks: List<Mark>,
+  visits: List<Visit>,
   queue: Heap<Candidate> = Heap(),
   round: Int = 0,
   top: Int = 0,
@@ -54,26 +63,26 @@ type Search {
 
 fn Search.new(width: Int, height: Int) -> Search {
   rows = min(height, tallest_arrow + 2 * slack + 1)
-  Search { width, marks: List.filled(rows * width * Direction.all.size, Mark {}) }
+  Search { width, visits: List.filled(rows * width * Direction.all.size, Visit {}) }
 }
 
-fn Search.mark(self, move: Move) -> edit Mark {
-  @marks[((move.y - @top) * @width + move.x) * 4 + Int(move.direction)]
+fn Search.visit(self, move: Move) -> edit Visit {
+  @visits[((move.y - @top) * @width + move.x) * 4 + Int(move.direction)]
 }
 
 fn is_sooner(a: Candidate, b: Candidate) -> Bool { a.rank < b.rank }
 
 fn Search.offer(edit self, previous: Direction?, candidate: Candidate) {
   round = @round
-  edit mark = @mark(candidate.move())
-  if mark.round == round and mark.cost <= candidate.cost { return }
-  mark = Mark { round, cost: candidate.cost, previous }
+  edit visit = @visit(candidate.move())
+  if visit.round == round and visit.cost <= candidate.cost { return }
+  visit = Visit { round, cost: candidate.cost, previous }
   @queue.push(candidate, is_sooner)
 }
 
 fn Search.path_to(self, last: Move) -> List<Move> {
   var path: List<Move> = [last], move = last
-  while @mark(move).previous is some(direction) {
+  while @visit(move).previous is some(direction) {
     move = Move { x: move.x - move.direction.dx, y: move.y - move.direction.dy, direction }
     path.push(move)
   }
@@ -84,7 +93,7 @@ fn Search.path_to(self, last: Move) -> List<Move> {
 
 fn Terminal.is_whole_box(self) -> Bool { @y == @box.y }
 
-// Returns the least that it can cost to get from a cell to one of the target's arrowheads.
+// Returns the least that it can cost to get from a tile to one of the target's arrowheads.
 fn Terminal.distance(self, x: Int, y: Int) -> Int {
   (left, right) = (@box.x - 1, @box.x + @box.width)
   if not @is_whole_box() {
@@ -94,7 +103,7 @@ fn Terminal.distance(self, x: Int, y: Int) -> Int {
   max(max(left - x, x - right), 0) * level_cost + max(@y - 1 - y, y - @y) * upright_cost
 }
 
-// Returns the way that an arrowhead in this cell would point, and what it costs to end there.
+// Returns the way that an arrowhead in this tile would point, and what it costs to end there.
 fn Terminal.entrance(self, source: Terminal, x: Int, y: Int) -> (Direction, Int)? {
   side_cost = if @is_whole_box() and source.y < @y - 2 { side_entry_cost } else { 0 }
   if y == @y and x == @box.x - 1 { return (:right, side_cost) }
@@ -134,9 +143,9 @@ fn Wires.find_path_within(
   @offer_starts(source, target)
 
   while @search.queue.pop(is_sooner) is some(best) {
-    if best.cost > @search.mark(best.move()).cost { continue }
+    if best.cost > @search.visit(best.move()).cost { continue }
     if best.is_last { return @search.path_to(best.move()) }
-    here = @cell(best.x, best.y)
+    here = @tile(best.x, best.y)
     may_turn = here.arms == 0 and here.ground is :open
     for direction in Direction.all {
       is_turn = direction != best.direction
@@ -166,7 +175,7 @@ fn Wires.offer_starts(edit self, source: Terminal, target: Terminal) {
   for (x, direction, cost) in starts {
     // A pointer to itself needs one side for its arrowhead.
     if not 0 <= x < @search.right
-        or @cell(x, source.y).arms != 0
+        or @tile(x, source.y).arms != 0
         or (direction is :left and target.entrance(source, x, source.y) is not none) {
       continue
     }
@@ -182,22 +191,22 @@ fn Wires.price(self, move: Move, source: Terminal, target: Terminal) -> (Int, Bo
   Move { x, y, direction } = move
   if not 0 <= x < @search.right or not @search.top <= y < @search.bottom { return none }
   if x == source.box.x + source.box.width and y == source.y { return none }  // Its own way out.
-  cell = @cell(x, y)
-  if target.entrance(source, x, y) is some((inward, cost)) and cell.arms == 0 {
+  tile = @tile(x, y)
+  if target.entrance(source, x, y) is some((inward, cost)) and tile.arms == 0 {
     return if direction == inward { (cost, true) } else { none }
   }
 
-  if cell.ground is not :open { return none }
-  if cell.arms == 0 {
-    is_over_box = y + 1 < @height and @cell(x, y + 1).ground is :solid
-    is_under_box = y > 0 and @cell(x, y - 1).ground is :solid
+  if tile.ground is not :open { return none }
+  if tile.arms == 0 {
+    is_over_box = y + 1 < @height and @tile(x, y + 1).ground is :solid
+    is_under_box = y > 0 and @tile(x, y - 1).ground is :solid
     return (
-      Int(cell.is_planned) * planned_cost + Int(is_over_box or is_under_box) * hugging_cost,
+      Int(tile.is_planned) * planned_cost + Int(is_over_box or is_under_box) * hugging_cost,
       false,
     )
   }
 
-  if cell.arms.count_ones() != 2 or (cell.arms & direction.back_arm) != 0 { return none }
-  if cell.across == @net_of(target) { return (0, true) }
-  if (cell.arms & direction.arm) == 0 { (crossing_cost, false) } else { none }
+  if tile.arms.count_ones() != 2 or (tile.arms & direction.back_arm) != 0 { return none }
+  if tile.across == @net_of(target) { return (0, true) }
+  if (tile.arms & direction.arm) == 0 { (crossing_cost, false) } else { none }
 }

@@ -6,20 +6,10 @@ import ./labels
 import ./machine { Machine }
 import ./memory { Memory }
 import ./objects { Object, ObjectId }
+import ./periods { Period }
 import ./program { Program }
 import ./scene { Scene, Spot, Update }
 import ./view { Gauge, Need, View }
-
-// The steps from `start` up to, but not including, `end`.
-pub data Period { start: Int, end: Int }
-
-pub fn Period.overlap(self, other: Period) -> Int {
-  max(min(@end, other.end) - max(@start, other.start), 0)
-}
-
-pub fn Period.hull(self, other: Period) -> Period {
-  Period { start: min(@start, other.start), end: max(@end, other.end) }
-}
 
 // A frame or a block. Subjects refer to each other by their index in the survey.
 pub data Subject {

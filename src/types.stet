@@ -20,7 +20,8 @@ pub data Description {
   shape: Shape,
   size: Int,  // This is 0 for void, and for a struct whose fields aren't known yet.
   align: Int,
-  name: Text = "",  // Pointers and arrays have no name of their own.
+  // Pointers and arrays have none. Nor does a struct until it has a tag or typedef.
+  name: Text? = none,
   fields: List<Field> = [],
 }
 
@@ -85,11 +86,14 @@ pub fn Types.array_of(edit self, item: TypeId, count: Int) -> TypeId {
 }
 
 // A struct is declared before it's defined, so that its fields can point to it.
-pub fn Types.declare_record(edit self, name: Str) -> TypeId {
-  @add(Description { shape: :record, size: 0, align: 1, name })
+pub fn Types.declare_record(edit self, take tag: Text?) -> TypeId {
+  @add(Description { shape: :record, size: 0, align: 1, name: tag })
 }
 
-pub fn Types.rename(edit self, id: TypeId, name: Str) { @all[Int(id)].name = name }
+// A struct that has no tag goes by the first name that a typedef gives it.
+pub fn Types.add_alias(edit self, id: TypeId, alias: Str) {
+  if @is_record(id) and @get(id).name is none { @all[Int(id)].name = alias }
+}
 
 // Lays the fields out as C does: in order, each at a multiple of its alignment.
 pub fn Types.define_record(edit self, id: TypeId, members: [(Text, TypeId)]) {
@@ -126,7 +130,7 @@ pub fn Types.name(self, id: TypeId, outer_count: Int? = none) -> Text {
         counts.clear()
         base = target
       }
-      :void | :integer | :record => return "{@get(base).name}{counts}{suffix}"
+      :void | :integer | :record => return "{@get(base).name else "struct"}{counts}{suffix}"
     }
   }
 }

@@ -24,7 +24,8 @@ const glyphs: List<Char> = "   ┌ ─┐┬ └│├┘┴┤│".char_list()
 // A margin is the column beside a box's wall. It's kept for the arrows that start or end there.
 type Ground = open | margin | solid
 
-type Cell {
+// What the router knows about one character's place in the picture.
+type Tile {
   ground: Ground = :open,
   is_planned: Bool = false,  // A box is here at some time in the run.
   arms: u8 = 0,
@@ -36,17 +37,17 @@ type Cell {
 // A row of a box, where an arrow starts or ends. The top row stands for the whole box.
 pub data Terminal { box: Rect, y: Int, is_pointer: Bool = false }
 
-// An arrow that's been drawn. It leaves its box's wall in this direction, into the cell at x and y.
+// An arrow that's been drawn. It leaves its box's wall in this direction, into the tile at x and y.
 pub data Wire { x: Int, y: Int, direction: Direction, net: u32 }
 
-pub type Wires { width: Int, height: Int, max_width: Int, cells: List<Cell>, search: Search }
+pub type Wires { width: Int, height: Int, max_width: Int, tiles: List<Tile>, search: Search }
 
 pub fn Wires.new(plan: Plan) -> Wires {
-  var cells = List.filled(plan.width * plan.height, Cell {})
+  var tiles = List.filled(plan.width * plan.height, Tile {})
   for area in Set.of(plan.places.values()) {
     for y in area.y..area.y + area.height {
       for x in max(area.x - 1, 0)..=area.x + area.width {
-        cells[y * plan.width + x].is_planned = true
+        tiles[y * plan.width + x].is_planned = true
       }
     }
   }
@@ -55,14 +56,14 @@ pub fn Wires.new(plan: Plan) -> Wires {
     width: plan.width,
     height: plan.height,
     max_width: plan.max_width else plan.width,
-    cells,
+    tiles,
     search: Search.new(plan.width, plan.height),
   }
 }
 
 pub fn Wires.search_count(self) -> Int { @search.round }
 
-fn Wires.cell(self, x: Int, y: Int) -> edit Cell { @cells[y * @width + x] }
+fn Wires.tile(self, x: Int, y: Int) -> edit Tile { @tiles[y * @width + x] }
 
 fn Wires.net_of(self, target: Terminal) -> u32 { u32(target.y * @width + target.box.x + 1) }
 
@@ -71,9 +72,9 @@ pub fn Wires.occupy(edit self, box: Rect) -> Set<u32> {
   var nets = Set<u32>()
   for y in box.y..box.y + box.height {
     for x in max(box.x - 1, 0)..=box.x + box.width {
-      edit cell = @cell(x, y)
-      cell.ground = if box.x <= x < box.x + box.width { :solid } else { :margin }
-      if cell.arms != 0 { nets.extend([cell.across, cell.upright]) }
+      edit tile = @tile(x, y)
+      tile.ground = if box.x <= x < box.x + box.width { :solid } else { :margin }
+      if tile.arms != 0 { nets.extend([tile.across, tile.upright]) }
     }
   }
 
@@ -87,8 +88,8 @@ pub fn Wires.rivals(self, source: Terminal, target: Terminal) -> Set<u32> {
   for Terminal { box, y, .. } in [source, target] {
     for step in 0..doorway {
       for x in [box.x - 1 - step, box.x + box.width + step] {
-        if 0 <= x < @width and @cell(x, y).arms != 0 {
-          nets.extend([@cell(x, y).across, @cell(x, y).upright])
+        if 0 <= x < @width and @tile(x, y).arms != 0 {
+          nets.extend([@tile(x, y).across, @tile(x, y).upright])
         }
       }
     }
@@ -99,7 +100,7 @@ pub fn Wires.rivals(self, source: Terminal, target: Terminal) -> Set<u32> {
 
 pub fn Wires.vacate(edit self, box: Rect) {
   for y in box.y..box.y + box.height {
-    for x in max(box.x - 1, 0)..=box.x + box.width { @cell(x, y).ground = :open }
+    for x in max(box.x - 1, 0)..=box.x + box.width { @tile(x, y).ground = :open }
   }
 }
 
@@ -108,17 +109,17 @@ pub fn Wires.connect(edit self, edit canvas: Canvas, source: Terminal, target: T
   net = @net_of(target)
   path = try @find_path(source, target)
   for index, Move { x, y, direction } in path {
-    edit cell = @cell(x, y)
-    is_empty = cell.arms == 0
-    cell.arms |= direction.back_arm
+    edit tile = @tile(x, y)
+    is_empty = tile.arms == 0
+    tile.arms |= direction.back_arm
     if path.get(index + 1) is some(next) {
-      cell.arms |= next.direction.arm
-      cell.exits |= next.direction.arm
+      tile.arms |= next.direction.arm
+      tile.exits |= next.direction.arm
     }
 
-    if is_empty or direction.dy == 0 { cell.across = net }
-    if is_empty or direction.dx == 0 { cell.upright = net }
-    canvas.put(x, y, if cell.exits == 0 { direction.head } else { glyphs[cell.arms] })
+    if is_empty or direction.dy == 0 { tile.across = net }
+    if is_empty or direction.dx == 0 { tile.upright = net }
+    canvas.put(x, y, if tile.exits == 0 { direction.head } else { glyphs[tile.arms] })
   }
 
   Wire { x: path[0].x, y: path[0].y, direction: path[0].direction, net }
@@ -128,23 +129,23 @@ pub fn Wires.connect(edit self, edit canvas: Canvas, source: Terminal, target: T
 pub fn Wires.erase(edit self, edit canvas: Canvas, wire: Wire) {
   var x = wire.x, y = wire.y, direction = wire.direction
   loop {
-    edit cell = @cell(x, y)
-    is_crossing = cell.arms == crossing
-    cell.arms &= ~direction.back_arm
+    edit tile = @tile(x, y)
+    is_crossing = tile.arms == crossing
+    tile.arms &= ~direction.back_arm
     if is_crossing {
-      if direction.dy == 0 { cell.across = cell.upright } else { cell.upright = cell.across }
-    } else if cell.arms != cell.exits or cell.exits == 0 {
-      canvas.put(x, y, glyphs[cell.arms])
+      if direction.dy == 0 { tile.across = tile.upright } else { tile.upright = tile.across }
+    } else if tile.arms != tile.exits or tile.exits == 0 {
+      canvas.put(x, y, glyphs[tile.arms])
       return
     } else {
-      exit = cell.exits
+      exit = tile.exits
       direction =
         Direction.all.first_where(way => way.arm == exit) else panic("a line has one exit")
     }
 
-    cell.arms &= ~direction.arm
-    cell.exits &= ~direction.arm
-    canvas.put(x, y, glyphs[cell.arms])
+    tile.arms &= ~direction.arm
+    tile.exits &= ~direction.arm
+    canvas.put(x, y, glyphs[tile.arms])
     (x, y) = (x + direction.dx, y + direction.dy)
   }
 }

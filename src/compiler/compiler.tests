@@ -13,7 +13,7 @@ fn layout(source: Str) -> Text {
   record = example.types.get(TypeId(4))
   fields =
     record.fields.map(field => "{field.name}:{example.types.name(field.type_id)}@{field.offset}")
-  "{record.name} {record.size} {fields.join(" ")}"
+  "{example.types.name(TypeId(4))} {record.size} {fields.join(" ")}"
 }
 
 expect layout("struct Node \{ char tag; struct Node *next, *prev; };")
@@ -22,6 +22,9 @@ expect layout("struct Node \{ char tag; struct Node *next, *prev; };")
 expect layout("typedef struct \{ short grid[2][3]; const char *names[2]; } Board, *Ref;")
   == "Board 20 grid:short[2][3]@0 names:char*[2]@12"
 
+expect layout("typedef struct \{ int x; } *Ref;") == "struct 4 x:int@0"
+expect layout("typedef struct \{ int x; } A, B; typedef A C;") == "A 4 x:int@0"
+expect layout("typedef struct Tag \{ int x; } A;") == "Tag 4 x:int@0"
 expect layout("typedef struct A A; struct A \{ A *self; };") == "A 4 self:A*@0"
 
 expect refusal("struct A \{ struct A inner; };")

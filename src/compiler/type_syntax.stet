@@ -60,7 +60,7 @@ fn Compiler.named_type(self) -> TypeId? {
 }
 
 fn Compiler.struct_type(edit self) -> TypeId {
-  record = if @sees("\{") { @output.types.declare_record("struct") } else { @tagged_struct() }
+  record = if @sees("\{") { @output.types.declare_record(none) } else { @tagged_struct() }
   if not @eat("\{") { return record }
 
   var members = Map<Text, TypeId>()
@@ -144,7 +144,7 @@ fn Compiler.typedef(edit self) {
     Declarator { name, type_id, is_open_array, .. } = @declarator(base)
     if is_open_array { fail @error(explain(:no_size)) }
     @define(name, :alias(type_id))
-    if @output.types.get(type_id).name == "struct" { @output.types.rename(type_id, name) }
+    @output.types.add_alias(type_id, name)
     if not @eat(",") { break }
   }
 
