@@ -1,7 +1,7 @@
 // Tests how arrays' sizes and pointers to arrays are written.
 import random
 import ./compiler/compiler
-import ./runs { shown }
+import ./test_helpers/runner { shown }
 
 // Returns the line and the reason, or none if the program isn't refused.
 fn refusal(source: Str) -> (Int, Text)? {
@@ -272,7 +272,7 @@ test "a type that's written out is the one that typedefs make, wherever it's wri
 
     for place in Place.all {
       program = place.text.replace("$", declarator(layers[..depth], place.inside))
-      expect runs.fault("{typedefs} typedef T0 T; {program}") is none
+      expect runner.fault("{typedefs} typedef T0 T; {program}") is none
     }
   }
 }

@@ -1,5 +1,5 @@
 // Examples of lists and trees whose nodes have a field that's named as pointing back.
-import ./runs { shown }
+import ./test_helpers/runner { shown }
 
 test "a search tree whose insert sets `parent` on the way down has its root on top" {
   source = """

@@ -1,12 +1,12 @@
 // Checks which type each block is drawn with.
 import ./compiler/compiler
-import ./conversions { Kind }
 import ./lesson { Settings }
-import ./pictures
-import ./runs
+import ./test_helpers/cast_generator { Kind }
+import ./test_helpers/picture_reader
+import ./test_helpers/runner
 
 // Returns what `--from step --to step` prints after the key.
-fn shown_at(source: Str, step: Int) -> Text { runs.shown(source, step, step) }
+fn shown_at(source: Str, step: Int) -> Text { runner.shown(source, step, step) }
 
 const helper = """
   typedef struct Node \{ int value; struct Node *next; } Node;
@@ -270,7 +270,7 @@ test "a conversion that the run stops short of gives no type" {
 
 test "a block has one type for life, and its fields dangle, however it's converted" (seed: Int) {
   set_time_limit(120s)
-  script = conversions.generate(seed, 24)
+  script = cast_generator.generate(seed, 24)
   shown = pages(script.source)
   kinds = script.worlds[script.worlds.size - 1].blocks.map(block => block.kind else Kind.bytes)
   for index, kind in kinds {
@@ -281,9 +281,9 @@ test "a block has one type for life, and its fields dangle, however it's convert
   }
 
   for at, world in script.worlds {
-    page = shown.last_where(page => page.contains(", line {conversions.first_line + at}: "))
+    page = shown.last_where(page => page.contains(", line {cast_generator.first_line + at}: "))
       else panic("each line has a step")
-    boxes = pictures.read_page(page) else panic("each step has a picture")
+    boxes = picture_reader.read_page(page) else panic("each step has a picture")
     for index, block in world.blocks {
       if block.is_freed { continue }
       box = boxes.first_where(box => box.name == "#{index + 1}") else panic("a block isn't drawn")
@@ -296,7 +296,7 @@ test "a block has one type for life, and its fields dangle, however it's convert
 
 test "each picture is just as if every cast were written at its allocation" (seed: Int) {
   set_time_limit(120s)
-  script = conversions.generate(seed, 24)
+  script = cast_generator.generate(seed, 24)
   (shown, twin) = (pages(script.source), pages(script.twin))
   expect shown.size == twin.size
   for index, page in shown {

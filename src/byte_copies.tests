@@ -1,6 +1,6 @@
 // Checks that a char with no value can be copied, and can't be used.
-import ./pictures
-import ./runs
+import ./test_helpers/picture_reader
+import ./test_helpers/runner
 
 test "a struct can be copied byte by byte, padding and all" {
   source = """
@@ -17,7 +17,7 @@ test "a struct can be copied byte by byte, padding and all" {
       return 0;
     }
     """
-  expect runs.shown(source, from: 33, to: 35) == """
+  expect runner.shown(source, from: 33, to: 35) == """
     Step 33, line 4: }
 
         STACK                    HEAP
@@ -49,7 +49,7 @@ test "a char that's copied from one with no value loses its own" {
       return 0;
     }
     """
-  expect runs.shown(source, from: 4) == """
+  expect runner.shown(source, from: 4) == """
     Step 4, line 5: b[1] = a[1];
 
     STACK               HEAP
@@ -86,7 +86,7 @@ test "using the value of such a copy stops the program, and writes nothing" {
       return 0;
     }
     """
-  expect runs.shown(source, from: 8) == """
+  expect runner.shown(source, from: 8) == """
     Step 8, line 5: for (...; (to[i] = from[i]); ...)
 
     STACK                 HEAP
@@ -134,15 +134,15 @@ test "however a char is copied, it has a value afterwards exactly if its source 
   }
 
   source = "typedef struct \{ int n; char c; } Pair; int main() \{ {body} }"
-  expect runs.fault(source) is none
-  last = runs.shown(source).split_text("Step ").last_where(page => page.contains("┌ main"))
-  boxes = pictures.read_page(last else "") else panic("main is drawn")
+  expect runner.fault(source) is none
+  last = runner.shown(source).split_text("Step ").last_where(page => page.contains("┌ main"))
+  boxes = picture_reader.read_page(last else "") else panic("main is drawn")
   expect boxes[0].rows[..4].map(row => copy row.value.cut(' ').0)
     == bytes.map(byte => byte.map(value => "{value}") else "?")
 }
 
 test "a for loop's clauses can copy a char that has no value" {
-  expect runs.fault(`int main() { char a, b; int i = 0; for (b = a; !i++; b = a); }`) is none
+  expect runner.fault(`int main() { char a, b; int i = 0; for (b = a; !i++; b = a); }`) is none
 }
 
 test "any other use of a char that has no value stops the program" {
@@ -163,12 +163,12 @@ test "any other use of a char that has no value stops the program" {
     `printf("%c", $V);`,
   )
   body = "char c, d = 0; int n; {statement.replace("$V", value)}"
-  expect runs.fault("void accept(char c) \{} int main() \{ {body} }")
+  expect runner.fault("void accept(char c) \{} int main() \{ {body} }")
     == "it reads a value that was never set, from `c` in main"
 }
 
 test "only a copy from a char to a char is let off" {
   statement = each("c;", "d = d = c;", "d = n;", "m = n;")
-  fault = runs.fault("int main() \{ char c, d; int m, n; {statement} }")
+  fault = runner.fault("int main() \{ char c, d; int m, n; {statement} }")
   expect (fault else "").starts_with("it reads a value that was never set")
 }

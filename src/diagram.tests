@@ -1,8 +1,8 @@
 // Checks the rules in NOTES.md on the printed diagrams.
 import ./compiler/compiler
 import ./lesson { Settings }
-import ./pictures { Drawn }
-import ./scripts { World }
+import ./test_helpers/link_generator { World }
+import ./test_helpers/picture_reader { Drawn }
 
 fn pages(source: Str, width: Int) -> List<Text> {
   var shown = List<Text>()
@@ -33,7 +33,7 @@ fn expected_rows(world: World) -> Map<Text, List<Text>> {
 
 // Says what a row shows in the model's words. Where there's a sign, the block is in the page's
 // notes.
-fn shown_text(page: Str, box: Drawn, row: pictures.Row) -> Text {
+fn shown_text(page: Str, box: Drawn, row: picture_reader.Row) -> Text {
   sign = row.sign else return row.value
   if row.arrow_to is some(target) { return target }
   start =
@@ -54,7 +54,7 @@ fn check_places(boxes: [Drawn], edit places: Map<Text, (Int, Int, Int, Int)>) {
 }
 
 fn check_script(seed: Int, length: Int, width: Int) {
-  script = scripts.generate(seed, length)
+  script = link_generator.generate(seed, length)
   shown = pages(script.source, width)
   expect shown.size == length + 3
 
@@ -62,7 +62,7 @@ fn check_script(seed: Int, length: Int, width: Int) {
   for index, world in script.worlds {
     page = shown[index + 2]
     now = expected_rows(world)
-    boxes = pictures.read_page(page) else {
+    boxes = picture_reader.read_page(page) else {
       expect now == before
       continue
     }
@@ -109,7 +109,7 @@ test "each pointer in the examples has an unbroken arrow, and no block moves" {
   for (_, source) in examples {
     var places = Map<Text, (Int, Int, Int, Int)>()
     for page in pages(source, 120) {
-      boxes = pictures.read_page(page) else continue
+      boxes = picture_reader.read_page(page) else continue
       check_places(
         boxes.filter(box => box.name.starts_with("#") or box.name == "main"),
         edit places,
@@ -131,7 +131,7 @@ test "arrows reach variables, fields and items, from the stack and from the heap
     }
     """
   shown = pages(source, 120)
-  boxes = pictures.read_page(shown[shown.size - 2]) else panic("the step has a picture")
+  boxes = picture_reader.read_page(shown[shown.size - 2]) else panic("the step has a picture")
   arrows =
     boxes.flat_map(box => box.rows.filter_map(row => row.arrow_to.map(to => "{row.label}>{to}")))
   expect arrows.join(" ")

@@ -1,5 +1,5 @@
 // Checks `exit` and `assert`.
-import ./runs
+import ./test_helpers/runner
 
 test "an assertion that holds has no note, and an exit leaves the frames" {
   source = """
@@ -13,7 +13,7 @@ test "an assertion that holds has no note, and an exit leaves the frames" {
       free(p);
     }
     """
-  expect runs.shown(source, from: 4) == """
+  expect runner.shown(source, from: 4) == """
     Step 4, line 2: assert(p);
 
     STACK                 HEAP
@@ -38,26 +38,26 @@ test "exit ends the run at once, with its own number, and loses no block" {
     int add(void *pending, int n) \{ return n; }
     int main() \{ int *p = malloc(4); for (;;) add(malloc(4), quit({status})); }
     """
-  shown = runs.shown(source)
+  shown = runner.shown(source)
   expect shown.ends_with("printf(\"late\");\n  The program exits with {status}.")
-  expect not shown.contains("Lost") and runs.fault(source) is none
+  expect not shown.contains("Lost") and runner.fault(source) is none
 }
 
 test "what a statement does before its exit is shown" {
-  shown = runs.shown(`int main() { int *p = malloc(4); p = NULL, exit(EXIT_SUCCESS); }`, from: 3)
+  shown = runner.shown(`int main() { int *p = malloc(4); p = NULL, exit(EXIT_SUCCESS); }`, from: 3)
   expect shown.contains("│*p       NULL │") and shown.contains("└ LOST")
   expect shown.contains("The program exits with 0.")
 }
 
 test "a global's initializer can exit before main is called" {
-  shown = runs.shown(`int n = (exit(2), 0); int main() {}`)
+  shown = runner.shown(`int n = (exit(2), 0); int main() {}`)
   expect shown.ends_with("The program exits with 2.") and shown.count("Step ") == 1
 }
 
 test "assert tests as if does" {
   condition = each("0", "256", "NULL", "&n", "freed", "!freed", "n", "c = d", `freed && "why"`)
   start = "int main() \{ int n, *freed = malloc(4); char c, d; free(freed);"
-  by_if = runs.fault("{start} if ({condition}); else 1 / 0; }")
-  expect runs.fault("{start} assert({condition}); }")
+  by_if = runner.fault("{start} if ({condition}); else 1 / 0; }")
+  expect runner.fault("{start} assert({condition}); }")
     == by_if.map(reason => reason.replace("it divides by zero", "its assertion is false"))
 }

@@ -1,10 +1,10 @@
 // Reads back a program's pictures with and without `--fold`, and folds the plain ones by hand.
-import random
 import ./compiler/compiler
 import ./lesson { Settings }
-import ./nested
-import ./pictures { Drawn, Row }
-import ./scripts
+import ./test_helpers/array_generator
+import ./test_helpers/link_generator
+import ./test_helpers/picture_reader { Drawn, Row }
+import ./test_helpers/scope_generator
 
 fn pages(source: Str, width: Int, is_folded: Bool, from: Int = 1) -> List<Text> {
   var shown = List<Text>()
@@ -91,8 +91,8 @@ fn check_folding(source: Str, width: Int) -> List<Int> {
   var seen = Map<Text, Seen>()
   for step, page in folded_pages {
     plain_page = plain_pages[step]
-    plain = pictures.read_page(plain_page) else panic("each step has a picture")
-    boxes = pictures.read_page(page) else panic("each step has a picture")
+    plain = picture_reader.read_page(plain_page) else panic("each step has a picture")
+    boxes = picture_reader.read_page(page) else panic("each step has a picture")
     expect boxes.map(box => box.name).sorted() == plain.map(box => box.name).sorted()
     targets = plain.flat_map(box => box.rows.filter_map(row => target(plain_page, box, row)))
     for box in boxes {
@@ -120,64 +120,6 @@ fn check_folding(source: Str, width: Int) -> List<Int> {
   seen.keys().filter(name => name.starts_with("#")).map(name => seen[name].blanks)
 }
 
-// $I is an index below 6, $J one below 12, $V a small value, and $A an array of 12 ints.
-const statements: List<Text> = [
-  `$A[$J] = $V;`,
-  `$A[$J] = $V;`,
-  `memset($A + $I, $V, 4 * $I);`,
-  `memset($A, 0, 48);`,
-  `memset($A, 1, 48);`,
-  `memmove($A + $I, $A + $I, 24);`,
-  `for (int i = $I; i < 6; i++) ((char *)$A)[4 * i] = 1;`,
-  `p = $A + $J;`,
-  `p = $A;`,
-  `p = NULL;`,
-  `t[$J] = $A + $J;`,
-  `t[$J] = $A + 12;`,
-  `t[$I] = t[$J];`,
-  `t[$J] = NULL;`,
-  `memset(t + $I, 0, 24);`,
-  `p = (int *)(t + $J);`,
-  `strcpy(r[$V].name + $I, "aaaa");`,
-  `r[$V].link = $A + $J;`,
-  `p = (int *)(r[$V].name + $J);`,
-  `r[$V] = r[$V];`,
-  `{ int b[12] = {$V, $V}; t[$J] = b + $J; b[$J] = 1; }`,
-  `h = realloc(h, 48);`,
-  `h = calloc(12, 4);`,
-]
-
-const arrays: List<Text> = ["a", "h", "m[0]", "m[1]"]
-
-fn generate(seed: Int) -> Text {
-  var rng = random.new(seed), source = """
-    struct R \{ char name[12]; int *link; };
-    int m[2][12], *t[12];
-    int main() \{
-      int a[12], *p, *h = malloc(48);
-      struct R *r = calloc(2, sizeof *r);
-    """
-  for _ in 0..15 {
-    for at, piece in statements[rng.below(statements.size)].split('$').list() {
-      if at == 0 {
-        source.add("\n{piece}")
-        continue
-      }
-
-      source.add(match piece[0] {
-        'A' => arrays[rng.below(arrays.size)]
-        'I' => "{rng.below(6)}"
-        'J' => "{rng.below(12)}"
-        else => "{rng.below(2)}"
-      })
-
-      source.add(piece[1..])
-    }
-  }
-
-  source + "\n}"
-}
-
 type Width = Int where 40 <= it <= 200
 
 test "a folded picture shows what the plain one does, in boxes that keep their place and size" (
@@ -187,7 +129,7 @@ test "a folded picture shows what the plain one does, in boxes that keep their p
   set_time_limit(120s)
 
   // Each block is one array, so at some step it needs all its rows.
-  expect check_folding(generate(seed), width).all(blanks => blanks == 0)
+  expect check_folding(array_generator.generate(seed), width).all(blanks => blanks == 0)
 }
 
 test "so does that of a loop that clears an array, or walks along one" {
@@ -203,7 +145,7 @@ test "so does that of a loop that clears an array, or walks along one" {
 
 test "with no long arrays, folding changes nothing" (seed: Int, width: Width) {
   set_time_limit(120s)
-  source = nested.generate(seed, 20).source
+  source = scope_generator.generate(seed, 20).source
   expect pages(source, width, true) == pages(source, width, false)
 }
 
@@ -215,9 +157,9 @@ test "a run that starts to show at any step has the whole run's pictures" (
 ) {
   set_time_limit(120s)
   for source in [
-    generate(seed),
-    scripts.generate(seed, 20).source,
-    nested.generate(seed, 10).source,
+    array_generator.generate(seed),
+    link_generator.generate(seed, 20).source,
+    scope_generator.generate(seed, 10).source,
   ] {
     whole = pages(source, width, is_folded)
     for from in [whole.size / 2, whole.size - 3] {
@@ -229,7 +171,7 @@ test "a run that starts to show at any step has the whole run's pictures" (
 // The first test would show little if the programs stopped doing these things.
 test "the programs run to their end, and often have each thing that they're meant to try" {
   set_time_limit(120s)
-  runs = List.filled_by(20, seed => pages(generate(seed), 120, true).join(""))
+  runs = List.filled_by(20, seed => pages(array_generator.generate(seed), 120, true).join(""))
   expect runs.all(run => run.contains("main returns"))
   for text in ["✗ `t[", "! `t[", "LOST", "0x??????01", "*m[1][0..", "►│ a[0.."] {
     expect runs.count(run => run.contains(text)) >= 2

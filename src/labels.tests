@@ -1,4 +1,4 @@
-import ./runs
+import ./test_helpers/runner
 
 type Count = Int where 1 <= it <= 4
 
@@ -17,7 +17,7 @@ test "a block's title gives its dimensions in the order of its rows' indexes" (
 ) {
   var declarations = Text(item.declared), dimensions = inner[..if is_nested { 2 } else { 1 }]
   declarations.add("typedef T0 T{dimensions.map(count => "[{count}]").join("")};")
-  page = runs.last_page(declarations, "T *p = calloc({outer}, sizeof(T));")
+  page = runner.last_page(declarations, "T *p = calloc({outer}, sizeof(T));")
 
   // The block's last row has the greatest of each index, as in "[1][4]".
   last = page.lines().last_where(line => line.contains("│ [")) else panic("the block has rows")

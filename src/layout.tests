@@ -1,7 +1,7 @@
 import random
 import ./compiler/compiler
-import ./nested
-import ./scripts
+import ./test_helpers/link_generator
+import ./test_helpers/scope_generator
 
 fn plan_for(source: Str, width: Int) -> (Survey, Plan) {
   example = compiler.compile(source)
@@ -30,7 +30,7 @@ test "boxes that are alive together have space between them, and fit the width" 
   seed: Int,
   width: Width,
 ) {
-  (found, made) = plan_for(scripts.generate(seed, 150).source, width)
+  (found, made) = plan_for(link_generator.generate(seed, 150).source, width)
   for index, first in found.subjects {
     a = made.places[first.id]
     expect a.width >= first.width and a.height == first.height
@@ -147,7 +147,7 @@ test "lists that change, and what their nodes own, stay apart and fit the width"
 }
 
 test "so do nested frames, and the blocks that they point to" (seed: Int, width: Width) {
-  check_apart(nested.generate(seed, 100).source, width)
+  check_apart(scope_generator.generate(seed, 100).source, width)
 }
 
 table Block | allocation: Str          | links: Int {

@@ -1,7 +1,7 @@
 import random
 import ./compiler/compiler
+import ./test_helpers/picture_reader
 import ./tokens
-import ./pictures
 
 fn pages(source: Str) -> List<Text> {
   var shown = List<Text>()
@@ -107,7 +107,7 @@ test "a damaged example is refused or drawn, and never crashes the command" (see
         if page.contains("HEAP") { last = page }
       })
 
-      _ = pictures.read_page(last)
+      _ = picture_reader.read_page(last)
     }
   }
 }
@@ -230,7 +230,7 @@ test "a row is marked exactly when one of its bytes changes" (writes: [(ByteInde
     is_change = bytes.get(index) != byte
     bytes[index] = byte
     expect page.contains("Nothing changes.") == not is_change
-    boxes = pictures.read_page(page) else continue
+    boxes = picture_reader.read_page(page) else continue
     rows = boxes.flat_map(box => box.rows.filter(row => row.is_marked))
     expect rows.map(row => row.label.trim_prefix("s.")) == [field_at(index)]
   }

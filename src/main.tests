@@ -1,6 +1,6 @@
 // These tests run the real main on a simulated machine.
 import server/scenarios { CommandResult, run_command, start_command, write_file }
-import ./pictures
+import ./test_helpers/picture_reader
 
 const tiny = "int main() \{\n  int *p = malloc(4);\n  *p = 7;\n}\n"
 
@@ -102,7 +102,7 @@ test "a string holds just the bytes in the file and a 0, or is refused, whatever
         continue
       }
 
-      boxes = pictures.read_page(run.stdout) else panic("the first step has a picture")
+      boxes = picture_reader.read_page(run.stdout) else panic("the first step has a picture")
       items = boxes[0].rows.filter(row => row.label != "s")
       expect items.map(row => row.value.cut(' ').0.to_int())
         == (string + [0]).map(byte => some(Int(i8.wrap(byte))))

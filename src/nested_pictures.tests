@@ -3,9 +3,9 @@ import ./block_types
 import ./compiler/compiler
 import ./lesson { Settings }
 import ./machine { Machine }
-import ./nested { Object, Place, Script, World, cell_size, name_in }
-import ./pictures { Drawn }
 import ./scene { Scene }
+import ./test_helpers/picture_reader { Drawn }
+import ./test_helpers/scope_generator { Object, Place, Script, World, cell_size, name_in }
 
 // Lists the cells that a box has rows for, whether or not they're in scope.
 fn rows_of(script: Script, box: Str) -> List<Place> {
@@ -53,7 +53,7 @@ fn Reader.address_of(self, world: World, place: Place) -> Int {
   @seen[box].address + row * cell_size
 }
 
-fn Reader.check_row(self, page: Str, world: World, place: Place, row: pictures.Row) {
+fn Reader.check_row(self, page: Str, world: World, place: Place, row: picture_reader.Row) {
   shown = expected(world, place)
   if shown is :blank {
     expect row.label == "" and row.value == "" and row.sign is none
@@ -89,7 +89,7 @@ fn Reader.check_row(self, page: Str, world: World, place: Place, row: pictures.R
 
 fn Reader.check_page(edit self, page: Str, before: World, world: World) {
   names = boxes_of(world)
-  boxes: List<Drawn> = pictures.read_page(page) else {
+  boxes: List<Drawn> = picture_reader.read_page(page) else {
     expect names == boxes_of(before) and world.lost() == before.lost()
     expect world.objects == before.objects
     return
@@ -148,28 +148,28 @@ test "every picture of a program with calls and scopes shows what a plain model 
   width: Width,
 ) {
   set_time_limit(120s)
-  check_script(nested.generate(seed, 30), width)
+  check_script(scope_generator.generate(seed, 30), width)
 }
 
 test "so does every picture of a long one" {
   set_time_limit(120s)
-  check_script(nested.generate(each(1, 2), 100), 120)
+  check_script(scope_generator.generate(each(1, 2), 100), 120)
 }
 
 test "a mistake is explained with its line, and changes nothing" (seed: Int) {
   set_time_limit(120s)
-  check_script(nested.generate(seed, 20, goes_wrong: true), 120)
+  check_script(scope_generator.generate(seed, 20, goes_wrong: true), 120)
 }
 
 // Lists the rows that a step has written, or that should show something else after it.
-fn affected_rows(script: Script, before: World, step: nested.Step) -> List<Place> {
+fn affected_rows(script: Script, before: World, step: scope_generator.Step) -> List<Place> {
   boxes_of(step.world).flat_map(box => rows_of(script, box)).filter(place => {
     step.written.has(place) or expected(before, place) != expected(step.world, place)
   })
 }
 
 test "a step decodes each row that it affects once, and no other" (seed: Int) {
-  script = nested.generate(seed, 60)
+  script = scope_generator.generate(seed, 60)
   example = compiler.compile(script.source)
   var machine = Machine.new(example, block_types.rehearse(example, 1000))
   var scene = Scene.new(), before = World {}
@@ -184,7 +184,7 @@ test "a step decodes each row that it affects once, and no other" (seed: Int) {
 
 // The tests above would show little if the programs stopped doing these things.
 test "the programs often have each thing that they're meant to try" {
-  scripts = List.filled_by(40, seed => nested.generate(seed, 30))
+  scripts = List.filled_by(40, seed => scope_generator.generate(seed, 30))
   expect scripts.count(script => script.steps.any(step => has_stale_variable(step.world))) >= 10
   expect scripts.count(script => script.steps.any(step => step.world.frames.size > 3)) >= 10
   expect scripts.count(script => script.source.contains("return &")) >= 10
@@ -194,7 +194,8 @@ test "the programs often have each thing that they're meant to try" {
 }
 
 test "they make each sort of mistake" {
-  faults = List.filled_by(200, seed => nested.generate(seed, 20, goes_wrong: true).fault else "")
+  faults =
+    List.filled_by(200, seed => scope_generator.generate(seed, 20, goes_wrong: true).fault else "")
   for sort in ["NULL", "never set", "outside", "freed", "scope", "heap", "second", "start"] {
     expect faults.any(fault => fault.contains(sort))
   }
@@ -215,7 +216,7 @@ fn has_stale_variable(world: World) -> Bool {
 fn signs(source: Str, label: Str) -> Text {
   var text = ""
   _ = lesson.present(compiler.compile(source), Settings { width: 120, max_steps: 99 }, page => {
-    if page.starts_with("Step") and pictures.read_page(page) is some(boxes) {
+    if page.starts_with("Step") and picture_reader.read_page(page) is some(boxes) {
       row = boxes.flat_map(box => box.rows).first_where(row => row.label == label)
       text.push_char(row?.sign else '-')
     }

@@ -1,5 +1,5 @@
 // Checks that a pointer from an array in a struct stays within that array.
-import ./runs
+import ./test_helpers/runner
 
 test "a write past a struct's array stops, and leaves the next field alone" {
   source = """
@@ -10,7 +10,7 @@ test "a write past a struct's array stops, and leaves the next field alone" {
       return 0;
     }
     """
-  expect runs.shown(source, from: 3, to: 3) == """
+  expect runner.shown(source, from: 3, to: 3) == """
     Step 3, line 4: s.name[4] = 1;
 
     STACK                    HEAP
@@ -36,7 +36,7 @@ test "an array in a block keeps its bounds through a call" {
       return 0;
     }
     """
-  expect runs.shown(source, from: 4) == """
+  expect runner.shown(source, from: 4) == """
     Step 4, line 2: return marks[2];
 
     STACK                 HEAP
@@ -67,7 +67,7 @@ test "a pointer that leaves a struct's array is stray, and may come back" {
       return 0;
     }
     """
-  expect runs.shown(source, from: 3) == """
+  expect runner.shown(source, from: 3) == """
     Step 3, line 4: char *end = s.name + 4;
 
     STACK                    HEAP
@@ -124,7 +124,7 @@ test "an array of arrays counts as one, and a pointer to the struct reaches all 
       return 0;
     }
     """
-  expect runs.shown(source, from: 3) == """
+  expect runner.shown(source, from: 3) == """
     Step 3, line 4: (&g.cells[0][0])[3] = 9;
 
     STACK                  HEAP
@@ -241,7 +241,7 @@ test "an access through a struct's array stops exactly when it leaves that array
   for passage in way { pointer = passage.text.replace("$P", pointer) }
   at = nudge + if is_near_end { source.size } else { 0 }
   body = "{home.setup} char *p = {pointer}; p += {at - source.offset}; {access.text}"
-  fault = runs.fault("{declarations} int main() \{ {body} }")
+  fault = runner.fault("{declarations} int main() \{ {body} }")
   if 0 <= at and at + access.size <= source.size {
     expect fault is none
   } else {
@@ -257,7 +257,7 @@ fn reason(body: Str) -> Text {
     typedef struct \{ Pupil pupils[2]; int count; } Class;
     int main() \{ {body} }
     """
-  (runs.fault(source) else "").trim_prefix("it ")
+  (runner.fault(source) else "").trim_prefix("it ")
 }
 
 test "a struct that's dead or out of bounds is blamed, and not its array" {
@@ -306,7 +306,7 @@ test "other pointers, free, comparison and subtraction go by the whole object" {
 }
 
 test "a pointer that has left its array keeps its block, and dangles when that's freed" {
-  text = runs.shown("""
+  text = runner.shown("""
     struct P \{ int age; char name[4]; };
     int main() \{
       char *c = ((struct P *)malloc(8))->name - 4;

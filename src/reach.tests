@@ -4,7 +4,7 @@ import ./compiler/compiler
 import ./machine { Machine }
 import ./memory { Memory, globals_start }
 import ./objects { Object, Role, Value, pointer_into }
-import ./scripts
+import ./test_helpers/link_generator
 import ./types
 
 data Loss { line: Int, block: Int }
@@ -26,10 +26,10 @@ fn follow(source: Str) -> (List<Loss>, Int) {
 }
 
 test "a block is lost at the step when a full search stops finding it" (seed: Int) {
-  script = scripts.generate(seed, 120)
+  script = link_generator.generate(seed, 120)
   (losses, _) = follow(script.source)
   for index, world in script.worlds {
-    so_far = losses.filter(loss => loss.line <= scripts.first_line + index)
+    so_far = losses.filter(loss => loss.line <= link_generator.first_line + index)
     expect so_far.map(loss => loss.block).sorted() == world.lost()
   }
 }

@@ -1,5 +1,5 @@
 // Checks `realloc`.
-import ./runs
+import ./test_helpers/runner
 
 test "a block that grows has moved, and a pointer to the old one dangles" {
   source = """
@@ -11,7 +11,7 @@ test "a block that grows has moved, and a pointer to the old one dangles" {
       return *first;
     }
     """
-  expect runs.shown(source, from: 5) == """
+  expect runner.shown(source, from: 5) == """
     Step 5, line 5: a = realloc(a, 3 * sizeof(int));
 
     STACK                 HEAP
@@ -55,7 +55,7 @@ test "realloc can allocate, free, find no room, or refuse its pointer" {
       int *c = realloc(&a, 8);
     }
     """
-  expect runs.shown(source, from: 4) == """
+  expect runner.shown(source, from: 4) == """
     Step 4, line 4: b = realloc(b, 0);
 
     STACK                 HEAP
@@ -105,7 +105,7 @@ test "a block that shrinks keeps its type, and loses what the rest led to" {
       u = realloc(t, 2 * sizeof *t);
     }
     """
-  expect runs.shown(source, from: 17, to: 17) == """
+  expect runner.shown(source, from: 17, to: 17) == """
     Step 17, line 6: u = realloc(t, 2 * sizeof *t);
 
     STACK                HEAP
@@ -141,7 +141,7 @@ test "a block that shrinks keeps its type, and loses what the rest led to" {
 }
 
 fn last_page(body: Str) -> Text {
-  runs.last_page("struct S \{ char name[4]; void *link; };", body)
+  runner.last_page("struct S \{ char name[4]; void *link; };", body)
 }
 
 test "a pointer to the old block dangles, even inside the new one" {
@@ -157,8 +157,8 @@ test "a pointer that free refuses stops realloc for the same reason, at any size
       free(freed);
       *(int *)&wild = (int)p;
     """
-  reason = runs.fault("{start} free({pointer}); }")
-  expect reason is not none and runs.fault("{start} realloc({pointer}, {size}); }") == reason
+  reason = runner.fault("{start} free({pointer}); }")
+  expect reason is not none and runner.fault("{start} realloc({pointer}, {size}); }") == reason
 }
 
 test "with no room beside the old block, or a negative size, it's left as it was" {
@@ -182,7 +182,7 @@ test "a pointer from an array at the start of a block moves all of it" {
 
 // Returns the types of the blocks that a body allocates.
 fn titles(body: Str) -> Text {
-  shown = runs.shown("int main() \{ {body} }")
+  shown = runner.shown("int main() \{ {body} }")
   var found = List<Text>()
   while shown.cut_text("┌ #{found.size + 1} ").1 is some(rest) { found.push(rest.cut(' ').0) }
   found.join(" ")

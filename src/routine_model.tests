@@ -1,8 +1,8 @@
 // Calls the routines at random, and checks the printed pictures against a plain model.
 import random
-import ./pictures
 import ./program { Routine }
-import ./runs
+import ./test_helpers/picture_reader
+import ./test_helpers/runner
 
 const array_size = 6
 
@@ -114,8 +114,8 @@ fn any_byte(edit rng: random.Rng) -> Int { [0, 0, 97, 97, 98, 200, 256][rng.belo
 
 // Returns the values in main's frame, as the last picture shows them.
 fn last_values(source: Str) -> List<Text> {
-  pages = runs.drawn_pages(source, 100)
-  boxes = pictures.read_page(pages[pages.size - 1]) else panic("the page has a picture")
+  pages = runner.drawn_pages(source, 100)
+  boxes = picture_reader.read_page(pages[pages.size - 1]) else panic("the page has a picture")
   boxes[0].rows.map(row => copy row.value.cut(' ').0)
 }
 
@@ -145,7 +145,7 @@ test "the routines do what a plain model does, and one that stops has written no
     }
 
     whole = "{longer} 1 / 0; }"
-    expect runs.fault(whole) == (reason else "it divides by zero")
+    expect runner.fault(whole) == (reason else "it divides by zero")
     bytes = model.bytes.map(byte => byte.map(value => "{i8.wrap(value)}") else "?")
     expect last_values(whole) == bytes + ["{number}"]
   }

@@ -1,4 +1,4 @@
-import ./runs
+import ./test_helpers/runner
 
 test "memcpy copies pointers, and bytes that have no value" {
   source = """
@@ -10,7 +10,7 @@ test "memcpy copies pointers, and bytes that have no value" {
       free(a.to);
     }
     """
-  expect runs.shown(source, from: 4, to: 5) == """
+  expect runner.shown(source, from: 4, to: 5) == """
     Step 4, line 5: memcpy(&b, &a, sizeof a);
 
     STACK                  HEAP
@@ -50,7 +50,7 @@ test "memmove may overlap, and memcpy may not" {
       memcpy(a, a + 1, 2 * sizeof(int));
     }
     """
-  expect runs.shown(source, from: 3) == """
+  expect runner.shown(source, from: 3) == """
     Step 3, line 3: memmove(a + 1, a, 2 * sizeof(int));
 
     STACK               HEAP
@@ -83,7 +83,7 @@ test "memmove may overlap, and memcpy may not" {
 }
 
 fn last_page(body: Str) -> Text {
-  runs.last_page("struct S \{ char name[4]; int age; };", body)
+  runner.last_page("struct S \{ char name[4]; int age; };", body)
 }
 
 // Returns why a call stops the program. It may name any of these pointers.
@@ -97,7 +97,7 @@ fn reason(call: Str) -> Text {
       {call};
     }
     """
-  runs.fault(source) else "it runs"
+  runner.fault(source) else "it runs"
 }
 
 test reason {
@@ -157,7 +157,7 @@ test "strcpy keeps to a struct's array, and writes nothing if it can't" {
       strcpy(p->name, "Anna");
     }
     """
-  expect runs.shown(source, from: 3) == """
+  expect runner.shown(source, from: 3) == """
     Step 3, line 4: memset(p, 0, sizeof *p);
 
     STACK                      HEAP
@@ -202,7 +202,7 @@ test "strings are copied, padded, joined, measured and compared" {
       n = strlen(copy);
     }
     """
-  expect runs.shown(source, from: 3) == """
+  expect runner.shown(source, from: 3) == """
     Step 3, line 3: char *copy = strdup("ab");
 
     STACK                     HEAP

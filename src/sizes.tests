@@ -1,8 +1,8 @@
 // Checks how tall and how wide the printed pictures are.
-import ./nested
-import ./pictures
-import ./runs
-import ./scripts
+import ./test_helpers/link_generator
+import ./test_helpers/picture_reader
+import ./test_helpers/runner
+import ./test_helpers/scope_generator
 
 const search_tree = """
   typedef struct T \{ int key; struct T *left, *right; } T;
@@ -55,9 +55,9 @@ const queue_without_prev = """
 test "a few nodes that keep being replaced stay near the top, and keep their arrows" {
   set_time_limit(120s)
   var arrows = 0, missing = 0
-  for page in runs.drawn_pages(each(search_tree, alternating_chain, queue_without_prev), 120) {
-    expect runs.picture(page).size <= 80
-    rows = (pictures.read_page(page) else panic("it has a picture")).flat_map(box => box.rows)
+  for page in runner.drawn_pages(each(search_tree, alternating_chain, queue_without_prev), 120) {
+    expect runner.picture(page).size <= 80
+    rows = (picture_reader.read_page(page) else panic("it has a picture")).flat_map(box => box.rows)
     arrows += rows.count(row => row.sign == '●')
     missing += rows.count(row => row.sign == '○')
   }
@@ -82,16 +82,16 @@ const class_list = """
   """
 
 fn widest_line(pages: [Text]) -> Int {
-  pages.flat_map(page => runs.picture(page).map(line => line.char_count())).max() else 0
+  pages.flat_map(page => runner.picture(page).map(line => line.char_count())).max() else 0
 }
 
 test "a picture fits if its frames and blocks do, with 4 columns between them" {
   width = each(52..=56)
-  expect widest_line(runs.drawn_pages(class_list, width)) <= width
+  expect widest_line(runner.drawn_pages(class_list, width)) <= width
 }
 
 test "a picture that has just enough room for its arrows keeps that room" {
-  page = runs.drawn_pages(class_list, 57).first_where(page => page.starts_with("Step 12,"))
+  page = runner.drawn_pages(class_list, 57).first_where(page => page.starts_with("Step 12,"))
   expect (page else "").trim() == """
     Step 12, line 4: *list = malloc(sizeof(Student));
 
@@ -117,7 +117,7 @@ test "a picture that has just enough room for its arrows keeps that room" {
 
 // Returns the columns that the widest frame and the widest block need, as they're printed.
 fn columns_needed(source: Str) -> Int {
-  boxes = runs.drawn_pages(source, 200).flat_map(page => pictures.read_page(page) else [])
+  boxes = runner.drawn_pages(source, 200).flat_map(page => picture_reader.read_page(page) else [])
   frame = boxes.filter(box => not box.name.starts_with("#")).map(box => box.width).max() else 0
   block = boxes.filter(box => box.name.starts_with("#")).map(box => box.width).max()
   if block is some(width) { frame + 4 + width } else { frame }
@@ -126,9 +126,9 @@ fn columns_needed(source: Str) -> Int {
 // Reading a page back checks that each arrow is still whole.
 fn check_fit(source: Str, spare: Int) {
   width = columns_needed(source) + spare
-  pages = runs.drawn_pages(source, width)
+  pages = runner.drawn_pages(source, width)
   expect widest_line(pages) <= width
-  for page in pages { expect pictures.read_page(page) is not none }
+  for page in pages { expect picture_reader.read_page(page) is not none }
 }
 
 type Spare = Int where 0 <= it <= 12
@@ -140,9 +140,9 @@ test "no line is too wide if the boxes fit, in a random program" (
 ) {
   set_time_limit(120s)
   source = if has_calls {
-    nested.generate(seed, 20).source
+    scope_generator.generate(seed, 20).source
   } else {
-    scripts.generate(seed, 20).source
+    link_generator.generate(seed, 20).source
   }
 
   check_fit(source, spare)
@@ -160,7 +160,7 @@ test "the heading is two words when main's frame is too large to be made" {
       return 0;
     }
     """
-  expect runs.shown(source) == """
+  expect runner.shown(source) == """
     Step 1, line 1: int main(void)
 
     STACK HEAP
@@ -172,6 +172,6 @@ test "the heading is two words when main's frame is too large to be made" {
 test "a picture can be read however few boxes it has, at any width" {
   globals = each("", "int g;", "int g, *p = &g;")
   body = each("", "int a[5000];", "int *q = malloc(4);")
-  pages = runs.drawn_pages("{globals} int main() \{ {body} }", each(40, 120, 1000))
-  expect pictures.read_page(pages[0]) is not none
+  pages = runner.drawn_pages("{globals} int main() \{ {body} }", each(40, 120, 1000))
+  expect picture_reader.read_page(pages[0]) is not none
 }

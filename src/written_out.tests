@@ -1,8 +1,8 @@
 // Checks that a library call gives the same pictures and notes as its allocation, writes and `free`
 // do, when they're written out in one statement.
 import random
-import ./pictures
-import ./runs
+import ./test_helpers/picture_reader
+import ./test_helpers/runner
 
 data Twins { call: Text, written_out: Text }
 
@@ -59,8 +59,8 @@ fn act(edit sizes: [Int?; 3], edit rng: random.Rng) -> Twins {
 fn pages(statements: [Text]) -> List<Text> {
   start = `char word[] = "a"; void **p0 = NULL, **p1 = NULL, **p2 = NULL;`
   source = "int main() \{ {start}\n{statements.join(";\n")}; }"
-  expect runs.fault(source) is none
-  runs.drawn_pages(source, 120)
+  expect runner.fault(source) is none
+  runner.drawn_pages(source, 120)
 }
 
 test "each picture is just as if every call were written out" (seed: Int) {
@@ -74,6 +74,6 @@ test "each picture is just as if every call were written out" (seed: Int) {
   for index, page in shown {
     // The first line quotes the source.
     expect page.cut('\n').1 == twin[index].cut('\n').1
-    expect pictures.read_page(page) is not none
+    expect picture_reader.read_page(page) is not none
   }
 }

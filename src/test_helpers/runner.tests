@@ -1,6 +1,6 @@
 // Runs whole examples for other tests.
-import ./compiler/compiler
-import ./lesson { Settings }
+import ../compiler/compiler
+import ../lesson { Settings }
 
 // Returns what's printed after the key.
 pub fn shown(source: Str, from: Int = 1, to: Int? = none, width: Int = 100) -> Text {
