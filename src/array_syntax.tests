@@ -1,13 +1,6 @@
 // Tests how arrays' sizes and pointers to arrays are written.
 import random
-import ./compiler/compiler
-import ./test_helpers/runner { shown }
-
-// Returns the line and the reason, or none if the program isn't refused.
-fn refusal(source: Str) -> (Int, Text)? {
-  _ = compiler.compile(source) catch e { return (e.line, e.message) }
-  none
-}
+import ./test_helpers/runner { refusal, shown }
 
 test "an array's size may be worked out" {
   source = """
@@ -19,7 +12,7 @@ test "an array's size may be worked out" {
       return sizeof s + sizeof a + sizeof raw;
     }
     """
-  expect shown(source, from: 4, to: 5, width: 120) == """
+  expect shown(source, from: 4, to: 5) == """
     Step 4, line 5: char raw[sizeof(short) + 1] = \{1};
 
     STACK               HEAP
@@ -139,7 +132,7 @@ test "a pointer to an array may be a variable, a parameter or a cast" {
       return sizeof *row + m[1][2];
     }
     """
-  expect shown(source, from: 3, to: 9, width: 120) == """
+  expect shown(source, from: 3, to: 9) == """
     Step 3, line 5: int (*row)[3] = m;
 
         STACK               HEAP

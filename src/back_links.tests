@@ -16,7 +16,7 @@ test "a search tree whose insert sets `parent` on the way down has its root on t
     }
     int main(void) \{ insert(1); insert(4); insert(2); insert(5); insert(3); }
     """
-  expect shown(source, from: 61, to: 61, width: 120) == """
+  expect shown(source, from: 61, to: 61) == """
     Node is drawn as a tree, along `left`, `right`.
 
     Step 61, line 12: }
@@ -80,7 +80,7 @@ test "so has one that rotates each new key up to its root" {
     }
     int main(void) \{ insert(1); insert(3); insert(2); }
     """
-  expect shown(source, from: 76, to: 76, width: 120) == """
+  expect shown(source, from: 76, to: 76) == """
     Node is drawn as a tree, along `left`, `right`.
 
     Step 76, line 16: }
@@ -118,7 +118,7 @@ test "a list whose `prev` is never set is still a list" {
       exit(0);
     }
     """
-  expect shown(source, from: 4, to: 4, width: 120) == """
+  expect shown(source, from: 4, to: 4) == """
     Node is drawn as a list, along `next`.
 
     Step 4, line 5: a->next->next = calloc(1, sizeof(Node));

@@ -1,9 +1,7 @@
 // Checks which type each block is drawn with.
-import ./compiler/compiler
-import ./lesson { Settings }
 import ./test_helpers/cast_generator { Kind }
 import ./test_helpers/picture_reader
-import ./test_helpers/runner
+import ./test_helpers/runner { Run }
 
 // Returns what `--from step --to step` prints after the key.
 fn shown_at(source: Str, step: Int) -> Text { runner.shown(source, step, step) }
@@ -222,17 +220,12 @@ test "converting a dangling pointer gives no block a type" {
     """
 }
 
-fn pages(source: Str) -> List<Text> {
-  var shown = List<Text>()
-  settings = Settings { width: 100, max_steps: 1000, draws_every_step: true }
-  expect lesson.present(compiler.compile(source), settings, page => shown.push(page)) == :finished
-  shown
-}
-
 // Returns each block's type, as it's first drawn.
 fn titles(source: Str) -> Text {
+  run = runner.run("typedef struct Node \{ int value; struct Node *next; } Node; {source}")
+  expect run.ending == :finished
   var found = List<Text>()
-  for page in pages("typedef struct Node \{ int value; struct Node *next; } Node; {source}") {
+  for page in run.pages {
     while page.cut_text("┌ #{found.size + 1} ").1 is some(rest) { found.push(rest.cut(' ').0) }
   }
 
@@ -245,6 +238,23 @@ expect titles(`int main() { void *v = malloc(8); free(v); Node *n = v; }`) == "c
 expect titles(`int main() { void *v = malloc(8); (int)v; (Node *)v; }`) == "Node"
 expect titles(`struct S *f() { return malloc(4); } struct S { int x; }; int main() { f(); }`) == "S"
 expect titles(`int main() { struct Hidden *h = malloc(8); (Node *)h; }`) == "char[8]"
+
+// A block from `realloc` has the old one's type, if that had one.
+expect titles(`int main() { int *p = malloc(4); void *v = realloc(p, 8); v = realloc(v, 12); }`)
+  == "int int[2] int[3]"
+
+expect titles(`int main() { int *p = malloc(4); short *s = realloc(p, 8); }`) == "int int[2]"
+
+expect titles(`int main() { void *v = malloc(4); int *p = realloc(v, 8); p = v; }`)
+  == "char[4] int[2]"
+
+expect titles(`int main() { int *p = (int *)strdup("abc"); p = realloc(p, 8); }`)
+  == "char[4] char[8]"
+
+expect titles(`int main() { int *p = malloc(0); void *v = realloc(p, 4); }`) == "int[0] int"
+
+expect titles(`int main() { int *p = malloc(4); realloc(p, -1); void *v = malloc(4); }`)
+  == "int char[4]"
 
 test "a field dangles in a block that a helper passed back through a `void **`" {
   source = """
@@ -261,17 +271,16 @@ test "a field dangles in a block that a helper passed back through a `void **`" 
 }
 
 test "a conversion that the run stops short of gives no type" {
-  var text = ""
-  example = compiler.compile(`int main() { void *v = malloc(4); for (;;); (int *)v; }`)
-  expect lesson.present(example, Settings { width: 100, max_steps: 5 }, page => text.add(page))
-    == :out_of_steps
-  expect text.contains("#1 char[4]")
+  run = runner.run(`int main() { void *v = malloc(4); for (;;); (int *)v; }`, max_steps: 5)
+  expect run.ending == :out_of_steps
+  expect run.pages.any(page => page.contains("#1 char[4]"))
 }
 
 test "a block has one type for life, and its fields dangle, however it's converted" (seed: Int) {
   set_time_limit(120s)
   script = cast_generator.generate(seed, 24)
-  shown = pages(script.source)
+  Run { pages: shown, ending, .. } = runner.run(script.source, draws_every_step: true)
+  expect ending == :finished
   kinds = script.worlds[script.worlds.size - 1].blocks.map(block => block.kind else Kind.bytes)
   for index, kind in kinds {
     title = "┌ #{index + 1} "
@@ -297,10 +306,12 @@ test "a block has one type for life, and its fields dangle, however it's convert
 test "each picture is just as if every cast were written at its allocation" (seed: Int) {
   set_time_limit(120s)
   script = cast_generator.generate(seed, 24)
-  (shown, twin) = (pages(script.source), pages(script.twin))
-  expect shown.size == twin.size
-  for index, page in shown {
+  shown = runner.run(script.source, draws_every_step: true)
+  twin = runner.run(script.twin, draws_every_step: true)
+  expect shown.ending == :finished and twin.ending == :finished
+  expect shown.introduction == twin.introduction and shown.pages.size == twin.pages.size
+  for index, page in shown.pages {
     // The first line quotes the source.
-    expect page.cut('\n').1 == twin[index].cut('\n').1
+    expect page.cut('\n').1 == twin.pages[index].cut('\n').1
   }
 }

@@ -135,7 +135,7 @@ test "however a char is copied, it has a value afterwards exactly if its source 
 
   source = "typedef struct \{ int n; char c; } Pair; int main() \{ {body} }"
   expect runner.fault(source) is none
-  last = runner.shown(source).split_text("Step ").last_where(page => page.contains("┌ main"))
+  last = runner.run(source).pages.last_where(page => page.contains("┌ main"))
   boxes = picture_reader.read_page(last else "") else panic("main is drawn")
   expect boxes[0].rows[..4].map(row => copy row.value.cut(' ').0)
     == bytes.map(byte => byte.map(value => "{value}") else "?")

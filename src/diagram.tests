@@ -1,15 +1,7 @@
 // Checks the rules in NOTES.md on the printed diagrams.
-import ./compiler/compiler
-import ./lesson { Settings }
 import ./test_helpers/link_generator { World }
 import ./test_helpers/picture_reader { Drawn }
-
-fn pages(source: Str, width: Int) -> List<Text> {
-  var shown = List<Text>()
-  settings = Settings { width, max_steps: 1000 }
-  _ = lesson.present(compiler.compile(source), settings, page => shown.push(page))
-  shown.filter(page => page.starts_with("Step"))
-}
+import ./test_helpers/runner
 
 // What a row should show: a key, NULL, or the node that it points or used to point to.
 fn pointer_text(world: World, node: Int) -> Text {
@@ -55,7 +47,7 @@ fn check_places(boxes: [Drawn], edit places: Map<Text, (Int, Int, Int, Int)>) {
 
 fn check_script(seed: Int, length: Int, width: Int) {
   script = link_generator.generate(seed, length)
-  shown = pages(script.source, width)
+  shown = runner.run(script.source, width: width).pages
   expect shown.size == length + 3
 
   var before = expected_rows(World {}), places = Map<Text, (Int, Int, Int, Int)>()
@@ -108,7 +100,7 @@ test "each pointer in the examples has an unbroken arrow, and no block moves" {
   set_time_limit(120s)
   for (_, source) in examples {
     var places = Map<Text, (Int, Int, Int, Int)>()
-    for page in pages(source, 120) {
+    for page in runner.run(source).pages {
       boxes = picture_reader.read_page(page) else continue
       check_places(
         boxes.filter(box => box.name.starts_with("#") or box.name == "main"),
@@ -130,7 +122,7 @@ test "arrows reach variables, fields and items, from the stack and from the heap
       pair->b = &n;
     }
     """
-  shown = pages(source, 120)
+  shown = runner.run(source).pages
   boxes = picture_reader.read_page(shown[shown.size - 2]) else panic("the step has a picture")
   arrows =
     boxes.flat_map(box => box.rows.filter_map(row => row.arrow_to.map(to => "{row.label}>{to}")))
@@ -146,7 +138,7 @@ test "a list's links run straight, whatever pointed at its nodes first" {
       for (int i = 0; i < 5; i++) \{ N *n = calloc(1, 8); n->next = head; head = n; }
     }
     """
-  shown = pages(source, 90)
+  shown = runner.run(source, width: 90).pages
   last = shown[shown.size - 1]
   expect last.count("┌►┌") == 3 and last.count("●───┘") == 3
 }

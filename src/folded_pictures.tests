@@ -1,16 +1,20 @@
 // Reads back a program's pictures with and without `--fold`, and folds the plain ones by hand.
-import ./compiler/compiler
-import ./lesson { Settings }
 import ./test_helpers/array_generator
 import ./test_helpers/link_generator
 import ./test_helpers/picture_reader { Drawn, Row }
+import ./test_helpers/runner
 import ./test_helpers/scope_generator
 
-fn pages(source: Str, width: Int, is_folded: Bool, from: Int = 1) -> List<Text> {
-  var shown = List<Text>()
-  settings = Settings { width, max_steps: 200, from, draws_every_step: true, is_folded }
-  _ = lesson.present(compiler.compile(source), settings, page => shown.push(page))
-  shown.filter(page => page.starts_with("Step"))
+// Each step has a picture, so that runs can be compared page by page. A long run is cut short.
+fn first_pictures(source: Str, width: Int, is_folded: Bool, from: Int = 1) -> List<Text> {
+  runner.run(
+    source,
+    from,
+    width: width,
+    max_steps: 200,
+    draws_every_step: true,
+    is_folded: is_folded,
+  ).pages
 }
 
 // Takes a label such as "m[1][2]" apart, into "m[1]" and "2". It's none for a variable or a field.
@@ -84,7 +88,8 @@ data Seen { place: (Int, Int, Int, Int), blanks: Int }
 
 // Returns the fewest blank rows that each block has had.
 fn check_folding(source: Str, width: Int) -> List<Int> {
-  (plain_pages, folded_pages) = (pages(source, width, false), pages(source, width, true))
+  (plain_pages, folded_pages) =
+    (first_pictures(source, width, false), first_pictures(source, width, true))
   expect folded_pages.map(page => words(page).join("\n"))
     == plain_pages.map(page => words(page).join("\n"))
 
@@ -146,7 +151,7 @@ test "so does that of a loop that clears an array, or walks along one" {
 test "with no long arrays, folding changes nothing" (seed: Int, width: Width) {
   set_time_limit(120s)
   source = scope_generator.generate(seed, 20).source
-  expect pages(source, width, true) == pages(source, width, false)
+  expect first_pictures(source, width, true) == first_pictures(source, width, false)
 }
 
 // Arrows wait to be drawn while steps aren't shown, which must never change where they go.
@@ -161,9 +166,9 @@ test "a run that starts to show at any step has the whole run's pictures" (
     link_generator.generate(seed, 20).source,
     scope_generator.generate(seed, 10).source,
   ] {
-    whole = pages(source, width, is_folded)
+    whole = first_pictures(source, width, is_folded)
     for from in [whole.size / 2, whole.size - 3] {
-      expect pages(source, width, is_folded, from) == whole[from - 1..]
+      expect first_pictures(source, width, is_folded, from) == whole[from - 1..]
     }
   }
 }
@@ -171,7 +176,8 @@ test "a run that starts to show at any step has the whole run's pictures" (
 // The first test would show little if the programs stopped doing these things.
 test "the programs run to their end, and often have each thing that they're meant to try" {
   set_time_limit(120s)
-  runs = List.filled_by(20, seed => pages(array_generator.generate(seed), 120, true).join(""))
+  runs =
+    List.filled_by(20, seed => first_pictures(array_generator.generate(seed), 120, true).join(""))
   expect runs.all(run => run.contains("main returns"))
   for text in ["✗ `t[", "! `t[", "LOST", "0x??????01", "*m[1][0..", "►│ a[0.."] {
     expect runs.count(run => run.contains(text)) >= 2

@@ -1,22 +1,12 @@
 import random
 import ./compiler/compiler
 import ./test_helpers/picture_reader
+import ./test_helpers/runner
 import ./tokens
-
-fn pages(source: Str) -> List<Text> {
-  var shown = List<Text>()
-  _ = present(
-    compiler.compile(source),
-    Settings { width: 120, max_steps: 1000 },
-    page => shown.push(page),
-  )
-  shown
-}
 
 // Returns the notes of the last step before main returns, or of the step that goes wrong.
 fn last_notes(body: Str) -> Text {
-  all = pages("int *id(int *p) \{ return p; } int main() \{ {body} }")
-  last = all.last_where(page => not page.contains("main returns")) else panic("main is called")
+  last = runner.last_page("int *id(int *p) \{ return p; }", body)
   notes = last.lines().filter(line => line.starts_with("  ") and line.ends_with("."))
   notes.map(line => line.trim()).join(" ")
 }
@@ -62,7 +52,7 @@ test "the introduction names the lists and trees" {
     struct L \{ struct L *next; }; struct T \{ struct T *kids[2]; }; struct P \{ int x; };
     int main() \{ struct L *l = malloc(4); struct T *t = malloc(8); struct P *p = malloc(4); }
     """
-  expect pages(source)[0].ends_with(
+  expect runner.run(source).introduction.ends_with(
     "meet.\nL is drawn as a list, along `next`.\nT is drawn as a tree, along `kids[0]`, `kids[1]`.\n\n"
   )
 }
@@ -100,14 +90,11 @@ fn damaged(seed: Int) -> Text {
 test "a damaged example is refused or drawn, and never crashes the command" (seed: Int) {
   set_time_limit(120s)
   for variant in 0..8 {
-    example = compiler.compile(damaged(seed *% 8 +% variant)) catch _ { continue }
+    source = damaged(seed *% 8 +% variant)
+    if runner.refusal(source) is not none { continue }
     for is_folded in [false, true] {
-      var last = ""
-      _ = present(example, Settings { width: 80, max_steps: 150, is_folded }, page => {
-        if page.contains("HEAP") { last = page }
-      })
-
-      _ = picture_reader.read_page(last)
+      run = runner.run(source, width: 80, max_steps: 150, is_folded: is_folded)
+      if run.drawn_pages().last() is some(page) { _ = picture_reader.read_page(page) }
     }
   }
 }
@@ -165,7 +152,7 @@ test "however a pointer's bytes travel, the copy is good" (way: [(Passage, Numbe
     byte = passage.text.replace("$T", kind.name).replace("$N", byte)
   }
 
-  all = pages(copy_by(byte))
+  all = runner.run(copy_by(byte)).pages
   expect all[all.size - 2].contains("✗ `q` in main is dangling: it pointed to block #1,")
   expect all.all(page => not page.contains("Lost block"))
 }
@@ -223,7 +210,9 @@ type ByteIndex = Int where 0 <= it < 12
 test "a row is marked exactly when one of its bytes changes" (writes: [(ByteIndex, i8); 10]) {
   start = each("struct S s; char *c = (char *)&s;", "char *c = (char *)(struct S *)malloc(12);")
   statements = writes.map(((index, byte)) => "c[{index}] = {byte};").join(" ")
-  all = pages("struct S \{ int n; short a, b; int *p; }; int main() \{ {start} {statements} }")
+  all = runner.run(
+    "struct S \{ int n; short a, b; int *p; }; int main() \{ {start} {statements} }"
+  ).pages
   var bytes = Map<Int, i8>()
   for at, page in all.last_items(writes.size + 1)[..writes.size] {
     (index, byte) = writes[at]

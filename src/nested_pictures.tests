@@ -1,10 +1,10 @@
 // Reads back the pictures of programs with nested calls and scopes, and compares them with a model.
 import ./block_types
 import ./compiler/compiler
-import ./lesson { Settings }
 import ./machine { Machine }
 import ./scene { Scene }
 import ./test_helpers/picture_reader { Drawn }
+import ./test_helpers/runner { Run }
 import ./test_helpers/scope_generator { Object, Place, Script, World, cell_size, name_in }
 
 // Lists the cells that a box has rows for, whether or not they're in scope.
@@ -117,10 +117,8 @@ fn Reader.check_page(edit self, page: Str, before: World, world: World) {
 }
 
 fn check_script(script: Script, width: Int) {
-  var pages = List<Text>()
-  settings = Settings { width, max_steps: 1000 }
-  ending = lesson.present(compiler.compile(script.source), settings, page => pages.push(page))
-  expect pages.size == 1 + script.steps.size
+  Run { pages, ending, .. } = runner.run(script.source, width: width)
+  expect pages.size == script.steps.size
   match script.fault {
     none => expect ending == :finished
     some(expected_reason) => {
@@ -133,7 +131,7 @@ fn check_script(script: Script, width: Int) {
   var reader = Reader { script }, before = World {}
   lines = script.source.lines()
   for index, step in script.steps {
-    page = pages[1 + index]
+    page = pages[index]
     line = page.strip_prefix("Step {index + 1}, line ")?.cut(':').0.to_int()
     expect lines[(line else panic("a page has no heading")) - 1] == step.line
     reader.check_page(page, before, step.world)
@@ -215,12 +213,11 @@ fn has_stale_variable(world: World) -> Bool {
 // Returns what each picture shows in the wall beside the first row with this label.
 fn signs(source: Str, label: Str) -> Text {
   var text = ""
-  _ = lesson.present(compiler.compile(source), Settings { width: 120, max_steps: 99 }, page => {
-    if page.starts_with("Step") and picture_reader.read_page(page) is some(boxes) {
-      row = boxes.flat_map(box => box.rows).first_where(row => row.label == label)
-      text.push_char(row?.sign else '-')
-    }
-  })
+  for page in runner.run(source).pages {
+    boxes = picture_reader.read_page(page) else continue
+    row = boxes.flat_map(box => box.rows).first_where(row => row.label == label)
+    text.push_char(row?.sign else '-')
+  }
 
   text
 }

@@ -180,23 +180,6 @@ test "a pointer from an array at the start of a block moves all of it" {
   expect page.contains("Nothing changes.")
 }
 
-// Returns the types of the blocks that a body allocates.
-fn titles(body: Str) -> Text {
-  shown = runner.shown("int main() \{ {body} }")
-  var found = List<Text>()
-  while shown.cut_text("┌ #{found.size + 1} ").1 is some(rest) { found.push(rest.cut(' ').0) }
-  found.join(" ")
-}
-
-test titles {
-  "int *p = malloc(4); void *v = realloc(p, 8); v = realloc(v, 12);" => "int int[2] int[3]"
-  "int *p = malloc(4); short *s = realloc(p, 8);"                    => "int int[2]"
-  "void *v = malloc(4); int *p = realloc(v, 8); p = v;"              => "char[4] int[2]"
-  `int *p = (int *)strdup("abc"); p = realloc(p, 8);`                => "char[4] char[8]"
-  "int *p = malloc(0); void *v = realloc(p, 4);"                     => "int[0] int"
-  "int *p = malloc(4); realloc(p, -1); void *v = malloc(4);"         => "int char[4]"
-}
-
 test "a block that's made and moved in one step is noted, and never drawn" {
   page = last_page(`char *s = realloc(realloc(strdup("a"), 9), 1);`)
   expect page.count("┌ #") == 1 and page.contains("┌ #3 char ") and page.contains(" 97 'a' │")

@@ -114,7 +114,7 @@ fn any_byte(edit rng: random.Rng) -> Int { [0, 0, 97, 97, 98, 200, 256][rng.belo
 
 // Returns the values in main's frame, as the last picture shows them.
 fn last_values(source: Str) -> List<Text> {
-  pages = runner.drawn_pages(source, 100)
+  pages = runner.run(source).drawn_pages()
   boxes = picture_reader.read_page(pages[pages.size - 1]) else panic("the page has a picture")
   boxes[0].rows.map(row => copy row.value.cut(' ').0)
 }

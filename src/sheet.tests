@@ -1,14 +1,5 @@
 // Examples of `--fold`.
-import ./compiler/compiler
-import ./lesson { Settings }
-
-// Returns what `--fold` prints after the key.
-fn folded(source: Str, from: Int = 1, to: Int? = none) -> Text {
-  var text = ""
-  settings = Settings { width: 120, max_steps: 1000, from, to, is_folded: true }
-  _ = lesson.present(compiler.compile(source), settings, page => text.add(page))
-  (text.cut_text("don't meet.\n").1 else panic("the key comes first")).trim()
-}
+import ./test_helpers/runner { shown }
 
 test "a buffer's unused bytes take one row" {
   source = """
@@ -17,7 +8,7 @@ test "a buffer's unused bytes take one row" {
       return 0;
     }
     """
-  expect folded(source, from: 2, to: 2) == """
+  expect shown(source, from: 2, to: 2, is_folded: true) == """
     Step 2, line 2: char line[80] = "Ada";
 
     STACK                  HEAP
@@ -38,7 +29,7 @@ test "a folded block keeps its title, and an arrow ends at its first row" {
       return 0;
     }
     """
-  expect folded(source, from: 2, to: 3) == """
+  expect shown(source, from: 2, to: 3, is_folded: true) == """
     Step 2, line 2: int *counts = calloc(100, sizeof(int));
 
     STACK                 HEAP
@@ -73,7 +64,7 @@ test "a folded row is marked when its items change" {
       return 0;
     }
     """
-  expect folded(source, from: 2, to: 3) == """
+  expect shown(source, from: 2, to: 3, is_folded: true) == """
     Step 2, line 2: int a[50];
 
     STACK               HEAP
@@ -99,7 +90,7 @@ test "a stretch has four or more items of one innermost array" {
       return 0;
     }
     """
-  expect folded(source, to: 1) == """
+  expect shown(source, to: 1, is_folded: true) == """
     Step 1, line 4: int main(void)
 
     STACK               HEAP
@@ -129,7 +120,7 @@ test "NULL folds, and a pointer that holds an address doesn't" {
       return 0;
     }
     """
-  expect folded(source, to: 1) == """
+  expect shown(source, to: 1, is_folded: true) == """
     Step 1, line 3: int main(void)
 
           STACK                HEAP
@@ -155,7 +146,7 @@ test "the arrays in structs fold, and the structs don't" {
       return 0;
     }
     """
-  expect folded(source, from: 2, to: 2) == """
+  expect shown(source, from: 2, to: 2, is_folded: true) == """
     Step 2, line 4: p[1].grade = 85;
 
     STACK                       HEAP
@@ -179,7 +170,7 @@ test "a folded block is named in a fault as any other is" {
       return strlen(s);
     }
     """
-  expect folded(source, from: 2) == """
+  expect shown(source, from: 2, is_folded: true) == """
     Step 2, line 2: char *s = malloc(32);
 
     STACK                HEAP
@@ -215,7 +206,7 @@ test "a box keeps its size, and a variable its row, as a stretch splits and join
       n = 2;
     }
     """
-  expect folded(source, from: 3, to: 5) == """
+  expect shown(source, from: 3, to: 5, is_folded: true) == """
     Step 3, line 3: a[9] = 1;
 
     STACK               HEAP
@@ -250,7 +241,7 @@ test "a box keeps its size, and a variable its row, as a stretch splits and join
 
 test "an arrow into a stretch ends at its own item" {
   source = `int a[20], *p = a + 9; int main(void) {}`
-  text = folded(source, to: 1)
+  text = shown(source, to: 1, is_folded: true)
   expect ["│ a[0..8]    0 │", "┌►│ a[9]       0 │", "│ a[10..19]  0 │"].all(
     row => text.contains(row)
   )
@@ -258,7 +249,7 @@ test "an arrow into a stretch ends at its own item" {
 
 test "each row of an array is marked as it leaves its scope" {
   source = `int main(void) { { char s[80] = "Al"; } }`
-  expect folded(source, from: 3, to: 3).count("│*             │") == 3
+  expect shown(source, from: 3, to: 3, is_folded: true).count("│*             │") == 3
 }
 
 test "a note names a single item, though its row is folded" {
@@ -270,13 +261,13 @@ test "a note names a single item, though its row is folded" {
       *far = m[1];
     }
     """
-  text = folded(source, from: 905)
+  text = shown(source, from: 905, is_folded: true)
   expect text.contains("│ m[1][0..299] ")
   expect text.contains("○ the value in block #1 points to `m[1][0]` in main, but")
 }
 
 test "a long name loses its middle, and keeps its range" {
-  expect folded("int {"x".repeat(50)}[100]; int main(void) \{}")
+  expect shown("int {"x".repeat(50)}[100]; int main(void) \{}", is_folded: true)
     .contains("x..xxxxxxxxxxxx[0..99] 0 │")
 }
 
@@ -290,7 +281,7 @@ test "a block of arrays has its own count first in its title" {
       exit(0);
     }
     """
-  expect folded(source, from: 3, to: 3) == """
+  expect shown(source, from: 3, to: 3, is_folded: true) == """
     Step 3, line 5: Grid *g = calloc(2, sizeof(Grid));
 
     STACK                 HEAP

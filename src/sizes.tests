@@ -55,8 +55,8 @@ const queue_without_prev = """
 test "a few nodes that keep being replaced stay near the top, and keep their arrows" {
   set_time_limit(120s)
   var arrows = 0, missing = 0
-  for page in runner.drawn_pages(each(search_tree, alternating_chain, queue_without_prev), 120) {
-    expect runner.picture(page).size <= 80
+  for page in runner.run(each(search_tree, alternating_chain, queue_without_prev)).drawn_pages() {
+    expect picture_reader.picture(page).size <= 80
     rows = (picture_reader.read_page(page) else panic("it has a picture")).flat_map(box => box.rows)
     arrows += rows.count(row => row.sign == '●')
     missing += rows.count(row => row.sign == '○')
@@ -82,16 +82,18 @@ const class_list = """
   """
 
 fn widest_line(pages: [Text]) -> Int {
-  pages.flat_map(page => runner.picture(page).map(line => line.char_count())).max() else 0
+  pages.flat_map(page => picture_reader.picture(page).map(line => line.char_count())).max() else 0
 }
 
 test "a picture fits if its frames and blocks do, with 4 columns between them" {
   width = each(52..=56)
-  expect widest_line(runner.drawn_pages(class_list, width)) <= width
+  expect widest_line(runner.run(class_list, width: width).drawn_pages()) <= width
 }
 
 test "a picture that has just enough room for its arrows keeps that room" {
-  page = runner.drawn_pages(class_list, 57).first_where(page => page.starts_with("Step 12,"))
+  page = runner.run(class_list, width: 57)
+    .drawn_pages()
+    .first_where(page => page.starts_with("Step 12,"))
   expect (page else "").trim() == """
     Step 12, line 4: *list = malloc(sizeof(Student));
 
@@ -117,7 +119,9 @@ test "a picture that has just enough room for its arrows keeps that room" {
 
 // Returns the columns that the widest frame and the widest block need, as they're printed.
 fn columns_needed(source: Str) -> Int {
-  boxes = runner.drawn_pages(source, 200).flat_map(page => picture_reader.read_page(page) else [])
+  boxes = runner.run(source, width: 200)
+    .drawn_pages()
+    .flat_map(page => picture_reader.read_page(page) else [])
   frame = boxes.filter(box => not box.name.starts_with("#")).map(box => box.width).max() else 0
   block = boxes.filter(box => box.name.starts_with("#")).map(box => box.width).max()
   if block is some(width) { frame + 4 + width } else { frame }
@@ -126,7 +130,7 @@ fn columns_needed(source: Str) -> Int {
 // Reading a page back checks that each arrow is still whole.
 fn check_fit(source: Str, spare: Int) {
   width = columns_needed(source) + spare
-  pages = runner.drawn_pages(source, width)
+  pages = runner.run(source, width: width).drawn_pages()
   expect widest_line(pages) <= width
   for page in pages { expect picture_reader.read_page(page) is not none }
 }
@@ -172,6 +176,6 @@ test "the heading is two words when main's frame is too large to be made" {
 test "a picture can be read however few boxes it has, at any width" {
   globals = each("", "int g;", "int g, *p = &g;")
   body = each("", "int a[5000];", "int *q = malloc(4);")
-  pages = runner.drawn_pages("{globals} int main() \{ {body} }", each(40, 120, 1000))
+  pages = runner.run("{globals} int main() \{ {body} }", width: each(40, 120, 1000)).drawn_pages()
   expect picture_reader.read_page(pages[0]) is not none
 }

@@ -56,11 +56,12 @@ fn act(edit sizes: [Int?; 3], edit rng: random.Rng) -> Twins {
   }
 }
 
-fn pages(statements: [Text]) -> List<Text> {
+fn pictures_of(statements: [Text]) -> List<Text> {
   start = `char word[] = "a"; void **p0 = NULL, **p1 = NULL, **p2 = NULL;`
   source = "int main() \{ {start}\n{statements.join(";\n")}; }"
-  expect runner.fault(source) is none
-  runner.drawn_pages(source, 120)
+  run = runner.run(source)
+  expect run.ending == :finished
+  run.drawn_pages()
 }
 
 test "each picture is just as if every call were written out" (seed: Int) {
@@ -68,8 +69,10 @@ test "each picture is just as if every call were written out" (seed: Int) {
   var rng = random.new(seed), sizes: [Int?; 3] = [none; 3], script = List<Twins>()
   for _ in 0..24 { script.push(act(edit sizes, edit rng)) }
 
-  (shown, twin) =
-    (pages(script.map(twins => twins.call)), pages(script.map(twins => twins.written_out)))
+  (shown, twin) = (
+    pictures_of(script.map(twins => twins.call)),
+    pictures_of(script.map(twins => twins.written_out)),
+  )
   expect shown.size == twin.size
   for index, page in shown {
     // The first line quotes the source.

@@ -25,6 +25,12 @@ fn Grid.text(self, from: Int, to: Int, y: Int) -> Text {
   text
 }
 
+// Returns a page's picture, from its heading down.
+pub fn picture(page: Str) -> List<Str> {
+  lines = page.lines()[2..].filter(line => not line.ends_with("."))
+  lines[..=lines.find_last_where(line => not line.is_empty()) else panic("there's a heading")]
+}
+
 // Returns a page's boxes, or none if it has no picture. It fails the test if the heading or a box
 // is damaged, an arrow is broken or forks, or there's any mark that isn't a part of a box or an
 // arrow.

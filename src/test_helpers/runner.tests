@@ -1,43 +1,62 @@
-// Runs whole examples for other tests.
+// Runs whole examples for the tests. Every function here goes through `run`.
 import ../compiler/compiler
-import ../lesson { Settings }
+import ../lesson { Ending, Settings }
+
+const step_limit = 10_000
+
+// The introduction has the key, and then there's a page for each step that's shown.
+pub data Run { introduction: Text, pages: List<Text>, ending: Ending }
+
+// The defaults are the command's. The test fails if the program runs out of steps, unless it has
+// chosen its own `max_steps`.
+pub fn run(
+  source: Str,
+  from: Int = 1,
+  to: Int? = none,
+  width: Int = 120,
+  max_steps: Int? = none,
+  draws_every_step: Bool = false,
+  is_folded: Bool = false,
+) -> Run {
+  var pages = List<Text>()
+  settings = Settings {
+    width,
+    max_steps: max_steps else step_limit,
+    from,
+    to,
+    draws_every_step,
+    is_folded,
+  }
+
+  ending = lesson.present(compiler.compile(source), settings, page => pages.push(page))
+  if max_steps is none { expect ending is not :out_of_steps }
+  introduction = pages.remove(0)
+  Run { introduction, pages, ending }
+}
+
+// Returns the pages that have a picture.
+pub fn Run.drawn_pages(self) -> List<Text> { @pages.filter(page => page.contains("HEAP\n")) }
 
 // Returns what's printed after the key.
-pub fn shown(source: Str, from: Int = 1, to: Int? = none, width: Int = 100) -> Text {
-  var text = ""
-  settings = Settings { width, max_steps: 1000, from, to }
-  _ = lesson.present(compiler.compile(source), settings, page => text.add(page))
-  (text.cut_text("don't meet.\n").1 else panic("the key comes first")).trim()
+pub fn shown(source: Str, from: Int = 1, to: Int? = none, is_folded: Bool = false) -> Text {
+  Run { introduction, pages, .. } = run(source, from, to, is_folded: is_folded)
+  shapes = introduction.cut_text("don't meet.\n").1 else panic("the key comes first")
+  "{shapes}{pages.join("")}".trim()
 }
 
 // Returns the last page before main returns, or that of the step that goes wrong.
 pub fn last_page(declarations: Str, body: Str) -> Text {
-  text = shown("{declarations} int main() \{ {body} }")
-  text.split_text("Step ").last_where(page => not page.contains("main returns"))
-    else panic("main is called")
-}
-
-// Returns each page that has a picture, of a program that has to run to its end or to a fault.
-pub fn drawn_pages(source: Str, width: Int) -> List<Text> {
-  var pages = List<Text>()
-  ending = lesson.present(compiler.compile(source), Settings { width, max_steps: 10_000 }, page => {
-    if page.contains("HEAP\n") { pages.push(page) }
-  })
-
-  expect ending is not :out_of_steps
-  pages
-}
-
-// Returns a page's picture, from its heading down.
-pub fn picture(page: Str) -> List<Str> {
-  lines = page.lines()[2..].filter(line => not line.ends_with("."))
-  lines[..=lines.find_last_where(line => not line.is_empty()) else panic("there's a heading")]
+  pages = run("{declarations} int main() \{ {body} }").pages
+  pages.last_where(page => not page.contains("main returns")) else panic("main is called")
 }
 
 // Returns why the program stops, or none if it doesn't.
 pub fn fault(source: Str) -> Text? {
-  settings = Settings { width: 100, max_steps: 1000, from: 1001 }
-  ending = lesson.present(compiler.compile(source), settings, _ => {})
-  expect ending is not :out_of_steps
-  if ending is :faulted(_, reason) { reason } else { none }
+  if run(source, from: step_limit + 1).ending is :faulted(_, reason) { reason } else { none }
+}
+
+// Returns the line and the reason, or none if the program isn't refused.
+pub fn refusal(source: Str) -> (Int, Text)? {
+  _ = compiler.compile(source) catch e { return (e.line, e.message) }
+  none
 }
