@@ -28,12 +28,8 @@ fn expected_rows(world: World) -> Map<Text, List<Text>> {
 fn shown_text(page: Str, box: Drawn, row: picture_reader.Row) -> Text {
   sign = row.sign else return row.value
   if row.arrow_to is some(target) { return target }
-  start =
-    "  {sign} `{row.label}` in {if box.name == "main" { "main" } else { "block {box.name}" }} "
-  note = page.lines().filter_map(line => line.strip_prefix(start)).first()
-    else panic("a sign has no note")
-  block = (note.cut('#').1 else "").cut(',').0
-  if sign == '✗' { "dangling #{block}" } else { "#{block}" }
+  block = picture_reader.noted_target(page, box, row)
+  if sign == '✗' { "dangling {block}" } else { block }
 }
 
 // Checks that no box is drawn twice, or is anywhere but where it was first seen.

@@ -31,15 +31,8 @@ fn first_item(label: Str) -> Text {
 
 // Says where a row's arrow ends, as in "main.a[3]", by the note if it has no room.
 fn target(page: Str, box: Drawn, row: Row) -> Text? {
-  if row.sign != '○' { return row.arrow_to.map(name => first_item(name)) }
-  subject = if row.label.is_empty() { "the value" } else { "`{row.label}`" }
-  start =
-    "  ○ {subject} in {if box.name.starts_with("#") { "block " } else { "" }}{box.name} points to "
-  note = page.lines().filter_map(line => line.strip_prefix(start)).first()
-    else panic("a sign has no note")
-  name = note.cut(',').0.replace("block ", "").replace("`", "").replace("the value", "")
-  (label, some(owner)) = name.cut_text(" in ") else return name
-  "{owner}.{label}"
+  if row.sign == '○' { return picture_reader.noted_target(page, box, row) }
+  row.arrow_to.map(name => first_item(name))
 }
 
 // A row that isn't blank. An arrow that has no room counts as one that has.

@@ -24,27 +24,38 @@ fn list_example(body: Str) -> Text {
     """
 }
 
+// Returns the plan, once it's known that its boxes fit and have space between them.
+fn check_apart(source: Str, width: Int) -> ignorable Plan {
+  (found, made) = plan_for(source, width)
+  for index, first in found.subjects {
+    a = made.places[first.id]
+    expect a.width >= first.width and a.height == first.height
+    expect a.x >= 0 and a.y >= 0 and a.x + a.width < made.width and a.y + a.height < made.height
+    expect a.x + a.width + edge <= width or a.x <= made.heap_x
+    for second in found.subjects[..index] {
+      if first.life.overlap(second.life) == 0 { continue }
+      b = made.places[second.id]
+      gap = if first.is_block() or second.is_block() { 2 } else { 0 }  // Frames touch.
+      expect a.x >= b.x + b.width + 4
+        or b.x >= a.x + a.width + 4
+        or a.y >= b.y + b.height + gap
+        or b.y >= a.y + a.height + gap
+    }
+  }
+
+  made
+}
+
 type Width = Int where 40 <= it <= 200
 
 test "boxes that are alive together have space between them, and fit the width" (
   seed: Int,
   width: Width,
 ) {
-  (found, made) = plan_for(link_generator.generate(seed, 150).source, width)
-  for index, first in found.subjects {
-    a = made.places[first.id]
-    expect a.width >= first.width and a.height == first.height
-    expect a.x >= 0 and a.y >= 0 and a.x + a.width < made.width and a.y + a.height < made.height
-    expect made.width <= max(width, made.heap_x + 20 + edge)
-    for second in found.subjects[..index] {
-      if first.life.overlap(second.life) == 0 { continue }
-      b = made.places[second.id]
-      expect a.x >= b.x + b.width + 4
-        or b.x >= a.x + a.width + 4
-        or a.y >= b.y + b.height + 2
-        or b.y >= a.y + a.height + 2
-    }
-  }
+  made = check_apart(link_generator.generate(seed, 150).source, width)
+
+  // No node of these programs is wider than 20.
+  expect made.width <= max(width, made.heap_x + 20 + edge)
 }
 
 test "a list runs from left to right, and wraps" {
@@ -120,25 +131,6 @@ fn churning_lists(seed: u16) -> Text {
 
 expect blocks(churning_lists(1)).size > 40
 
-fn check_apart(source: Str, width: Int) {
-  (found, made) = plan_for(source, width)
-  for index, first in found.subjects {
-    a = made.places[first.id]
-    expect a.width >= first.width and a.height == first.height
-    expect a.x >= 0 and a.y >= 0 and a.x + a.width < made.width and a.y + a.height < made.height
-    expect a.x + a.width + edge <= width or a.x <= made.heap_x
-    for second in found.subjects[..index] {
-      if first.life.overlap(second.life) == 0 { continue }
-      b = made.places[second.id]
-      gap = if first.is_block() or second.is_block() { 2 } else { 0 }  // Frames touch.
-      expect a.x >= b.x + b.width + 4
-        or b.x >= a.x + a.width + 4
-        or a.y >= b.y + b.height + gap
-        or b.y >= a.y + a.height + gap
-    }
-  }
-}
-
 test "lists that change, and what their nodes own, stay apart and fit the width" (
   seed: u16,
   width: Width,
@@ -191,11 +183,10 @@ test "the height goes by how many blocks are alive at once, whatever they make u
   most_alive: FewBlocks,
   width: Width,
 ) {
-  source = replacements(seed, kinds, most_alive)
-  check_apart(source, width)
+  made = check_apart(replacements(seed, kinds, most_alive), width)
 
   // A block and the gap below it take 7 rows at most, and less than that is wasted above each.
-  expect plan_for(source, width).1.height <= 2 * edge + 2 * 7 * most_alive
+  expect made.height <= 2 * edge + 2 * 7 * most_alive
 }
 
 test "a node that outlives its structure doesn't keep all of its rows" {

@@ -66,6 +66,21 @@ pub fn read_page(page: Str) -> List<Drawn>? {
   boxes
 }
 
+// Reads the note for a row that has `○` or `✗`, and returns what its pointer leads to, or used to.
+// That's named as in `arrow_to`.
+pub fn noted_target(page: Str, box: Drawn, row: Row) -> Text {
+  sign = row.sign else panic("only a sign has a note")
+  subject = if row.label.is_empty() { "the value" } else { "`{row.label}`" }
+  owner = if box.name.starts_with("#") { "block {box.name}" } else { "{box.name}" }
+  verb = if sign == '✗' { "is dangling: it pointed to" } else { "points to" }
+  start = "  {sign} {subject} in {owner} {verb} "
+  note = page.lines().filter_map(line => line.strip_prefix(start)).first()
+    else panic("a sign has no note")
+  name = note.cut(',').0.replace("block ", "").replace("`", "").replace("the value", "")
+  (label, some(holder)) = name.cut_text(" in ") else return name
+  "{holder}.{label}"
+}
+
 fn Grid.read_box(self, x: Int, y: Int, edit used: Set<(Int, Int)>) -> Drawn {
   width = (@rows[y][x..].find('┐') else panic("a box has no top right corner")) + 1
   var rows = List<Row>(), at = y + 1
