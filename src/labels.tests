@@ -1,3 +1,4 @@
+// Checks the titles of boxes.
 import ./test_helpers/runner
 
 type Count = Int where 1 <= it <= 4
@@ -25,4 +26,40 @@ test "a block's title gives its dimensions in the order of its rows' indexes" (
   counts =
     indexes.split_in(ascii_set("[]")).filter_map(digits => digits.to_int()).map(index => index + 1)
   expect page.contains("┌ #1 {item.title}{counts.map(count => "[{count}]").join("")} ")
+}
+
+test "a block of arrays has its own count first in its title" {
+  source = """
+    typedef int Row[5];
+    typedef char Grid[3][4];
+    int main(void) \{
+      Row *m = calloc(2, sizeof(Row));
+      Grid *g = calloc(2, sizeof(Grid));
+      exit(0);
+    }
+    """
+  expect runner.shown(source, from: 3, to: 3, is_folded: true) == """
+    Step 3, line 5: Grid *g = calloc(2, sizeof(Grid));
+
+    STACK                 HEAP
+    ┌ main ────────┐
+    │ m     0x1000 ●────┐
+    │*g     0x1028 ●───┐│
+    └────── 0xfff0 ┘   ││ ┌ #1 int[2][5] ┐
+                       │└►│ [0][0..4]  0 │
+                       │  │ [1][0..4]  0 │
+                       │  └────── 0x1000 ┘
+                       │
+                       │
+                       │  ┌ #2 char[2][3][4] ┐
+                       └─►│ [0][0][0..3]   0 │
+                          │ [0][1][0..3]   0 │
+                          │ [0][2][0..3]   0 │
+                          │ [1][0][0..3]   0 │
+                          │ [1][1][0..3]   0 │
+                          │ [1][2][0..3]   0 │
+                          └ new ───── 0x1028 ┘
+
+      Allocated block #2: 24 bytes at 0x1028.
+    """
 }

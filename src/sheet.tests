@@ -270,39 +270,3 @@ test "a long name loses its middle, and keeps its range" {
   expect shown("int {"x".repeat(50)}[100]; int main(void) \{}", is_folded: true)
     .contains("x..xxxxxxxxxxxx[0..99] 0 │")
 }
-
-test "a block of arrays has its own count first in its title" {
-  source = """
-    typedef int Row[5];
-    typedef char Grid[3][4];
-    int main(void) \{
-      Row *m = calloc(2, sizeof(Row));
-      Grid *g = calloc(2, sizeof(Grid));
-      exit(0);
-    }
-    """
-  expect shown(source, from: 3, to: 3, is_folded: true) == """
-    Step 3, line 5: Grid *g = calloc(2, sizeof(Grid));
-
-    STACK                 HEAP
-    ┌ main ────────┐
-    │ m     0x1000 ●────┐
-    │*g     0x1028 ●───┐│
-    └────── 0xfff0 ┘   ││ ┌ #1 int[2][5] ┐
-                       │└►│ [0][0..4]  0 │
-                       │  │ [1][0..4]  0 │
-                       │  └────── 0x1000 ┘
-                       │
-                       │
-                       │  ┌ #2 char[2][3][4] ┐
-                       └─►│ [0][0][0..3]   0 │
-                          │ [0][1][0..3]   0 │
-                          │ [0][2][0..3]   0 │
-                          │ [1][0][0..3]   0 │
-                          │ [1][1][0..3]   0 │
-                          │ [1][2][0..3]   0 │
-                          └ new ───── 0x1028 ┘
-
-      Allocated block #2: 24 bytes at 0x1028.
-    """
-}
