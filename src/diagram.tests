@@ -1,4 +1,4 @@
-// Checks the rules in NOTES.md on the printed diagrams.
+// Reads back the pictures of programs that link and free nodes, and compares them with a model.
 import ./test_helpers/link_generator { World }
 import ./test_helpers/picture_reader { Drawn }
 import ./test_helpers/runner

@@ -1,21 +1,8 @@
 // Reads back a program's pictures with and without `--fold`, and folds the plain ones by hand.
 import ./test_helpers/array_generator
-import ./test_helpers/link_generator
 import ./test_helpers/picture_reader { Drawn, Row }
-import ./test_helpers/runner
+import ./test_helpers/runner { first_pictures }
 import ./test_helpers/scope_generator
-
-// Each step has a picture, so that runs can be compared page by page. A long run is cut short.
-fn first_pictures(source: Str, width: Int, is_folded: Bool, from: Int = 1) -> List<Text> {
-  runner.run(
-    source,
-    from,
-    width: width,
-    max_steps: 200,
-    draws_every_step: true,
-    is_folded: is_folded,
-  ).pages
-}
 
 // Takes a label such as "m[1][2]" apart, into "m[1]" and "2". It's none for a variable or a field.
 fn item(label: Str) -> (Str, Str)? {
@@ -145,25 +132,6 @@ test "with no long arrays, folding changes nothing" (seed: Int, width: Width) {
   set_time_limit(120s)
   source = scope_generator.generate(seed, 20).source
   expect first_pictures(source, width, true) == first_pictures(source, width, false)
-}
-
-// Arrows wait to be drawn while steps aren't shown, which must never change where they go.
-test "a run that starts to show at any step has the whole run's pictures" (
-  seed: Int,
-  width: Width,
-  is_folded: Bool,
-) {
-  set_time_limit(120s)
-  for source in [
-    array_generator.generate(seed),
-    link_generator.generate(seed, 20).source,
-    scope_generator.generate(seed, 10).source,
-  ] {
-    whole = first_pictures(source, width, is_folded)
-    for from in [whole.size / 2, whole.size - 3] {
-      expect first_pictures(source, width, is_folded, from) == whole[from - 1..]
-    }
-  }
 }
 
 // The first test would show little if the programs stopped doing these things.

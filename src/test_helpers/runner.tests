@@ -1,4 +1,4 @@
-// Runs whole examples for the tests. Every function here goes through `run`.
+// Runs whole examples for the tests. `run` is the one way to do that, and the rest are shorthands.
 import ../compiler/compiler
 import ../lesson { Ending, Settings }
 
@@ -44,10 +44,29 @@ pub fn shown(source: Str, from: Int = 1, to: Int? = none, is_folded: Bool = fals
   "{shapes}{pages.join("")}".trim()
 }
 
+// Returns up to 200 steps, each with a picture, so that runs can be compared page by page.
+pub fn first_pictures(source: Str, width: Int, is_folded: Bool, from: Int = 1) -> List<Text> {
+  run(
+    source,
+    from,
+    width: width,
+    max_steps: 200,
+    draws_every_step: true,
+    is_folded: is_folded,
+  ).pages
+}
+
 // Returns the last page before main returns, or that of the step that goes wrong.
 pub fn last_page(declarations: Str, body: Str) -> Text {
   pages = run("{declarations} int main() \{ {body} }").pages
   pages.last_where(page => not page.contains("main returns")) else panic("main is called")
+}
+
+// Returns the notes on that page, as one line. The body may call `id`, which returns its pointer.
+pub fn last_notes(body: Str) -> Text {
+  lines = last_page("int *id(int *p) \{ return p; }", body).lines()
+  notes = lines.filter(line => line.starts_with("  ") and line.ends_with("."))
+  notes.map(line => line.trim()).join(" ")
 }
 
 // Returns why the program stops, or none if it doesn't.
