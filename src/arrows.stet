@@ -63,6 +63,7 @@ fn erase_rivals(edit backlog: Backlog, plan: Plan, sources: Sources, spot: Spot)
 pub fn draw_all(edit backlog: Backlog, plan: Plan, sources: Sources, pointers: Set<Spot>) {
   claim identical(backlog.boxes(), (old backlog).boxes())
 
+  if pointers.is_empty() { return }
   for spot in pointers.keys().sorted_by(spot => precedence(plan, sources, spot)) {
     if ends(plan, sources, spot) is some((from, to)) { backlog.draw(spot, from, to) }
   }
