@@ -1,28 +1,22 @@
 # memdraw
 
-Runs a small C program on an invented machine, and draws its stack and heap after each step. Lists
-are laid out in lines and trees from the top down, and no box ever moves. Where blocks keep being
-replaced, a new one may take the rows of freed ones, even above its parent.
+memdraw is a command for students who are learning about pointers in C, and for those who teach
+them. It runs a small C program on an invented machine, and after each step it draws the stack and
+the heap as boxes and arrows, in plain text. It marks what the step changed, which pointers dangle
+and which blocks have been lost. If the program makes a mistake, such as following NULL, memdraw
+stops and explains it.
+
+## Getting started
+You need the Stet toolchain, but no C compiler. In this folder, build the command, and then ask it
+for the fourth step of one of the examples:
 
     stet build -o memdraw
-    ./memdraw examples/list.c --from 26 --to 26
-
-    Step 26, line 15: *link = node;
-
-       STACK                   HEAP
-       ┌ main ────────┐
-       │ head  0x1008 ●──────┐
-       │              │      │
-       └────── 0xfff0 ┘      └►┌ #2 Node ─────┐   ┌►┌ #3 Node ─────┐   ┌►┌ #1 Node ─────┐
-       ┌ insert ──────┐        │ value     10 │   │ │ value     20 │   │ │ value     30 │
-       │ link  0x100c ●───────►│*next  0x1010 ●───┤ │ next  0x1000 ●───┘ │ next    NULL │
-       │ value     20 │        └────── 0x1008 ┘   │ └────── 0x1010 ┘     └────── 0x1000 ┘
-       │ node  0x1010 ●───────┐                   │
-       └────── 0xffdc ┘       └───────────────────┘
-
-A pointer to freed memory stays marked, even when a new block has the same address:
-
     ./memdraw examples/dangling.c --from 4 --to 4
+
+It prints a key, and then the step:
+
+    Key:  * changed   ? no value yet   ●──► pointer   ✗ dangling   ! stray   LOST unreachable
+    A branch in a line is two arrows merging. Lines that cross don't meet.
 
     Step 4, line 7: int *new = malloc(sizeof(int));
 
@@ -36,6 +30,30 @@ A pointer to freed memory stays marked, even when a new block has the same addre
 
       Allocated block #2: 4 bytes at 0x1000.
       ✗ `old` in main is dangling: it pointed to block #1, which was freed.
+
+Here `old` was freed, and `new` has been given the same address. Only `new` has an arrow, and `old`
+stays marked as dangling.
+
+## More examples
+The key is left out of these, along with any line that names a list or a tree.
+
+Lists are laid out in lines and trees from the top down, and no box ever moves. Where blocks keep
+being replaced, a new one may take the rows of freed ones, even above its parent.
+
+    ./memdraw examples/list.c --width 100 --from 26 --to 26
+
+    Step 26, line 15: *link = node;
+
+       STACK                   HEAP
+       ┌ main ────────┐
+       │ head  0x1008 ●──────┐
+       │              │      │
+       └────── 0xfff0 ┘      └►┌ #2 Node ─────┐   ┌►┌ #3 Node ─────┐   ┌►┌ #1 Node ─────┐
+       ┌ insert ──────┐        │ value     10 │   │ │ value     20 │   │ │ value     30 │
+       │ link  0x100c ●───────►│*next  0x1010 ●───┤ │ next  0x1000 ●───┘ │ next    NULL │
+       │ value     20 │        └────── 0x1008 ┘   │ └────── 0x1010 ┘     └────── 0x1000 ┘
+       │ node  0x1010 ●───────┐                   │
+       └────── 0xffdc ┘       └───────────────────┘
 
 An array that grows by `realloc` moves, and leaves any pointer to its old block dangling:
 
@@ -58,7 +76,7 @@ An array that grows by `realloc` moves, and leaves any pointer to its old block 
       Freed block #1.
       ✗ `items` in main is dangling: it pointed to block #1, which was freed.
 
-With `--fold`, an array's repeated items take one row. Without it, these globals take 99:
+With `--fold`, an array's repeated items take one row. Without it, these globals take 99 rows:
 
     ./memdraw examples/pupils.c --fold --from 3 --to 3
 
@@ -82,16 +100,25 @@ With `--fold`, an array's repeated items take one row. Without it, these globals
        └─────────────────── 0xfff4 ┘
 
 ## Running it
+Give memdraw a C file, or send one to its standard input. It shows every step, unless `--from` and
+`--to` choose some of them. `./memdraw --help` lists the options.
+
     ./memdraw examples/tree.c              # every step
     ./memdraw examples/tree.c --pause      # one step at a time, on a clear screen
     ./memdraw examples/pupils.c --fold     # one row for an array's repeated items
     ./memdraw --width 100 < examples/roster.c
 
 Every picture fits `--width` if the run's widest frame and widest block do, with 4 columns between
-them. `--max-steps` stops a program that runs on, after 10,000 steps by default. The exit code is 0
-if the program ran to its end or called `exit`, or if `--to` ended the run. It's 1 if the program
-went wrong or `--max-steps` stopped it, 2 if it or an option was refused, and 3 if output was lost.
+them. `--max-steps` stops a program that runs on, after 10,000 steps by default.
 
+| Exit code | Meaning |
+|-|-|
+| 0 | The program ran to its end or called `exit`, or `--to` ended the run. |
+| 1 | The program went wrong, or `--max-steps` stopped it. |
+| 2 | The program or an option was refused, or the run ends before `--from`. |
+| 3 | Output was lost. |
+
+### Reading a picture
 | Mark | Meaning |
 |-|-|
 | `*`, `new` | This step changed the row, or made the box. |
@@ -192,154 +219,77 @@ In a memory routine or `strncpy`, a count of 0 touches nothing, whatever the poi
 negative one stops the program. So does a `memcpy`, `strcpy`, `strncpy` or `strcat` between places
 that overlap.
 
-## How it works
-src/compiler turns the example into instructions for src/machine.stet, whose memory keeps a journal
-of each step. From that, scene.stet decodes only the rows that were affected, and reach.stet finds
-lost blocks. The example is run three times. The first run (block_types.stet) finds each block's
-type. The second (survey.stet) lets structures.stet, layout.stet and packing.stet give every box its
-place. In the third, diagram.stet patches one lasting canvas, and wires.stet routes the arrows.
-With `--fold`, folds.stet follows each array's stretches in the last two runs, and sheet.stet gives
-the diagram those rows in place of the scene's. A row isn't drawn until a picture is wanted, and an
-arrow waits in backlog.stet until that or another path depends on it.
-
 ## What's proved and what's tested
-The proofs are about one part at a time, and about calls that return. It's only tested that the
-parts fit together, that your C is run as C would run it, that each value and mark reaches the
-printed picture, and that the command doesn't crash.
+The proofs are about one part of memdraw at a time, and about calls that return. **It's only tested
+that the parts fit together,** that your C is run as C would run it, that each value, mark and arrow
+reaches the printed picture, and that the command doesn't crash.
 
 ### Proved
-**Memory** (memory.stet, objects.stet)
-- A pointer counts as dangling exactly when the object that it was made from has died. No change to
-  memory revives an object or reuses its identity, so that lasts, whatever has its address later.
-- A write succeeds exactly inside the living object that its pointer was made from, unless that's a
-  string literal. A read succeeds exactly inside it too, if each byte has been given a value.
-  For a pointer that's been confined to an array, both have to be inside that array as well.
-- Once a pointer is confined to an array, it reaches just what it could before that's also in the
-  array, wherever it's moved.
-- A read gives back the value that was written there, if it fitted, and the object and array that a
-  pointer was made from. A copy of a struct or a `char` carries them all, and each byte that it
-  writes has a value exactly if its source had one. Neither a write nor a copy changes any other
-  bytes.
-- A new block overlaps no living object, and has no values yet.
-- `free` succeeds exactly for NULL and for the start of a living block, and it ends no other
-  object's life.
-- No object's address, size or type changes once it's made.
-- When a pointer's conversion is recorded, its block gets that type exactly if it's alive and has
-  none yet. No other block's type changes.
+- **Dangling pointers.** A pointer counts as dangling exactly when the block or variable that it was
+  made from has gone, whatever has that address later. Once its end is recorded, no row is still
+  read as a good pointer to it. That a pointer keeps its object as it passes through an expression
+  is only tested, and one in a block that's shown as bytes gets no mark at all.
+- **Lost blocks.** A block counts as lost exactly when no chain of recorded pointers leads to it
+  from a variable or an unfinished expression. A write or a copy records just the pointers that it
+  makes and ends. That the search hears of every write, `malloc`, `free` and unfinished expression
+  is only tested.
+- **Steady boxes.** The picture has one box for each frame or block that it's been told is alive,
+  and no others. No step changes a box's place. That the places look like a list or a tree is only
+  tested.
+- **Mistakes with memory.** A read or a write succeeds exactly inside the living object that its
+  pointer was made from, and inside its array if it's been confined to one. But a read also needs
+  bytes that have values, and a string literal can't be written. `free` succeeds exactly for NULL
+  and the start of a living block. That each use of a struct's array confines its pointer, and the
+  reason that's given for a mistake, are only tested.
+- **Values.** A read gives back what was written there, if it fitted. A copy gives a byte a value
+  exactly if its source had one, and neither a write nor a copy changes any other byte. A new block
+  has no values, and overlaps nothing that's alive. Which assignments count as copies is only
+  tested.
+- **Changes.** A step reads a row again only if something in its box was made, written or ended, or
+  what it pointed to has gone. In a box that was already there, a row counts as changed exactly when
+  it's read as something new. That every row that's written is read again is only tested.
+- **The library.** A `realloc`, or a memory or string routine, that stops the program has changed
+  nothing. When `realloc` moves a block, it keeps the bytes that fit and ends the old block's life.
+  `memcpy` and `memmove` copy each byte as it was. What `memset` and the string routines write and
+  give is only tested.
+- **Folding.** When an array is folded, each of its items goes into exactly one stretch. Two
+  neighbors only count as equal if they have the same value, and aren't pointers that hold an
+  address. Which equal neighbors are folded at each step, and their row's label, are only tested.
+- **Lists and trees.** A link that's named as pointing back is never a branch, if its struct has
+  another that isn't so named. The rest of recognizing them is only tested.
 
-*Only tested:* that each use of a struct's array confines its pointer, that a pointer keeps its
-object and array as it passes through an expression, which assignments count as copies of a
-`char`, the reason that's given for a mistake, that variables don't overlap each other, that freed
-room is used again, and that every conversion is recorded and its type reaches the block's
-allocation.
-
-**The library** (routines.stet)
-- A `realloc`, or a memory or string routine, that stops the program has written nothing, and has
-  made or freed no block.
-- `realloc` stops exactly for a pointer that `free` refuses. It makes a new block whenever one is
-  asked for and there's room, and then the old one dies, so every pointer to it dangles. The new one
-  has the bytes that fit, just as they were, and the rest have no value. No other object dies, and
-  with no room, nothing changes.
-- `memcpy`, `memmove`, `memset`, `strcpy`, `strncpy` and `strcat` change no byte that the program
-  couldn't write through their first argument. `strlen` and `strcmp` change none.
-- `memcpy` and `memmove` stop exactly if their count is negative, or if it's positive and they can't
-  read the source or write the target, or `memcpy`'s two places overlap. Otherwise they copy each
-  byte as it was.
-
-*Only tested:* that `memcpy` and `memmove` write no more than their count; that a `realloc` that
-moves a block changes no other object's bytes; what `memset` and the string routines read, write and
-give, and when they stop; which reason is given; the types of the blocks from `realloc` and
-`strdup`; and `exit` and `assert`.
-
-**Lost blocks** (reach.stet)
-- After each step, a block counts as lost exactly when no chain of pointers leads to it from a
-  variable or an unfinished expression. A step marks just the blocks that it loses.
-- The search learns of pointers from memory's journal. A write, a copy, a fill or the end of an
-  object records there just the pointers that it makes and ends.
-
-*Only tested:* that every `malloc` and `free` reaches the journal, that the search reads all of it,
-and that an unfinished expression's pointers are known.
-
-**Rows** (scene.stet)
-- A step only decodes a row if something in its box was made, written or ended, or if the object
-  that it pointed to died.
-- When the journal says that an object died, each row that pointed to it is decoded. It then counts
-  as dangling exactly if it's in scope and holds a pointer to a dead object. This covers only rows
-  whose type is a pointer, so not a pointer that's kept in a block that's shown as bytes.
-- In the boxes that were there before a step, a row counts as changed exactly when it's decoded to
-  something new.
-
-*Only tested:* that a row is decoded to the value that memory holds, that a write has just its own
-rows decoded and marked, and the row that an arrow aims at.
-
-**Folding** (stretches.stet, folds.stet)
-- When an array is folded, each of its items goes into exactly one stretch, in order. A stretch is
-  what's drawn as one row.
-- Given which neighbors may be folded together, each run of four or more of them becomes one
-  stretch, and every other item stays alone.
-- Two neighbors only count as equal if they have the same value, and aren't pointers that hold an
-  address.
-
-*Only tested:* which neighbors may be folded together at each step. That is, that equal items of one
-array are folded unless a mark or an arrow parts them, and that no others are. It's also only tested
-that each stretch reaches the picture with the right label and mark, and that a run without `--fold`
-isn't affected.
-
-**Lists and trees** (structures.stet)
-- A field that's named as pointing back is never among a struct's branches, if the struct has
-  another link that isn't so named.
-
-*Only tested:* which of the other links are branches, and that the boxes are laid out along them.
-
-**Boxes** (diagram.stet, canvas.stet)
-- Each box is drawn at the place that was planned for it, and no step changes that place. The
-  picture has one box for each frame or block that it's been told is alive, and no others.
-- Each row that has changed or lost a mark since the last picture is drawn for the next, if its box
-  is still there. Beyond those, only the rows of boxes that are new or newly lost are. But after a
-  step that adds a box or an arrow, so may be any row that has an arrow or is waiting for one. With
-  `--fold`, so is each row that folding has moved, which may be all the rest of an array. Those get
-  no mark. Following a step draws no row by itself.
-
-*Only tested:* which rows folding has moved, that the arrows that move are those in the way, that
-each is whole and ends at its target, and that `--from` and `--to` show the whole run's pictures.
+`stet prove --list-claims` lists every claim, with those that these rest on.
 
 ### Checked on every call
-If one of these ever failed, the command would stop with exit code 101 and not print that picture.
-- **No two boxes in a picture overlap, each line fits its box, and no arrow is drawn over a box.**
-  It's proved that no drawing gets past these checks. That the layout and the routing always pass
-  them is only tested.
-- With `--fold`, an array's rows fit the room that was kept for them.
-- The proofs about memory rely on checks that frames and variables lie outside the heap, and that no
-  room is given back twice.
-- The proof about lost blocks relies on checks that no block is born twice, that its pointers end
-  before it does, and that a lost block is never used again.
+No two boxes overlap, each line fits its box, no arrow is drawn over a box, and a folded array fits
+the rows that were kept for it. The proofs about memory and lost blocks rely on a few such checks
+too, such as that no room is freed twice. If one ever failed, memdraw would stop with exit code 101
+and not print that picture. That they never fail is only tested.
 
-### The tests
-Random programs are run, their printed pictures are read back by following the lines, and those are
-compared with a plain model: each object drawn once, in one place, with nothing over it, and with
-the right values, arrows, and marks for changed, dangling and lost.
-- Some link and free the nodes of a crowded heap.
-- Some have nested calls and scopes, `break`, `continue`, pointers to variables and fields, arrays
-  of structs and struct copies. Their steps have to decode exactly the rows that the model says are
-  affected. Some end with a mistake, whose reason and line are checked. They never run a line twice,
-  so loops and recursion are tested by examples.
-- Some convert their blocks late, and have to give the same pictures as with each cast at its
-  allocation.
-- Some call the library, and have to give the same pictures as with each call written out.
-- Some call the memory and string routines with any offsets and counts, and their bytes, results
-  and reasons for stopping are checked.
-- Some write to arrays and point into them. Their pictures with `--fold` have to show what the plain
-  ones do once those are folded by hand, in boxes that keep their place and size.
-- Some are shown from a later step, and have to give the same pictures as their whole run.
+### Tested
+Random programs are run, and their printed pictures are read back by following the lines, as a
+student would. The boxes, values, arrows and marks are compared with a plain model. Other random
+tests compare `--fold` with folding by hand, `--from` with the whole run, and a library call with
+the same work written out. Loops, recursion and most of the C are tested by examples. Damaged
+programs, and ones that fill the memory, are tested not to crash the command.
 
-Other random tests copy pointers byte by byte, write single bytes, copy bytes that have no value,
-follow NULL and overwritten pointers, put calls in compound assignments, and reach past the ends of
-arrays in structs. More try arrays' sizes against the machine's arithmetic, types that are written
-out against typedefs, titles against their rows, strings against the file's bytes, and back links
-under any writes.
+## Working on it
+`stet test --scripts` runs the tests, and `stet prove` checks the proofs. NOTES.md has the rules
+that this page leaves out.
 
-Lost blocks are also compared with a search of raw memory, under partial pointers and overlapping
-copies. The layout is tried on random lists, trees and frames, its height on blocks that keep being
-replaced, and the printed lines at widths that the boxes barely fit. The rest of the compiler and
-of recognizing lists and trees, and how far the search for lost blocks goes are tested by examples.
-Damaged programs, and ones that fill the memory, are tested not to crash the command.
+src/compiler turns the C into instructions for src/machine.stet, whose memory keeps a journal of
+each step. From that, scene.stet decodes only the rows that were affected, and reach.stet finds lost
+blocks. A program is run three times:
+1. block_types.stet finds each block's type.
+2. survey.stet finds each box's size, life and links. Then structures.stet recognizes the lists and
+   trees, and layout.stet gives every box its place.
+3. lesson.stet prints the steps. diagram.stet patches one lasting picture, with text from
+   box_text.stet and arrows from arrows.stet, which wires.stet routes. Until a picture is wanted,
+   rows wait in stale.stet, and arrows wait in backlog.stet unless another path depends on them.
+
+Both later runs follow the rows through view.stet, which is where `--fold` swaps in the stretches of
+folds.stet and sheet.stet.
+
+A file of tests is named for its module or its subject. src/test_helpers has what they share: the
+runner, the picture reader, and the generators of random programs, with their models. The reader and
+the models use none of the code that they check, and should stay that way.
