@@ -108,11 +108,11 @@ fn choose_bands(extents: [Extent]) -> List<Int> {
   // A band that's given up in a step can be taken in that same step.
   lives = extents.map(extent => extent.life)
   var rows = Spans.new(0, Int.max_value()), tops = List.filled(extents.size, 0)
-  for change in periods.timeline(lives, first: :end) {
-    height = extents[change.index].height + band_gap
-    match change.edge {
-      :start => tops[change.index] = rows.acquire(height) else panic("the rows never run out")
-      :end => rows.release(tops[change.index], height)
+  for boundary in periods.timeline(lives, first: :end) {
+    height = extents[boundary.index].height + band_gap
+    match boundary.edge {
+      :start => tops[boundary.index] = rows.acquire(height) else panic("the rows never run out")
+      :end => rows.release(tops[boundary.index], height)
     }
   }
 

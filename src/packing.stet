@@ -4,7 +4,7 @@
 // blocks would drift down the page.
 import ./arrange { column_gap, line_gap, row_gap }
 import ./layout { Rect }
-import ./periods { Change }
+import ./periods { Boundary }
 import ./survey { Subject }
 
 // Returns the number of rows that these blocks take. `rects` has a place for each subject.
@@ -28,7 +28,7 @@ fn tallest_column(subjects: [Subject], blocks: [Int]) -> Int {
   // A step may allocate before it frees, so those that start come before those that end.
   lives = blocks.map(index => subjects[index].life)
   var rows = 0, most = 0
-  for Change { index, edge } in periods.timeline(lives, first: :start) {
+  for Boundary { index, edge } in periods.timeline(lives, first: :start) {
     height = subjects[blocks[index]].height + line_gap
     rows += if edge is :start { height } else { -height }
     most = max(most, rows)

@@ -14,23 +14,23 @@ pub fn Period.hull(self, other: Period) -> Period {
 pub type Edge = start | end
 
 // The period with this index starts or ends.
-pub data Change { index: Int, edge: Edge }
+pub data Boundary { index: Int, edge: Edge }
 
 // Lists the periods' starts and ends in order of their steps. Within a step, `first` says which of
 // the two come first, and then they're in order of their indexes.
-pub fn timeline(periods: [Period], first: Edge) -> List<Change> {
-  var changes = List<(Int, Change)>()
+pub fn timeline(periods: [Period], first: Edge) -> List<Boundary> {
+  var boundaries = List<(Int, Boundary)>()
   for index, period in periods {
-    changes.push((period.start, Change { index, edge: :start }))
-    changes.push((period.end, Change { index, edge: :end }))
+    boundaries.push((period.start, Boundary { index, edge: :start }))
+    boundaries.push((period.end, Boundary { index, edge: :end }))
   }
 
-  changes.sort_by(((step, change)) => (step, change.edge != first))
-  changes.map(((_, change)) => change)
+  boundaries.sort_by(((step, boundary)) => (step, boundary.edge != first))
+  boundaries.map(((_, boundary)) => boundary)
 }
 
 test "the chosen edge comes first within a step" {
   periods = [Period { start: 2, end: 3 }, Period { start: 1, end: 2 }]
-  expect timeline(periods, first: :start).map(change => change.index) == [1, 0, 1, 0]
-  expect timeline(periods, first: :end).map(change => change.index) == [1, 1, 0, 0]
+  expect timeline(periods, first: :start).map(boundary => boundary.index) == [1, 0, 1, 0]
+  expect timeline(periods, first: :end).map(boundary => boundary.index) == [1, 1, 0, 0]
 }

@@ -21,7 +21,7 @@ data Move { x: Int, y: Int, direction: Direction }
 // The least cost found for a move, and the direction of the move before it. It's left over from an
 // earlier search unless `round` is this one. A search is mostly moving these and candidates around,
 // so both are kept small.
-type Visit { round: Int = 0, cost: i32 = 0, previous: Direction? = none }
+type Arrival { round: Int = 0, cost: i32 = 0, previous: Direction? = none }
 
 // The lowest rank goes first.
 type Candidate { rank: Int, cost: i32, x: i32, y: i32, direction: Direction, is_last: Bool }
@@ -53,7 +53,7 @@ fn Candidate.move(self) -> Move { Move { x: @x, y: @y, direction: @direction } }
 // This is kept between searches, so that each one only touches what it explores.
 type Search {
   width: Int,
-  visits: List<Visit>,
+  arrivals: List<Arrival>,
   queue: Heap<Candidate> = Heap(),
   round: Int = 0,
   top: Int = 0,
@@ -63,26 +63,26 @@ type Search {
 
 fn Search.new(width: Int, height: Int) -> Search {
   rows = min(height, tallest_arrow + 2 * slack + 1)
-  Search { width, visits: List.filled(rows * width * Direction.all.size, Visit {}) }
+  Search { width, arrivals: List.filled(rows * width * Direction.all.size, Arrival {}) }
 }
 
-fn Search.visit(self, move: Move) -> edit Visit {
-  @visits[((move.y - @top) * @width + move.x) * 4 + Int(move.direction)]
+fn Search.arrival(self, move: Move) -> edit Arrival {
+  @arrivals[((move.y - @top) * @width + move.x) * 4 + Int(move.direction)]
 }
 
 fn is_sooner(a: Candidate, b: Candidate) -> Bool { a.rank < b.rank }
 
 fn Search.offer(edit self, previous: Direction?, candidate: Candidate) {
   round = @round
-  edit visit = @visit(candidate.move())
-  if visit.round == round and visit.cost <= candidate.cost { return }
-  visit = Visit { round, cost: candidate.cost, previous }
+  edit arrival = @arrival(candidate.move())
+  if arrival.round == round and arrival.cost <= candidate.cost { return }
+  arrival = Arrival { round, cost: candidate.cost, previous }
   @queue.push(candidate, is_sooner)
 }
 
 fn Search.path_to(self, last: Move) -> List<Move> {
   var path: List<Move> = [last], move = last
-  while @visit(move).previous is some(direction) {
+  while @arrival(move).previous is some(direction) {
     move = Move { x: move.x - move.direction.dx, y: move.y - move.direction.dy, direction }
     path.push(move)
   }
@@ -143,7 +143,7 @@ fn Wires.find_path_within(
   @offer_starts(source, target)
 
   while @search.queue.pop(is_sooner) is some(best) {
-    if best.cost > @search.visit(best.move()).cost { continue }
+    if best.cost > @search.arrival(best.move()).cost { continue }
     if best.is_last { return @search.path_to(best.move()) }
     here = @tile(best.x, best.y)
     may_turn = here.arms == 0 and here.ground is :open
